@@ -1,0 +1,52 @@
+// What a screen reader is asked to say, and how that can end. All times are in milliseconds from
+// the start of the timeline.
+
+// Things that happen at the same instant reach the reader in this order.
+pub table Track | title: Str        | noun: Str {
+  focus         | "Focus moves"     | "focus move"
+  typing        | "Typing"          | "typing"
+  notice        | "Routine notices" | "routine notice"
+  alert         | "Urgent alerts"   | "urgent alert"
+}
+
+pub data Message {
+  track: Track,
+  at: Int,
+  // A key that isn't echoed has no words, but it can still interrupt.
+  words: List<Text>,
+  // When the page stops showing what the message describes, if it ever does.
+  stale_at: Int? = none,
+  is_required: Bool = false,
+  // The id of the cue on the timeline that it came from.
+  cue: Int = 0,
+}
+
+pub fn Message.text(self) -> Text { @words.join(" ") }
+
+pub fn Message.is_stale(self, now: Int) -> Bool { @stale_at is some(stale_at) and stale_at <= now }
+
+// Here and in Fate, `by` is the position of another message in the same run.
+pub type Cause = cleared(by: Size) | out_of_date | queue_full
+
+pub type Fate =
+  | heard(from: Int, to: Int)
+  // `word` is the position of the first word that wasn't finished.
+  | cut(from: Int, to: Int, word: Int, by: Size)
+  | dropped(at: Int, cause: Cause)
+
+pub fn Fate.was_spoken(self) -> Bool { self is not :dropped(_, _) }
+
+// When the message stopped waiting, either to be spoken or to be dropped.
+pub fn Fate.start(self) -> Int {
+  match self {
+    :heard(from, _) | :cut(from, _, _, _) => from
+    :dropped(at, _) => at
+  }
+}
+
+pub fn Fate.end(self) -> Int {
+  match self {
+    :heard(_, to) | :cut(_, to, _, _) => to
+    :dropped(at, _) => at
+  }
+}

@@ -1,0 +1,70 @@
+import ./message { Track }
+
+fn say(track: Track, at: Int, text: Str, stale_at: Int? = none) -> Message {
+  Message { track, at, words: text.words().list().map(word => Text(word)), stale_at }
+}
+
+// At this speed each word takes 100 ms.
+fn fates_of(messages: [Message], rules: Rules = Rules {}) -> List<Fate> {
+  read_aloud(messages, rules, :fastest)
+}
+
+expect fates_of([]) == []
+
+test "notices wait for each other, in order" {
+  messages = [say(:notice, 0, "a b c"), say(:notice, 50, "d"), say(:notice, 50, "e f")]
+  expect fates_of(messages) == [:heard(0, 300), :heard(300, 400), :heard(400, 600)]
+}
+
+test "an alert behaves as its manner says" {
+  messages = [say(:notice, 0, "a b c"), say(:notice, 50, "d"), say(:alert, 150, "e f")]
+  cut = Fate.cut(0, 150, 1, 2)
+  expect fates_of(messages, Rules { alert: :clears })
+    == [cut, :dropped(150, :cleared(2)), :heard(150, 350)]
+  expect fates_of(messages, Rules { alert: :cuts_in }) == [cut, :heard(350, 450), :heard(150, 350)]
+  expect fates_of(messages, Rules { alert: :goes_next })
+    == [:heard(0, 300), :heard(500, 600), :heard(300, 500)]
+  expect fates_of(messages, Rules { alert: :waits })
+    == [:heard(0, 300), :heard(300, 400), :heard(400, 600)]
+}
+
+test "a message that ends just as an alert arrives was heard" {
+  expect fates_of([say(:notice, 0, "a b"), say(:alert, 200, "c")])[0] == :heard(0, 200)
+  expect fates_of([say(:notice, 0, "a b"), say(:alert, 199, "c")])[0] == :cut(0, 199, 1, 1)
+}
+
+test "of two alerts at one instant, the first is cut off at its first word" {
+  expect fates_of([say(:alert, 0, "a b"), say(:alert, 0, "c")])
+    == [:cut(0, 0, 0, 1), :heard(0, 100)]
+}
+
+test "a key that isn't echoed still interrupts" {
+  expect fates_of([say(:alert, 0, "a b c"), say(:typing, 200, "")])[0] == :cut(0, 200, 2, 1)
+}
+
+test "protected alerts are neither cut off nor cleared" {
+  messages = [
+    say(:alert, 0, "a b c"), say(:notice, 10, "d"), say(:alert, 20, "e"), say(:focus, 30, "f"),
+  ]
+  expect fates_of(messages, Rules { focus: :clears, protects_alerts: true })
+    == [:heard(0, 300), :dropped(20, :cleared(2)), :heard(300, 400), :heard(400, 500)]
+}
+
+test "a stale message is skipped only if the rules say so" {
+  messages = [
+    say(:notice, 0, "a b c"),
+    say(:notice, 10, "d", stale_at: 300),
+    say(:notice, 20, "e", stale_at: 301),
+  ]
+  expect fates_of(messages)[1] == :heard(300, 400)
+  expect fates_of(messages, Rules { skips_stale: true })
+    == [:heard(0, 300), :dropped(300, :out_of_date), :heard(300, 400)]
+}
+
+test "a full queue turns away new notices, and nothing else" {
+  messages = [
+    say(:notice, 0, "a"), say(:notice, 0, "b"), say(:notice, 20, "c"), say(:alert, 30, "d"),
+  ]
+  expect fates_of(messages, Rules { alert: :waits, queue_limit: 1 })
+    == [:heard(0, 100), :heard(100, 200), :dropped(20, :queue_full), :heard(200, 300)]
+}

@@ -1,0 +1,65 @@
+// The settings of the simplified screen reader.
+import json { Json }
+import ./message { Track }
+
+// Every word takes the same time, which is a whole number of milliseconds at each of these speeds.
+pub table Speed | words_a_minute: Int | listener: Str {
+  slowest       | 120                 | "New user"
+  slow          | 150                 | "Careful"
+  usual         | 200                 | "Everyday"
+  brisk         | 300                 | "Practiced"
+  fast          | 400                 | "Expert"
+  fastest       | 600                 | "Skimming"
+}
+
+pub Speed is Json
+
+pub fn Speed.word_time(self) -> Int {
+  claim result > 0 and result * @words_a_minute == 60_000
+
+  60_000 / @words_a_minute
+}
+
+// What a message does if it arrives while the reader is speaking.
+pub table Manner | label: Str                         | interrupts: Bool {
+  clears         | "Interrupts, and clears the queue" | true
+  cuts_in        | "Interrupts, and keeps the queue"  | true
+  goes_next      | "Jumps the queue"                  | false
+  waits          | "Waits its turn"                   | false
+}
+
+pub Manner is Json
+
+pub table Echo | label: Str {
+  characters   | "Each character"
+  words        | "Each word"
+  silent       | "Nothing"
+}
+
+pub Echo is Json
+
+pub type QueueLimit = Int where 1 <= it <= 5
+
+pub data Rules is Json {
+  focus: Manner = :cuts_in,
+  typing: Manner = :cuts_in,
+  alert: Manner = :clears,
+  echo: Echo = :characters,
+  protects_alerts: Bool = false,
+  skips_stale: Bool = false,
+  // How many routine notices may wait at once.
+  queue_limit: QueueLimit? = none,
+}
+
+// No setting lets a routine notice do anything but wait.
+pub fn Rules.manner(self, track: Track) -> Manner {
+  match track {
+    :focus => @focus
+    :typing => @typing
+    :notice => :waits
+    :alert => @alert
+  }
+}
+
+// Whether a track's messages are safe from being cut off or cleared.
+pub fn Rules.protects(self, track: Track) -> Bool { @protects_alerts and track == :alert }

@@ -1,11 +1,50 @@
 // The simplified screen reader: one voice, and a queue of the messages that wait for it.
 import ./message { Fate, Message }
+import ./promises { comes_before, is_accounted_for, is_in_time_order }
 import ./rules { Rules, Speed }
 
 // Plays the messages through the reader, and returns the fate of each.
 pub fn read_aloud(messages: [Message], rules: Rules, speed: Speed) -> List<Fate> {
+  proved require is_in_time_order(messages)
+  claim terminates
+
+  // Every message is heard in full, cut off at one of its own words, or dropped for a true cause.
+  claim result.size == messages.size
+  claim every i in 0..result.size { is_accounted_for(messages, rules, speed, i, result[i]) }
+
+  // Routine notices never cut off or clear another message, and they keep their order.
+  claim every fate in result {
+    if fate is :cut(_, _, _, by) | :dropped(_, :cleared(by)) { messages[by].track != :notice }
+  }
+
+  claim every j in 0..result.size {
+    every i in 0..j {
+      if messages[i].track == :notice and messages[j].track == :notice {
+        comes_before(result[i], result[j])
+      }
+    }
+  }
+
+  // Nothing counts as heard while something else was being said over it.
+  claim every j in 0..result.size {
+    every i in 0..j {
+      comes_before(result[i], result[j]) or comes_before(result[j], result[i])
+    }
+  }
+
+  // Nobody misses a protected alert that's still on the page.
+  claim every i in 0..result.size {
+    if rules.protects_alerts and messages[i].track == :alert {
+      result[i] is :heard(_, _) or messages[i].is_stale(result[i].start())
+    }
+  }
+
   var reader = Reader { messages, rules, speed }
-  for message in messages {
+  for index, message in messages {
+    invariant reader.fates.size == index
+    invariant reader.messages == messages and reader.rules == rules and reader.speed == speed
+    invariant if index > 0 { reader.is_no_later_than(messages[index - 1].at) }
+
     reader.speak_until(message.at)
     reader.receive()
   }
@@ -25,13 +64,66 @@ type Reader {
   latest: Size? = none,
   free_at: Int = 0,
 }
+  claim is_in_time_order(@messages) and @fates.size <= @messages.size
+  claim every i in 0..@fates.size {
+    if @fates[i] is some(fate) { is_accounted_for(@messages, @rules, @speed, i, fate) }
+  }
+  claim every i in 0..@fates.size {
+    if @fates[i] is some(fate) and fate.was_spoken() { fate.end() <= @free_at }
+  }
+  claim if @latest is some(latest) {
+    latest < @fates.size
+      and @fates[latest] is some(:heard(from, to))
+      and to == @free_at
+      and every i in 0..@fates.size {
+        if i != latest and @fates[i] is some(fate) and fate.was_spoken() { fate.end() <= from }
+      }
+  }
+  claim every j in 0..@fates.size {
+    every i in 0..j {
+      if @fates[i] is some(a) and @fates[j] is some(b) { comes_before(a, b) or comes_before(b, a) }
+    }
+  }
+  claim every j in 0..@fates.size {
+    every i in 0..j {
+      if @messages[i].track == :notice
+          and @messages[j].track == :notice
+          and @fates[j] is some(b)
+          and b.was_spoken() {
+        @fates[i] is some(a) and comes_before(a, b)
+      }
+    }
+  }
+
+// Whether all that has started had started by this time.
+spec fn Reader.is_no_later_than(self, time: Int) -> Bool {
+  every fate in @fates {
+    if fate is some(:heard(from, _)) { from <= time }
+  }
+}
 
 // Works through the queue up to and including the deadline, or to its end if there's none.
 fn Reader.speak_until(edit self, deadline: Int?) {
+  claim @messages == old @messages and @rules == old @rules and @speed == old @speed
+  claim @fates.size == old @fates.size
+  claim if deadline is none {
+    every fate in @fates { fate is not none }
+  }
+
+  claim if deadline is some(time) and (old self).is_no_later_than(time) { @is_no_later_than(time) }
+
   loop {
-    if deadline is some(time) and time < @free_at { return }
+    invariant @messages == old @messages and @rules == old @rules and @speed == old @speed
+    invariant @fates.size == old @fates.size
+    invariant if deadline is some(time) and (old self).is_no_later_than(time) {
+      @is_no_later_than(time)
+    }
+
+    decreases @fates.count(fate => fate is none)
+
     next = @next_in_line() else return
     from = max(@free_at, @messages[next].at)
+    if deadline is some(time) and time < from { return }
     if @rules.skips_stale and @messages[next].is_stale(from) {
       @fates[next] = :dropped(from, :out_of_date)
     } else {
@@ -42,17 +134,21 @@ fn Reader.speak_until(edit self, deadline: Int?) {
 
 // The oldest waiting message that may jump the queue, or else the oldest of all.
 fn Reader.next_in_line(self) -> Size? {
-  var oldest: Size? = none
-  for index, fate in @fates {
-    if fate is not none { continue }
-    if @rules.manner(@messages[index].track) != :waits { return index }
-    if oldest is none { oldest = index }
+  oldest = try @fates.find_where(fate => fate is none)
+  for index in oldest..@fates.size {
+    if @fates[index] is none and @rules.manner(@messages[index].track) != :waits { return index }
   }
 
   oldest
 }
 
 fn Reader.start(edit self, index: Size, from: Int) {
+  proved require index < @fates.size and @fates[index] is none
+  proved require from >= @free_at and from >= @messages[index].at
+  proved require if @messages[index].track == :notice {
+    every i in 0..index { @fates[i] is not none }
+  }
+
   @free_at = from + @messages[index].words.size * @speed.word_time()
   @fates[index] = :heard(from, @free_at)
   @latest = index
@@ -60,6 +156,8 @@ fn Reader.start(edit self, index: Size, from: Int) {
 
 // Takes in the next message, at the time that it arrives.
 fn Reader.receive(edit self) {
+  proved require @fates.size < @messages.size and @is_no_later_than(@messages[@fates.size].at)
+
   index = @fates.size
   (track, now) = (@messages[index].track, @messages[index].at)
   if track == :notice and @is_queue_full() {
@@ -84,6 +182,8 @@ fn Reader.is_queue_full(self) -> Bool {
 }
 
 fn Reader.clear_queue(edit self, by: Size) {
+  proved require by < @fates.size and @rules.manner(@messages[by].track) == :clears
+
   for index in 0..by {
     if @fates[index] is none and not @rules.protects(@messages[index].track) {
       @fates[index] = :dropped(@messages[by].at, :cleared(by))
@@ -93,11 +193,15 @@ fn Reader.clear_queue(edit self, by: Size) {
 
 // Cuts off whatever is being spoken, unless it's protected, and starts the newcomer in its place.
 fn Reader.interrupt(edit self, by: Size) {
+  proved require by == @fates.size - 1 and @fates[by] is none
+  proved require @rules.manner(@messages[by].track).interrupts
+    and @is_no_later_than(@messages[by].at)
+
   now = @messages[by].at
   current = @latest else return
   some(:heard(from, to)) = @fates[current] else return
   if to <= now or @rules.protects(@messages[current].track) { return }
   @fates[current] = :cut(from, now, (now - from) / @speed.word_time(), by)
-  @free_at = now
+  (@latest, @free_at) = (none, now)
   @start(by, now)
 }

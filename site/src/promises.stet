@@ -1,0 +1,52 @@
+// What the reader's claims mean. Nothing here is built, and the reader's code doesn't call it.
+import ./message { Fate, Message }
+import ./rules { Rules, Speed }
+
+pub spec fn is_in_time_order(messages: [Message]) -> Bool {
+  every later in 0..messages.size {
+    every earlier in 0..later { messages[earlier].at <= messages[later].at }
+  }
+}
+
+// Whether a fate is a true account of the message at this position.
+pub spec fn is_accounted_for(
+  messages: [Message],
+  rules: Rules,
+  speed: Speed,
+  index: Size,
+  fate: Fate,
+) -> Bool {
+  message = messages.get(index) else return false
+  pace = speed.word_time()
+  fate.start() >= message.at and match fate {
+    :heard(from, to) => to == from + message.words.size * pace
+    :cut(from, to, word, by) => 0 <= word < message.words.size
+      and from + word * pace <= to < from + (word + 1) * pace
+      and could_displace(messages, rules, index, by, to)
+    :dropped(at, :cleared(by)) =>
+      could_displace(messages, rules, index, by, at) and rules.manner(messages[by].track) == :clears
+    :dropped(at, :out_of_date) =>
+      rules.skips_stale and message.stale_at is some(stale_at) and stale_at <= at
+    :dropped(at, :queue_full) =>
+      rules.queue_limit is not none and message.track == :notice and at == message.at
+  }
+}
+
+// The message that gets the blame came later, at that very time, and was allowed to interrupt.
+spec fn could_displace(
+  messages: [Message],
+  rules: Rules,
+  index: Size,
+  by: Size,
+  time: Int,
+) -> Bool {
+  index < by < messages.size
+    and messages[by].at == time
+    and rules.manner(messages[by].track).interrupts
+    and not rules.protects(messages[index].track)
+}
+
+// If both were spoken, the first was over before the second began.
+pub spec fn comes_before(first: Fate, second: Fate) -> Bool {
+  not first.was_spoken() or not second.was_spoken() or first.end() <= second.start()
+}

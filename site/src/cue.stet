@@ -1,0 +1,71 @@
+// The things that a designer places: the form's fields, and the cues on the timeline. The page
+// calls a cue an "event".
+import json { Json }
+import ./message { Track }
+
+pub const latest_start = 120_000
+pub const shortest_stay = 100
+
+pub type Start = Int where 0 <= it <= latest_start
+pub type Stay = Int where shortest_stay <= it <= latest_start
+
+// It can't be blank, or a required message with nothing to say would always pass.
+pub type Wording = Text where not it.is_blank() and it.size <= 400
+pub type Keys = Text where 1 <= it.size <= 60
+
+// `role` is what the reader says after a field's label.
+pub table Control | label: Str | role: Str {
+  text            | "Text box" | "edit text"
+  button          | "Button"   | "button"
+  link            | "Link"     | "link"
+}
+
+pub Control is Json
+
+pub data Field is Json { key id: Int, label: Wording, control: Control = :text }
+
+pub table Pace | label: Str                | key_time: Int {
+  slow         | "Slow, 2 keys a second"   | 500
+  steady       | "Steady, 4 keys a second" | 250
+  quick        | "Quick, 10 keys a second" | 100
+}
+
+pub Pace is Json
+
+// The keys go to whichever field has the focus when each is pressed.
+pub data Typing is Json { keys: Keys, pace: Pace = :steady }
+
+pub fn Typing.duration(self) -> Int { @keys.char_count() * @pace.key_time }
+
+// Text that appears on the page, and that the reader announces.
+pub data Update is Json {
+  text: Wording,
+  is_urgent: Bool = false,
+  // The id of the field that it's shown beside, or none for the top of the form.
+  field: Int? = none,
+  // How long it's on the page, or none if it's never taken away.
+  stay: Stay? = none,
+}
+
+pub type Detail = focus(field: Int) | typing(Typing) | update(Update)
+
+pub Detail is Json
+
+pub data Cue is Json { key id: Int, at: Start, detail: Detail, is_required: Bool = false }
+
+pub fn Cue.track(self) -> Track {
+  match @detail {
+    :focus(_) => :focus
+    :typing(_) => :typing
+    :update(update) => if update.is_urgent { :alert } else { :notice }
+  }
+}
+
+// The id of the field that the cue depends on.
+pub fn Cue.field(self) -> Int? {
+  match @detail {
+    :focus(field) => field
+    :typing(_) => none
+    :update(update) => update.field
+  }
+}

@@ -1,0 +1,18 @@
+import ./examples { Example }
+
+test "keys go to the field that has the focus as each is pressed" {
+  var scenario = Example.typing.scenario()
+  scenario.put_cue(Cue { id: 3, at: 2550, detail: :focus(2) })
+  expect typed_text(scenario, 1, 2049) == "5"
+  expect typed_text(scenario, 1, 9000) == "533"
+  expect typed_text(scenario, 2, 6050) == "8012Ok"
+}
+
+fn banners(time: Int) -> List<Text> {
+  updates_at(Example.timeout.scenario(), none, time).map(update => update.text)
+}
+
+expect banners(4499) == []
+expect banners(4500) == ["Draft saved"]
+expect banners(6499) == ["Draft saved", "Your session ends in five minutes"]
+expect banners(6500) == ["Your session ends in five minutes"]

@@ -1,0 +1,41 @@
+import ./cue { Keys, Update }
+import ./examples { Example }
+
+test "each cue says its words, and goes stale when the page moves on" {
+  messages = messages_of(Example.timeout.scenario())
+  expect messages.map(message => (message.at, message.text(), message.stale_at else -1)) == [
+    (0, "Postcode, edit text", 12_000),
+    (1500, "N", 12_000),
+    (2000, "1", 12_000),
+    (2500, "9", 12_000),
+    (3500, "There is a problem. Enter your full postcode", -1),
+    (4500, "Draft saved", 6500),
+    (6300, "Your session ends in five minutes", 11_300),
+    (6600, "Finding your address", 8600),
+    (8700, "No address found", 11_700),
+    (12_000, "Continue, button", -1),
+  ]
+  expect messages.filter(message => message.is_required).map(message => message.cue) == [3, 5]
+}
+
+fn echoes(keys: Keys, echo: Echo) -> List<Text> {
+  var scenario = Example.blank.scenario()
+  scenario.rules.echo = echo
+  _ = scenario.add_cue(0, :typing(Typing { keys }))
+  messages_of(scenario).map(message => message.text())
+}
+
+expect echoes("é b", :characters) == ["é", "space", "b"]
+expect echoes("ab  cd", :words) == ["", "", "ab", "", "", "cd"]
+expect echoes(" a ", :words) == ["", "", "a"]
+expect echoes("ab", :silent) == ["", ""]
+
+test "cues at one instant go by track, and then in the order that they were added" {
+  var scenario = Example.blank.scenario()
+  _ = scenario.add_cue(0, :update(Update { text: "alert", is_urgent: true }))
+  _ = scenario.add_cue(0, :update(Update { text: "one" }))
+  _ = scenario.add_cue(0, :update(Update { text: "another" }))
+  _ = scenario.add_cue(0, :focus(2))
+  expect messages_of(scenario).map(message => message.text())
+    == ["Continue, button", "one", "another", "alert"]
+}

@@ -40,6 +40,7 @@ fn unused_id(used: [Int]) -> Int {
 }
 
 // Returns the new cue's id, or none if the timeline is full.
+// allow(slow-guard): The lists are short.
 pub fn Scenario.add_cue(edit self, at: Start, detail: Detail) -> Int? {
   if @cues.size == max_cues { return none }
   id = unused_id(@cues.map(cue => cue.id))
@@ -48,19 +49,23 @@ pub fn Scenario.add_cue(edit self, at: Start, detail: Detail) -> Int? {
 }
 
 // Replaces the cue that has the same id.
+// allow(slow-guard): The lists are short.
 pub fn Scenario.put_cue(edit self, changed: Cue) {
   index = @cues.find_where(cue => cue.id == changed.id) else return
   @cues[index] = changed
 }
 
+// allow(slow-guard): The lists are short.
 pub fn Scenario.remove_cue(edit self, id: Int) { @cues.retain(cue => cue.id != id) }
 
+// allow(slow-guard): The lists are short.
 pub fn Scenario.add_field(edit self) {
   if @fields.size == max_fields { return }
   id = unused_id(@fields.map(field => field.id))
   @fields.push(Field { id, label: "Field {id}" })
 }
 
+// allow(slow-guard): The lists are short.
 pub fn Scenario.put_field(edit self, changed: Field) {
   index = @fields.find_where(field => field.id == changed.id) else return
   @fields[index] = changed

@@ -1,0 +1,31 @@
+fn described(fate: Fate) -> Text {
+  messages = [
+    Message { track: :notice, at: 1000, words: ["Draft", "not", "saved"], stale_at: 2000 },
+    Message { track: :focus, at: 2150, words: ["Name"] },
+  ]
+  outcome = outcome_of(messages, 0, fate)
+  "{outcome.headline}: {outcome.reason}"
+}
+
+expect described(:heard(1000, 1300)) == "Heard: in full, at once"
+expect described(:heard(1900, 2200)) == "Heard late: in full, after waiting 0.9 s"
+
+expect described(:heard(2000, 2300))
+  == "Heard stale: in full, after waiting 1 s; it had already left the page"
+
+expect described(:cut(1900, 2150, 2, 1))
+  == "Cut off at “saved”: word 3 of 3, by the focus move at 2.15 s"
+
+expect described(:cut(2000, 2150, 1, 1))
+  == "Cut off at “not”: word 2 of 3, by the focus move at 2.15 s; it had already left the page"
+
+expect described(:dropped(2150, :cleared(1)))
+  == "Dropped: cleared from the queue by the focus move at 2.15 s"
+
+expect described(:dropped(2000, :out_of_date))
+  == "Dropped: skipped, since it was stale when its turn came"
+
+expect described(:dropped(1000, :queue_full)) == "Dropped: turned away, since the queue was full"
+
+expect tally([Message { track: :typing, at: 0, words: [] }], [:dropped(0, :out_of_date)])
+  == Tally {}

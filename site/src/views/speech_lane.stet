@@ -1,0 +1,58 @@
+// One run of the reader, drawn against the timeline.
+import ../layout { percent }
+import ../message { Fate, Message }
+import ../outcome
+import ../rehearsal { Run }
+import ../state/work
+
+pub view SpeechLane(run: Run) {
+  live tally = outcome.tally(work.results.messages, run.fates)
+  live losses = layout.losses(work.results.messages, run.fates)
+
+  <div class="lane speed-{run.speed.name}">
+    <div class="lane-head">
+      <div class="speed">
+        <strong>"{run.speed.words_a_minute} wpm"</strong>
+        <small>"{@tally.lost} lost, {@tally.stale} stale"</small>
+      </div>
+    </div>
+    // The report says all of this in words.
+    <div class="lane-body speech" aria-hidden="true">
+      for index, message in work.results.messages key index {
+        if not message.words.is_empty() { <Utterance message={message} fate={run.fates[index]}/> }
+      }
+      for index, loss in @losses {
+        room = (@losses.get(index + 1)?.at else work.span) - loss.at
+        <span
+          class="loss"
+          style.left="{percent(loss.at, work.span)}%"
+          style.max-width="{percent(room, work.span)}%"
+        >
+          {loss.label()}
+        </span>
+      }
+    </div>
+  </div>
+}
+
+view Utterance(message: Message, fate: Fate) {
+  if fate.start() > message.at {
+    <span
+      class="wait track-{message.track.name}"
+      class.in-vain={not fate.was_spoken()}
+      style.left="{percent(message.at, work.span)}%"
+      style.width="{percent(fate.start() - message.at, work.span)}%"
+    ></span>
+  }
+  if fate.was_spoken() {
+    <span
+      class="utterance track-{message.track.name}"
+      class.cut={fate is :cut(_, _, _, _)}
+      class.stale={outcome.began_stale(message, fate)}
+      style.left="{percent(fate.start(), work.span)}%"
+      style.width="{percent(fate.end() - fate.start(), work.span)}%"
+    >
+      {message.text()}
+    </span>
+  }
+}

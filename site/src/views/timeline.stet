@@ -1,0 +1,44 @@
+// The tracks of cues, above a lane of speech for each speed.
+import ../layout { percent }
+import ../message { Track }
+import ../outcome { seconds }
+import ../state/work
+import ./speech_lane { SpeechLane }
+import ./track_lane { TrackLane }
+
+pub view Timeline() {
+  live tick_gap = layout.tick_gap(work.span)
+
+  <section class="timeline panel" aria-label="Timeline">
+    <div class="scroller">
+      <div class="lanes" style.--tick="{percent(@tick_gap, work.span)}%">
+        <Ruler gap={@tick_gap}/>
+        for track in Track.all { <TrackLane track={track} visible={work.span}/> }
+        <div class="lane divider"><h2 class="lane-head">"What’s heard"</h2><Legend/></div>
+        for run in work.results.runs { <SpeechLane run={run}/> }
+      </div>
+    </div>
+  </section>
+}
+
+view Ruler(gap: Int) {
+  <div class="lane divider">
+    <h2 class="lane-head">"What happens"</h2>
+    <div class="ruler" id="ruler">
+      for index in 0..work.span.ceil_div(gap) {
+        <span aria-hidden="true" style.left="{percent(index * gap, work.span)}%">
+          {seconds(index * gap)}
+        </span>
+      }
+    </div>
+  </div>
+}
+
+view Legend() {
+  <ul class="legend" aria-hidden="true">
+    <li class="key-spoken">"spoken"</li>
+    <li class="key-waiting">"waiting"</li>
+    <li class="key-stale">"stale"</li>
+    <li class="key-lost">"cut off or dropped"</li>
+  </ul>
+}

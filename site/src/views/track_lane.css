@@ -1,0 +1,21 @@
+.track-name { display: flex; align-items: center; gap: 0.45rem; font-size: 0.8rem; line-height: 1.15 }
+.track-name :global(svg) { flex: none; color: var(--track) }
+
+.cues { min-height: calc(var(--rows) * 1.8rem + 0.4rem) }
+
+.clip {
+  position: absolute;
+  top: calc(var(--row) * 1.8rem + 0.3rem);
+  display: flex;
+  align-items: center;
+  gap: 0.35rem;
+  height: 1.6rem;
+  padding-inline: 0.35rem;
+  overflow: clip;
+  border: 1px solid color-mix(in srgb, var(--track) 40%, var(--panel));
+  border-left: 3px solid var(--track);
+  border-radius: 2px 6px 6px 2px;
+  background: color-mix(in srgb, var(--track) 13%, var(--panel));
+}
+
+.words { overflow: hidden; text-overflow: ellipsis; white-space: nowrap }

@@ -47,6 +47,8 @@ body { background: var(--paper) }
 
 .workspace { display: grid; grid-template-columns: minmax(0, 1fr); gap: 0.75rem }
 
+.stage { display: grid; grid-template-columns: minmax(0, 2fr) minmax(0, 3fr); grid-auto-rows: 21.5rem; gap: 0.75rem }
+
 .panel {
   min-width: 0;
   border: 1px solid var(--border);
@@ -96,6 +98,7 @@ body { background: var(--paper) }
 
 @media (width < 44rem) {
   :root { --lane-head: 7.5rem }
+  .stage { grid-template-columns: minmax(0, 1fr) }
   .app { padding-inline: 0.6rem }
   .lane-head { padding-left: 0.5rem }
 }

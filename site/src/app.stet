@@ -1,4 +1,7 @@
 import icons { Icon }
+import widgets/tooltips
+import ./views/form_preview { FormPreview }
+import ./views/speech_panel { SpeechPanel }
 import ./views/timeline { Timeline }
 
 view Page() {
@@ -9,7 +12,9 @@ view Page() {
       <p>"See which messages a screen reader delays, cuts off or never says."</p>
     </header>
     <main class="workspace">
+      <div class="stage"><FormPreview/><SpeechPanel/></div>
       <Timeline/>
     </main>
+    <tooltips.Tooltips/>
   </div>
 }

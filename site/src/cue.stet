@@ -41,10 +41,14 @@ pub fn Typing.duration(self) -> Int { @keys.char_count() * @pace.key_time }
 pub data Update is Json {
   text: Wording,
   is_urgent: Bool = false,
-  // The id of the field that it's shown beside, or none for the top of the form.
+  // The id of the field that it's shown beside, or none for the foot of the form.
   field: Int? = none,
   // How long it's on the page, or none if it's never taken away.
   stay: Stay? = none,
+}
+
+pub fn Update.track(self) -> Track {
+  if @is_urgent { :alert } else { :notice }
 }
 
 pub type Detail = focus(field: Int) | typing(Typing) | update(Update)
@@ -57,7 +61,7 @@ pub fn Cue.track(self) -> Track {
   match @detail {
     :focus(_) => :focus
     :typing(_) => :typing
-    :update(update) => if update.is_urgent { :alert } else { :notice }
+    :update(update) => update.track()
   }
 }
 

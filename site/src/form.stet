@@ -56,7 +56,7 @@ pub fn end_of(scenario: Scenario, cue: Cue) -> Int? {
   }
 }
 
-// The updates that show beside a field, or at the top of the form if `field` is none.
+// The updates that show beside a field, or at the foot of the form if `field` is none.
 pub fn updates_at(scenario: Scenario, field: Int?, time: Int) -> List<Update> {
   var updates = List<Update>()
   for cue in scenario.cues.sorted_by(it => it.at) {

@@ -60,6 +60,10 @@ pub fn Rehearsal.failures(self) -> List<Size> {
   failures
 }
 
+pub fn Rehearsal.runs_that_lose(self, index: Size) -> List<Run> {
+  @runs.filter(run => run.fates[index] is not :heard(_, _))
+}
+
 pub type Verdict =
   | nothing_required
   | passed(required: Size)

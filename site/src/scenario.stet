@@ -71,7 +71,7 @@ pub fn Scenario.put_field(edit self, changed: Field) {
   @fields[index] = changed
 }
 
-// The field's focus moves go with it, and its updates move to the top of the form. The last field
+// The field's focus moves go with it, and its updates move to the foot of the form. The last field
 // can't be removed.
 pub fn Scenario.remove_field(edit self, id: Int) {
   if @fields.size == 1 { return }

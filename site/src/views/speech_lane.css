@@ -1,7 +1,10 @@
-.speed { display: grid; font-size: 0.8rem; line-height: 1.3 }
+.followed, .followed .lane-head { background: color-mix(in srgb, #ffdd57 14%, var(--panel)) }
+
+.speed :global(svg) { grid-area: 1 / 2 / 3; margin-right: 0.4rem }
+.speed { display: grid; flex: 1; grid-template-columns: 1fr auto; align-items: center; gap: 0; text-align: left; font-size: 0.8rem; line-height: 1.3 }
 .speed small { color: var(--muted-foreground); font-size: 0.7rem }
 
-.speech { height: 3rem }
+.speech { height: 3rem; cursor: ew-resize }
 .speech span { position: absolute; overflow: hidden; text-overflow: ellipsis; white-space: nowrap }
 
 .utterance {

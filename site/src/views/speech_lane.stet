@@ -1,23 +1,41 @@
 // One run of the reader, drawn against the timeline.
+import icons { Icon }
 import ../layout { percent }
 import ../message { Fate, Message }
 import ../outcome
 import ../rehearsal { Run }
+import ../state/playback
 import ../state/work
 
 pub view SpeechLane(run: Run) {
   live tally = outcome.tally(work.results.messages, run.fates)
   live losses = layout.losses(work.results.messages, run.fates)
+  live is_followed = playback.followed.speed == run.speed
+  var is_scrubbing = false
 
-  <div class="lane speed-{run.speed.name}">
+  fn scrub(pointer: PointerEvent) {
+    playback.follow(run.speed)
+    playback.seek(layout.time_across(pointer.x, pointer.width, work.span))
+  }
+
+  <div class="lane speed-{run.speed.name}" class.followed={@is_followed}>
     <div class="lane-head">
-      <div class="speed">
+      <button class="plain speed" aria-pressed={@is_followed} on.click={playback.follow(run.speed)}>
         <strong>"{run.speed.words_a_minute} wpm"</strong>
         <small>"{@tally.lost} lost, {@tally.stale} stale"</small>
-      </div>
+        if @is_followed { <Icon name={icons.ear}/> }
+      </button>
     </div>
     // The report says all of this in words.
-    <div class="lane-body speech" aria-hidden="true">
+    <div
+      class="lane-body speech"
+      aria-hidden="true"
+      on.click={scrub(event)}
+      on.pointerdown={@is_scrubbing = event.button == 0 and not event.touch}
+      on.pointermove={if @is_scrubbing { scrub(event) }}
+      on.pointerup={@is_scrubbing = false}
+      on.pointercancel={@is_scrubbing = false}
+    >
       for index, message in work.results.messages key index {
         if not message.words.is_empty() { <Utterance message={message} fate={run.fates[index]}/> }
       }

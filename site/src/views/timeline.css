@@ -25,3 +25,27 @@
 .legend .key-waiting::before { height: 0; border-top: 2px dotted }
 .legend .key-stale::before { background: repeating-linear-gradient(135deg, var(--stale) 0 2px, transparent 0 4px) }
 .legend .key-lost::before { width: 3px; background: var(--lost) }
+
+.controls { padding: 0.5rem 0.85rem }
+
+/* The slider lies unseen over the ruler, and the playhead stands in for its thumb. */
+.scrubber { position: absolute; inset: 0; width: 100%; height: 100%; margin: 0; padding: 0; appearance: none; opacity: 0; cursor: ew-resize }
+.scrubber::-webkit-slider-thumb { width: 1px; height: 1.75rem; border: 0; appearance: none }
+.scrubber::-moz-range-thumb { width: 1px; border: 0 }
+
+.playhead-range { position: absolute; inset: 0 0 0 var(--lane-head); z-index: 2; overflow: clip; pointer-events: none }
+.playhead { position: absolute; inset-block: 0; width: 0; outline: 1px solid var(--foreground) }
+
+.playhead::before {
+  content: "";
+  position: absolute;
+  top: 2px;
+  left: -7px;
+  width: 14px;
+  height: 18px;
+  border: 2px solid var(--foreground);
+  border-radius: 3px 3px 8px 8px;
+  background: #ffdd57;
+}
+
+.lanes:has(.scrubber:focus-visible) .playhead::before { outline: 3px solid var(--primary-text); outline-offset: 1px }

@@ -2,20 +2,26 @@
 import ../layout { percent }
 import ../message { Track }
 import ../outcome { seconds }
+import ../state/playback
 import ../state/work
 import ./speech_lane { SpeechLane }
 import ./track_lane { TrackLane }
+import ./transport { Transport }
 
 pub view Timeline() {
   live tick_gap = layout.tick_gap(work.span)
 
   <section class="timeline panel" aria-label="Timeline">
+    <div class="row controls"><Transport/></div>
     <div class="scroller">
       <div class="lanes" style.--tick="{percent(@tick_gap, work.span)}%">
         <Ruler gap={@tick_gap}/>
         for track in Track.all { <TrackLane track={track} visible={work.span}/> }
         <div class="lane divider"><h2 class="lane-head">"What’s heard"</h2><Legend/></div>
         for run in work.results.runs { <SpeechLane run={run}/> }
+        <div class="playhead-range">
+          <div class="playhead" style.left="{percent(playback.time, work.span)}%"></div>
+        </div>
       </div>
     </div>
   </section>
@@ -30,6 +36,17 @@ view Ruler(gap: Int) {
           {seconds(index * gap)}
         </span>
       }
+      <input
+        class="scrubber"
+        type="range"
+        aria-label="Playhead"
+        aria-valuetext={seconds(playback.time)}
+        min="0"
+        max={work.span}
+        step="50"
+        value={playback.time}
+        on.input={playback.seek(value)}
+      />
     </div>
   </div>
 }

@@ -1,0 +1,44 @@
+// A picture of the form at the playhead. Its controls aren't real, so that they take no focus.
+import ../cue { Field }
+import ../form
+import ../state/playback
+import ../state/work
+import ./symbols { TrackIcon }
+
+pub view FormPreview() {
+  live focused = form.focus_at(form.focus_moves(work.scenario), playback.time)
+
+  <section class="panel preview" aria-label="On the screen">
+    <h2>"On the screen"</h2>
+    <div class="sheet" tabindex="0" role="group" aria-label="The form">
+      <h3>{work.scenario.title}</h3>
+      for field in work.scenario.fields {
+        <MockField field={field} has_focus={@focused == field.id}/>
+      }
+      <div class="banners"><Updates field={none}/></div>
+    </div>
+  </section>
+}
+
+view MockField(field: Field, has_focus: Bool) {
+  <div class="mock-field">
+    if field.control == :text { <strong>{field.label}</strong> }
+    <span class="mock-{field.control.name}" class.has-focus={has_focus}>
+      if field.control == :text {
+        {form.typed_text(work.scenario, field.id, playback.time)}
+      } else {
+        {field.label}
+      }
+    </span>
+    if has_focus { <span class="sr-only">"has the focus"</span> }
+    <Updates field={field.id}/>
+  </div>
+}
+
+view Updates(field: Int?) {
+  for index, update in form.updates_at(work.scenario, field, playback.time) key index {
+    <p class="update track-{update.track().name}">
+      <TrackIcon track={update.track()}/>{update.text}
+    </p>
+  }
+}

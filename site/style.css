@@ -15,7 +15,7 @@
   --stale: light-dark(#7636b8, #cfa6ff);
 }
 
-body { background: var(--paper) }
+html, body { background: var(--paper) }
 
 .track-focus { --track: light-dark(#2459c4, #8fb5ff) }
 .track-typing { --track: light-dark(#5b6270, #b4bbc9) }

@@ -1,8 +1,10 @@
 import icons { Icon }
 import widgets/tooltips
 import ./views/form_preview { FormPreview }
+import ./views/report { Report }
 import ./views/speech_panel { SpeechPanel }
 import ./views/timeline { Timeline }
+import ./views/verdict { Verdict }
 
 view Page() {
   <div class="app">
@@ -12,8 +14,10 @@ view Page() {
       <p>"See which messages a screen reader delays, cuts off or never says."</p>
     </header>
     <main class="workspace">
-      <div class="stage"><FormPreview/><SpeechPanel/></div>
+      <Verdict/>
+      <div class="stage" id="stage"><FormPreview/><SpeechPanel/></div>
       <Timeline/>
+      <Report/>
     </main>
     <tooltips.Tooltips/>
   </div>

@@ -1,0 +1,35 @@
+import test_tabs { css, open_tab }
+
+with test_tabs
+
+test "the verdict names the message, the speed, the word and the cause" {
+  tab = open_tab("/")
+  expect tab.is_visible("Failing: 1 of 2 required messages")
+  expect tab.texts(css(".verdict q")) == ["There is a problem. Enter your full postcode"]
+  expect tab.has_text(
+    css(".verdict"),
+    "at 150 wpm. Cut off at “postcode”: word 8 of 8, by the urgent alert at 6.3 s.",
+  )
+  tab.click("Back to the start")
+  tab.click("Show me")
+  expect tab.texts(css(".saying")) == ["full"]
+}
+
+test "the report gives each message an ending at each speed" {
+  tab = open_tab("/")
+  expect tab.count(css(".ending")) == 30
+  expect tab.texts(css(".report .badge")) == ["Fails", "Passes"]
+  tab.click("Only lost or stale")
+  expect tab.texts(css(".sent")) == ["3.5 s", "4.5 s", "6.6 s"]
+  expect tab.texts(css(".at-slow .outcome")) == ["Cut off at “postcode”", "Dropped", "Heard stale"]
+  expect tab.texts(css(".at-usual .outcome")) == ["Heard", "Cut off at “saved”", "Heard late"]
+  expect tab.texts(css(".at-fast small"))
+    == ["in full, at once", "in full, after waiting 0.2 s", "in full, after waiting 0.6 s"]
+}
+
+test "pressing an ending goes to that moment of that run" {
+  tab = open_tab("/")
+  tab.click(css(".at-usual .is-cut"))
+  expect tab.is_visible("In the ear, at 200 words a minute")
+  expect tab.texts(css(".saying")) == ["saved"]
+}

@@ -1,0 +1,55 @@
+// Whether the required messages pass, and why the first that fails does.
+import icons { Icon }
+import ../outcome
+import ../state/playback
+import ../state/work
+
+pub view Verdict() {
+  live verdict = work.results.verdict()
+
+  <section
+    class="panel verdict"
+    class.failed={@verdict is :failed(_, _)}
+    class.passed={@verdict is :passed(_)}
+    aria-label="Verdict"
+  >
+    <div class="summary" role="status">
+      match @verdict {
+        :nothing_required => {
+          <Icon name={icons.info}/>
+          <strong>"No message is required yet"</strong>
+          <p>
+            "Add events with the + beside each track, and mark those that nobody can afford to miss."
+          </p>
+        }
+        :passed(required) => {
+          <Icon name={icons.circle_check}/>
+          <strong>
+            "Passing: {required} of {required.with_noun("required message", "required messages")}"
+          </strong>
+          <p>"Every required word is spoken at every chosen speed."</p>
+        }
+        :failed(failures, required) => {
+          <Icon name={icons.circle_x}/>
+          <strong>
+            "Failing: {failures} of {required.with_noun("required message", "required messages")}"
+          </strong>
+          if work.results.failures().first() is some(index) { <Failure index={index}/> }
+        }
+      }
+    </div>
+    if @verdict is :failed(_, _) {
+      <button on.click={playback.show_first_failure()}>"Show me"</button>
+    }
+  </section>
+}
+
+view Failure(index: Size) {
+  run = work.results.runs_that_lose(index).first() else return
+  ending = outcome.outcome_of(work.results.messages, index, run.fates[index])
+
+  <p>
+    <q>{work.results.messages[index].text()}</q>
+    " at {run.speed.words_a_minute} wpm. {ending.headline}: {ending.reason}."
+  </p>
+}

@@ -65,6 +65,13 @@ html, body { background: var(--paper) }
   text-transform: uppercase;
 }
 
+.toolbar { --gap: 0.25rem; margin-left: auto }
+
+.sidebar { padding: 0.4rem 0.85rem 0.85rem }
+.settings { display: grid; grid-template-columns: minmax(0, 1fr); gap: 0.8rem; padding-top: 0.85rem }
+.pair { display: grid; grid-template-columns: repeat(2, minmax(0, 1fr)); align-items: start; gap: 0.5rem }
+.hint { margin: 0; color: var(--muted-foreground); font-size: 0.8rem }
+
 .required-tag {
   flex: none;
   padding: 0 0.35rem;
@@ -94,6 +101,12 @@ html, body { background: var(--paper) }
   background: linear-gradient(to left, color-mix(in srgb, var(--border) 55%, transparent) 1px, transparent 0) 0 0 / var(--tick) 100%;
   font-size: 0.75rem;
   user-select: none;
+}
+
+@media (width >= 68rem) {
+  .workspace { grid-template-columns: minmax(0, 1fr) 20.5rem }
+  .verdict, .report { grid-column: 1 / -1 }
+  .sidebar { grid-area: 2 / 2 / 4; contain: size; overflow: auto }
 }
 
 @media (width < 44rem) {

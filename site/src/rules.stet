@@ -63,3 +63,24 @@ pub fn Rules.manner(self, track: Track) -> Manner {
 
 // Whether a track's messages are safe from being cut off or cleared.
 pub fn Rules.protects(self, track: Track) -> Bool { @protects_alerts and track == :alert }
+
+// These are temperaments to test against, and not copies of any real product.
+pub table Preset | label: Str {
+  typical        | "Typical"
+  impatient      | "Impatient"
+  patient        | "Patient"
+}
+
+pub fn Preset.rules(self) -> Rules {
+  match self {
+    :typical => Rules {}
+    :impatient => Rules { focus: :clears, typing: :clears, skips_stale: true, queue_limit: 1 }
+    :patient => Rules {
+      focus: :goes_next,
+      typing: :waits,
+      alert: :goes_next,
+      echo: :words,
+      protects_alerts: true,
+    }
+  }
+}

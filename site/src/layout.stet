@@ -18,6 +18,8 @@ pub fn percent(time: Int, span: Int) -> F64 { F64(time) * 100.0 / F64(span) }
 // The pointer places things to the nearest multiple of this.
 const grid = 50
 
+pub fn on_grid(time: Int) -> Int { time / grid * grid }
+
 // The time that a distance stands for, in a lane of this width. It's negative to the left.
 pub fn time_across(pixels: F64, width: F64, span: Int) -> Int {
   (pixels / width * F64(span) / F64(grid)).round().to_int_clamped(-span, span) * grid

@@ -1,6 +1,7 @@
 // The whole of a designer's work, which is what's saved and what Undo brings back.
 import json { Json }
-import ./cue { Cue, Detail, Field, Start, Wording }
+import ./cue { Cue, Detail, Field, Start, Typing, Update, Wording }
+import ./message { Track }
 import ./rules { Rules, Speed }
 
 // These keep the timeline readable, and every run quick enough to repeat during a drag.
@@ -37,6 +38,16 @@ fn unused_id(used: [Int]) -> Int {
   var id = 1
   while used.has(id) { id += 1 }
   id
+}
+
+// What a cue starts as when it's added to a track.
+pub fn Scenario.new_detail(self, track: Track) -> Detail {
+  match track {
+    :focus => :focus(@fields[0].id)
+    :typing => :typing(Typing { keys: "Ada" })
+    :notice => :update(Update { text: "Your answers have been saved" })
+    :alert => :update(Update { text: "There is a problem", is_urgent: true })
+  }
 }
 
 // Returns the new cue's id, or none if the timeline is full.

@@ -10,6 +10,8 @@
   align-items: center;
   gap: 0.35rem;
   height: 1.6rem;
+  min-height: 0;
+  justify-content: start;
   padding-inline: 0.35rem;
   overflow: clip;
   border: 1px solid color-mix(in srgb, var(--track) 40%, var(--panel));
@@ -19,3 +21,7 @@
 }
 
 .words { overflow: hidden; text-overflow: ellipsis; white-space: nowrap }
+
+.clip:hover { border-color: var(--track) }
+.clip[aria-pressed="true"] { outline: 2px solid var(--track); background: color-mix(in srgb, var(--track) 24%, var(--panel)) }
+.clip:focus-visible { outline: 2px solid var(--foreground); outline-offset: 1px }

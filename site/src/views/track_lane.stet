@@ -1,6 +1,10 @@
 // One track of the timeline, with a clip for each of its cues.
+import icons { Icon }
 import ../layout { Clip, percent }
 import ../message { Track }
+import ../outcome { seconds }
+import ../state/playback
+import ../state/selection
 import ../state/work
 import ./symbols { TrackIcon }
 
@@ -12,8 +16,25 @@ pub view TrackLane(track: Track, visible: Int) {
   <div class="lane track-{track.name}" role="group" aria-label={track.title}>
     <div class="lane-head">
       <span class="track-name"><TrackIcon track={track}/>{track.title}</span>
+      <button
+        class="ghost icon small"
+        aria-label="Add {track.noun}"
+        data-tip="Add at the playhead"
+        on.click={selection.add(track, layout.on_grid(playback.time))}
+      >
+        <Icon name={icons.plus}/>
+      </button>
     </div>
-    <div class="lane-body cues" style.--rows="{@rows}">
+    <div
+      class="lane-body cues"
+      style.--rows="{@rows}"
+      tabindex="-1"
+      on.dblclick={
+        if event.target_is_self {
+          selection.add(track, layout.time_across(event.x, event.width, work.span))
+        }
+      }
+    >
       for clip in @clips key clip.cue.id { <CueClip clip={clip}/> }
     </div>
   </div>
@@ -21,14 +42,19 @@ pub view TrackLane(track: Track, visible: Int) {
 
 view CueClip(clip: Clip) {
   live label = layout.label_of(work.scenario, clip.cue)
+  live suffix = if clip.cue.is_required { ", required" } else { "" }
 
-  <div
-    class="clip"
+  <button
+    class="plain clip"
+    id="cue-{clip.cue.id}"
+    aria-label="{@label}, at {seconds(clip.cue.at)}{@suffix}"
+    aria-pressed={selection.selected?.id == clip.cue.id}
+    on.click={selection.select(clip.cue.id)}
     style.left="{percent(clip.cue.at, work.span)}%"
     style.width="{percent(clip.end - clip.cue.at, work.span)}%"
     style.--row="{clip.row}"
   >
     if clip.cue.is_required { <span class="required-tag">"Required"</span> }
     <span class="words">{@label}</span>
-  </div>
+  </button>
 }

@@ -1,0 +1,148 @@
+// The settings of the selected cue.
+import icons { Icon }
+import ../cue { Cue, Detail, Keys, Pace, Start, Stay, Typing, Update, shortest_stay }
+import ../outcome
+import ../state/selection
+import ../state/work
+import ./entry_fields { EntryField, SecondsField, WordingField }
+import ./symbols { StatusLabel, TrackIcon }
+
+const usual_stay = 3000
+
+fn put(changed: Cue, burst: Str? = none) { work.change(it => it.put_cue(changed), burst: burst) }
+
+fn put_detail(cue: Cue, detail: Detail, burst: Str? = none) {
+  put(Cue { ..cue, detail }, burst: burst)
+}
+
+pub view CueEditor(cue: Cue) {
+  <div class="row heading track-{cue.track().name}">
+    <TrackIcon track={cue.track()}/>
+    <h2>{cue.track().noun}</h2>
+    <button class="ghost small end" on.click={selection.remove()}>
+      <Icon name={icons.trash}/>"Delete"
+    </button>
+  </div>
+  match cue.detail {
+    :focus(field) => <FocusFields cue={cue} field={field}/>
+    :typing(typing) => <TypingFields cue={cue} typing={typing}/>
+    :update(update) => <UpdateFields cue={cue} update={update}/>
+  }
+  <SecondsField
+    label="Happens at, in seconds"
+    time={cue.at}
+    least={0}
+    on.enter={put(Cue { ..cue, at: Start(value) }, burst: "time")}
+  />
+  if cue.detail is :update(update) { <StayFields cue={cue} update={update}/> }
+  if cue.track() != :typing {
+    <label>
+      <input
+        type="checkbox"
+        checked={cue.is_required}
+        on.change={put(Cue { ..cue, is_required: checked })}
+      />
+      "Required: it must be heard in full"
+    </label>
+    <Endings id={cue.id}/>
+  }
+}
+
+view FocusFields(cue: Cue, field: Int) {
+  <label>
+    "Moves to"
+    <select id="cue-subject" value={field} on.change={put_detail(cue, :focus(value))}>
+      for choice in work.scenario.fields { <option value="{choice.id}">{choice.label}</option> }
+    </select>
+  </label>
+}
+
+view TypingFields(cue: Cue, typing: Typing) {
+  <EntryField
+    id="cue-subject"
+    label="Keys"
+    text={typing.keys}
+    hint="This needs a key at least, and a few words at most."
+    accepts={typed => Keys.of(typed) is not none}
+    on.enter={put_detail(cue, :typing(Typing { ..typing, keys: Keys(value) }), burst: "keys")}
+  />
+  <p class="hint">"Each key goes to whichever text box has the focus."</p>
+  <label>
+    "Pace"
+    <select
+      value={typing.pace}
+      on.change={put_detail(cue, :typing(Typing { ..typing, pace: value }))}
+    >
+      for choice in Pace.all { <option value={choice.name}>{choice.label}</option> }
+    </select>
+  </label>
+}
+
+view UpdateFields(cue: Cue, update: Update) {
+  <WordingField
+    id="cue-subject"
+    label="Words"
+    text={update.text}
+    on.enter={put_detail(cue, :update(Update { ..update, text: value }), burst: "words")}
+  />
+  <div class="pair">
+    <label>
+      "Urgency"
+      <select
+        value={update.track()}
+        on.change={put_detail(cue, :update(Update { ..update, is_urgent: value == :alert }))}
+      >
+        <option value="notice">"Routine"</option>
+        <option value="alert">"Urgent"</option>
+      </select>
+    </label>
+    <label>
+      "Shown under"
+      <select
+        value={update.field}
+        on.change={put_detail(cue, :update(Update { ..update, field: value }))}
+      >
+        <option value="">"The form"</option>
+        for choice in work.scenario.fields { <option value="{choice.id}">{choice.label}</option> }
+      </select>
+    </label>
+  </div>
+}
+
+view StayFields(cue: Cue, update: Update) {
+  fn set_stay(stay: Stay?, burst: Str? = none) {
+    put_detail(cue, :update(Update { ..update, stay }), burst: burst)
+  }
+
+  <label>
+    <input
+      type="checkbox"
+      checked={update.stay is not none}
+      on.change={set_stay(if checked { usual_stay } else { none })}
+    />
+    "It leaves the page, and is then stale"
+  </label>
+  if update.stay is some(stay) {
+    <SecondsField
+      label="On the page for, in seconds"
+      time={stay}
+      least={shortest_stay}
+      on.enter={set_stay(Stay(value), burst: "stay")}
+    />
+  }
+}
+
+view Endings(id: Int) {
+  index = work.results.messages.find_where(message => message.cue == id) else return
+
+  <dl class="endings">
+    for run in work.results.runs {
+      ending = outcome.outcome_of(work.results.messages, index, run.fates[index])
+      <dt>"{run.speed.words_a_minute} wpm"</dt>
+      <dd>
+        <StatusLabel status={ending.status} text={ending.headline}/>
+        <p class="hint">{ending.reason}</p>
+      </dd>
+    }
+  </dl>
+}

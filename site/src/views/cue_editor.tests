@@ -1,0 +1,66 @@
+import test_tabs { css, open_tab }
+
+with test_tabs
+
+test "a shorter error passes, and retyping it is one step to undo" {
+  tab = open_tab("/")
+  tab.click(css("#cue-3"))
+  tab.type("Words", "Enter your")
+  tab.type("Words", "Enter your full postcode")
+  expect tab.is_visible("Passing: 2 of 2 required messages")
+  expect tab.texts(css(".endings .outcome")) == ["Heard", "Heard", "Heard"]
+  tab.click("Undo")
+  expect tab.value("Words") == "There is a problem. Enter your full postcode"
+}
+
+test "blank words and impossible times are refused, and don't reach the next cue" {
+  tab = open_tab("/")
+  tab.click(css("#cue-3"))
+  tab.type("Happens at, in seconds", "500")
+  expect tab.is_visible("Enter a number from 0 s to 120 s.")
+  tab.type("Words", "  ")
+  expect tab.value("Happens at, in seconds") == "3.5"
+  expect tab.attribute("Words", "aria-invalid") == "true"
+  tab.click(css("#cue-4"))
+  expect tab.value("Words") == "Draft saved" and tab.is_disabled("Undo")
+}
+
+test "a scenario can be built from nothing" {
+  tab = open_tab("/")
+  tab.click("Start from")
+  tab.click("An empty timeline")
+  tab.click("Add routine notice")
+  expect tab.is_focused("Words")
+  tab.type("Words", "Your name is missing")
+  tab.type("Urgency", "Urgent")
+  tab.type("Shown under", "Full name")
+  tab.click("Required: it must be heard in full")
+  expect tab.is_visible("Passing: 1 of 1 required message")
+  expect tab.texts(css(".mock-field .track-alert")) == ["Your name is missing"]
+
+  tab.type("Playhead", "900")
+  tab.click("Add focus move")
+  tab.type("Moves to", "Continue")
+  expect tab.texts(css(".loss")) == ["cut at “is”", "cut at “missing”"]
+  expect tab.texts(css(".saying")) == ["Continue,"]
+  tab.click("Delete")
+  expect tab.count(css(".loss")) == 0
+
+  tab.click("Add typing")
+  tab.type("Keys", "Jo")
+  tab.type("Pace", "Quick, 10 keys a second")
+  tab.type("Happens at, in seconds", "2")
+  expect tab.texts(css(".sent")) == ["0 s", "2 s", "2.1 s"]
+}
+
+test "a notice that stays longer on the page isn't stale" {
+  tab = open_tab("/")
+  tab.click(css("#cue-6"))
+  tab.type("On the page for, in seconds", "2.1")
+  expect tab.texts(css(".endings .outcome"))[0] == "Heard stale"
+  tab.type("On the page for, in seconds", "2.15")
+  expect tab.texts(css(".endings .outcome"))[0] == "Heard late"
+  tab.click("It leaves the page, and is then stale")
+  tab.type("Playhead", "15000")
+  expect tab.texts(css(".banners .update")) == ["Finding your address"]
+}

@@ -1,6 +1,9 @@
 import icons { Icon }
+import widgets/shortcuts { Command }
 import widgets/toasts
 import widgets/tooltips
+import ./state/drag
+import ./state/work
 import ./views/form_preview { FormPreview }
 import ./views/report { Report }
 import ./views/sidebar { Sidebar }
@@ -9,8 +12,26 @@ import ./views/timeline { Timeline }
 import ./views/toolbar { Toolbar }
 import ./views/verdict { Verdict }
 
+type Shortcut = undo | redo
+
+const commands: List<Command<Shortcut>> = [
+  Command { id: Shortcut.undo, label: "Undo", keys: "mod+z" },
+  Command { id: Shortcut.redo, label: "Redo", keys: "mod+shift+z" },
+]
+
+var listener = shortcuts.Listener()
+
+fn press(key: KeyEvent) {
+  if key.key == "Escape" { drag.cancel() }
+  shortcut = @listener.press(key, commands) else return
+  match shortcut {
+    :undo => work.undo_change()
+    :redo => work.redo_change()
+  }
+}
+
 view Page() {
-  <div class="app">
+  <div class="app" on.keydown={press(event)}>
     <header class="masthead">
       <span class="logo"><Icon name={icons.audio_lines}/></span>
       <h1>"What Gets Read Aloud"</h1>

@@ -73,3 +73,15 @@ pub fn Cue.field(self) -> Int? {
     :update(update) => update.field
   }
 }
+
+// The part of a cue that's moved: all of it, or just the time at which it leaves the page.
+pub type Grip = whole | end
+
+pub fn Cue.shifted(self, grip: Grip, by: Int) -> Cue {
+  if grip == :end and @detail is :update(update) and update.stay is some(stay) {
+    longer = Stay((stay + by).clamp(shortest_stay, latest_start))
+    return Cue { ..self, detail: :update(Update { ..update, stay: longer }) }
+  }
+
+  Cue { ..self, at: Start((@at + by).clamp(0, latest_start)) }
+}

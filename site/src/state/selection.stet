@@ -35,3 +35,8 @@ pub fn remove() {
   id = @selected?.id else return
   work.change(it => it.remove_cue(id))
 }
+
+pub fn nudge(by: Int) {
+  cue = @selected else return
+  work.change(it => it.put_cue(cue.shifted(:whole, by)))
+}

@@ -1,6 +1,7 @@
 // The scenario that's being edited, and what follows from it.
 import storage
 import extra/undo { History }
+import ../cue { Cue }
 import ../examples { Example }
 import ../layout
 import ../rehearsal { Rehearsal }
@@ -16,11 +17,25 @@ var open_burst: Burst? = none
 live saved =
   storage.slot("scenario", Example.timeout.scenario(), on.outside_change: forget_history())
 
-pub live scenario = @saved.value
-pub live results = Rehearsal(@scenario)
-pub live span = layout.span_of(@scenario, @results)
+pub live settled = @saved.value
+live settled_results = Rehearsal(@settled)
+
+// The cue that's being dragged, where it is for now. The whole page shows its effect.
+pub var trial: Cue? = none
+pub live scenario = with_trial(@settled, @trial)
+pub live results = if @trial is none { @settled_results } else { Rehearsal(@scenario) }
+
+// The scale holds still during a drag.
+pub live span = layout.span_of(@settled, @settled_results)
 pub live can_undo = @history.can_undo()
 pub live can_redo = @history.can_redo()
+
+fn with_trial(take base: Scenario, moved: Cue?) -> Scenario {
+  if moved is some(cue) { base.put_cue(cue) }
+  base
+}
+
+pub fn try_out(moved: Cue?) { @trial = moved }
 
 // Changes in a row that name the same burst are undone together.
 pub fn change(make_change: fn(edit Scenario), burst: Str? = none) {

@@ -12,7 +12,10 @@ pub view Timeline() {
   live tick_gap = layout.tick_gap(work.span)
 
   <section class="timeline panel" aria-label="Timeline">
-    <div class="row controls"><Transport/></div>
+    <div class="row controls">
+      <Transport/>
+      <p class="hint end wide-only">"Drag an event to move it, or the ruler to scrub."</p>
+    </div>
     <div class="scroller">
       <div class="lanes" style.--tick="{percent(@tick_gap, work.span)}%">
         <Ruler gap={@tick_gap}/>

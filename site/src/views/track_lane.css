@@ -11,6 +11,8 @@
   gap: 0.35rem;
   height: 1.6rem;
   min-height: 0;
+  cursor: grab;
+  touch-action: pan-y;
   justify-content: start;
   padding-inline: 0.35rem;
   overflow: clip;
@@ -25,3 +27,6 @@
 .clip:hover { border-color: var(--track) }
 .clip[aria-pressed="true"] { outline: 2px solid var(--track); background: color-mix(in srgb, var(--track) 24%, var(--panel)) }
 .clip:focus-visible { outline: 2px solid var(--foreground); outline-offset: 1px }
+
+.grip { position: absolute; inset: 0 0 0 auto; width: min(0.6rem, 35%); cursor: col-resize }
+.grip::after { content: ""; position: absolute; inset: 0.35rem 0.2rem 0.35rem auto; border-left: 3px double var(--track); opacity: 0.6 }

@@ -3,6 +3,7 @@ import icons { Icon }
 import ../layout { Clip, percent }
 import ../message { Track }
 import ../outcome { seconds }
+import ../state/drag
 import ../state/playback
 import ../state/selection
 import ../state/work
@@ -44,17 +45,51 @@ view CueClip(clip: Clip) {
   live label = layout.label_of(work.scenario, clip.cue)
   live suffix = if clip.cue.is_required { ", required" } else { "" }
 
+  fn press(key: KeyEvent) {
+    if key.ctrl
+        or key.alt
+        or key.meta
+        or key.key is not "ArrowLeft" | "ArrowRight" | "Delete" | "Backspace" {
+      return
+    }
+
+    key.prevent_default()
+    selection.select(clip.cue.id)
+    step = if key.shift { 1000 } else { 100 }
+    match key.key {
+      "ArrowLeft" => selection.nudge(-step)
+      "ArrowRight" => selection.nudge(step)
+      else => selection.remove()
+    }
+  }
+
   <button
     class="plain clip"
     id="cue-{clip.cue.id}"
     aria-label="{@label}, at {seconds(clip.cue.at)}{@suffix}"
     aria-pressed={selection.selected?.id == clip.cue.id}
     on.click={selection.select(clip.cue.id)}
+    on.keydown={press(event)}
+    on.pointerdown={drag.begin(clip.cue, :whole, event)}
+    on.pointermove={drag.move_to(event)}
+    on.pointerup={drag.finish(event)}
+    on.pointercancel={drag.cancel()}
     style.left="{percent(clip.cue.at, work.span)}%"
     style.width="{percent(clip.end - clip.cue.at, work.span)}%"
     style.--row="{clip.row}"
   >
     if clip.cue.is_required { <span class="required-tag">"Required"</span> }
     <span class="words">{@label}</span>
+    if clip.cue.detail is :update(update) and update.stay is not none {
+      // The empty handler makes this follow the pointer, whose moves then bubble to the clip.
+      <span
+        class="grip"
+        on.pointerdown={
+          event.stop_propagation()
+          drag.begin(clip.cue, :end, event)
+        }
+        on.pointermove={}
+      ></span>
+    }
   </button>
 }

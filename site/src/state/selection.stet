@@ -8,6 +8,7 @@ import ./work
 pub table Pane | label: Str {
   reader       | "Screen reader"
   cue          | "Event"
+  form         | "Form"
 }
 
 pub var pane = Pane.reader

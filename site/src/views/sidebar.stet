@@ -2,6 +2,7 @@
 import widgets/tabs
 import ../state/selection { Pane }
 import ./cue_editor { CueEditor }
+import ./form_editor { FormEditor }
 import ./reader_settings { ReaderSettings }
 
 pub view Sidebar() {
@@ -18,6 +19,7 @@ pub view Sidebar() {
     <tabs.Panel id="panes" class="settings">
       match selection.pane {
         :reader => <ReaderSettings/>
+        :form => <FormEditor/>
         :cue => if selection.selected is some(cue) {
           <CueEditor key={cue.id} cue={cue}/>
         } else {

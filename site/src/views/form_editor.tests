@@ -1,0 +1,26 @@
+import test_tabs { css, open_tab }
+
+with test_tabs
+
+test "a field's label and kind are what the reader says" {
+  tab = open_tab("/")
+  tab.click("Form")
+  tab.type("Title", "Pay a fine")
+  tab.type("Label 2", "Pay now")
+  tab.type("Kind of Pay now", "Link")
+  tab.click("Add a field")
+  expect tab.texts(css(".sheet h3, .sheet strong, .mock-link"))
+    == ["Pay a fine", "Postcode", "Pay now", "Field 3"]
+  expect tab.texts(css(".report .message")).last() == "Pay now, link"
+}
+
+test "removing a field takes its focus move, even if that's selected" {
+  tab = open_tab("/")
+  tab.click(css("#cue-1"))
+  tab.click("Form")
+  tab.click("Remove Postcode")
+  expect tab.is_disabled("Remove Continue")
+  expect tab.texts(css(".track-focus .clip")) == ["Continue"]
+  tab.click("Event")
+  expect tab.has_text(css(".sidebar"), "Pick an event on the timeline")
+}

@@ -1,5 +1,8 @@
 // The buttons that act on the whole scenario.
+import browser
 import icons { Icon }
+import json
+import uploads
 import widgets/menus
 import widgets/toasts
 import ../examples { Example }
@@ -14,6 +17,20 @@ fn open(scenario: Scenario) {
 
   work.change(it => it = scenario)
   playback.show_first_failure()
+}
+
+action open_file(file: File) {
+  restart if running
+
+  if await Files.read_text(file) is some(text) and json.try_decode<Scenario>(text) is some(found) {
+    open(found)
+  } else {
+    toasts.show("That file isn’t a scenario that this page saved.", kind: :error)
+  }
+}
+
+fn save_file() {
+  Files.download(File([json.encode(work.scenario)], "what-gets-read-aloud.json"))
 }
 
 pub view Toolbar() {
@@ -36,6 +53,15 @@ pub view Toolbar() {
     >
       <Icon name={icons.redo_2}/>
     </button>
+    <uploads.FileButton
+      class="ghost"
+      accept=".json"
+      multiple={false}
+      on.files={for file in value { open_file(file) }}
+    >
+      "Open file"
+    </uploads.FileButton>
+    <button class="ghost" on.click={save_file()}>"Save file"</button>
     <menus.Menu>
       view label() { "Start from" <Icon name={icons.chevron_down}/> }
       for example in Example.all {

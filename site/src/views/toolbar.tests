@@ -1,0 +1,22 @@
+import test_tabs { css, open_tab }
+
+with test_tabs
+
+test "a saved file opens in another browser" {
+  tab = open_tab("/")
+  tab.click("Patient")
+  tab.click("Save file")
+  other = open_tab("/", browser: "colleague")
+  other.add_file("form.json", "application/json", tab.downloads()[0].body)
+  other.type(css("input[type=file]"), "form.json")
+  expect other.is_visible("Passing: 2 of 2 required messages")
+  other.click("Undo")
+  expect other.is_visible("Failing: 1 of 2 required messages")
+}
+
+test "a file that isn't a scenario changes nothing" {
+  tab = open_tab("/")
+  tab.add_file("notes.json", "application/json", `{"title":"Notes"}`.bytes)
+  tab.type(css("input[type=file]"), "notes.json")
+  expect tab.has_text(css(".toast"), "That file isn’t a scenario") and tab.is_disabled("Undo")
+}

@@ -1,4 +1,4 @@
-import test_tabs { css, open_tab }
+import test_tabs { becomes_true, css, open_tab }
 
 with test_tabs
 
@@ -32,4 +32,13 @@ test "pressing an ending goes to that moment of that run" {
   tab.click(css(".at-usual .is-cut"))
   expect tab.is_visible("In the ear, at 200 words a minute")
   expect tab.texts(css(".saying")) == ["saved"]
+}
+
+test "a delay that's found is applied and explained, and can be undone" {
+  tab = open_tab("/")
+  tab.click("Try a delay")
+  expect becomes_true(1s, () => tab.is_visible("Passing: 2 of 2 required messages"))
+  expect tab.has_text(css(".toast"), "“Your session ends in five minutes” now comes 0.4 s later.")
+  tab.click("Undo")
+  expect tab.is_visible("Failing: 1 of 2 required messages")
 }

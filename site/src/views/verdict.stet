@@ -1,8 +1,33 @@
 // Whether the required messages pass, and why the first that fails does.
 import icons { Icon }
-import ../outcome
+import worker
+import widgets/toasts
+import ../layout
+import ../outcome { seconds }
+import ../remedy
 import ../state/playback
 import ../state/work
+
+action try_delay() {
+  skip if running
+
+  before = work.scenario
+  found = await worker.run(() => remedy.find_delay(before))
+    else return toasts.show("The search couldn’t start.", kind: :error)
+  if work.scenario != before {
+    return toasts.show("The scenario changed during the search. Try again.")
+  }
+
+  delayed = found else return toasts.show(
+    "Delaying one of the updates involved, by up to {seconds(remedy.longest_delay)}, doesn’t help. Try fewer words."
+  )
+  original = before.cue(delayed.id) else panic("only the scenario's own cues are delayed")
+  work.change(it => it.put_cue(delayed))
+  toasts.show(
+    "“{layout.label_of(before, delayed)}” now comes {seconds(delayed.at - original.at)} later.",
+    kind: :success,
+  )
+}
 
 pub view Verdict() {
   live verdict = work.results.verdict()
@@ -40,6 +65,9 @@ pub view Verdict() {
     </div>
     if @verdict is :failed(_, _) {
       <button on.click={playback.show_first_failure()}>"Show me"</button>
+      <button aria-busy={try_delay.running} on.click={try_delay()}>
+        <Icon name={icons.wand_sparkles}/>"Try a delay"
+      </button>
     }
   </section>
 }

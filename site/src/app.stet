@@ -3,6 +3,7 @@ import widgets/shortcuts { Command }
 import widgets/toasts
 import widgets/tooltips
 import ./state/drag
+import ./state/voice { BrowserVoice, Voice }
 import ./state/work
 import ./views/form_preview { FormPreview }
 import ./views/report { Report }
@@ -11,6 +12,8 @@ import ./views/speech_panel { SpeechPanel }
 import ./views/timeline { Timeline }
 import ./views/toolbar { Toolbar }
 import ./views/verdict { Verdict }
+
+with Voice = BrowserVoice {}
 
 type Shortcut = undo | redo
 

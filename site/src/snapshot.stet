@@ -35,6 +35,12 @@ pub fn word_state(fate: Fate, position: Int, word_time: Int, time: Int) -> WordS
   if fate is :cut(_, _, word, _) and position >= word { :never_said } else { :to_come }
 }
 
+// The words that have yet to be finished, and will be, in a message that's being spoken.
+pub fn words_left(message: Message, fate: Fate, word_time: Int, time: Int) -> Text {
+  (first, end) = ((time - fate.start()) / word_time, (fate.end() - fate.start()) / word_time)
+  message.words[first..end].join(" ")
+}
+
 // The best time to look at a message: as it begins if it's heard, or else just before it's lost.
 pub fn key_moment(message: Message, fate: Fate) -> Int {
   match fate {

@@ -1,6 +1,7 @@
 // The buttons that play the timeline.
 import icons { Icon }
 import ../state/playback
+import ../state/voice
 
 pub view Transport() {
   <div class="row transport">
@@ -20,5 +21,9 @@ pub view Transport() {
       <Icon name={icons.skip_back}/>
     </button>
     <span class="clock">"{(F64(playback.time) / 1000.0).to_fixed(2)} s"</span>
+    <label>
+      <input type="checkbox" role="switch" checked={voice.is_on} on.change={voice.switch(checked)}/>
+      "Sound"
+    </label>
   </div>
 }

@@ -47,7 +47,7 @@ html, body { background: var(--paper) }
 
 .workspace { display: grid; grid-template-columns: minmax(0, 1fr); gap: 0.75rem }
 
-.stage { display: grid; grid-template-columns: minmax(0, 2fr) minmax(0, 3fr); grid-auto-rows: 21.5rem; gap: 0.75rem }
+.stage { display: grid; grid-template-columns: minmax(0, 2fr) minmax(0, 3fr); grid-auto-rows: 20.5rem; gap: 0.75rem }
 
 .panel {
   min-width: 0;

@@ -22,7 +22,7 @@ h3 { margin: 0; padding: 0.45rem 0.9rem; border-bottom: 4px solid #3d7ac4; backg
 .has-focus { outline: 3px solid #ffcf1f }
 .mock-text.has-focus::after { content: ""; margin-left: 1px; border-left: 2px solid }
 
-.banners { display: grid; gap: 0.25rem; margin-top: auto; padding: 0 0.9rem 0.6rem }
+.banners { position: sticky; bottom: 0; display: grid; gap: 0.25rem; margin-top: auto; padding: 0 0.9rem 0.6rem }
 
 .update {
   display: flex;

@@ -3,14 +3,22 @@ import ../cue { Field }
 import ../form
 import ../state/playback
 import ../state/work
+import ./scrolling
 import ./symbols { TrackIcon }
 
 pub view FormPreview() {
   live focused = form.focus_at(form.focus_moves(work.scenario), playback.time)
 
+  task follow_focus {
+    restart on @focused
+
+    await next_draw()
+    scrolling.keep_in_view("sheet", ".mock-field:has(.has-focus)")
+  }
+
   <section class="panel preview" aria-label="On the screen">
     <h2>"On the screen"</h2>
-    <div class="sheet" tabindex="0" role="group" aria-label="The form">
+    <div class="sheet" id="sheet" tabindex="0" role="group" aria-label="The form">
       <h3>{work.scenario.title}</h3>
       for field in work.scenario.fields {
         <MockField field={field} has_focus={@focused == field.id}/>

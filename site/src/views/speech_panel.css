@@ -8,8 +8,8 @@ section.voice {
   overflow-wrap: anywhere;
 }
 
-.now { height: 7rem; overflow: auto }
-.spoken { margin: 0; font: 1.9rem/1.3 var(--font-speech) }
+.now { height: 6.6rem; overflow: auto }
+.spoken { margin: 0; font: 1.8rem/1.3 var(--font-speech) }
 .silence { color: #8d96a8; font-style: italic }
 
 .word { padding-inline: 0.08em; border-radius: 5px }

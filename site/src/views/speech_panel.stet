@@ -3,15 +3,23 @@ import ../outcome { seconds }
 import ../snapshot
 import ../state/playback
 import ../state/work
+import ./scrolling
 import ./symbols { StatusLabel, TrackIcon }
 
 // A long scenario has hundreds of past messages, and the report lists them all.
 const most_past_shown = 20
 
 pub view SpeechPanel() {
+  task follow_word {
+    restart on playback.time
+
+    await next_draw()
+    scrolling.keep_in_view("now", ".saying")
+  }
+
   <section class="panel voice dark" aria-label="In the ear">
     <h2>"In the ear, at {playback.followed.speed.words_a_minute} words a minute"</h2>
-    <div class="now">
+    <div class="now" id="now">
       if playback.now.speaking is some(index) {
         <Speaking index={index}/>
       } else {

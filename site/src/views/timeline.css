@@ -1,6 +1,6 @@
 .timeline { overflow: clip }
 .scroller { overflow-x: auto; scroll-padding-left: var(--lane-head) }
-.lanes { position: relative; min-width: 50rem; isolation: isolate }
+.lanes { position: relative; width: calc(var(--zoom) * max(100%, 46rem)); isolation: isolate }
 
 .divider { height: 1.75rem }
 .divider, .divider .lane-head { background: color-mix(in srgb, var(--paper) 60%, var(--panel)) }
@@ -26,7 +26,8 @@
 .legend .key-stale::before { background: repeating-linear-gradient(135deg, var(--stale) 0 2px, transparent 0 4px) }
 .legend .key-lost::before { width: 3px; background: var(--lost) }
 
-.controls { padding: 0.5rem 0.85rem }
+.controls { justify-content: space-between; padding: 0.4rem 0.85rem }
+.zoom { display: flex }
 
 /* The slider lies unseen over the ruler, and the playhead stands in for its thumb. */
 .scrubber { position: absolute; inset: 0; width: 100%; height: 100%; margin: 0; padding: 0; appearance: none; opacity: 0; cursor: ew-resize }

@@ -1,25 +1,42 @@
 // The tracks of cues, above a lane of speech for each speed.
+import icons { Icon }
+import page
 import ../layout { percent }
 import ../message { Track }
 import ../outcome { seconds }
 import ../state/playback
 import ../state/work
+import ./scrolling
 import ./speech_lane { SpeechLane }
 import ./track_lane { TrackLane }
 import ./transport { Transport }
 
+const max_zoom = 16
+
+var zoom = 1
+
 pub view Timeline() {
-  live tick_gap = layout.tick_gap(work.span)
+  live visible = work.span / @zoom
+  live tick_gap = layout.tick_gap(@visible)
+
+  task follow_playhead {
+    restart on playback.time, @zoom
+
+    await next_draw()
+    heads = page.rect(".lane-head") else return
+    scrolling.keep_in_view("scroller", ".playhead", left_margin: heads.width)
+  }
 
   <section class="timeline panel" aria-label="Timeline">
     <div class="row controls">
       <Transport/>
-      <p class="hint end wide-only">"Drag an event to move it, or the ruler to scrub."</p>
+      <p class="hint wide-only">"Drag an event to move it, or the ruler to scrub."</p>
+      <ZoomButtons/>
     </div>
-    <div class="scroller">
-      <div class="lanes" style.--tick="{percent(@tick_gap, work.span)}%">
+    <div class="scroller" id="scroller">
+      <div class="lanes" style.--zoom="{@zoom}" style.--tick="{percent(@tick_gap, work.span)}%">
         <Ruler gap={@tick_gap}/>
-        for track in Track.all { <TrackLane track={track} visible={work.span}/> }
+        for track in Track.all { <TrackLane track={track} visible={@visible}/> }
         <div class="lane divider"><h2 class="lane-head">"What’s heard"</h2><Legend/></div>
         for run in work.results.runs { <SpeechLane run={run}/> }
         <div class="playhead-range">
@@ -28,6 +45,29 @@ pub view Timeline() {
       </div>
     </div>
   </section>
+}
+
+view ZoomButtons() {
+  <div class="zoom">
+    <button
+      class="ghost icon"
+      aria-label="Zoom out"
+      data-tip="Zoom out"
+      disabled={@zoom == 1}
+      on.click={@zoom /= 2}
+    >
+      <Icon name={icons.zoom_out}/>
+    </button>
+    <button
+      class="ghost icon"
+      aria-label="Zoom in"
+      data-tip="Zoom in"
+      disabled={@zoom == max_zoom}
+      on.click={@zoom *= 2}
+    >
+      <Icon name={icons.zoom_in}/>
+    </button>
+  </div>
 }
 
 view Ruler(gap: Int) {

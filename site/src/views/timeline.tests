@@ -31,3 +31,15 @@ test "each speed's lane shows what was spoken, what waited and what was lost" {
   expect tab.texts(css(".loss")) == ["cut at “postcode”, 1 dropped", "cut at “saved”"]
   expect tab.texts(css(".speed small")) == ["2 lost, 1 stale", "1 lost, 0 stale", "0 lost, 0 stale"]
 }
+
+test "zooming stretches the lanes, and the playhead stays in view" {
+  tab = open_tab("/")
+  width = tab.bounding_box(css(".lanes")).width
+  tab.click("Zoom in")
+  expect tab.bounding_box(css(".lanes")).width == 2.0 * width
+  expect drawn_times(tab, ".track-typing .clip") == [(15.0, 30.0)]
+  tab.type("Playhead", "14000")
+  expect drawn_times(tab, ".playhead") == [(140.0, 140.0)]
+  frame = tab.bounding_box(css(".scroller"))
+  expect frame.x < tab.bounding_box(css(".playhead")).x < frame.x + frame.width
+}

@@ -1,0 +1,24 @@
+import page
+
+// Scrolls the box with this id, and never the page, so that one of its elements shows.
+pub fn keep_in_view(id: Str, selector: Str, left_margin: F64 = 0.0) {
+  box = page.rect("#{id}") else return
+  content = page.rect("#{id} > :first-child") else return
+  target = page.rect("#{id} {selector}") else return
+  dx = if box.x + left_margin - 1.0 <= target.x <= box.x + box.width + 1.0 {
+    0.0
+  } else {
+    target.x - (box.x + (left_margin + box.width) / 2.0)
+  }
+
+  dy = if box.y <= target.y and target.y + target.height <= box.y + box.height {
+    0.0
+  } else {
+    target.y - box.y - box.height / 3.0
+  }
+
+  if dx == 0.0 and dy == 0.0 { return }
+  Window.scroll(id, pixels(box.x - content.x + dx), pixels(box.y - content.y + dy))
+}
+
+fn pixels(distance: F64) -> Int { distance.to_int_clamped(0, 1_000_000) }

@@ -1,5 +1,6 @@
 // A scenario's runs at each of its speeds, and the verdict on its required messages.
 import ./message { Fate, Message }
+import ./outcome
 import ./reader
 import ./rules { Speed }
 import ./scenario { Scenario }
@@ -62,6 +63,19 @@ pub fn Rehearsal.failures(self) -> List<Size> {
 
 pub fn Rehearsal.runs_that_lose(self, index: Size) -> List<Run> {
   @runs.filter(run => run.fates[index] is not :heard(_, _))
+}
+
+pub fn Rehearsal.is_ever_stale(self, index: Size) -> Bool {
+  @runs.any(run => outcome.began_stale(@messages[index], run.fates[index]))
+}
+
+// A required message can pass and yet come too late to be of use.
+pub fn Rehearsal.first_stale_requirement(self) -> Message? {
+  for index, message in @messages {
+    if message.is_required and @is_ever_stale(index) { return message }
+  }
+
+  none
 }
 
 pub type Verdict =

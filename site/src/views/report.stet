@@ -13,9 +13,7 @@ data Row { index: Int, at: Int, text: Text }
 Row is fields.Fields
 
 fn has_problem(index: Size) -> Bool {
-  message = work.results.messages[index]
-  not work.results.is_always_heard(index)
-    or work.results.runs.any(run => outcome.began_stale(message, run.fates[index]))
+  not work.results.is_always_heard(index) or work.results.is_ever_stale(index)
 }
 
 fn report_rows(only_problems: Bool) -> List<Row> {

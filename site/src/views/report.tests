@@ -42,3 +42,14 @@ test "a delay that's found is applied and explained, and can be undone" {
   tab.click("Undo")
   expect tab.is_visible("Failing: 1 of 2 required messages")
 }
+
+test "a required message that finishes stale passes, with a warning" {
+  tab = open_tab("/")
+  tab.click("Patient")
+  expect tab.count(css(".verdict .is-stale")) == 0
+  tab.click(css("#cue-6"))
+  tab.click("Required: it must be heard in full")
+  expect tab.is_visible("Passing: 3 of 3 required messages")
+  expect tab.texts(css(".verdict .is-stale"))
+    == ["But “Finding your address” can be stale by then."]
+}

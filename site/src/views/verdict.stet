@@ -7,6 +7,7 @@ import ../outcome { seconds }
 import ../remedy
 import ../state/playback
 import ../state/work
+import ./symbols { StatusLabel }
 
 action try_delay() {
   skip if running
@@ -52,7 +53,12 @@ pub view Verdict() {
           <strong>
             "Passing: {required} of {required.with_noun("required message", "required messages")}"
           </strong>
-          <p>"Every required word is spoken at every chosen speed."</p>
+          <p>
+            "Every required word is spoken at every chosen speed. "
+            if work.results.first_stale_requirement() is some(late) {
+              <StatusLabel status={:stale} text="But “{late.text()}” can be stale by then."/>
+            }
+          </p>
         }
         :failed(failures, required) => {
           <Icon name={icons.circle_x}/>

@@ -1,0 +1,53 @@
+import json
+import test_tabs { css, open_tab, wait }
+import ./cue { Typing }
+import ./examples { Example }
+import ./rules { Speed }
+
+with test_tabs
+
+test "the page fits a phone" {
+  tab = open_tab("/")
+  tab.resize(390, 800)
+  tab.click(css("#cue-3"))
+  tab.click(each("Screen reader", "Event", "Form"))
+  expect not tab.overflows_horizontally(css("html"))
+}
+
+test "a double click on a track adds a cue there" {
+  tab = open_tab("/")
+  tab.double_click(css(".track-typing .cues"))
+  expect tab.value("Happens at, in seconds") == "7.5"
+}
+
+test "the browser's own voice can be turned on" {
+  tab = open_tab("/")
+  tab.click("Sound")
+  tab.click("Play")
+  wait(300ms)
+  tab.click("Pause")
+  expect tab.texts(css(".saying")) == ["Your"]
+}
+
+test "the largest scenario is drawn, and takes no more cues" {
+  set_time_limit(120s)
+  var scenario = Example.blank.scenario()
+  scenario.rules.typing = :waits
+  for speed in Speed.all { scenario.choose_speed(speed, true) }
+  for index in 0..60 {
+    _ = scenario.add_cue(index * 2000, :typing(Typing { keys: "a".repeat(60) }))
+  }
+
+  tab = open_tab("/")
+  tab.store(:local, "scenario", json.encode(scenario))
+  tab.click("Add urgent alert")
+  expect tab.has_text(css(".toast"), "The timeline is full. It holds 60 events.")
+  expect tab.count(css(".speed-slowest .utterance")) == 3600
+}
+
+test "random use doesn't break the page" {
+  set_time_limit(120s)
+  tab = open_tab("/")
+  tab.set_frame_rate(4)
+  tab.run_random_steps(120)
+}

@@ -26,9 +26,10 @@ pub view SpeechLane(run: Run) {
         if @is_followed { <Icon name={icons.ear}/> }
       </button>
     </div>
-    // The report says all of this in words.
+    // The report says all of this in words, and the ruler scrubs by keyboard.
     <div
       class="lane-body speech"
+      role="presentation"
       aria-hidden="true"
       on.click={scrub(event)}
       on.pointerdown={@is_scrubbing = event.button == 0 and not event.touch}

@@ -16,3 +16,9 @@ expect banners(4499) == []
 expect banners(4500) == ["Draft saved"]
 expect banners(6499) == ["Draft saved", "Your session ends in five minutes"]
 expect banners(6500) == ["Your session ends in five minutes"]
+
+test "focusing the same field again isn't leaving it" {
+  var scenario = Example.timeout.scenario()
+  _ = scenario.add_cue(500, :focus(1))
+  expect end_of(scenario, scenario.cues[0]) == 12_000
+}

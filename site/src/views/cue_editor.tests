@@ -64,3 +64,11 @@ test "a notice that stays longer on the page isn't stale" {
   tab.type("Playhead", "15000")
   expect tab.texts(css(".banners .update")) == ["Finding your address"]
 }
+
+test "an update can be moved from its field to the foot of the form" {
+  tab = open_tab("/")
+  tab.click(css("#cue-3"))
+  tab.type("Shown under", "The form")
+  expect tab.texts(css(".banners .update"))
+    == ["There is a problem. Enter your full postcode", "Draft saved"]
+}

@@ -111,7 +111,7 @@ html, body { background: var(--paper) }
 
 @media (width < 44rem) {
   :root { --lane-head: 7.5rem }
-  .stage { grid-template-columns: minmax(0, 1fr) }
+  .stage { grid-template: 16rem 20.5rem / minmax(0, 1fr) }
   .app { padding-inline: 0.6rem }
   .lane-head { padding-left: 0.5rem }
 }

@@ -73,7 +73,7 @@ pub fn losses(messages: [Message], fates: [Fate]) -> List<Loss> {
       :heard(_, _) => {}
       :cut(_, at, word, _) => {
         edit loss = found.get_or_insert(at, Loss { at })
-        if loss.cut_word is none { loss.cut_word = message.words[word] }
+        if loss.cut_word is none { loss.cut_word = message.bare_word(word) }
       }
       :dropped(at, _) => found.get_or_insert(at, Loss { at }).dropped += 1
     }

@@ -23,6 +23,21 @@ pub data Message {
 
 pub fn Message.text(self) -> Text { @words.join(" ") }
 
+// A word without the comma or period that follows it, for quoting by itself.
+pub fn Message.bare_word(self, position: Int) -> Text {
+  word = @words[position]
+  if word.size > 1 and word[word.size - 1] is ',' | '.' {
+    word.first_bytes(word.size - 1)
+  } else {
+    word
+  }
+}
+
+test "a word is quoted without its punctuation, unless that's all there is" {
+  message = Message { track: :focus, at: 0, words: ["name,", "."] }
+  expect message.bare_word(0) == "name" and message.bare_word(1) == "."
+}
+
 pub fn Message.is_stale(self, now: Int) -> Bool { @stale_at is some(stale_at) and stale_at <= now }
 
 // Here and in Fate, `by` is the position of another message in the same run.

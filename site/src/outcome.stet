@@ -35,7 +35,7 @@ pub fn outcome_of(messages: [Message], index: Size, fate: Fate) -> Outcome {
       if wait == 0 { "in full, at once" } else { "in full, after waiting {seconds(wait)}" },
     )
     :cut(_, _, word, by) => (
-      "Cut off at “{message.words[word]}”",
+      "Cut off at “{message.bare_word(word)}”",
       "word {word + 1} of {message.words.size}, by {mention(messages[by])}",
     )
     :dropped(_, cause) => (Text(status.label), explain(messages, cause))

@@ -4,7 +4,7 @@ import ./cue { Cue, Detail, Field, Start, Typing, Update, Wording }
 import ./message { Track }
 import ./rules { Rules, Speed }
 
-// These keep the timeline readable, and every run quick enough to repeat during a drag.
+// These keep the timeline readable, and bound the work that each edit repeats.
 pub const max_cues = 60
 pub const max_fields = 8
 

@@ -42,3 +42,7 @@ li {
 }
 
 small { display: flex; flex-wrap: wrap; gap: 0 0.6rem; color: #b6bdcb; font-size: 0.75rem }
+
+@media (width < 44rem) {
+  .spoken { font-size: 1.3rem }
+}

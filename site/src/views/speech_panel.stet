@@ -47,7 +47,7 @@ view Speaking(index: Size) {
     </span>
     if outcome.began_stale(message, fate) { <StatusLabel status={:stale} text="Already stale"/> }
     if fate is :cut(_, _, word, _) {
-      <StatusLabel status={:cut} text="Will be cut off at “{message.words[word]}”"/>
+      <StatusLabel status={:cut} text="Will be cut off at “{message.bare_word(word)}”"/>
     }
   </p>
 }

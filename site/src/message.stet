@@ -49,10 +49,17 @@ pub type Fate =
   | cut(from: Int, to: Int, word: Int, by: Size)
   | dropped(at: Int, cause: Cause)
 
-pub fn Fate.was_spoken(self) -> Bool { self is not :dropped(_, _) }
+// The claims about a run are worded with these three, so each says what it means.
+pub fn Fate.was_spoken(self) -> Bool {
+  claim result == (self is :heard(_, _) | :cut(_, _, _, _))
+
+  self is not :dropped(_, _)
+}
 
 // When the message stopped waiting, either to be spoken or to be dropped.
 pub fn Fate.start(self) -> Int {
+  claim self is :heard(time, _) | :cut(time, _, _, _) | :dropped(time, _) and result == time
+
   match self {
     :heard(from, _) | :cut(from, _, _, _) => from
     :dropped(at, _) => at
@@ -60,6 +67,8 @@ pub fn Fate.start(self) -> Int {
 }
 
 pub fn Fate.end(self) -> Int {
+  claim self is :heard(_, time) | :cut(_, time, _, _) | :dropped(time, _) and result == time
+
   match self {
     :heard(_, to) | :cut(_, to, _, _) => to
     :dropped(at, _) => at

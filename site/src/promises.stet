@@ -1,6 +1,26 @@
-// What the reader's claims mean. Nothing here is built, and the reader's code doesn't call it.
-import ./message { Fate, Message }
-import ./rules { Rules, Speed }
+// What the reader's claims mean. Nothing here is built, and the reader's code doesn't call it. The
+// settings are spelled out afresh, so that a slip in one of the reader's helpers can't hide itself.
+import ./message { Fate, Message, Track }
+import ./rules { Manner, Rules, Speed }
+
+// Whether the designer chose this manner for the track. There's no choice for routine notices.
+pub spec fn is_set_to(rules: Rules, track: Track, manner: Manner) -> Bool {
+  (track == :focus and rules.focus == manner)
+    or (track == :typing and rules.typing == manner)
+    or (track == :alert and rules.alert == manner)
+}
+
+pub spec fn may_interrupt(rules: Rules, message: Message) -> Bool {
+  is_set_to(rules, message.track, :clears) or is_set_to(rules, message.track, :cuts_in)
+}
+
+pub spec fn is_protected(rules: Rules, message: Message) -> Bool {
+  message.track == :alert and rules.protects_alerts
+}
+
+pub spec fn is_stale_by(message: Message, time: Int) -> Bool {
+  message.stale_at is some(stale_at) and time >= stale_at
+}
 
 pub spec fn is_in_time_order(messages: [Message]) -> Bool {
   every later in 0..messages.size {
@@ -23,10 +43,9 @@ pub spec fn is_accounted_for(
     :cut(from, to, word, by) => 0 <= word < message.words.size
       and from + word * pace <= to < from + (word + 1) * pace
       and could_displace(messages, rules, index, by, to)
-    :dropped(at, :cleared(by)) =>
-      could_displace(messages, rules, index, by, at) and rules.manner(messages[by].track) == :clears
-    :dropped(at, :out_of_date) =>
-      rules.skips_stale and message.stale_at is some(stale_at) and stale_at <= at
+    :dropped(at, :cleared(by)) => could_displace(messages, rules, index, by, at)
+      and is_set_to(rules, messages[by].track, :clears)
+    :dropped(at, :out_of_date) => rules.skips_stale and is_stale_by(message, at)
     :dropped(at, :queue_full) =>
       rules.queue_limit is not none and message.track == :notice and at == message.at
   }
@@ -42,8 +61,8 @@ spec fn could_displace(
 ) -> Bool {
   index < by < messages.size
     and messages[by].at == time
-    and rules.manner(messages[by].track).interrupts
-    and not rules.protects(messages[index].track)
+    and may_interrupt(rules, messages[by])
+    and not is_protected(rules, messages[index])
 }
 
 // If both were spoken, the first was over before the second began.

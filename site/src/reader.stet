@@ -1,6 +1,6 @@
 // The simplified screen reader: one voice, and a queue of the messages that wait for it.
 import ./message { Fate, Message }
-import ./promises { comes_before, is_accounted_for, is_in_time_order }
+import ./promises { comes_before, is_accounted_for, is_in_time_order, is_stale_by }
 import ./rules { Rules, Speed }
 
 // Plays the messages through the reader, and returns the fate of each.
@@ -35,7 +35,7 @@ pub fn read_aloud(messages: [Message], rules: Rules, speed: Speed) -> List<Fate>
   // Nobody misses a protected alert that's still on the page.
   claim every i in 0..result.size {
     if rules.protects_alerts and messages[i].track == :alert {
-      result[i] is :heard(_, _) or messages[i].is_stale(result[i].start())
+      result[i] is :heard(_, _) or is_stale_by(messages[i], result[i].start())
     }
   }
 

@@ -1,4 +1,5 @@
 import ./message { Track }
+import ./plain_reader { Arrival, messages_from, plain_fates }
 
 fn say(track: Track, at: Int, text: Str, stale_at: Int? = none) -> Message {
   Message { track, at, words: text.words().list().map(word => Text(word)), stale_at }
@@ -69,95 +70,9 @@ test "a full queue turns away new notices, and nothing else" {
     == [:heard(0, 100), :heard(100, 200), :dropped(20, :queue_full), :heard(200, 300)]
 }
 
-// The rest of this file compares the reader with a plain one that has a real queue, and that moves
-// through time a tick at a time, counting off words as it finishes them.
-const tick = 50
-
-type Few = Int where 0 <= it <= 5
-data Arrival { track: Track, ticks_later: Few, words: Few, ticks_on_page: Few? }
-data Speech { index: Size, from: Int, words_done: Int = 0 }
-
-type PlainReader {
-  messages: List<Message>,
-  rules: Rules,
-  queue: List<Size> = [],
-  speech: Speech? = none,
-  fates: Map<Int, Fate> = Map(),
-}
-
-fn PlainReader.carry_on(edit self, now: Int) {
-  loop {
-    if @speech is some(speech) {
-      if speech.words_done < @messages[speech.index].words.size { return }
-      @fates[speech.index] = :heard(speech.from, now)
-      @speech = none
-    }
-
-    if @queue.is_empty() { return }
-    index = @queue.remove(0)
-    if @rules.skips_stale and (@messages[index].stale_at else (now + 1)) <= now {
-      @fates[index] = :dropped(now, :out_of_date)
-    } else {
-      @speech = Speech { index, from: now }
-    }
+test "the reader agrees with a plain one at every speed" (arrivals: List<Arrival>, rules: Rules) {
+  for speed in Speed.all {
+    messages = messages_from(arrivals, speed)
+    expect read_aloud(messages, rules, speed) == plain_fates(messages, rules, speed)
   }
-}
-
-fn PlainReader.arrive(edit self, index: Size, now: Int) {
-  (tracks, rules) = (@messages.map(message => message.track), @rules)
-  notices = @queue.count(other => tracks[other] == :notice)
-  if tracks[index] == :notice and rules.queue_limit is some(limit) and notices == limit {
-    @fates[index] = :dropped(now, :queue_full)
-    return
-  }
-
-  manner = rules.manner(tracks[index])
-  is_safe = tracks.map(track => track == :alert and rules.protects_alerts)
-  if manner == :clears {
-    for other in @queue.filter(it => not is_safe[it]) {
-      @fates[other] = :dropped(now, :cleared(index))
-    }
-
-    @queue.retain(other => is_safe[other])
-  }
-
-  if manner is :clears | :cuts_in and @speech is some(speech) and not is_safe[speech.index] {
-    @fates[speech.index] = :cut(speech.from, now, speech.words_done, index)
-    @speech = Speech { index, from: now }
-  } else if manner == :waits {
-    @queue.push(index)
-  } else {
-    @queue.insert(@queue.count(other => rules.manner(tracks[other]) != :waits), index)
-  }
-}
-
-fn plain_fates(messages: [Message], rules: Rules) -> List<Fate> {
-  var reader = PlainReader { messages, rules }, now = 0
-  while reader.fates.size < messages.size {
-    if edit reader.speech is some(speech) and (now - speech.from) % 100 == 0 {
-      speech.words_done += 1
-    }
-
-    reader.carry_on(now)
-    for index, message in messages {
-      if message.at != now { continue }
-      reader.arrive(index, now)
-      reader.carry_on(now)
-    }
-
-    now += tick
-  }
-
-  List.filled_by(messages.size, index => reader.fates[index])
-}
-
-test "the reader agrees with a plain one" (arrivals: List<Arrival>, rules: Rules) {
-  var messages = List<Message>(), at = 0
-  for arrival in arrivals {
-    at += arrival.ticks_later * tick
-    stale_at = arrival.ticks_on_page.map(ticks => at + ticks * tick)
-    messages.push(say(arrival.track, at, "word ".repeat(arrival.words), stale_at: stale_at))
-  }
-
-  expect fates_of(messages, rules) == plain_fates(messages, rules)
 }

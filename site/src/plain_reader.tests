@@ -1,0 +1,130 @@
+// A plain screen reader to compare the real one with. It has a real queue, and moves through time a
+// tick at a time, counting off words as it finishes them. It calls none of the real one's code.
+import ./message { Fate, Message, Track }
+import ./rules { Manner, Rules, Speed }
+
+// Every message has to arrive on a tick.
+pub const tick = 50
+
+table ticks_a_word(speed: Speed) -> Int {
+  :slowest => 10
+  :slow    => 8
+  :usual   => 6
+  :brisk   => 4
+  :fast    => 3
+  :fastest => 2
+}
+
+fn manner_of(rules: Rules, track: Track) -> Manner {
+  if track == :focus { return rules.focus }
+  if track == :typing { return rules.typing }
+  if track == :alert { return rules.alert }
+  :waits
+}
+
+data Speech { index: Size, from: Int, words_done: Int = 0 }
+
+type PlainReader {
+  messages: List<Message>,
+  rules: Rules,
+  queue: List<Size> = [],
+  speech: Speech? = none,
+  fates: Map<Int, Fate> = Map(),
+}
+
+fn PlainReader.carry_on(edit self, now: Int) {
+  loop {
+    if @speech is some(speech) {
+      if speech.words_done < @messages[speech.index].words.size { return }
+      @fates[speech.index] = :heard(speech.from, now)
+      @speech = none
+    }
+
+    if @queue.is_empty() { return }
+    index = @queue.remove(0)
+    if @rules.skips_stale and (@messages[index].stale_at else (now + 1)) <= now {
+      @fates[index] = :dropped(now, :out_of_date)
+    } else {
+      @speech = Speech { index, from: now }
+    }
+  }
+}
+
+fn PlainReader.arrive(edit self, index: Size, now: Int) {
+  (tracks, rules) = (@messages.map(message => message.track), @rules)
+  notices = @queue.count(other => tracks[other] == :notice)
+  if tracks[index] == :notice and rules.queue_limit is some(limit) and notices == limit {
+    @fates[index] = :dropped(now, :queue_full)
+    return
+  }
+
+  manner = manner_of(rules, tracks[index])
+  is_safe = tracks.map(track => track == :alert and rules.protects_alerts)
+  if manner == :clears {
+    for other in @queue.filter(it => not is_safe[it]) {
+      @fates[other] = :dropped(now, :cleared(index))
+    }
+
+    @queue.retain(other => is_safe[other])
+  }
+
+  if manner is :clears | :cuts_in and @speech is some(speech) and not is_safe[speech.index] {
+    @fates[speech.index] = :cut(speech.from, now, speech.words_done, index)
+    @speech = Speech { index, from: now }
+  } else if manner == :waits {
+    @queue.push(index)
+  } else {
+    @queue.insert(@queue.count(other => manner_of(rules, tracks[other]) != :waits), index)
+  }
+}
+
+pub fn plain_fates(messages: [Message], rules: Rules, speed: Speed) -> List<Fate> {
+  var reader = PlainReader { messages, rules }, now = 0
+  while reader.fates.size < messages.size {
+    if edit reader.speech is some(speech) and (now - speech.from) / tick % ticks_a_word(speed) == 0 {
+      speech.words_done += 1
+    }
+
+    reader.carry_on(now)
+    for index, message in messages {
+      if message.at != now { continue }
+      reader.arrive(index, now)
+      reader.carry_on(now)
+    }
+
+    now += tick
+  }
+
+  List.filled_by(messages.size, index => reader.fates[index])
+}
+
+type Few = Int where 0 <= it <= 5
+
+// Gaps of whole words make a message arrive just as another ends, at any speed.
+pub type Gap = instant | ticks(Few) | words(Few)
+
+fn Gap.length(self, speed: Speed) -> Int {
+  match self {
+    :instant => 0
+    :ticks(count) => count * tick
+    :words(count) => count * ticks_a_word(speed) * tick
+  }
+}
+
+// A message to generate, which comes some time after the one before it.
+pub data Arrival { track: Track, after: Gap, words: Few, on_page_for: Gap? }
+
+pub fn messages_from(arrivals: [Arrival], speed: Speed) -> List<Message> {
+  var messages = List<Message>(), at = 0
+  for arrival in arrivals {
+    at += arrival.after.length(speed)
+    messages.push(Message {
+      track: arrival.track,
+      at,
+      words: List.filled_by(arrival.words, position => "word{position}"),
+      stale_at: arrival.on_page_for.map(stay => at + stay.length(speed)),
+    })
+  }
+
+  messages
+}

@@ -69,3 +69,30 @@ spec fn could_displace(
 pub spec fn comes_before(first: Fate, second: Fate) -> Bool {
   not first.was_spoken() or not second.was_spoken() or first.end() <= second.start()
 }
+
+// Whether a message with this fate was in the queue when the one at a later position arrived.
+pub spec fn was_waiting_for(messages: [Message], fate: Fate, later: Int) -> Bool {
+  arrival = messages.get(later) else return false
+  if fate is :dropped(_, :cleared(by)) { by > later } else { fate.start() > arrival.at }
+}
+
+// How many routine notices were in the queue when the message at this position arrived.
+pub spec fn notices_ahead(messages: [Message], fates: [Fate], index: Int) -> Int {
+  require 0 <= index <= fates.size and index <= messages.size
+
+  range_list(0, index)
+    .count(i => messages[i].track == :notice and was_waiting_for(messages, fates[i], index))
+}
+
+pub spec fn reaches_limit(rules: Rules, waiting: Int) -> Bool {
+  rules.queue_limit is some(limit) and waiting >= limit
+}
+
+// A notice that no wordless message follows within its instant. Such a message could interrupt and
+// let the queue move on at once, and the fates then wouldn't show what the notice had found there.
+pub spec fn is_settled_notice(messages: [Message], index: Int) -> Bool {
+  notice = messages.get(index) else return false
+  notice.track == :notice and every later in index + 1..messages.size {
+    messages[later].at > notice.at or not messages[later].words.is_empty()
+  }
+}

@@ -1,7 +1,12 @@
 // The simplified screen reader: one voice, and a queue of the messages that wait for it.
 import ./message { Fate, Message }
-import ./promises { comes_before, is_accounted_for, is_in_time_order, is_stale_by }
+import ./promises {
+  comes_before, is_accounted_for, is_in_time_order, is_stale_by, was_waiting_for, notices_ahead,
+  reaches_limit, is_settled_notice,
+}
 import ./rules { Rules, Speed }
+
+part proofs/reader
 
 // Plays the messages through the reader, and returns the fate of each.
 pub fn read_aloud(messages: [Message], rules: Rules, speed: Speed) -> List<Fate> {
@@ -11,6 +16,14 @@ pub fn read_aloud(messages: [Message], rules: Rules, speed: Speed) -> List<Fate>
   // Every message is heard in full, cut off at one of its own words, or dropped for a true cause.
   claim result.size == messages.size
   claim every i in 0..result.size { is_accounted_for(messages, rules, speed, i, result[i]) }
+
+  // A notice is turned away exactly if as many as the limit were already waiting.
+  claim every j in 0..result.size {
+    if is_settled_notice(messages, j) {
+      (result[j] is :dropped(_, :queue_full))
+        == reaches_limit(rules, notices_ahead(messages, result, j))
+    }
+  }
 
   // Routine notices never cut off or clear another message, and they keep their order.
   claim every fate in result {
@@ -44,13 +57,29 @@ pub fn read_aloud(messages: [Message], rules: Rules, speed: Speed) -> List<Fate>
     invariant reader.fates.size == index
     invariant reader.messages == messages and reader.rules == rules and reader.speed == speed
     invariant if index > 0 { reader.is_no_later_than(messages[index - 1].at) }
+    invariant reader.holds_the_queue_back() and reader.keeps_the_limit()
 
+    spec before = reader
     reader.speak_until(message.at)
+    proof limit_is_still_kept(before, reader)
     reader.receive()
   }
 
+  spec before = reader
   reader.speak_until(none)
-  reader.fates.map(fate => fate else panic("the queue has been emptied"))
+  proof limit_is_still_kept(before, reader)
+  fates = reader.fates.map(fate => fate else panic("the queue has been emptied"))
+  prove every j in 0..fates.size {
+    notices_ahead(messages, fates, j) == reader.notices_found_by(j)
+  } by {
+    count_same(
+      range_list(0, j),
+      i => messages[i].track == :notice and was_waiting_for(messages, fates[i], j),
+      i => reader.found_notice(j, i),
+    )
+  }
+
+  fates
 }
 
 type Reader {
@@ -67,6 +96,9 @@ type Reader {
   claim is_in_time_order(@messages) and @fates.size <= @messages.size
   claim every i in 0..@fates.size {
     if @fates[i] is some(fate) { is_accounted_for(@messages, @rules, @speed, i, fate) }
+  }
+  claim every fate in @fates {
+    if fate is some(:dropped(_, :cleared(by))) { by < @fates.size }
   }
   claim every i in 0..@fates.size {
     if @fates[i] is some(fate) and fate.was_spoken() { fate.end() <= @free_at }
@@ -95,13 +127,6 @@ type Reader {
     }
   }
 
-// Whether all that has started had started by this time.
-spec fn Reader.is_no_later_than(self, time: Int) -> Bool {
-  every fate in @fates {
-    if fate is some(:heard(from, _)) { from <= time }
-  }
-}
-
 // Works through the queue up to and including the deadline, or to its end if there's none.
 fn Reader.speak_until(edit self, deadline: Int?) {
   claim @messages == old @messages and @rules == old @rules and @speed == old @speed
@@ -111,8 +136,17 @@ fn Reader.speak_until(edit self, deadline: Int?) {
   }
 
   claim if deadline is some(time) and (old self).is_no_later_than(time) { @is_no_later_than(time) }
+  claim if deadline is some(time) and (every i in 0..@fates.size { @messages[i].at <= time }) {
+    @has_caught_up(time)
+  }
+
+  claim if (old self).holds_the_queue_back() { @holds_the_queue_back() and @agrees_with(old self) }
 
   loop {
+    invariant if (old self).holds_the_queue_back() {
+      @holds_the_queue_back() and @agrees_with(old self)
+    }
+
     invariant @messages == old @messages and @rules == old @rules and @speed == old @speed
     invariant @fates.size == old @fates.size
     invariant if deadline is some(time) and (old self).is_no_later_than(time) {
@@ -157,6 +191,23 @@ fn Reader.start(edit self, index: Size, from: Int) {
 // Takes in the next message, at the time that it arrives.
 fn Reader.receive(edit self) {
   proved require @fates.size < @messages.size and @is_no_later_than(@messages[@fates.size].at)
+  proved require @has_caught_up(@messages[@fates.size].at)
+    and @holds_the_queue_back()
+    and @keeps_the_limit()
+  claim @messages == old @messages and @rules == old @rules and @speed == old @speed
+  claim @fates.size == old @fates.size + 1 and @is_no_later_than(@messages[old @fates.size].at)
+  claim @holds_the_queue_back()
+  claim @agrees_with(old self)
+  claim @keeps_the_limit() by {
+    limit_is_still_kept(old self, self)
+    if @messages[old @fates.size].track == :notice {
+      count_same(
+        range_list(0, old @fates.size),
+        i => (old self).fates[i] is none and @messages[i].track == :notice,
+        i => @found_notice(old @fates.size, i),
+      )
+    }
+  }
 
   index = @fates.size
   (track, now) = (@messages[index].track, @messages[index].at)
@@ -172,9 +223,17 @@ fn Reader.receive(edit self) {
 }
 
 fn Reader.is_queue_full(self) -> Bool {
+  claim result == reaches_limit(
+    @rules,
+    range_list(0, @fates.size).count(i => @fates[i] is none and @messages[i].track == :notice),
+  )
+
   limit = @rules.queue_limit else return false
   var waiting = 0
   for index, fate in @fates {
+    invariant waiting
+      == range_list(0, index).count(i => @fates[i] is none and @messages[i].track == :notice)
+
     if fate is none and @messages[index].track == :notice { waiting += 1 }
   }
 

@@ -1,5 +1,6 @@
 import ./message { Track }
 import ./plain_reader { Arrival, messages_from, plain_fates }
+import ./rules { QueueLimit }
 
 fn say(track: Track, at: Int, text: Str, stale_at: Int? = none) -> Message {
   Message { track, at, words: text.words().list().map(word => Text(word)), stale_at }
@@ -68,6 +69,14 @@ test "a full queue turns away new notices, and nothing else" {
   ]
   expect fates_of(messages, Rules { alert: :waits, queue_limit: 1 })
     == [:heard(0, 100), :heard(100, 200), :dropped(20, :queue_full), :heard(200, 300)]
+}
+
+test "the queue holds just as many notices as its limit, besides the one being spoken" {
+  limit = each(1..=5)
+  fates = fates_of(List.filled(8, say(:notice, 0, "a")), Rules { queue_limit: QueueLimit(limit) })
+  expect fates
+    == List.filled_by(limit + 1, i => Fate.heard(i * 100, i * 100 + 100))
+      + List.filled(7 - limit, Fate.dropped(0, :queue_full))
 }
 
 test "the reader agrees with a plain one at every speed" (arrivals: List<Arrival>, rules: Rules) {

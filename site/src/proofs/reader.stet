@@ -1,0 +1,70 @@
+// What holds of the reader between one arrival and the next.
+part of reader
+
+// Whether all that has left the queue had left it by this time.
+spec fn Reader.is_no_later_than(self, time: Int) -> Bool {
+  every fate in @fates {
+    if fate is some(known) { known.start() <= time }
+  }
+}
+
+// Whether the voice is busy past this time, or else has nothing left to say.
+spec fn Reader.has_caught_up(self, time: Int) -> Bool {
+  every fate in @fates { fate is not none or @free_at > time }
+}
+
+// Whether the message at one position found an earlier one waiting, and that was a notice.
+spec fn Reader.found_notice(self, later: Int, earlier: Int) -> Bool {
+  0 <= earlier < @fates.size
+    and earlier < @messages.size
+    and @messages[earlier].track == :notice
+    and if @fates[earlier] is some(fate) { was_waiting_for(@messages, fate, later) }
+}
+
+spec fn Reader.notices_found_by(self, later: Int) -> Int {
+  range_list(0, later).count(earlier => @found_notice(later, earlier))
+}
+
+// What an arrival found waiting can't be spoken until after that instant.
+spec fn Reader.holds_the_queue_back(self) -> Bool {
+  every j in 0..@fates.size {
+    every i in 0..j {
+      if @fates[i] is none and is_settled_notice(@messages, j) { @free_at > @messages[j].at }
+    }
+  }
+}
+
+spec fn Reader.keeps_the_limit(self) -> Bool {
+  every j in 0..@fates.size {
+    if is_settled_notice(@messages, j) {
+      (@fates[j] is some(:dropped(_, :queue_full))) == reaches_limit(@rules, @notices_found_by(j))
+    }
+  }
+}
+
+// Whether this later state agrees on what each arrival found waiting, and on which were turned
+// away.
+spec fn Reader.agrees_with(self, before: Reader) -> Bool {
+  @messages == before.messages
+    and @rules == before.rules
+    and @fates.size >= before.fates.size
+    and every j in 0..before.fates.size {
+      (@fates[j] is some(:dropped(_, :queue_full)))
+          == (before.fates[j] is some(:dropped(_, :queue_full)))
+        and if is_settled_notice(@messages, j) {
+          every i in 0..j { @found_notice(j, i) == before.found_notice(j, i) }
+        }
+    }
+}
+
+proof fn limit_is_still_kept(before: Reader, after: Reader) {
+  require before.keeps_the_limit() and after.agrees_with(before)
+  claim every j in 0..before.fates.size {
+    if is_settled_notice(after.messages, j) {
+      (after.fates[j] is some(:dropped(_, :queue_full)))
+        == reaches_limit(after.rules, after.notices_found_by(j))
+    }
+  } by {
+    count_same(range_list(0, j), i => before.found_notice(j, i), i => after.found_notice(j, i))
+  }
+}

@@ -96,3 +96,23 @@ pub spec fn is_settled_notice(messages: [Message], index: Int) -> Bool {
     messages[later].at > notice.at or not messages[later].words.is_empty()
   }
 }
+
+// Whether a message gave way to the one at position `by`, as far as the rules say that it must.
+pub spec fn gives_way(messages: [Message], rules: Rules, index: Int, fate: Fate, by: Int) -> Bool {
+  (some(message), some(arrival)) = (messages.get(index), messages.get(by)) else return false
+  talks_through = may_interrupt(rules, arrival) and fate.start() < arrival.at < fate.end()
+  outlasts_clearing =
+    is_set_to(rules, arrival.track, :clears) and index < by and fate.start() > arrival.at
+  is_protected(rules, message) or not (talks_through or outlasts_clearing)
+}
+
+pub spec fn may_jump(rules: Rules, message: Message) -> Bool {
+  may_interrupt(rules, message) or is_set_to(rules, message.track, :goes_next)
+}
+
+// The queue's order: those that may jump it come first, and otherwise it's first come, first
+// served.
+pub spec fn is_ahead_of(messages: [Message], rules: Rules, first: Int, second: Int) -> Bool {
+  (some(a), some(b)) = (messages.get(first), messages.get(second)) else return false
+  if may_jump(rules, a) == may_jump(rules, b) { first < second } else { may_jump(rules, a) }
+}

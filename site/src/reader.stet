@@ -1,8 +1,8 @@
 // The simplified screen reader: one voice, and a queue of the messages that wait for it.
 import ./message { Fate, Message }
 import ./promises {
-  comes_before, is_accounted_for, is_in_time_order, is_stale_by, was_waiting_for, notices_ahead,
-  reaches_limit, is_settled_notice,
+  comes_before, gives_way, is_accounted_for, is_ahead_of, is_in_time_order, is_protected, is_set_to,
+  is_settled_notice, is_stale_by, may_interrupt, notices_ahead, reaches_limit, was_waiting_for,
 }
 import ./rules { Rules, Speed }
 
@@ -45,6 +45,31 @@ pub fn read_aloud(messages: [Message], rules: Rules, speed: Speed) -> List<Fate>
     }
   }
 
+  // Nothing is heard by ignoring an interruption or a clearing of the queue, unless it's protected.
+  claim every i in 0..result.size {
+    every j in 0..result.size { gives_way(messages, rules, i, result[i], j) }
+  }
+
+  // If stale messages are skipped, one is only ever begun by cutting in as it arrives.
+  claim every i in 0..result.size {
+    if rules.skips_stale
+        and result[i].was_spoken()
+        and is_stale_by(messages[i], result[i].start()) {
+      may_interrupt(rules, messages[i]) and result[i].start() == messages[i].at
+    }
+  }
+
+  // Of two that were waiting together, the one behind isn't spoken until the one ahead is over.
+  claim every j in 0..result.size {
+    every i in 0..result.size {
+      if is_ahead_of(messages, rules, i, j)
+          and result[j].was_spoken()
+          and max(messages[i].at, messages[j].at) < result[j].start() {
+        result[i].end() <= result[j].start()
+      }
+    }
+  }
+
   // Nobody misses a protected alert that's still on the page.
   claim every i in 0..result.size {
     if rules.protects_alerts and messages[i].track == :alert {
@@ -58,6 +83,7 @@ pub fn read_aloud(messages: [Message], rules: Rules, speed: Speed) -> List<Fate>
     invariant reader.messages == messages and reader.rules == rules and reader.speed == speed
     invariant if index > 0 { reader.is_no_later_than(messages[index - 1].at) }
     invariant reader.holds_the_queue_back() and reader.keeps_the_limit()
+    invariant reader.has_given_way() and reader.has_kept_turns()
 
     spec before = reader
     reader.speak_until(message.at)
@@ -96,6 +122,14 @@ type Reader {
   claim is_in_time_order(@messages) and @fates.size <= @messages.size
   claim every i in 0..@fates.size {
     if @fates[i] is some(fate) { is_accounted_for(@messages, @rules, @speed, i, fate) }
+  }
+  claim every i in 0..@fates.size {
+    if @rules.skips_stale
+        and @fates[i] is some(fate)
+        and fate.was_spoken()
+        and is_stale_by(@messages[i], fate.start()) {
+      may_interrupt(@rules, @messages[i]) and fate.start() == @messages[i].at
+    }
   }
   claim every fate in @fates {
     if fate is some(:dropped(_, :cleared(by))) { by < @fates.size }
@@ -141,8 +175,12 @@ fn Reader.speak_until(edit self, deadline: Int?) {
   }
 
   claim if (old self).holds_the_queue_back() { @holds_the_queue_back() and @agrees_with(old self) }
+  claim if (old self).has_given_way() { @has_given_way() }
+  claim if (old self).has_kept_turns() { @has_kept_turns() }
 
   loop {
+    invariant if (old self).has_given_way() { @has_given_way() }
+    invariant if (old self).has_kept_turns() { @has_kept_turns() }
     invariant if (old self).holds_the_queue_back() {
       @holds_the_queue_back() and @agrees_with(old self)
     }
@@ -168,6 +206,12 @@ fn Reader.speak_until(edit self, deadline: Int?) {
 
 // The oldest waiting message that may jump the queue, or else the oldest of all.
 fn Reader.next_in_line(self) -> Size? {
+  claim if result is some(next) {
+    @is_first_in_line(next)
+  } else {
+    every fate in @fates { fate is not none }
+  }
+
   oldest = try @fates.find_where(fate => fate is none)
   for index in oldest..@fates.size {
     if @fates[index] is none and @rules.manner(@messages[index].track) != :waits { return index }
@@ -183,6 +227,15 @@ fn Reader.start(edit self, index: Size, from: Int) {
     every i in 0..index { @fates[i] is not none }
   }
 
+  proved require if @rules.skips_stale and is_stale_by(@messages[index], from) {
+    may_interrupt(@rules, @messages[index]) and from == @messages[index].at
+  }
+
+  claim if (old self).has_kept_turns()
+      and (from == @messages[index].at or (old self).is_first_in_line(index)) {
+    @has_kept_turns()
+  }
+
   @free_at = from + @messages[index].words.size * @speed.word_time()
   @fates[index] = :heard(from, @free_at)
   @latest = index
@@ -194,9 +247,12 @@ fn Reader.receive(edit self) {
   proved require @has_caught_up(@messages[@fates.size].at)
     and @holds_the_queue_back()
     and @keeps_the_limit()
+  proved require @has_given_way() and @has_kept_turns()
   claim @messages == old @messages and @rules == old @rules and @speed == old @speed
   claim @fates.size == old @fates.size + 1 and @is_no_later_than(@messages[old @fates.size].at)
   claim @holds_the_queue_back()
+  claim @has_given_way()
+  claim @has_kept_turns()
   claim @agrees_with(old self)
   claim @keeps_the_limit() by {
     limit_is_still_kept(old self, self)

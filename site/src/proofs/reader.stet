@@ -68,3 +68,42 @@ proof fn limit_is_still_kept(before: Reader, after: Reader) {
     count_same(range_list(0, j), i => before.found_notice(j, i), i => after.found_notice(j, i))
   }
 }
+
+// What's still waiting hasn't missed a turn, and has been through no clearing unless it's
+// protected.
+spec fn Reader.has_given_way(self) -> Bool {
+  every i in 0..@fates.size {
+    every j in 0..@fates.size {
+      if @fates[i] is some(fate) {
+        gives_way(@messages, @rules, i, fate, j) and if fate.was_spoken() { @latest is not none }
+      } else if i < j {
+        @free_at >= @messages[j].at
+          and (is_protected(@rules, @messages[i])
+            or not is_set_to(@rules, @messages[j].track, :clears))
+      }
+    }
+  }
+}
+
+// Nothing has been spoken out of turn, and nothing has left the queue ahead of the voice.
+spec fn Reader.has_kept_turns(self) -> Bool {
+  (every i in 0..@fates.size {
+    if @fates[i] is some(fate) { fate.end() <= max(@free_at, @messages[i].at) }
+  })
+    and every j in 0..@fates.size {
+      every i in 0..@fates.size {
+        if @fates[j] is some(b)
+            and b.was_spoken()
+            and is_ahead_of(@messages, @rules, i, j)
+            and max(@messages[i].at, @messages[j].at) < b.start() {
+          @fates[i] is some(a) and a.end() <= b.start()
+        }
+      }
+    }
+}
+
+spec fn Reader.is_first_in_line(self, index: Int) -> Bool {
+  0 <= index < @fates.size and @fates[index] is none and every i in 0..@fates.size {
+    if @fates[i] is none { not is_ahead_of(@messages, @rules, i, index) }
+  }
+}

@@ -1,4 +1,5 @@
 // Turns a scenario's cues into the messages that reach the reader.
+import unicode
 import ./cue { Cue, Typing }
 import ./form
 import ./message { Message }
@@ -17,7 +18,7 @@ fn messages_for(scenario: Scenario, cue: Cue) -> List<Message> {
   match cue.detail {
     :focus(id) => {
       field = scenario.field(id)
-      [announcement(scenario, cue, "{field.label.trim()}, {field.control.role}")]
+      [announcement(scenario, cue, "{unicode.trim(field.label)}, {field.control.role}")]
     }
     :typing(typing) => key_messages(scenario, cue, typing)
     :update(update) => [announcement(scenario, cue, update.text)]
@@ -35,7 +36,7 @@ fn announcement(scenario: Scenario, cue: Cue, text: Str) -> Message {
   }
 }
 
-fn words_of(text: Str) -> List<Text> { text.words().list().map(word => Text(word)) }
+fn words_of(text: Str) -> List<Text> { unicode.words(text).map(word => Text(word)) }
 
 // Each key is a message of its own. Its echo is stale once the focus has left its field.
 fn key_messages(scenario: Scenario, cue: Cue, typing: Typing) -> List<Message> {

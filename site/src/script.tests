@@ -1,4 +1,4 @@
-import ./cue { Keys, Update }
+import ./cue { Field, Keys, Update }
 import ./examples { Example }
 
 test "each cue says its words, and goes stale when the page moves on" {
@@ -39,3 +39,15 @@ test "cues at one instant go by track, and then in the order that they were adde
   expect messages_of(scenario).map(message => message.text())
     == ["Continue, button", "one", "another", "alert"]
 }
+
+// Pasted text often has these, and a message that's counted short can pass when it shouldn't.
+test "a no-break space parts two words, as any other space does" {
+  var scenario = Example.blank.scenario()
+  scenario.put_field(Field { id: 1, label: "Full\u{a0}name\u{a0}" })
+  _ = scenario.add_cue(0, :focus(1))
+  _ = scenario.add_cue(0, :update(Update { text: "Pay\u{a0}by\u{202f}1\u{3000}May \u{a0} now" }))
+  expect messages_of(scenario).map(message => message.words)
+    == [["Full", "name,", "edit", "text"], ["Pay", "by", "1", "May", "now"]]
+}
+
+expect echoes("a\u{a0}\u{a0}b", :words) == ["", "a", "", "b"]

@@ -25,8 +25,13 @@ pub fn focus_leaves(moves: [FocusMove], index: Size) -> Int? {
 }
 
 pub fn keystrokes(start: Int, typing: Typing) -> List<Keystroke> {
+  claim result.size == typing.keys.char_count()
+  claim every position, key in result { key.at == start + position * typing.pace.key_time }
+
   var keys = List<Keystroke>()
   for character in typing.keys.chars {
+    invariant keys.size + _rest.char_count() == typing.keys.char_count()
+
     keys.push(Keystroke { at: start + keys.size * typing.pace.key_time, character })
   }
 

@@ -6,15 +6,40 @@ import ./message { Message }
 import ./promises { is_in_time_order }
 import ./rules { Echo }
 import ./scenario { Scenario }
+import ./script_promises {
+  comes_from, is_covered_by, is_in_track_order, is_key_press, is_script_of,
+}
 
 pub fn messages_of(scenario: Scenario) -> List<Message> {
-  claim is_in_time_order(result)
+  claim is_script_of(scenario, result)
+  claim is_in_time_order(result) and is_in_track_order(result)
+  claim result.count(message => message.is_required) == scenario.cues.count(cue => cue.is_required)
 
-  messages = scenario.cues.flat_map(cue => messages_for(scenario, cue))
+  var messages = List<Message>()
+  for done, cue in scenario.cues {
+    invariant every i in 0..done { is_covered_by(scenario, scenario.cues[i], messages) }
+    invariant every message in messages {
+      any i in 0..done { comes_from(scenario, scenario.cues[i], message) }
+    }
+
+    invariant messages.count(message => message.is_required)
+      == scenario.cues[..done].count(it => it.is_required)
+
+    proof ids_differ(scenario)
+    messages.append(messages_for(scenario, cue))
+  }
+
   messages.sorted_by(message => (message.at, Int(message.track)))
 }
 
 fn messages_for(scenario: Scenario, cue: Cue) -> List<Message> {
+  claim is_covered_by(scenario, cue, result)
+  claim every message in result { comes_from(scenario, cue, message) }
+  claim every message in result { message.cue == cue.id }
+  claim if scenario.cues.has(cue) {
+    result.count(message => message.is_required) == Int(cue.is_required)
+  }
+
   match cue.detail {
     :focus(id) => {
       field = scenario.field(id)
@@ -26,10 +51,12 @@ fn messages_for(scenario: Scenario, cue: Cue) -> List<Message> {
 }
 
 fn announcement(scenario: Scenario, cue: Cue, text: Str) -> Message {
+  words = words_of(text)
+  if words.is_empty() { panic("wording that isn't blank has a word") }
   Message {
     track: cue.track(),
     at: cue.at,
-    words: words_of(text),
+    words,
     stale_at: form.end_of(scenario, cue),
     is_required: cue.is_required,
     cue: cue.id,
@@ -40,6 +67,11 @@ fn words_of(text: Str) -> List<Text> { unicode.words(text).map(word => Text(word
 
 // Each key is a message of its own. Its echo is stale once the focus has left its field.
 fn key_messages(scenario: Scenario, cue: Cue, typing: Typing) -> List<Message> {
+  claim result.size == typing.keys.char_count()
+  claim every position, message in result {
+    is_key_press(cue, typing, position, message) and not message.is_required
+  }
+
   (moves, keys) = (form.focus_moves(scenario), form.keystrokes(cue.at, typing))
   List.filled_by(keys.size, index => {
     at = keys[index].at
@@ -64,5 +96,11 @@ fn echo_of(keys: [form.Keystroke], index: Size, echo: Echo) -> List<Text> {
       words_of(keys[start..index + 1].map(key => "{key.character}").join(""))
     }
     :words | :silent => []
+  }
+}
+
+proof fn ids_differ(scenario: Scenario) {
+  claim every j in 0..scenario.cues.size {
+    every i in 0..j { scenario.cues[i].id != scenario.cues[j].id }
   }
 }

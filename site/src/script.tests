@@ -1,4 +1,4 @@
-import ./cue { Field, Keys, Update }
+import ./cue { Field, Keys, Update, Wording }
 import ./examples { Example }
 
 test "each cue says its words, and goes stale when the page moves on" {
@@ -51,3 +51,22 @@ test "a no-break space parts two words, as any other space does" {
 }
 
 expect echoes("a\u{a0}\u{a0}b", :words) == ["", "a", "", "b"]
+
+test "the longest required update at the latest time keeps all of its words" {
+  var scenario = Example.blank.scenario()
+  update = Update { text: Wording("abc ".repeat(99) + "last"), stay: 120_000 }
+  id = scenario.add_cue(120_000, :update(update)) else panic("the timeline is empty")
+  scenario.put_cue(Cue { id, at: 120_000, detail: :update(update), is_required: true })
+  words = List.filled(99, Text("abc")) + ["last"]
+  expect messages_of(scenario) == [
+    Message { track: :notice, at: 120_000, words, stale_at: 240_000, is_required: true, cue: id },
+  ]
+}
+
+// The proof leaves this to a check in `announcement`, which mustn't ever go off.
+test "any character that's accepted as wording makes a word" {
+  for point in 0..0x11_0000 {
+    character = Char.of(point) else continue
+    if Wording.of("{character}") is some(wording) { expect words_of(wording).size == 1 }
+  }
+}

@@ -79,7 +79,7 @@ fn PlainReader.arrive(edit self, index: Size, now: Int) {
 }
 
 pub fn plain_fates(messages: [Message], rules: Rules, speed: Speed) -> List<Fate> {
-  var reader = PlainReader { messages, rules }, now = 0
+  var reader = PlainReader { messages, rules }, now = messages.first()?.at else 0
   while reader.fates.size < messages.size {
     if edit reader.speech is some(speech)
         and (now - speech.from) / tick % ticks_a_word(speed) == 0 {

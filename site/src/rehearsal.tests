@@ -1,5 +1,8 @@
 import ./examples { Example }
 import ./outcome
+import ./plain_reader { plain_fates }
+import ./plain_script { plain_failures, plain_messages }
+import ./sketch { Sketch }
 
 test "the error finishes at two speeds of three, so it fails" {
   rehearsal = Rehearsal(Example.timeout.scenario())
@@ -25,4 +28,21 @@ test "each run's lost and stale messages are counted" {
   rehearsal = Rehearsal(Example.timeout.scenario())
   tallies = rehearsal.runs.map(run => outcome.tally(rehearsal.messages, run.fates))
   expect tallies.map(tally => (tally.lost, tally.stale)) == [(2, 1), (1, 0), (0, 0)]
+}
+
+test "a scenario's runs and verdict agree with the plain script and reader" (sketch: Sketch) {
+  scenario = sketch.scenario()
+  (rehearsal, messages) = (Rehearsal(scenario), plain_messages(scenario))
+  expect rehearsal.runs == scenario.speeds.map(speed => Run {
+    speed,
+    fates: plain_fates(messages, scenario.rules, speed),
+  })
+
+  (failing, required) = (plain_failures(scenario), scenario.cues.count(cue => cue.is_required))
+  expect rehearsal.failures().map(index => messages[index].cue).sorted() == failing.sorted()
+  match rehearsal.verdict() {
+    :nothing_required => expect required == 0
+    :passed(total) => expect total == required and total > 0 and failing.is_empty()
+    :failed(lost, total) => expect total == required and lost == failing.size and lost > 0
+  }
 }

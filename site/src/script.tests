@@ -1,5 +1,7 @@
 import ./cue { Field, Keys, Update, Wording }
 import ./examples { Example }
+import ./plain_script { plain_messages }
+import ./sketch { Sketch }
 
 test "each cue says its words, and goes stale when the page moves on" {
   messages = messages_of(Example.timeout.scenario())
@@ -69,4 +71,8 @@ test "any character that's accepted as wording makes a word" {
     character = Char.of(point) else continue
     if Wording.of("{character}") is some(wording) { expect words_of(wording).size == 1 }
   }
+}
+
+test "the messages agree with those of a plain script" (sketch: Sketch) {
+  expect messages_of(sketch.scenario()) == plain_messages(sketch.scenario())
 }

@@ -1,0 +1,93 @@
+// A plain way to turn a scenario into messages, to compare the real one with. It acts out the
+// events in order, and marks what was said in a field as stale when the focus leaves that field.
+import ./cue { Control, Cue, Pace, Typing }
+import ./message { Message, Track }
+import ./plain_reader { plain_fates }
+import ./rules { Echo }
+import ./scenario { Scenario }
+
+table role_of(control: Control) -> Str {
+  :text   => "edit text"
+  :button => "button"
+  :link   => "link"
+}
+
+table keys_a_second(pace: Pace) -> Int {
+  :slow   => 2
+  :steady => 4
+  :quick  => 10
+}
+
+fn split(text: Str) -> List<Text> { text.words().list().map(word => Text(word)) }
+
+fn key_presses(cue: Cue, typing: Typing, echo: Echo) -> List<Message> {
+  var presses = List<Message>(), word = ""
+  for key in typing.keys.chars {
+    var words = List<Text>()
+    if not key.is_space() { word.push_char(key) }
+    if echo == :characters { words.push(if key.is_space() { "space" } else { "{key}" }) }
+    if key.is_space() or presses.size + 1 == typing.keys.char_count() {
+      if echo == :words { words = split(word) }
+      word = ""
+    }
+
+    at = cue.at + presses.size * 1000 / keys_a_second(typing.pace)
+    presses.push(Message { track: :typing, at, words, cue: cue.id })
+  }
+
+  presses
+}
+
+fn said_by(scenario: Scenario, cue: Cue) -> List<Message> {
+  blank = Message { track: :focus, at: cue.at, words: [], is_required: cue.is_required, cue: cue.id }
+  match cue.detail {
+    :focus(id) => scenario.fields
+      .filter(field => field.id == id)
+      .map(field => Message { ..blank, words: split("{field.label.trim()}, {role_of(field.control)}") })
+    :typing(typing) => key_presses(cue, typing, scenario.rules.echo)
+    :update(update) => [Message {
+      ..blank,
+      track: if update.is_urgent { :alert } else { :notice },
+      words: split(update.text),
+      stale_at: update.stay.map(stay => cue.at + stay),
+    }]
+  }
+}
+
+pub fn plain_messages(scenario: Scenario) -> List<Message> {
+  var pending = List<(Message, Cue)>()
+  for cue in scenario.cues {
+    for message in said_by(scenario, cue) { pending.push((message, cue)) }
+  }
+
+  var messages = List<Message>(), focus: Int? = none, said_in_field = List<Size>()
+  for now in Set.of(pending.map(pair => pair.0.at).sorted()) {
+    for track in [Track.focus, :typing, :notice, :alert] {
+      for (message, cue) in pending {
+        if message.at != now or message.track != track { continue }
+        if cue.detail is :focus(field) and focus != field {
+          for index in said_in_field { messages[index].stale_at = now }
+          (focus, said_in_field) = (field, [])
+        }
+
+        if focus is not none and track is :focus | :typing { said_in_field.push(messages.size) }
+        messages.push(message)
+      }
+    }
+  }
+
+  messages
+}
+
+// The ids of the required cues that the plain reader doesn't finish at one of the speeds.
+pub fn plain_failures(scenario: Scenario) -> List<Int> {
+  messages = plain_messages(scenario)
+  var lost = Set<Int>()
+  for speed in scenario.speeds {
+    for index, fate in plain_fates(messages, scenario.rules, speed) {
+      if fate is not :heard(_, _) { lost.add(messages[index].cue) }
+    }
+  }
+
+  scenario.cues.filter(cue => cue.is_required and lost.has(cue.id)).map(cue => cue.id)
+}

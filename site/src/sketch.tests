@@ -1,0 +1,70 @@
+// Scenarios to generate. Their events are close together, in no order, and often at one instant.
+import ./cue { Cue, Detail, Field, Keys, Pace, Start, Stay, Typing, Update, Wording, latest_start }
+import ./plain_reader { tick }
+import ./rules { Rules, Speed }
+import ./scenario { Scenario }
+
+type FieldId = Int where 1 <= it <= 3
+type Ticks = Int where 0 <= it <= 40
+type WordCount = Int where 1 <= it <= 6
+
+// The part of the timeline that the events are in.
+table Stretch | start: Int {
+  early       | 0
+  late        | latest_start - 40 * tick
+}
+
+table Phrase | keys: Str {
+  letter     | "é"
+  word       | "N19"
+  words      | "a bc d"
+  spaces     | " a \u{a0}b "
+}
+
+type Act =
+  | focus(FieldId)
+  | typing(Phrase, Pace)
+  | update(words: WordCount, is_urgent: Bool, field: FieldId?, stay: Ticks?)
+
+data Placing { at: Ticks, act: Act, is_required: Bool }
+type Placings = List<Placing> where it.size <= 10
+
+pub data Sketch { stretch: Stretch, placings: Placings, rules: Rules, speeds: (Speed, Speed) }
+
+pub fn Sketch.scenario(self) -> Scenario {
+  var cues = List<Cue>()
+  for index, placing in @placings {
+    cues.push(Cue {
+      // The ids fall, so that nothing can take them for positions.
+      id: 20 - index,
+      at: Start(@stretch.start + placing.at * tick),
+      detail: detail_of(placing.act),
+      is_required: placing.is_required and placing.act is not :typing(_, _),
+    })
+  }
+
+  Scenario {
+    title: "Form",
+    fields: [
+      Field { id: 3, label: " Full name " },
+      Field { id: 1, label: "Continue", control: :button },
+      Field { id: 2, label: "Get some help", control: :link },
+    ],
+    cues,
+    rules: @rules,
+    speeds: Speed.all.filter(speed => speed == @speeds.0 or speed == @speeds.1),
+  }
+}
+
+fn detail_of(act: Act) -> Detail {
+  match act {
+    :focus(field) => :focus(field)
+    :typing(phrase, pace) => :typing(Typing { keys: Keys(phrase.keys), pace })
+    :update(words, is_urgent, field, stay) => :update(Update {
+      text: Wording(List.filled_by(words, position => "word{position}").join(" ")),
+      is_urgent,
+      field: field.map(id => Int(id)),
+      stay: stay.map(ticks => Stay((ticks + 2) * tick)),
+    })
+  }
+}

@@ -22,7 +22,11 @@ fn manner_of(rules: Rules, track: Track) -> Manner {
   :waits
 }
 
-data Speech { index: Size, from: Int, words_done: Int = 0 }
+pub data Speech { index: Size, from: Int, words_done: Int = 0 }
+
+// How things stood at a tick, once all that was due had happened.
+pub data Glimpse { time: Int, speech: Speech?, queue: List<Size>, finished: List<Int> }
+pub data PlainRun { fates: List<Fate>, glimpses: List<Glimpse> }
 
 type PlainReader {
   messages: List<Message>,
@@ -79,6 +83,11 @@ fn PlainReader.arrive(edit self, index: Size, now: Int) {
 }
 
 pub fn plain_fates(messages: [Message], rules: Rules, speed: Speed) -> List<Fate> {
+  plain_run(messages, rules, speed).fates
+}
+
+pub fn plain_run(messages: [Message], rules: Rules, speed: Speed) -> PlainRun {
+  var glimpses = List<Glimpse>()
   var reader = PlainReader { messages, rules }, now = messages.first()?.at else 0
   while reader.fates.size < messages.size {
     if edit reader.speech is some(speech)
@@ -93,10 +102,17 @@ pub fn plain_fates(messages: [Message], rules: Rules, speed: Speed) -> List<Fate
       reader.carry_on(now)
     }
 
+    glimpses.push(Glimpse {
+      time: now,
+      speech: reader.speech,
+      queue: reader.queue,
+      finished: reader.fates.keys(),
+    })
+
     now += tick
   }
 
-  List.filled_by(messages.size, index => reader.fates[index])
+  PlainRun { fates: List.filled_by(messages.size, index => reader.fates[index]), glimpses }
 }
 
 type Few = Int where 0 <= it <= 5

@@ -25,7 +25,10 @@ fn key_presses(cue: Cue, typing: Typing, echo: Echo) -> List<Message> {
   for key in typing.keys.chars {
     var words = List<Text>()
     if not key.is_space() { word.push_char(key) }
-    if echo == :characters { words.push(if key.is_space() { "space" } else { "{key}" }) }
+    if echo == :characters {
+      words.push(if key.is_space() { "space" } else { "{key}" })
+    }
+
     if key.is_space() or presses.size + 1 == typing.keys.char_count() {
       if echo == :words { words = split(word) }
       word = ""
@@ -39,18 +42,28 @@ fn key_presses(cue: Cue, typing: Typing, echo: Echo) -> List<Message> {
 }
 
 fn said_by(scenario: Scenario, cue: Cue) -> List<Message> {
-  blank = Message { track: :focus, at: cue.at, words: [], is_required: cue.is_required, cue: cue.id }
+  blank = Message {
+    track: :focus,
+    at: cue.at,
+    words: [],
+    is_required: cue.is_required,
+    cue: cue.id,
+  }
+
   match cue.detail {
-    :focus(id) => scenario.fields
-      .filter(field => field.id == id)
-      .map(field => Message { ..blank, words: split("{field.label.trim()}, {role_of(field.control)}") })
-    :typing(typing) => key_presses(cue, typing, scenario.rules.echo)
-    :update(update) => [Message {
+    :focus(id) => scenario.fields.filter(field => field.id == id).map(field => Message {
       ..blank,
-      track: if update.is_urgent { :alert } else { :notice },
-      words: split(update.text),
-      stale_at: update.stay.map(stay => cue.at + stay),
-    }]
+      words: split("{field.label.trim()}, {role_of(field.control)}"),
+    })
+    :typing(typing) => key_presses(cue, typing, scenario.rules.echo)
+    :update(update) => [
+      Message {
+        ..blank,
+        track: if update.is_urgent { :alert } else { :notice },
+        words: split(update.text),
+        stale_at: update.stay.map(stay => cue.at + stay),
+      },
+    ]
   }
 }
 

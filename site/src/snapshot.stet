@@ -1,14 +1,49 @@
 // What the reader is doing at one instant of a run.
 import ./message { Fate, Message }
-import ./rules { Rules }
+import ./promises { comes_before, is_ahead_of, is_in_time_order }
+import ./reader
+import ./rules { Rules, Speed }
 
 // These are positions in the run's messages. The queue is in the order that it would be spoken, and
 // the past begins with the most recent.
 pub data Snapshot { speaking: Size? = none, queue: List<Size> = [], past: List<Size> = [] }
 
 pub fn snapshot_at(messages: [Message], fates: [Fate], rules: Rules, time: Int) -> Snapshot {
+  // It shows the message that's being spoken, and silence only if there's none.
+  claim if result.speaking is some(i) { stage_of(messages, fates, i, time) == :spoken }
+  claim if result.speaking is none {
+    every i in 0..messages.size { stage_of(messages, fates, i, time) != :spoken }
+  }
+
+  // It lists just those that are waiting, once each, in the order that the reader takes them.
+  claim every i: Size {
+    result.queue.has(i) == (stage_of(messages, fates, i, time) == :waiting)
+  }
+
+  claim every later in 0..result.queue.size {
+    every earlier in 0..later {
+      is_ahead_of(messages, rules, result.queue[earlier], result.queue[later])
+    }
+  }
+
+  // It lists just those that are over, once each, with the latest first.
+  claim every i: Size {
+    result.past.count_of(i) == Int(stage_of(messages, fates, i, time) == :over)
+  }
+
+  claim every later in 0..result.past.size {
+    every earlier in 0..later {
+      fates[result.past[earlier]].end() >= fates[result.past[later]].end()
+    }
+  }
+
   var now = Snapshot {}
   for index, message in messages {
+    invariant every later in 0..now.queue.size {
+      now.queue[later] < index
+        and every earlier in 0..later { now.queue[earlier] < now.queue[later] }
+    }
+
     if message.at > time or message.words.is_empty() { continue }
     if time < fates[index].start() {
       now.queue.push(index)
@@ -25,14 +60,82 @@ pub fn snapshot_at(messages: [Message], fates: [Fate], rules: Rules, time: Int) 
   now
 }
 
+spec type Stage = unseen | waiting | spoken | over
+
+// Where the message at this position has got to. A key that isn't echoed is never shown.
+spec fn stage_of(messages: [Message], fates: [Fate], index: Int, time: Int) -> Stage {
+  (some(message), some(fate)) = (messages.get(index), fates.get(index)) else return :unseen
+  if message.words.is_empty() or time < message.at { return :unseen }
+  match fate {
+    :heard(from, to) | :cut(from, to, _, _) => if time < from {
+      :waiting
+    } else if time < to {
+      :spoken
+    } else {
+      :over
+    }
+    :dropped(at, _) => if time < at { :waiting } else { :over }
+  }
+}
+
 pub type WordState = said | saying | to_come | never_said
 
 // The state of the word at this position, in a message that's being spoken.
 pub fn word_state(fate: Fate, position: Int, word_time: Int, time: Int) -> WordState {
+  spec begins = fate.start() + position * word_time
+  claim if word_time > 0 and fate.start() <= time {
+    match result {
+      :said => begins + word_time <= time
+      :saying => begins <= time < begins + word_time
+      :to_come => time < begins and if fate is :cut(_, _, word, _) { position < word }
+      :never_said => time < begins and fate is :cut(_, _, word, _) and position >= word
+    }
+  }
+
   current = (time - fate.start()) / word_time
   if position < current { return :said }
   if position == current { return :saying }
   if fate is :cut(_, _, word, _) and position >= word { :never_said } else { :to_come }
+}
+
+// What's shown of a real run doesn't mislead.
+pub proof fn scrubbing_matches_the_run(messages: [Message], rules: Rules, speed: Speed, time: Int) {
+  require is_in_time_order(messages)
+
+  claim if reader.read_aloud(messages, rules, speed) returns fates {
+    if snapshot_at(messages, fates, rules, time) returns now {
+      // No other message is being spoken, and the queue is spoken from the top down.
+      (every i in 0..messages.size {
+        if stage_of(messages, fates, i, time) == :spoken { now.speaking == i }
+      })
+        and every later in 0..now.queue.size {
+          every earlier in 0..later {
+            comes_before(fates[now.queue[earlier]], fates[now.queue[later]])
+          }
+        }
+    }
+  }
+
+  // One of the message's own words is being said, and no word that's lost is ever shown as said.
+  claim if reader.read_aloud(messages, rules, speed) returns fates {
+    every i in 0..messages.size {
+      if stage_of(messages, fates, i, time) == :spoken {
+        shows_words_truly(messages[i], fates[i], speed.word_time(), time)
+      }
+    }
+  }
+}
+
+spec fn shows_words_truly(message: Message, fate: Fate, word_time: Int, time: Int) -> Bool {
+  require word_time > 0
+
+  current = (time - fate.start()) / word_time
+  0 <= current < message.words.size and every position in 0..message.words.size {
+    if word_state(fate, position, word_time, time) returns state {
+      (state == :saying) == (position == current)
+        and if fate is :cut(_, _, word, _) and position >= word { state is :saying | :never_said }
+    }
+  }
 }
 
 // The words that have yet to be finished, and will be, in a message that's being spoken.

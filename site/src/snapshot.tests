@@ -1,0 +1,55 @@
+import ./plain_reader { Arrival, Speech, messages_from, plain_run, tick }
+
+fn expect_words(message: Message, fate: Fate, speech: Speech, speed: Speed, time: Int) {
+  (done, total) = (speech.words_done, message.words.size)
+  finished = if fate is :cut(_, _, word, _) { word } else { total }
+  expected = List.filled(done, WordState.said)
+    + [WordState.saying]
+    + List.filled(max(finished - done - 1, 0), WordState.to_come)
+    + List.filled(total - max(finished, done + 1), WordState.never_said)
+  expect List.filled_by(total, position => word_state(fate, position, speed.word_time(), time))
+    == expected
+  expect words_left(message, fate, speed.word_time(), time)
+    == message.words[done..finished].join(" ")
+}
+
+type Arrivals = List<Arrival> where it.size <= 12
+
+test "scrubbing shows a plain reader's word and queue at every tick" (
+  arrivals: Arrivals,
+  rules: Rules,
+  speed: Speed,
+) {
+  messages = messages_from(arrivals, speed)
+  fates = reader.read_aloud(messages, rules, speed)
+  for glimpse in plain_run(messages, rules, speed).glimpses {
+    // Nothing changes between one tick and the next.
+    for time in [glimpse.time, glimpse.time + tick - 1] {
+      now = snapshot_at(messages, fates, rules, time)
+      expect now.speaking == glimpse.speech?.index
+      expect now.queue == glimpse.queue.filter(index => not messages[index].words.is_empty())
+      expect now.past.map(index => Int(index)).sorted()
+        == glimpse.finished.filter(index => not messages[index].words.is_empty()).sorted()
+      if glimpse.speech is some(speech) {
+        expect_words(messages[speech.index], fates[speech.index], speech, speed, time)
+      }
+    }
+  }
+}
+
+test "a message is on show at its key moment" (arrivals: Arrivals, rules: Rules, speed: Speed) {
+  messages = messages_from(arrivals, speed)
+  fates = reader.read_aloud(messages, rules, speed)
+  for index, message in messages {
+    if message.words.is_empty() { continue }
+    fate = fates[index]
+    now = snapshot_at(messages, fates, rules, key_moment(message, fate))
+    if fate.end() > fate.start() {
+      expect now.speaking == index
+    } else if not fate.was_spoken() and fate.start() > message.at {
+      expect now.queue.has(index)
+    } else {
+      expect now.past.has(index)
+    }
+  }
+}

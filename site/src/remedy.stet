@@ -1,40 +1,107 @@
 // Looks for a small change to the page that lets a required message through. It only delays
 // updates, since a designer has no say in when a visitor types, or in their reader's rules.
-import ./cue { Cue }
+import ./cue { Cue, Start, latest_start }
+import ./message { Fate }
 import ./rehearsal { Rehearsal }
 import ./scenario { Scenario }
 
 pub const longest_delay = 10_000
-const step = 100
+pub const step = 100
 
-// Returns an update at its new time. That's the shortest delay which makes a failing message pass,
-// and makes no passing one fail.
+// Returns an update at its new time. That's the fewest steps of delay which make a failing message
+// pass, and make no passing one fail.
 pub fn find_delay(scenario: Scenario) -> Cue? {
+  // Only the time of one update changes, and that mends something and breaks nothing.
+  claim if result is some(delayed) {
+    is_mended_by(scenario, delayed) and any cue in scenario.cues {
+      is_candidate(scenario, cue)
+        and delayed == Cue { ..cue, at: delayed.at }
+        and cue.at <= delayed.at <= cue.at + 10_000
+    }
+  }
+
+  // If some tenths of a second would do, up to ten seconds, it finds a delay that's no longer.
+  claim every tenths in 1..=100 {
+    every cue in scenario.cues {
+      if is_candidate(scenario, cue) and is_mended_by(scenario, later(cue, tenths)) {
+        result is some(delayed) and every moved in scenario.cues {
+          if moved.id == delayed.id { delayed.at - moved.at <= tenths * 100 }
+        }
+      }
+    }
+  }
+
   before = Rehearsal(scenario)
-  (failing, suspects) = (failing_cues(before), cues_involved(before))
+  suspects = cues_involved(before)
   updates = scenario.cues.filter(cue => cue.detail is :update(_) and suspects.has(cue.id))
-  for steps in 1..=longest_delay / step {
-    for cue in updates {
+  prove every cue in scenario.cues { is_candidate(scenario, cue) == updates.has(cue) }
+  for steps in 1..longest_delay / step + 1 {
+    invariant every tenths in 1..steps {
+      every cue in updates { not is_mended_by(scenario, later(cue, tenths)) }
+    }
+
+    for tried, cue in updates {
+      invariant every i in 0..tried { not is_mended_by(scenario, later(updates[i], steps)) }
+
       delayed = cue.shifted(:whole, steps * step)
-      var trial = copy scenario
-      trial.put_cue(delayed)
-      left = failing_cues(Rehearsal(trial))
-      if left.size < failing.size and left.all(id => failing.has(id)) { return delayed }
+      prove identical(delayed, later(cue, steps))
+      if improves_on(Rehearsal(with_cue(scenario, delayed)), before) {
+        prove every moved in scenario.cues {
+          if moved.id == cue.id { moved.at == cue.at }
+        }
+
+        prove delayed.id == cue.id and delayed.at - cue.at <= steps * 100
+        return delayed
+      }
     }
   }
 
   none
 }
 
+fn improves_on(after: Rehearsal, before: Rehearsal) -> Bool {
+  claim result == is_better(after, before)
+
+  (left, failing) = (failing_cues(after), failing_cues(before))
+  left.all(id => failing.has(id)) and failing.any(id => not left.has(id))
+}
+
+fn with_cue(scenario: Scenario, changed: Cue) -> Scenario {
+  var trial = copy scenario
+  trial.put_cue(changed)
+  trial
+}
+
 fn failing_cues(rehearsal: Rehearsal) -> List<Int> {
+  claim every id: Int { result.has(id) == is_failing_cue(rehearsal, id) }
+
   rehearsal.failures().map(index => rehearsal.messages[index].cue)
 }
 
 // The cues that fail, and those that cut them off or clear them.
 fn cues_involved(rehearsal: Rehearsal) -> List<Int> {
+  claim every id: Int {
+    result.has(id) == (is_failing_cue(rehearsal, id) or is_to_blame(rehearsal, id))
+  }
+
   var ids = failing_cues(rehearsal)
-  for index in rehearsal.failures() {
-    for run in rehearsal.runs {
+  failures = rehearsal.failures()
+  for done, index in failures {
+    invariant every id: Int {
+      ids.has(id)
+        == (is_failing_cue(rehearsal, id) or any earlier in failures[..done] {
+          any run in rehearsal.runs { blames(rehearsal, run.fates[earlier], id) }
+        })
+    }
+
+    spec found = ids
+    for seen, run in rehearsal.runs {
+      invariant every id: Int {
+        ids.has(id)
+          == (found.has(id)
+            or any other in rehearsal.runs[..seen] { blames(rehearsal, other.fates[index], id) })
+      }
+
       if run.fates[index] is :cut(_, _, _, by) | :dropped(_, :cleared(by)) {
         ids.push(rehearsal.messages[by].cue)
       }
@@ -42,4 +109,47 @@ fn cues_involved(rehearsal: Rehearsal) -> List<Int> {
   }
 
   ids
+}
+
+spec fn is_failing_cue(rehearsal: Rehearsal, id: Int) -> Bool {
+  any i, message in rehearsal.messages { message.cue == id and rehearsal.is_failing(i) }
+}
+
+// Whether the cue cuts off or clears a required message, at some speed.
+spec fn is_to_blame(rehearsal: Rehearsal, id: Int) -> Bool {
+  any i in 0..rehearsal.messages.size {
+    rehearsal.is_failing(i) and any run in rehearsal.runs { blames(rehearsal, run.fates[i], id) }
+  }
+}
+
+spec fn blames(rehearsal: Rehearsal, fate: Fate, id: Int) -> Bool {
+  fate is :cut(_, _, _, by) | :dropped(_, :cleared(by)) and rehearsal.messages.get(by)?.cue == id
+}
+
+spec fn is_candidate(scenario: Scenario, cue: Cue) -> Bool {
+  cue.detail is :update(_)
+    and Rehearsal(scenario) returns _
+    and (is_failing_cue(Rehearsal(scenario), cue.id) or is_to_blame(Rehearsal(scenario), cue.id))
+}
+
+// A delay stops at the end of the timeline.
+spec fn later(cue: Cue, tenths: Int) -> Cue {
+  require tenths >= 0
+
+  Cue { ..cue, at: Start(min(cue.at + tenths * 100, latest_start)) }
+}
+
+// Whether, with this cue changed, one that failed passes and none that passed fails.
+spec fn is_mended_by(scenario: Scenario, changed: Cue) -> Bool {
+  Rehearsal(scenario) returns _
+    and with_cue(scenario, changed) returns _
+    and Rehearsal(with_cue(scenario, changed)) returns _
+    and is_better(Rehearsal(with_cue(scenario, changed)), Rehearsal(scenario))
+}
+
+spec fn is_better(after: Rehearsal, before: Rehearsal) -> Bool {
+  opaque
+  (any id: Int { is_failing_cue(before, id) and not is_failing_cue(after, id) }) and every id: Int {
+    if is_failing_cue(after, id) { is_failing_cue(before, id) }
+  }
 }

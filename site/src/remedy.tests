@@ -1,4 +1,8 @@
+import ./cue { Keys, Typing, Update }
 import ./examples { Example }
+import ./plain_reader { plain_fates }
+import ./plain_script { plain_failures, plain_messages }
+import ./sketch { Sketch }
 
 fn delay_for(scenario: Scenario) -> (Int, Int)? {
   find_delay(scenario).map(cue => (cue.id, Int(cue.at)))
@@ -15,4 +19,68 @@ test "one required message isn't saved at the cost of another" {
   var scenario = Example.timeout.scenario()
   scenario.put_cue(Cue { id: 8, at: 8800, detail: :focus(2) })
   expect delay_for(scenario) == (5, 8800)
+}
+
+// A required notice, and from 50 ms later this many silent keys, a tenth of a second apart.
+fn typed_over(start: Start, keys: Int) -> Scenario {
+  var scenario = Example.blank.scenario()
+  scenario.rules.echo = :silent
+  scenario.cues = [
+    Cue { id: 1, at: start, detail: :update(Update { text: "Wrong" }), is_required: true },
+  ]
+  for done in 0..keys by 50 {
+    typing = Typing { keys: Keys("a".repeat(min(50, keys - done))), pace: :quick }
+    _ = scenario.add_cue(Start(start + 50 + done * 100), :typing(typing))
+  }
+
+  scenario
+}
+
+// The longest delay is ten seconds.
+expect delay_for(typed_over(0, 100)) == (1, 10_000)
+expect delay_for(typed_over(0, 101)) is none
+
+// The last step is cut short by the end of the timeline.
+expect delay_for(typed_over(119_750, 3)) == (1, 120_000)
+expect delay_for(typed_over(119_750, 4)) is none
+
+// The ids of the failing cues, and of those that the plain reader says cut them off or clear them.
+fn plain_suspects(scenario: Scenario) -> List<Int> {
+  (messages, failing) = (plain_messages(scenario), plain_failures(scenario))
+  var suspects = copy failing
+  for speed in scenario.speeds {
+    for index, fate in plain_fates(messages, scenario.rules, speed) {
+      if messages[index].is_required and fate is :cut(_, _, _, by) | :dropped(_, :cleared(by)) {
+        suspects.push(messages[by].cue)
+      }
+    }
+  }
+
+  suspects
+}
+
+fn plain_delay(scenario: Scenario) -> (Int, Int)? {
+  (failing, suspects) = (plain_failures(scenario), plain_suspects(scenario))
+  for delay in 100..=10_000 by 100 {
+    for index, cue in scenario.cues {
+      if cue.detail is not :update(_) or not suspects.has(cue.id) { continue }
+      var cues = copy scenario.cues
+      cues[index].at = Start(min(cue.at + delay, 120_000))
+      left = plain_failures(Scenario { ..scenario, cues })
+      if left.size < failing.size and left.all(id => failing.has(id)) {
+        return (cue.id, cues[index].at)
+      }
+    }
+  }
+
+  none
+}
+
+test "the search agrees with one that asks the plain reader" (sketch: Sketch) {
+  scenario = sketch.scenario()
+  if plain_delay(scenario) is some(delay) {
+    expect delay_for(scenario) == delay
+  } else {
+    expect delay_for(scenario) is none
+  }
 }

@@ -62,6 +62,12 @@ pub fn Scenario.add_cue(edit self, at: Start, detail: Detail) -> Int? {
 // Replaces the cue that has the same id.
 // allow(slow-guard): The lists are short.
 pub fn Scenario.put_cue(edit self, changed: Cue) {
+  claim @cues == (old @cues).map(cue => if cue.id == changed.id { changed } else { cue })
+  claim @title == old @title
+    and @fields == old @fields
+    and @rules == old @rules
+    and @speeds == old @speeds
+
   index = @cues.find_where(cue => cue.id == changed.id) else return
   @cues[index] = changed
 }

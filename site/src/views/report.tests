@@ -1,4 +1,7 @@
+import json
 import test_tabs { becomes_true, css, open_tab }
+import ../cue { Cue }
+import ../examples { Example }
 
 with test_tabs
 
@@ -41,6 +44,24 @@ test "a delay that's found is applied and explained, and can be undone" {
   expect tab.has_text(css(".toast"), "“Your session ends in five minutes” now comes 0.4 s later.")
   tab.click("Undo")
   expect tab.is_visible("Failing: 1 of 2 required messages")
+}
+
+test "a search that finds no delay says what it tried, and changes nothing" {
+  var scenario = Example.blank.scenario()
+  scenario.cues = [
+    Cue { id: 1, at: 60_000, detail: :focus(1), is_required: true },
+    Cue { id: 2, at: 61_000, detail: :focus(2) },
+  ]
+  tab = open_tab("/")
+  tab.store(:local, "scenario", json.encode(scenario))
+  expect tab.is_visible("Failing: 1 of 1 required message")
+  expect tab.has_text(css(".verdict"), "at 150 wpm. Cut off at “edit”: word 3 of 4")
+  tab.click("Try a delay")
+  expect becomes_true(
+    1s,
+    () => tab.has_text(css(".toast"), "in steps of 0.1 s up to 10 s, doesn’t help"),
+  )
+  expect tab.is_disabled("Undo")
 }
 
 test "a required message that finishes stale passes, with a warning" {

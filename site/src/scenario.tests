@@ -49,3 +49,24 @@ test "a saved scenario reads back, unless it has been damaged" {
   )
   expect json.try_decode<Scenario>(saved.replace(good, bad)) is none
 }
+
+test "the form takes eight fields, and no more" {
+  var scenario = sample()
+  for _ in 0..7 { scenario.add_field() }
+  expect scenario.fields.map(field => field.id) == [1, 2, 3, 4, 5, 6, 7, 8]
+}
+
+fn opens_with(cues: List<Cue>) -> Bool {
+  saved = json.encode(Scenario { ..sample(), cues: [] })
+  json.try_decode<Scenario>(saved.replace(`"cues":[]`, "\"cues\":{json.encode(cues)}")) is not none
+}
+
+test "a file can't require typing" {
+  typing = Cue { id: 1, at: 0, detail: :typing(Typing { keys: "a" }) }
+  expect opens_with([typing]) and not opens_with([Cue { ..typing, is_required: true }])
+}
+
+test "a file can't have more than 60 events" {
+  cues = List.filled_by(61, id => Cue { id, at: 120_000, detail: :focus(1) })
+  expect opens_with(cues[..60]) and not opens_with(cues)
+}

@@ -59,3 +59,14 @@ test "the arrow keys move a cue, but not before the start" {
   tab.press("ctrl+z")
   expect tab.value("Happens at, in seconds") == "0.6"
 }
+
+test "Undo during a drag can take away the held cue's field" {
+  tab = open_tab("/")
+  tab.click("Start from")
+  tab.click("Typing straight past an error")
+  pull(tab, "#cue-6", 1.0)
+  tab.press("ctrl+z")
+  tab.pointer_up()
+  expect tab.is_visible("Failing: 1 of 2 required messages")
+  expect tab.value("Happens at, in seconds") == "6.6"
+}

@@ -298,8 +298,11 @@ fn Reader.is_queue_full(self) -> Bool {
 
 fn Reader.clear_queue(edit self, by: Size) {
   proved require by < @fates.size and @rules.manner(@messages[by].track) == :clears
+  claim @is_cleared_from(old self, by, by)
 
   for index in 0..by {
+    invariant @is_cleared_from(old self, by, index)
+
     if @fates[index] is none and not @rules.protects(@messages[index].track) {
       @fates[index] = :dropped(@messages[by].at, :cleared(by))
     }

@@ -127,7 +127,7 @@ pub proof fn scrubbing_matches_the_run(messages: [Message], rules: Rules, speed:
 }
 
 spec fn shows_words_truly(message: Message, fate: Fate, word_time: Int, time: Int) -> Bool {
-  require word_time > 0
+  require 0 < word_time <= 60_000 and Int.min_value() <= time <= Int.max_value()
 
   current = (time - fate.start()) / word_time
   0 <= current < message.words.size and every position in 0..message.words.size {

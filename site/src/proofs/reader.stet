@@ -107,3 +107,23 @@ spec fn Reader.is_first_in_line(self, index: Int) -> Bool {
     if @fates[i] is none { not is_ahead_of(@messages, @rules, i, index) }
   }
 }
+
+// Whether the only change is that one message has cleared the queue, up to the position `end`.
+spec fn Reader.is_cleared_from(self, before: Reader, by: Size, end: Int) -> Bool {
+  @messages == before.messages
+    and @rules == before.rules
+    and @speed == before.speed
+    and @latest == before.latest
+    and @free_at == before.free_at
+    and @fates.size == before.fates.size
+    and by < @fates.size
+    and every i in 0..@fates.size {
+      if i < end and before.fates[i] is none and not is_protected(@rules, @messages[i]) {
+        @fates[i] is some(:dropped(at, :cleared(blamed)))
+          and at == @messages[by].at
+          and blamed == by
+      } else {
+        @fates[i] == before.fates[i]
+      }
+    }
+}

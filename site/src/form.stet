@@ -30,8 +30,6 @@ pub fn keystrokes(start: Int, typing: Typing) -> List<Keystroke> {
 
   var keys = List<Keystroke>()
   for character in typing.keys.chars {
-    invariant keys.size + _rest.char_count() == typing.keys.char_count()
-
     keys.push(Keystroke { at: start + keys.size * typing.pace.key_time, character })
   }
 

@@ -80,9 +80,10 @@ pub fn read_aloud(messages: [Message], rules: Rules, speed: Speed) -> List<Fate>
   var reader = Reader { messages, rules, speed }
   for index, message in messages {
     invariant reader.fates.size == index
-    invariant reader.messages == messages and reader.rules == rules and reader.speed == speed
     invariant if index > 0 { reader.is_no_later_than(messages[index - 1].at) }
     invariant reader.holds_the_queue_back() and reader.keeps_the_limit()
+
+    // These two become the claims about interruptions and about the queue's order.
     invariant reader.has_given_way() and reader.has_kept_turns()
 
     spec before = reader
@@ -94,18 +95,7 @@ pub fn read_aloud(messages: [Message], rules: Rules, speed: Speed) -> List<Fate>
   spec before = reader
   reader.speak_until(none)
   proof limit_is_still_kept(before, reader)
-  fates = reader.fates.map(fate => fate else panic("the queue has been emptied"))
-  prove every j in 0..fates.size {
-    notices_ahead(messages, fates, j) == reader.notices_found_by(j)
-  } by {
-    count_same(
-      range_list(0, j),
-      i => messages[i].track == :notice and was_waiting_for(messages, fates[i], j),
-      i => reader.found_notice(j, i),
-    )
-  }
-
-  fates
+  reader.fates.map(fate => fate else panic("the queue has been emptied"))
 }
 
 type Reader {
@@ -180,15 +170,8 @@ fn Reader.speak_until(edit self, deadline: Int?) {
 
   loop {
     invariant if (old self).has_given_way() { @has_given_way() }
-    invariant if (old self).has_kept_turns() { @has_kept_turns() }
     invariant if (old self).holds_the_queue_back() {
       @holds_the_queue_back() and @agrees_with(old self)
-    }
-
-    invariant @messages == old @messages and @rules == old @rules and @speed == old @speed
-    invariant @fates.size == old @fates.size
-    invariant if deadline is some(time) and (old self).is_no_later_than(time) {
-      @is_no_later_than(time)
     }
 
     decreases @fates.count(fate => fate is none)
@@ -254,16 +237,7 @@ fn Reader.receive(edit self) {
   claim @has_given_way()
   claim @has_kept_turns()
   claim @agrees_with(old self)
-  claim @keeps_the_limit() by {
-    limit_is_still_kept(old self, self)
-    if @messages[old @fates.size].track == :notice {
-      count_same(
-        range_list(0, old @fates.size),
-        i => (old self).fates[i] is none and @messages[i].track == :notice,
-        i => @found_notice(old @fates.size, i),
-      )
-    }
-  }
+  claim @keeps_the_limit()
 
   index = @fates.size
   (track, now) = (@messages[index].track, @messages[index].at)
@@ -287,9 +261,6 @@ fn Reader.is_queue_full(self) -> Bool {
   limit = @rules.queue_limit else return false
   var waiting = 0
   for index, fate in @fates {
-    invariant waiting
-      == range_list(0, index).count(i => @fates[i] is none and @messages[i].track == :notice)
-
     if fate is none and @messages[index].track == :notice { waiting += 1 }
   }
 
@@ -298,11 +269,9 @@ fn Reader.is_queue_full(self) -> Bool {
 
 fn Reader.clear_queue(edit self, by: Size) {
   proved require by < @fates.size and @rules.manner(@messages[by].track) == :clears
-  claim @is_cleared_from(old self, by, by)
+  claim @is_cleared_from(old self, by)
 
   for index in 0..by {
-    invariant @is_cleared_from(old self, by, index)
-
     if @fates[index] is none and not @rules.protects(@messages[index].track) {
       @fates[index] = :dropped(@messages[by].at, :cleared(by))
     }

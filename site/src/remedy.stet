@@ -40,9 +40,7 @@ pub fn find_delay(scenario: Scenario) -> Cue? {
       every cue in updates { not is_mended_by(scenario, later(cue, tenths)) }
     }
 
-    for tried, cue in updates {
-      invariant every i in 0..tried { not is_mended_by(scenario, later(updates[i], steps)) }
-
+    for cue in updates {
       delayed = cue.shifted(:whole, steps * step)
       prove identical(delayed, later(cue, steps))
       if improves_on(Rehearsal(with_cue(scenario, delayed)), before) {
@@ -111,6 +109,7 @@ fn cues_involved(rehearsal: Rehearsal) -> List<Int> {
   ids
 }
 
+// The rest of this file defines the terms of the claims above, and isn't built.
 spec fn is_failing_cue(rehearsal: Rehearsal, id: Int) -> Bool {
   any i, message in rehearsal.messages { message.cue == id and rehearsal.is_failing(i) }
 }

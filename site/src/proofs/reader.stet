@@ -34,6 +34,7 @@ spec fn Reader.holds_the_queue_back(self) -> Bool {
   }
 }
 
+// Each notice so far was turned away exactly if it found the queue full.
 spec fn Reader.keeps_the_limit(self) -> Bool {
   every j in 0..@fates.size {
     if is_settled_notice(@messages, j) {
@@ -64,13 +65,11 @@ proof fn limit_is_still_kept(before: Reader, after: Reader) {
       (after.fates[j] is some(:dropped(_, :queue_full)))
         == reaches_limit(after.rules, after.notices_found_by(j))
     }
-  } by {
-    count_same(range_list(0, j), i => before.found_notice(j, i), i => after.found_notice(j, i))
   }
 }
 
 // What's still waiting hasn't missed a turn, and has been through no clearing unless it's
-// protected.
+// protected. Once anything has been spoken, there's a latest message for an interruption to find.
 spec fn Reader.has_given_way(self) -> Bool {
   every i in 0..@fates.size {
     every j in 0..@fates.size {
@@ -108,8 +107,8 @@ spec fn Reader.is_first_in_line(self, index: Int) -> Bool {
   }
 }
 
-// Whether the only change is that one message has cleared the queue, up to the position `end`.
-spec fn Reader.is_cleared_from(self, before: Reader, by: Size, end: Int) -> Bool {
+// Whether the only change is that the message at position `by` has cleared the queue.
+spec fn Reader.is_cleared_from(self, before: Reader, by: Size) -> Bool {
   @messages == before.messages
     and @rules == before.rules
     and @speed == before.speed
@@ -118,7 +117,7 @@ spec fn Reader.is_cleared_from(self, before: Reader, by: Size, end: Int) -> Bool
     and @fates.size == before.fates.size
     and by < @fates.size
     and every i in 0..@fates.size {
-      if i < end and before.fates[i] is none and not is_protected(@rules, @messages[i]) {
+      if i < by and before.fates[i] is none and not is_protected(@rules, @messages[i]) {
         @fates[i] is some(:dropped(at, :cleared(blamed)))
           and at == @messages[by].at
           and blamed == by

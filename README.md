@@ -18,29 +18,83 @@ It's written in Stet, whose pages are experimental. It has no server.
 - **Scrub** the ruler or press **Play** to see the form beside the words being spoken and those that
   wait. Press a speed's lane to follow that run. **Sound** reads it in the browser's voice.
 - **Read the verdict** at the top and the report at the bottom. **Try a delay** looks for the
-  shortest delay to one of the updates involved that lets a failing message through.
+  shortest delay, in tenths of a second up to ten seconds, that lets a failing message through. It
+  tries the updates involved: those that fail, and those that cut off or clear a required message.
 - Work is kept in the browser, can be undone, and can be saved as a file. **Start from** has examples.
 
 ## The rules that it keeps
 
-These are **proved** for every list of messages, every choice of rules and every speed:
+### Proved
+
+These hold for every scenario, with any rules and speeds. A proof says nothing about a call that
+panics or runs out of memory.
+
+**From events to messages** (script.stet, with its terms in script_promises.stet)
+
+- Each focus move and update becomes exactly one message, with its time, its track, all of its words
+  and its required mark. An update goes stale when it leaves the page.
+- Each key becomes one message at its own time, and there are no other messages.
+- They reach the reader in order of time, and then of track.
+
+**The reader** (reader.stet, with its terms in promises.stet)
 
 - Every message ends up heard in full, cut off at the word that was being spoken, or dropped with a
   cause. A message that's blamed did arrive at that instant, and was allowed to interrupt. One that's
-  skipped as stale was stale. That a queue was really full is only tested.
+  skipped as stale was stale.
+- A notice is turned away exactly if as many notices as the limit were already waiting.
 - A routine notice never cuts off or clears another message, and notices are spoken in their order.
-- No two messages are spoken at once.
+- No two messages are spoken at once. Those that wait together are spoken in the queue's order.
+- Unless it's protected, no message is spoken through an interruption that comes after it has begun,
+  or stays in the queue after a clearing.
+- If stale messages are skipped, none that has waited is begun stale.
 - If alerts are protected, each is heard in full unless it has gone stale.
-- A required message fails exactly if it doesn't get the time for all its words in one of the runs,
-  and there's a run for each chosen speed.
 
-The claims are in site/src/reader.stet and rehearsal.stet, and promises.stet defines their terms.
+**The verdict** (rehearsal.stet)
 
-These are **only tested**: that each setting interrupts or reorders when it should, and that speech
-starts as soon as it can, which are compared with a plain tick-by-tick reader on generated input;
-turning events into messages, including which are required and when they go stale; the search for a
-delay; and all that the page draws, edits and saves. The words sent to the voice are tested, but
-nobody has listened to it, or tried this page with a real screen reader.
+- There's a run for each chosen speed, of the scenario's own messages by the scenario's own rules.
+- A required event fails exactly if it doesn't get the time for all its words in one of the runs.
+- The verdict is "passing" only if something is required and nothing fails, and "nothing required"
+  only if no event is marked. Both of its counts are right.
+- There's a stale message to warn of exactly if a required one is begun stale in some run.
+
+**Scrubbing** (snapshot.stet)
+
+- At any instant it finds the message that's being spoken, and the word that the reader is on. A word
+  that's lost is never marked as said.
+- The queue lists just the messages that are waiting, once each, and they're spoken from the top
+  down. The past lists just those that are over, latest first.
+
+**Try a delay** (remedy.stet)
+
+- It changes only the time of one of the updates involved. A failing message then passes, and no
+  passing one fails.
+- No fewer tenths of a second would do, for any of those updates, and it gives up only if no number
+  of tenths up to ten seconds would. A delay that falls between two tenths isn't tried, and none goes
+  past the two-minute mark.
+
+### Checked as it runs
+
+- A scenario is checked whenever it's edited or opened: its limits, that its ids differ, that each
+  event's field exists, that it has a speed, and that no typing is required. The proofs rely on this.
+- Each focus move and update is checked to have at least one word.
+
+### Only tested
+
+These are compared with a plain script and a plain tick-by-tick reader, on generated scenarios at
+all six speeds. Those two share no code with the real ones, and are in the plain_*.tests files.
+
+- That speech starts as soon as it can, and what becomes of a message that begins at the very instant
+  of an interruption.
+- What a key's echo says, when a focus move or an echo goes stale, and that events on one track at
+  one instant go in the order that they were added.
+- The numbers and names that the claims take on trust: each speed, each pace of typing, the order of
+  the tracks, and what's said after a field's label.
+- The words that are sent to the voice.
+
+Examples alone test where text is split into words, the wording of each outcome, the lanes' counts,
+the picture of the form, and all that the page draws, edits and saves, including that it hands the
+rules the right scenario. Nobody has listened to the voice, or tried this page with a real screen
+reader.
 
 ## Where the brief was silent
 
@@ -48,8 +102,9 @@ nobody has listened to it, or tried this page with a real screen reader.
   the verdict warns of it.
 - A message is *stale* if the reader begins it once its update has left the page, or once the focus
   has left its field.
-- Every word takes the same time, and an echoed key counts as a word. The presets imitate no real
-  product, so a pass here is no substitute for testing with real readers.
+- Every word takes the same time, and an echoed key counts as a word. Any space parts two words, even
+  a no-break one, so a language that's written without spaces is timed too short.
+- The presets imitate no real product, so a pass here is no substitute for testing with real readers.
 - A message that ends just as another arrives was heard. Events at one instant go in the tracks'
   order, and then in the order that they were added.
 - A key interrupts even if it isn't echoed. Typing can't be required.

@@ -1,4 +1,6 @@
+import json
 import test_tabs { css, open_tab }
+import ../examples { Example }
 
 with test_tabs
 
@@ -19,4 +21,15 @@ test "a file that isn't a scenario changes nothing" {
   tab.add_file("notes.json", "application/json", `{"title":"Notes"}`.bytes)
   tab.type(css("input[type=file]"), "notes.json")
   expect tab.has_text(css(".toast"), "That file isn’t a scenario") and tab.is_disabled("Undo")
+}
+
+test "a speed that a file lists twice is still one speed" {
+  var scenario = Example.timeout.scenario()
+  scenario.speeds = [:slow, :slow]
+  tab = open_tab("/")
+  tab.add_file("form.json", "application/json", json.encode(scenario).bytes)
+  tab.type(css("input[type=file]"), "form.json")
+  expect tab.texts(css(".speed strong")) == ["150 wpm"]
+  expect tab.texts(css("th")) == ["Message", "Sent at", "150 wpm", "Required"]
+  expect tab.is_disabled("150 Careful")
 }

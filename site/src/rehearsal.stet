@@ -15,6 +15,8 @@ pub data Run { key speed: Speed, fates: List<Fate> }
 pub type Rehearsal { pub readonly messages: List<Message>, pub readonly runs: List<Run> }
   // With no runs, every message would pass.
   claim not @runs.is_empty()
+  // No speed is run twice, whatever a file lists, so no file can make more than six runs.
+  claim every speed: Speed { @runs.count(run => run.speed == speed) <= 1 }
   claim every run in @runs { run.fates.size == @messages.size }
   claim every run in @runs {
     every i in 0..@messages.size {

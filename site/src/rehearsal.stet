@@ -29,7 +29,9 @@ spec fn had_time_to_finish(message: Message, fate: Fate, speed: Speed) -> Bool {
 }
 
 pub fn Rehearsal.new(scenario: Scenario) -> Rehearsal {
-  claim result.runs.map(run => run.speed) == scenario.speeds
+  claim every speed: Speed {
+    result.runs.any(run => run.speed == speed) == scenario.speeds.has(speed)
+  }
 
   // The messages are the scenario's, and every run plays all of them by the scenario's rules.
   claim result.messages == script.messages_of(scenario) and is_script_of(scenario, result.messages)
@@ -43,10 +45,9 @@ pub fn Rehearsal.new(scenario: Scenario) -> Rehearsal {
   }
 
   messages = script.messages_of(scenario)
-  runs = scenario.speeds.map(speed => Run {
-    speed,
-    fates: reader.read_aloud(messages, scenario.rules, speed),
-  })
+  runs = Speed.all
+    .filter(speed => scenario.speeds.has(speed))
+    .map(speed => Run { speed, fates: reader.read_aloud(messages, scenario.rules, speed) })
 
   Rehearsal { messages, runs }
 }
@@ -145,6 +146,26 @@ pub fn Rehearsal.verdict(self) -> Verdict {
 pub proof fn verdict_is_about_the_events(scenario: Scenario) {
   claim if Rehearsal(scenario) returns rehearsal {
     if rehearsal.verdict() returns verdict { is_fair_verdict(scenario, rehearsal, verdict) }
+  }
+
+  if Rehearsal(scenario) returns rehearsal { failure_has_an_event(scenario, rehearsal) }
+}
+
+// A required event has no second message that could be heard in place of the one that fails.
+proof fn failure_has_an_event(scenario: Scenario, rehearsal: Rehearsal) {
+  require is_script_of(scenario, rehearsal.messages)
+  claim every i in 0..rehearsal.messages.size {
+    if rehearsal.is_failing(i) {
+      any cue in scenario.cues {
+        cue.is_required and not is_heard_in_every_run(scenario, rehearsal, cue)
+      }
+    }
+  }
+
+  prove every i, message in rehearsal.messages {
+    every j, other in rehearsal.messages {
+      if message.is_required and other.cue == message.cue { i == j }
+    }
   }
 }
 

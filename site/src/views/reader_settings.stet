@@ -96,7 +96,7 @@ view Speeds() {
         <input
           type="checkbox"
           checked={work.scenario.speeds.has(speed)}
-          disabled={work.scenario.speeds == [speed]}
+          disabled={work.scenario.speeds.all(chosen => chosen == speed)}
           on.change={work.change(it => it.choose_speed(speed, checked))}
         />
         <span>"{speed.words_a_minute} " <span class="hint">{speed.listener}</span></span>

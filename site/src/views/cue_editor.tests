@@ -72,3 +72,16 @@ test "an update can be moved from its field to the foot of the form" {
   expect tab.texts(css(".banners .update"))
     == ["There is a problem. Enter your full postcode", "Draft saved"]
 }
+
+test "one letter too many doesn't erase the words that were typed before it" {
+  longest = "Enter your postcode ".repeat(19) + "Enter your full name"
+  tab = open_tab("/")
+  tab.click(css("#cue-4"))
+  tab.type("Words", "")
+  tab.paste("Words", longest)
+  tab.press("s")
+  expect tab.attribute("Words", "aria-invalid") == "true"
+  tab.click(css("#cue-3"))
+  tab.click(css("#cue-4"))
+  expect tab.value("Words") == longest
+}

@@ -62,7 +62,7 @@ view TypingFields(cue: Cue, typing: Typing) {
     id="cue-subject"
     label="Keys"
     text={typing.keys}
-    hint="This needs a key at least, and a few words at most."
+    hint="This needs a key at least, and a few words at most. Any more isn’t kept."
     accepts={typed => Keys.of(typed) is not none}
     on.enter={put_detail(cue, :typing(Typing { ..typing, keys: Keys(value) }), burst: "keys")}
   />

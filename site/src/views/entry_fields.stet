@@ -1,6 +1,7 @@
 // Fields that change the scenario as they're typed in. Text that isn't acceptable stays in the
 // field, with a hint, and the value goes back to what it was before the typing began. Otherwise
-// a refused "500" would leave behind the "50" that was typed on the way.
+// a refused "500" would leave behind the "50" that was typed on the way. Words that grow too long
+// are different: the last that fitted are kept, since they may have taken a while to write.
 import ../cue { Wording, latest_start }
 import ../outcome { seconds }
 import ../state/work
@@ -11,6 +12,7 @@ pub view EntryField(
   hint: Str,
   accepts: fn(Str) -> Bool,
   on.enter: Text,
+  is_number: Bool = false,
   ...input,
 ) {
   var draft: Text? = none
@@ -28,7 +30,11 @@ pub view EntryField(
         on.input={
           if @draft is none { @original = text }
           @draft = value
-          on.enter(if accepts(value) { value } else { @original })
+          if accepts(value) {
+            on.enter(value)
+          } else if is_number or value.is_blank() {
+            on.enter(@original)
+          }
         }
         on.blur={
           @draft = none
@@ -45,7 +51,7 @@ pub view WordingField(label: Str, text: Str, on.enter: Wording, id: HtmlName? = 
     id={id}
     label={label}
     text={text}
-    hint="This needs a word at least, and a few sentences at most."
+    hint="This needs a word at least, and a few sentences at most. Any more isn’t kept."
     accepts={typed => Wording.of(typed) is not none}
     on.enter={if Wording.of(value) is some(wording) { on.enter(wording) }}
   />
@@ -55,6 +61,7 @@ pub view SecondsField(label: Str, time: Int, least: Int, on.enter: Int) {
   <EntryField
     label={label}
     inputmode="decimal"
+    is_number={true}
     text={seconds(time).replace(" s", "")}
     hint="Enter a number from {seconds(least)} to {seconds(latest_start)}."
     accepts={typed => read_seconds(typed, least) is not none}

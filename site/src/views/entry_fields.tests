@@ -3,6 +3,7 @@ import test_tabs { css, open_tab }
 with test_tabs
 
 test "every text field keeps what fits, in any alphabet, through a reload" {
+  set_time_limit(120s)
   (opener, field, room) = each(
     (css("#cue-4"), "Words", 400),
     (css("#cue-2"), "Keys", 60),

@@ -1,16 +1,19 @@
 .preview { display: flex; flex-direction: column; gap: 0.6rem; padding: 0.85rem }
 
-.sheet {
-  position: relative;
+.frame {
   display: flex;
   flex: 1;
   flex-direction: column;
-  gap: 0.6rem;
-  overflow: auto;
+  min-height: 0;
+  overflow: clip;
   border: 1px solid var(--border);
   border-radius: 6px;
   overflow-wrap: anywhere;
+
+  > :focus-visible { outline-offset: -2px }
 }
+
+.sheet { position: relative; display: flex; flex: 1; flex-direction: column; gap: 0.6rem; padding-bottom: 0.3rem; overflow: auto }
 
 h3 { margin: 0; padding: 0.45rem 0.9rem; border-bottom: 4px solid #3d7ac4; background: #161b26; color: #fff; font-size: 1rem }
 
@@ -22,7 +25,9 @@ h3 { margin: 0; padding: 0.45rem 0.9rem; border-bottom: 4px solid #3d7ac4; backg
 .has-focus { outline: 3px solid #ffcf1f }
 .mock-text.has-focus::after { content: ""; margin-left: 1px; border-left: 2px solid }
 
-.banners { position: sticky; bottom: 0; display: grid; gap: 0.25rem; margin-top: auto; padding: 0 0.9rem 0.6rem }
+/* A reversed column starts scrolled to its end, where the newest is. */
+.banners:not([hidden]) { display: flex; flex-direction: column-reverse; max-height: 40%; overflow: auto; border-top: 1px solid var(--border) }
+.banners > div { display: grid; gap: 0.25rem; padding: 0.4rem 0.9rem }
 
 .update {
   display: flex;

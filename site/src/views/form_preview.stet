@@ -8,9 +8,11 @@ import ./symbols { TrackIcon }
 
 pub view FormPreview() {
   live focused = form.focus_at(form.focus_moves(work.scenario), playback.time)
+  live banner_count = form.updates_at(work.scenario, none, playback.time).size
 
+  // Banners take room from the fields.
   task follow_focus {
-    restart on @focused
+    restart on @focused, @banner_count
 
     await next_draw()
     scrolling.keep_in_view("sheet", ".mock-field:has(.has-focus)")
@@ -18,12 +20,22 @@ pub view FormPreview() {
 
   <section class="panel preview" aria-label="On the screen">
     <h2>"On the screen"</h2>
-    <div class="sheet" id="sheet" tabindex="0" role="group" aria-label="The form">
-      <h3>{work.scenario.title}</h3>
-      for field in work.scenario.fields {
-        <MockField field={field} has_focus={@focused == field.id}/>
-      }
-      <div class="banners"><Updates field={none}/></div>
+    <div class="frame">
+      <div class="sheet" id="sheet" tabindex="0" role="group" aria-label="The form">
+        <h3>{work.scenario.title}</h3>
+        for field in work.scenario.fields {
+          <MockField field={field} has_focus={@focused == field.id}/>
+        }
+      </div>
+      <div
+        class="banners"
+        tabindex="0"
+        role="group"
+        aria-label="The foot of the form"
+        hidden={@banner_count == 0}
+      >
+        <div><Updates field={none}/></div>
+      </div>
     </div>
   </section>
 }

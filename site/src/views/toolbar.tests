@@ -33,3 +33,14 @@ test "a speed that a file lists twice is still one speed" {
   expect tab.texts(css("th")) == ["Message", "Sent at", "150 wpm", "Required"]
   expect tab.is_disabled("150 Careful")
 }
+
+test "picking an example in a second tab doesn't erase the work in the first" {
+  first = open_tab("/")
+  first.click("Form")
+  first.type("Title", "Mine")
+  second = open_tab("/")
+  second.click("Start from")
+  second.click("An empty timeline")
+  second.close()
+  expect first.texts(css(".sheet h3")) == ["Mine"]
+}

@@ -1,5 +1,5 @@
 import json
-import test_tabs { css, open_tab }
+import test_tabs { BrowserTab, css, open_tab }
 import ../examples { Example }
 
 with test_tabs
@@ -43,4 +43,37 @@ test "picking an example in a second tab doesn't erase the work in the first" {
   second.click("An empty timeline")
   second.close()
   expect first.texts(css(".sheet h3")) == ["Mine"]
+}
+
+// Opens the passport form, by one of the two ways that there are to replace a scenario.
+fn open_passport(tab: BrowserTab, is_from_file: Bool) {
+  if is_from_file {
+    tab.add_file("form.json", "application/json", json.encode(Example.typing.scenario()).bytes)
+    tab.type(css("input[type=file]"), "form.json")
+  } else {
+    tab.click("Start from")
+    tab.click("Typing straight past an error")
+  }
+}
+
+test "work is replaced exactly if the designer agrees, even after a reload" {
+  set_time_limit(120s)
+  tab = open_tab("/")
+  tab.click(each("Patient", "Add typing"))
+  mine = tab.stored(:local, "scenario")
+  tab.reload()
+  open_passport(tab, each(false, true))
+  expect tab.stored(:local, "scenario") == mine
+  agrees = each(false, true)
+  tab.click(if agrees { "Replace it" } else { "Keep it" })
+  expect tab.stored(:local, "scenario")
+    == if agrees { some(json.encode(Example.typing.scenario())) } else { mine }
+  if agrees { tab.click("Undo") }
+  expect tab.stored(:local, "scenario") == mine
+}
+
+test "an example that hasn't been changed is replaced without a question" {
+  tab = open_tab("/")
+  open_passport(tab, each(false, true))
+  expect tab.texts(css(".sheet h3")) == ["Renew your passport"]
 }

@@ -3,6 +3,7 @@ import browser
 import icons { Icon }
 import json
 import uploads
+import widgets/dialog
 import widgets/menus
 import widgets/toasts
 import ../examples { Example }
@@ -10,7 +11,22 @@ import ../scenario { Scenario }
 import ../state/playback
 import ../state/work
 
-fn open(scenario: Scenario) {
+// Undo doesn't outlast a reload or reach another tab, so it can't take the place of asking.
+fn may_replace_work() -> Bool {
+  if Example.all.any(example => example.scenario() == work.scenario) { return true }
+  await dialog.confirm(
+    "Replace “{work.scenario.title}”?",
+    detail: "This browser keeps one scenario, for all its tabs. To come back to this one later, use Save file first.",
+    accept: "Replace it",
+    decline: "Keep it",
+    is_destructive: true,
+  )
+}
+
+action open(scenario: Scenario) {
+  queue if running
+
+  if scenario != work.scenario and not await may_replace_work() { return }
   if scenario != work.scenario {
     toasts.show("Opened “{scenario.title}”. Undo brings back what was here.")
   }

@@ -12,6 +12,7 @@ import ./views/sidebar { Sidebar }
 import ./views/speech_panel { SpeechPanel }
 import ./views/timeline { Timeline }
 import ./views/toolbar { Toolbar }
+import ./views/unreadable_work { UnreadableWork }
 import ./views/verdict { Verdict }
 
 with Voice = BrowserVoice {}
@@ -42,6 +43,7 @@ view Page() {
       <p>"See which messages a screen reader delays, cuts off or never says."</p>
       <Toolbar/>
     </header>
+    <UnreadableWork/>
     <main class="workspace">
       <Verdict/>
       <div class="stage" id="stage"><FormPreview/><SpeechPanel/></div>

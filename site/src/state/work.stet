@@ -14,8 +14,13 @@ data Burst { name: Text, scenario: Scenario, history: History<Scenario> }
 
 var open_burst: Burst? = none
 
+const storage_key = "scenario"
+
 live saved =
-  storage.slot("scenario", Example.timeout.scenario(), on.outside_change: forget_history())
+  storage.slot(storage_key, Example.timeout.scenario(), on.outside_change: forget_history())
+
+// While this is true, the page shows an example in place of what the browser holds.
+pub live is_unreadable = @saved.is_unreadable
 
 pub live settled = @saved.value
 live settled_results = Rehearsal(@settled)
@@ -34,6 +39,8 @@ fn with_trial(take base: Scenario, moved: Cue?) -> Scenario {
   if moved is some(cue) { base.put_cue(cue) }
   base
 }
+
+pub fn saved_text() -> Text? { Storage.get(:local, storage_key) }
 
 pub fn try_out(moved: Cue?) { @trial = moved }
 

@@ -1,0 +1,1 @@
+.unreadable { margin-bottom: 0.75rem }

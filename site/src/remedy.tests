@@ -21,6 +21,18 @@ test "one required message isn't saved at the cost of another" {
   expect delay_for(scenario) == (5, 8800)
 }
 
+test "a notice that only holds up a required message can be delayed" {
+  var scenario = Example.blank.scenario()
+  scenario.rules.focus = :waits
+  scenario.rules.skips_stale = true
+  scenario.cues = [
+    Cue { id: 1, at: 0, detail: :update(Update { text: "We have saved all of your answers" }) },
+    Cue { id: 2, at: 50, detail: :focus(1), is_required: true },
+    Cue { id: 3, at: 2000, detail: :focus(2) },
+  ]
+  expect delay_for(scenario) == (1, 100)
+}
+
 // A required notice, and from 50 ms later this many silent keys, a tenth of a second apart.
 fn typed_over(start: Start, keys: Int) -> Scenario {
   var scenario = Example.blank.scenario()

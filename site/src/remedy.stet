@@ -20,10 +20,11 @@ pub fn find_delay(scenario: Scenario) -> Cue? {
     }
   }
 
-  // If some tenths of a second would do, up to ten seconds, it finds a delay that's no longer.
+  // If some tenths of a second would do for any update, up to ten seconds, it finds a delay that's
+  // no longer.
   claim every tenths in 1..=100 {
     every cue in scenario.cues {
-      if is_candidate(scenario, cue) and is_mended_by(scenario, later(cue, tenths)) {
+      if cue.detail is :update(_) and is_mended_by(scenario, later(cue, tenths)) {
         result is some(delayed) and every moved in scenario.cues {
           if moved.id == delayed.id { delayed.at - moved.at <= tenths * 100 }
         }

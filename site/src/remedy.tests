@@ -1,7 +1,6 @@
 import ./cue { Keys, Typing, Update }
 import ./examples { Example }
-import ./plain_reader { plain_fates }
-import ./plain_script { plain_failures, plain_messages }
+import ./plain_script { plain_failures }
 import ./sketch { Sketch }
 
 fn delay_for(scenario: Scenario) -> (Int, Int)? {
@@ -56,26 +55,12 @@ expect delay_for(typed_over(0, 101)) is none
 expect delay_for(typed_over(119_750, 3)) == (1, 120_000)
 expect delay_for(typed_over(119_750, 4)) is none
 
-// The ids of the failing cues, and of those that the plain reader says cut them off or clear them.
-fn plain_suspects(scenario: Scenario) -> List<Int> {
-  (messages, failing) = (plain_messages(scenario), plain_failures(scenario))
-  var suspects = copy failing
-  for speed in scenario.speeds {
-    for index, fate in plain_fates(messages, scenario.rules, speed) {
-      if messages[index].is_required and fate is :cut(_, _, _, by) | :dropped(_, :cleared(by)) {
-        suspects.push(messages[by].cue)
-      }
-    }
-  }
-
-  suspects
-}
-
 fn plain_delay(scenario: Scenario) -> (Int, Int)? {
-  (failing, suspects) = (plain_failures(scenario), plain_suspects(scenario))
+  failing = plain_failures(scenario)
+  if failing.is_empty() { return none }
   for delay in 100..=10_000 by 100 {
     for index, cue in scenario.cues {
-      if cue.detail is not :update(_) or not suspects.has(cue.id) { continue }
+      if cue.detail is not :update(_) { continue }
       var cues = copy scenario.cues
       cues[index].at = Start(min(cue.at + delay, 120_000))
       left = plain_failures(Scenario { ..scenario, cues })

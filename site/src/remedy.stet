@@ -1,7 +1,6 @@
 // Looks for a small change to the page that lets a required message through. It only delays
 // updates, since a designer has no say in when a visitor types, or in their reader's rules.
 import ./cue { Cue, Start, latest_start }
-import ./message { Fate }
 import ./rehearsal { Rehearsal }
 import ./scenario { Scenario }
 
@@ -14,7 +13,7 @@ pub fn find_delay(scenario: Scenario) -> Cue? {
   // Only the time of one update changes, and that mends something and breaks nothing.
   claim if result is some(delayed) {
     is_mended_by(scenario, delayed) and any cue in scenario.cues {
-      is_candidate(scenario, cue)
+      cue.detail is :update(_)
         and delayed == Cue { ..cue, at: delayed.at }
         and cue.at <= delayed.at <= cue.at + 10_000
     }
@@ -33,9 +32,7 @@ pub fn find_delay(scenario: Scenario) -> Cue? {
   }
 
   before = Rehearsal(scenario)
-  suspects = cues_involved(before)
-  updates = scenario.cues.filter(cue => cue.detail is :update(_) and suspects.has(cue.id))
-  prove every cue in scenario.cues { is_candidate(scenario, cue) == updates.has(cue) }
+  updates = scenario.cues.filter(cue => cue.detail is :update(_))
   for steps in 1..longest_delay / step + 1 {
     invariant every tenths in 1..steps {
       every cue in updates { not is_mended_by(scenario, later(cue, tenths)) }
@@ -77,59 +74,9 @@ fn failing_cues(rehearsal: Rehearsal) -> List<Int> {
   rehearsal.failures().map(index => rehearsal.messages[index].cue)
 }
 
-// The cues that fail, and those that cut them off or clear them.
-fn cues_involved(rehearsal: Rehearsal) -> List<Int> {
-  claim every id: Int {
-    result.has(id) == (is_failing_cue(rehearsal, id) or is_to_blame(rehearsal, id))
-  }
-
-  var ids = failing_cues(rehearsal)
-  failures = rehearsal.failures()
-  for done, index in failures {
-    invariant every id: Int {
-      ids.has(id)
-        == (is_failing_cue(rehearsal, id) or any earlier in failures[..done] {
-          any run in rehearsal.runs { blames(rehearsal, run.fates[earlier], id) }
-        })
-    }
-
-    spec found = ids
-    for seen, run in rehearsal.runs {
-      invariant every id: Int {
-        ids.has(id)
-          == (found.has(id)
-            or any other in rehearsal.runs[..seen] { blames(rehearsal, other.fates[index], id) })
-      }
-
-      if run.fates[index] is :cut(_, _, _, by) | :dropped(_, :cleared(by)) {
-        ids.push(rehearsal.messages[by].cue)
-      }
-    }
-  }
-
-  ids
-}
-
 // The rest of this file defines the terms of the claims above, and isn't built.
 spec fn is_failing_cue(rehearsal: Rehearsal, id: Int) -> Bool {
   any i, message in rehearsal.messages { message.cue == id and rehearsal.is_failing(i) }
-}
-
-// Whether the cue cuts off or clears a required message, at some speed.
-spec fn is_to_blame(rehearsal: Rehearsal, id: Int) -> Bool {
-  any i in 0..rehearsal.messages.size {
-    rehearsal.is_failing(i) and any run in rehearsal.runs { blames(rehearsal, run.fates[i], id) }
-  }
-}
-
-spec fn blames(rehearsal: Rehearsal, fate: Fate, id: Int) -> Bool {
-  fate is :cut(_, _, _, by) | :dropped(_, :cleared(by)) and rehearsal.messages.get(by)?.cue == id
-}
-
-spec fn is_candidate(scenario: Scenario, cue: Cue) -> Bool {
-  cue.detail is :update(_)
-    and Rehearsal(scenario) returns _
-    and (is_failing_cue(Rehearsal(scenario), cue.id) or is_to_blame(Rehearsal(scenario), cue.id))
 }
 
 // A delay stops at the end of the timeline.

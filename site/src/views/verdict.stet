@@ -20,7 +20,7 @@ action try_delay() {
   }
 
   delayed = found else return toasts.show(
-    "Delaying one of the updates involved, in steps of {seconds(remedy.step)} up to {seconds(remedy.longest_delay)}, doesn’t help. Try fewer words."
+    "Delaying any one update, in steps of {seconds(remedy.step)} up to {seconds(remedy.longest_delay)}, doesn’t help. Try fewer words."
   )
   original = before.cue(delayed.id) else panic("only the scenario's own cues are delayed")
   work.change(it => it.put_cue(delayed))

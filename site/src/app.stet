@@ -4,6 +4,7 @@ import widgets/shortcuts { Command }
 import widgets/toasts
 import widgets/tooltips
 import ./state/drag
+import ./state/search { Searcher, WorkerSearcher }
 import ./state/voice { BrowserVoice, Voice }
 import ./state/work
 import ./views/form_preview { FormPreview }
@@ -15,6 +16,7 @@ import ./views/toolbar { Toolbar }
 import ./views/unreadable_work { UnreadableWork }
 import ./views/verdict { Verdict }
 
+with Searcher = WorkerSearcher {}
 with Voice = BrowserVoice {}
 
 type Shortcut = undo | redo

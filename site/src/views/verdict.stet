@@ -1,34 +1,10 @@
 // Whether the required messages pass, and why the first that fails does.
 import icons { Icon }
-import worker
-import widgets/toasts
-import ../layout
-import ../outcome { seconds }
-import ../remedy
+import ../outcome
 import ../state/playback
+import ../state/search
 import ../state/work
 import ./symbols { StatusLabel }
-
-action try_delay() {
-  skip if running
-
-  before = work.scenario
-  found = await worker.run(() => remedy.find_delay(before))
-    else return toasts.show("The search couldn’t start.", kind: :error)
-  if work.scenario != before {
-    return toasts.show("The scenario changed during the search. Try again.")
-  }
-
-  delayed = found else return toasts.show(
-    "Delaying any one update, in steps of {seconds(remedy.step)} up to {seconds(remedy.longest_delay)}, doesn’t help. Try fewer words."
-  )
-  original = before.cue(delayed.id) else panic("only the scenario's own cues are delayed")
-  work.change(it => it.put_cue(delayed))
-  toasts.show(
-    "“{layout.label_of(before, delayed)}” now comes {seconds(delayed.at - original.at)} later.",
-    kind: :success,
-  )
-}
 
 pub view Verdict() {
   live verdict = work.results.verdict()
@@ -71,7 +47,7 @@ pub view Verdict() {
     </div>
     if @verdict is :failed(_, _) {
       <button on.click={playback.show_first_failure()}>"Show me"</button>
-      <button aria-busy={try_delay.running} on.click={try_delay()}>
+      <button aria-busy={search.try_delay.running} on.click={search.try_delay()}>
         <Icon name={icons.wand_sparkles}/>"Try a delay"
       </button>
     }

@@ -1,4 +1,5 @@
-import test_tabs { css, open_tab }
+import json
+import test_tabs { css, open_tab, wait }
 import ../examples { Example }
 
 // The first example's search goes on for as long as the test likes, and any other ends at once.
@@ -23,4 +24,35 @@ test "a long search doesn't hold up the next scenario's" {
   tab.click("Typing straight past an error")
   tab.click("Try a delay")
   expect tab.has_text(css(".toasts"), "doesn’t help")
+}
+
+test "a search's answer is used if it's waited for" {
+  tab = open_tab("/")
+  tab.double_click("Try a delay")
+  wait(5m)
+  Searcher.is_done = true
+  wait(1s)
+  expect tab.is_visible("Passing: 2 of 2 required messages")
+  expect tab.count(css(".toast")) == 1
+}
+
+type Interruption = stop | edit_here | undo | edit_elsewhere
+
+test "a search that's stopped or outdated ends at once, and changes nothing" {
+  tab = open_tab("/")
+  tab.click("600 Skimming")
+  tab.click("600 Skimming")
+  tab.click("Try a delay")
+  match each(Interruption.all) {
+    :stop => tab.click("Stop searching")
+    :edit_here => tab.press_in(css("#cue-8"), "right")
+    :undo => tab.click("Undo")
+    :edit_elsewhere => tab.store(:local, "scenario", json.encode(Example.search.scenario()))
+  }
+
+  expect tab.attribute("Try a delay", "aria-busy") == "false"
+  saved = tab.stored(:local, "scenario")
+  Searcher.is_done = true
+  wait(1s)
+  expect tab.stored(:local, "scenario") == saved
 }

@@ -25,19 +25,27 @@ pub WorkerSearcher is Searcher {
 pub action try_delay() {
   skip if running
 
-  before = work.scenario
-  answer = await Searcher.find_delay(before)
-  if work.scenario != before {
-    return toasts.show("The scenario changed during the search. Try again.")
-  }
-
-  match answer {
+  match await Searcher.find_delay(work.scenario) {
     :found(delayed) => apply(delayed)
     :no_help => toasts.show(
       "Delaying any one update, in steps of {seconds(remedy.step)} up to {seconds(remedy.longest_delay)}, doesn’t help. Try fewer words."
     )
     else => toasts.show("The search couldn’t start.", kind: :error)
   }
+}
+
+// An answer only holds for the scenario that was searched.
+task stop_on_change {
+  restart on work.scenario
+
+  if try_delay.running {
+    try_delay.stop()
+    toasts.show("The scenario changed during the search. Try again.")
+  }
+}
+
+pub fn start_or_stop() {
+  if try_delay.running { try_delay.stop() } else { try_delay() }
 }
 
 fn apply(delayed: Cue) {

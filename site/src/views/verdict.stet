@@ -47,8 +47,13 @@ pub view Verdict() {
     </div>
     if @verdict is :failed(_, _) {
       <button on.click={playback.show_first_failure()}>"Show me"</button>
-      <button aria-busy={search.try_delay.running} on.click={search.try_delay()}>
-        <Icon name={icons.wand_sparkles}/>"Try a delay"
+      // A double click would stop the search that it had begun.
+      <button
+        aria-busy={search.try_delay.running}
+        on.click={if event.click_count < 2 { search.start_or_stop() }}
+      >
+        <Icon name={icons.wand_sparkles}/>
+        if search.try_delay.running { "Stop searching" } else { "Try a delay" }
       </button>
     }
   </section>

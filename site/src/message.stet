@@ -1,5 +1,6 @@
 // What a screen reader is asked to say, and how that can end. All times are in milliseconds from
 // the start of the timeline.
+import unicode
 
 // Things that happen at the same instant reach the reader in this order.
 pub table Track | title: Str        | noun: Str {
@@ -36,6 +37,15 @@ pub fn Message.bare_word(self, position: Int) -> Text {
 test "a word is quoted without its punctuation, unless that's all there is" {
   message = Message { track: :focus, at: 0, words: ["name,", "."] }
   expect message.bare_word(0) == "name" and message.bare_word(1) == "."
+}
+
+// Words are counted by their spaces, so in these scripts a whole sentence can pass for one word.
+pub fn Message.may_be_timed_short(self) -> Bool {
+  @words.any(word => word.chars.any(character => is_in_unspaced_script(character)))
+}
+
+fn is_in_unspaced_script(character: Char) -> Bool {
+  unicode.script(character) is :han | :hiragana | :katakana | :thai | :lao | :khmer | :myanmar | :tibetan
 }
 
 pub fn Message.is_stale(self, now: Int) -> Bool { @stale_at is some(stale_at) and stale_at <= now }

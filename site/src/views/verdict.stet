@@ -8,6 +8,7 @@ import ./symbols { StatusLabel }
 
 pub view Verdict() {
   live verdict = work.results.verdict()
+  live mistimed = work.results.messages.first_where(message => message.may_be_timed_short())
 
   <section
     class="panel verdict"
@@ -43,6 +44,11 @@ pub view Verdict() {
           </strong>
           if work.results.failures().first() is some(index) { <Failure index={index}/> }
         }
+      }
+      if @mistimed is some(message) {
+        <p class="alert warning caveat">
+          "Don’t rely on this verdict: words are counted by their spaces, so “{message.text()}” is timed as just {message.words.size.with_noun("word", "words")}. It may take longer to say."
+        </p>
       }
     </div>
     if @verdict is :failed(_, _) {

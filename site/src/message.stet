@@ -45,7 +45,8 @@ pub fn Message.may_be_timed_short(self) -> Bool {
 }
 
 fn is_in_unspaced_script(character: Char) -> Bool {
-  unicode.script(character) is :han | :hiragana | :katakana | :thai | :lao | :khmer | :myanmar | :tibetan
+  unicode.script(character) is :han | :hiragana | :katakana | :thai | :lao | :khmer | :myanmar
+    | :tibetan
 }
 
 pub fn Message.is_stale(self, now: Int) -> Bool { @stale_at is some(stale_at) and stale_at <= now }

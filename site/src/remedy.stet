@@ -63,6 +63,12 @@ fn improves_on(after: Rehearsal, before: Rehearsal) -> Bool {
 }
 
 fn with_cue(scenario: Scenario, changed: Cue) -> Scenario {
+  // The search's claims are worded with this, so a slip here would change them too.
+  claim result.cues == scenario.cues.map(cue => if cue.id == changed.id { changed } else { cue })
+  claim result.fields == scenario.fields
+    and result.rules == scenario.rules
+    and result.speeds == scenario.speeds
+
   var trial = copy scenario
   trial.put_cue(changed)
   trial

@@ -116,3 +116,8 @@ pub spec fn is_ahead_of(messages: [Message], rules: Rules, first: Int, second: I
   (some(a), some(b)) = (messages.get(first), messages.get(second)) else return false
   if may_jump(rules, a) == may_jump(rules, b) { first < second } else { may_jump(rules, a) }
 }
+
+// Whether words of a message with this fate are being said at that time.
+pub spec fn is_spoken_at(fate: Fate, time: Int) -> Bool {
+  fate.was_spoken() and fate.start() <= time < fate.end()
+}

@@ -2,7 +2,8 @@
 import ./message { Fate, Message }
 import ./promises {
   comes_before, gives_way, is_accounted_for, is_ahead_of, is_in_time_order, is_protected, is_set_to,
-  is_settled_notice, is_stale_by, may_interrupt, notices_ahead, reaches_limit, was_waiting_for,
+  is_settled_notice, is_spoken_at, is_stale_by, may_interrupt, notices_ahead, reaches_limit,
+  was_waiting_for,
 }
 import ./rules { Rules, Speed }
 
@@ -70,6 +71,15 @@ pub fn read_aloud(messages: [Message], rules: Rules, speed: Speed) -> List<Fate>
     }
   }
 
+  // No message waits in silence, so none gets past an interruption by being begun late.
+  claim every i in 0..result.size {
+    every time: Size {
+      if messages[i].at <= time < result[i].start() {
+        any j in 0..result.size { is_spoken_at(result[j], time) }
+      }
+    }
+  }
+
   // Nobody misses a protected alert that's still on the page.
   claim every i in 0..result.size {
     if rules.protects_alerts and messages[i].track == :alert {
@@ -85,6 +95,7 @@ pub fn read_aloud(messages: [Message], rules: Rules, speed: Speed) -> List<Fate>
 
     // These two become the claims about interruptions and about the queue's order.
     invariant reader.has_given_way() and reader.has_kept_turns()
+    invariant reader.has_never_idled()
 
     spec before = reader
     reader.speak_until(message.at)
@@ -167,8 +178,10 @@ fn Reader.speak_until(edit self, deadline: Int?) {
   claim if (old self).holds_the_queue_back() { @holds_the_queue_back() and @agrees_with(old self) }
   claim if (old self).has_given_way() { @has_given_way() }
   claim if (old self).has_kept_turns() { @has_kept_turns() }
+  claim if (old self).has_given_way() and (old self).has_never_idled() { @has_never_idled() }
 
   loop {
+    invariant if (old self).has_given_way() and (old self).has_never_idled() { @has_never_idled() }
     invariant if (old self).has_given_way() { @has_given_way() }
     invariant if (old self).holds_the_queue_back() {
       @holds_the_queue_back() and @agrees_with(old self)
@@ -230,12 +243,13 @@ fn Reader.receive(edit self) {
   proved require @has_caught_up(@messages[@fates.size].at)
     and @holds_the_queue_back()
     and @keeps_the_limit()
-  proved require @has_given_way() and @has_kept_turns()
+  proved require @has_given_way() and @has_kept_turns() and @has_never_idled()
   claim @messages == old @messages and @rules == old @rules and @speed == old @speed
   claim @fates.size == old @fates.size + 1 and @is_no_later_than(@messages[old @fates.size].at)
   claim @holds_the_queue_back()
   claim @has_given_way()
   claim @has_kept_turns()
+  claim @has_never_idled()
   claim @agrees_with(old self)
   claim @keeps_the_limit()
 

@@ -126,3 +126,20 @@ spec fn Reader.is_cleared_from(self, before: Reader, by: Size) -> Bool {
       }
     }
 }
+
+spec fn Reader.is_speaking_at(self, time: Int) -> Bool {
+  any j in 0..@fates.size { @fates[j] is some(fate) and is_spoken_at(fate, time) }
+}
+
+// The voice has been busy for as long as each message waited, or has waited so far.
+spec fn Reader.has_never_idled(self) -> Bool {
+  (@latest is not none or @free_at == 0) and every i in 0..@fates.size {
+    every time: Size {
+      if @messages[i].at <= time < @waited_until(i) { @is_speaking_at(time) }
+    }
+  }
+}
+
+spec fn Reader.waited_until(self, index: Int) -> Int {
+  if @fates.get(index) is some(some(fate)) { fate.start() } else { @free_at }
+}

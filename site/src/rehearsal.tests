@@ -1,3 +1,4 @@
+import json
 import ./examples { Example }
 import ./outcome
 import ./plain_reader { plain_fates }
@@ -45,4 +46,32 @@ test "a scenario's runs and verdict agree with the plain script and reader" (ske
     :passed(total) => expect total == required and total > 0 and failing.is_empty()
     :failed(lost, total) => expect total == required and lost == failing.size and lost > 0
   }
+}
+
+// A file as the page saves it, with every part of the format.
+const saved_file = concat([
+  `{"title":"Pay","fields":[{"id":1,"label":"Card","control":"text"},`,
+  `{"id":2,"label":"Help","control":"link"}],"cues":[`,
+  `{"id":1,"at":0,"detail":{"focus":1},"is_required":false},`,
+  `{"id":2,"at":1500,"detail":{"typing":{"keys":"4 2","pace":"slow"}},"is_required":false},`,
+  `{"id":3,"at":1900,"detail":{"update":{"text":"Card is too short","is_urgent":true,`,
+  `"field":1,"stay":3000}},"is_required":true}],`,
+  `"rules":{"focus":"cuts_in","typing":"clears","alert":"goes_next","echo":"words",`,
+  `"protects_alerts":false,"skips_stale":true,"queue_limit":2},"speeds":["slow","fast"]}`,
+]).utf8_lossy()
+
+expect json.try_decode<Scenario>(saved_file).map(it => Rehearsal(it).verdict()) == :failed(1, 1)
+
+test "a file with one byte changed is either refused or can be rehearsed" {
+  var opened = 0
+  for position in 0..saved_file.size {
+    for replacement in ["", "0", "2", "9", "-", " ", "é"] {
+      damaged = saved_file[..position] + replacement + saved_file[position + 1..]
+      scenario = json.try_decode<Scenario>(damaged) else continue
+      expect Rehearsal(scenario).runs.size == 2
+      opened += 1
+    }
+  }
+
+  expect opened > 100
 }

@@ -18,9 +18,11 @@ It's written in Stet, whose pages are experimental. It has no server.
 - **Scrub** the ruler or press **Play** to see the form beside the words being spoken and those that
   wait. Press a speed's lane to follow that run. **Sound** reads it in the browser's voice.
 - **Read the verdict** at the top and the report at the bottom. **Try a delay** looks for the
-  shortest delay, in tenths of a second up to ten seconds, that lets a failing message through. It
-  tries the updates involved: those that fail, and those that cut off or clear a required message.
+  shortest delay to one update, in tenths of a second up to ten seconds, that lets a failing message
+  through. With thousands of keys that takes minutes, so it can be stopped, and any edit stops it.
 - Work is kept in the browser, can be undone, and can be saved as a file. **Start from** has examples.
+  The browser holds one scenario for all its tabs, so the page asks before an example or a file
+  replaces your work. If what it holds can't be read, the page says so and offers that as a file.
 
 ## The rules that it keeps
 
@@ -43,6 +45,7 @@ panics or runs out of memory.
   skipped as stale was stale.
 - A notice is turned away exactly if as many notices as the limit were already waiting.
 - A routine notice never cuts off or clears another message, and notices are spoken in their order.
+- No message waits while the reader is silent.
 - No two messages are spoken at once. Those that wait together are spoken in the queue's order.
 - Unless it's protected, no message is spoken through an interruption that comes after it has begun,
   or stays in the queue after a clearing.
@@ -51,7 +54,7 @@ panics or runs out of memory.
 
 **The verdict** (rehearsal.stet)
 
-- There's a run for each chosen speed, of the scenario's own messages by the scenario's own rules.
+- There's one run for each chosen speed, of the scenario's own messages by the scenario's own rules.
 - A required event fails exactly if it doesn't get the time for all its words in one of the runs.
 - The verdict is "passing" only if something is required and nothing fails, and "nothing required"
   only if no event is marked. Both of its counts are right.
@@ -66,11 +69,10 @@ panics or runs out of memory.
 
 **Try a delay** (remedy.stet)
 
-- It changes only the time of one of the updates involved. A failing message then passes, and no
-  passing one fails.
-- No fewer tenths of a second would do, for any of those updates, and it gives up only if no number
-  of tenths up to ten seconds would. A delay that falls between two tenths isn't tried, and none goes
-  past the two-minute mark.
+- It changes only the time of one update. A failing message then passes, and no passing one fails.
+- No fewer tenths of a second would do, for any update, and it gives up only if no number of tenths
+  up to ten seconds would. A delay that falls between two tenths isn't tried, and none goes past the
+  two-minute mark.
 
 ### Checked as it runs
 
@@ -83,39 +85,51 @@ panics or runs out of memory.
 These are compared with a plain script and a plain tick-by-tick reader, on generated scenarios at
 all six speeds. Those two share no code with the real ones, and are in the plain_*.tests files.
 
-- That speech starts as soon as it can, and what becomes of a message that begins at the very instant
-  of an interruption.
+- What becomes of a message that begins at the very instant of an interruption, and that a stale one
+  is skipped at its turn and no sooner.
 - What a key's echo says, when a focus move or an echo goes stale, and that events on one track at
   one instant go in the order that they were added.
 - The numbers and names that the claims take on trust: each speed, each pace of typing, the order of
   the tracks, and what's said after a field's label.
 - The words that are sent to the voice.
 
-Examples alone test where text is split into words, the wording of each outcome, the lanes' counts,
-the picture of the form, and all that the page draws, edits and saves, including that it hands the
-rules the right scenario. Nobody has listened to the voice, or tried this page with a real screen
-reader.
+Examples alone test where text is split into words, which languages are warned of, the wording of each
+outcome, the lanes' counts, the picture of the form, and all that the page draws, edits and saves,
+including that it hands the rules the right scenario. Nobody has listened to the voice, or tried this
+page with a real screen reader.
 
 ## Where the brief was silent
 
-- **Open question:** should a required message fail if it finishes but is stale? Here it passes, and
-  the verdict warns of it.
+### Open questions
+
+- Should a required message fail if it finishes but is stale? Here it passes, and a passing verdict
+  names the first such message. **Try a delay** counts that as a pass too.
+- How long should text without spaces take? Here it's one word, so a required message can pass that a
+  real reader wouldn't finish. The verdict warns of Chinese, Japanese, Thai, Lao, Khmer, Burmese and
+  Tibetan, but not of a long reference number or web address. It could be timed by its characters.
+- Should the echo of a word stop at a focus move? Here a word that's typed across one is echoed whole,
+  though the form shows it split between two fields.
+- Should work outlast a browser's crash? Here the last minute of edits may not. The storage that would
+  keep them is separate, so what people have already saved would have to be moved.
+
+### What was decided
+
 - A message is *stale* if the reader begins it once its update has left the page, or once the focus
   has left its field.
 - Every word takes the same time, and an echoed key counts as a word. Any space parts two words, even
-  a no-break one, so a language that's written without spaces is timed too short.
+  a no-break one.
 - The presets imitate no real product, so a pass here is no substitute for testing with real readers.
 - A message that ends just as another arrives was heard. Events at one instant go in the tracks'
   order, and then in the order that they were added.
 - A key interrupts even if it isn't echoed. Typing can't be required.
 - A full queue turns away the newest notice.
 - A scenario has up to 60 events, which start within two minutes, and up to 8 fields.
+- Words take up to 400 bytes, and keys up to 60. A field that grows past that keeps what last fitted.
 
 ## The code
 
 The rules are in site/src, the page's vars in site/src/state, and its views in site/src/views. It
-uses Stet's look, data table, undo, tabs, menus, toasts, tooltips, shortcuts, file button and icons.
-It leaves out extra/sortable, since events are dragged to a time and not into an order;
+uses Stet's look, data table, undo, tabs, menus, dialog, toasts, tooltips, shortcuts, file button and
+icons. It leaves out extra/sortable, since events are dragged to a time and not into an order;
 extra/zoomable, since the timeline stretches along one axis and its text mustn't; extra/panes, since
-the page scrolls as a whole; the combobox, since no list of choices is long; and dialogs, since Undo
-takes the place of asking first.
+the page scrolls as a whole; and the combobox, since no list of choices is long.

@@ -26,8 +26,8 @@ fn may_replace_work() -> Bool {
 action open(scenario: Scenario) {
   queue if running
 
-  if scenario != work.scenario and not await may_replace_work() { return }
   if scenario != work.scenario {
+    if not await may_replace_work() { return }
     toasts.show("Opened “{scenario.title}”. Undo brings back what was here.")
   }
 

@@ -13,6 +13,22 @@ fn fates_of(messages: [Message], rules: Rules = Rules {}) -> List<Fate> {
 
 expect fates_of([]) == []
 
+test "each digit takes a word's time, and so does each run of letters" {
+  (word, length) = each(
+    ("HDJ2123F", 600),
+    ("£1,250.00", 600),
+    ("amina.okafor@example.org", 400),
+    ("follow-up", 200),
+    ("don’t", 100),
+    ("don't", 100),
+    ("identification", 100),
+    ("1,", 100),
+    ("-", 100),
+    ("e\u{301}te\u{301}", 100),
+  )
+  expect fates_of([say(:notice, 0, word)]) == [:heard(0, length)]
+}
+
 test "notices wait for each other, in order" {
   messages = [say(:notice, 0, "a b c"), say(:notice, 50, "d"), say(:notice, 50, "e f")]
   expect fates_of(messages) == [:heard(0, 300), :heard(300, 400), :heard(400, 600)]

@@ -1,6 +1,8 @@
 import json
+import ./cue { Start }
 import ./examples { Example }
 import ./outcome
+import ./phone_form { interrupted_alert }
 import ./plain_reader { plain_fates }
 import ./plain_script { plain_failures, plain_messages }
 import ./sketch { Sketch }
@@ -13,6 +15,22 @@ test "the error finishes at two speeds of three, so it fails" {
     == [:cut(3500, 6300, 7, 6), :heard(3500, 5900), :heard(3500, 4700)]
   expect rehearsal.failures() == [4]
   expect rehearsal.verdict() == :failed(1, 2)
+}
+
+test "a phone number is cut off at a slow speed, and heard at a fast one" {
+  rehearsal = Rehearsal(interrupted_alert("Call 03001234567 today", 1500, [:slow, :fastest]))
+  expect rehearsal.runs.map(run => run.fates[0]) == [:cut(0, 1500, 1, 1), :heard(0, 1300)]
+  expect rehearsal.verdict() == :failed(1, 1)
+}
+
+test "a number is unfinished until its last digit has had its time" {
+  (focus_at, fate, verdict) = each(
+    (Start(4700), Fate.cut(0, 4700, 1, 1), Verdict.failed(1, 1)),
+    (Start(4800), Fate.cut(0, 4800, 2, 1), Verdict.failed(1, 1)),
+    (Start(5200), Fate.heard(0, 5200), Verdict.passed(1)),
+  )
+  rehearsal = Rehearsal(interrupted_alert("Call 03001234567 today", focus_at, [:slow]))
+  expect rehearsal.runs[0].fates[0] == fate and rehearsal.verdict() == verdict
 }
 
 test "only the chosen speeds count" {

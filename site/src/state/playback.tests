@@ -1,4 +1,6 @@
+import json
 import test_tabs { css, open_tab, wait }
+import ../phone_form { interrupted_alert }
 
 with test_tabs
 
@@ -29,6 +31,18 @@ test "scrubbing shows the form beside the speech" {
   tab.type("Playhead", "14000")
   expect tab.texts(css(".has-focus")) == ["Continue"]
   expect tab.is_visible("Silence") and tab.is_visible("The queue is empty.")
+}
+
+test "scrubbing stays on a number for as long as its digits take" {
+  tab = open_tab("/")
+  scenario = interrupted_alert("Call 03001234567 today", 5200, [:slow])
+  tab.store(:local, "scenario", json.encode(scenario))
+  for (time, word) in [
+    (350, "Call"), (400, "03001234567"), (4700, "03001234567"), (4800, "today"),
+  ] {
+    tab.type("Playhead", "{time}")
+    expect tab.texts(css(".saying")) == [word]
+  }
 }
 
 test "the preview follows the speed that's picked" {

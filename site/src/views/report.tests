@@ -2,6 +2,7 @@ import json
 import test_tabs { becomes_true, css, open_tab }
 import ../cue { Cue }
 import ../examples { Example }
+import ../phone_form { interrupted_alert }
 
 with test_tabs
 
@@ -73,4 +74,17 @@ test "a required message that finishes stale passes, with a warning" {
   expect tab.is_visible("Passing: 3 of 3 required messages")
   expect tab.texts(css(".verdict .is-stale"))
     == ["But “Finding your address” can be stale by then."]
+}
+
+test "a phone number that there's no time to hear out fails, until it's delayed" {
+  tab = open_tab("/")
+  scenario = interrupted_alert("Call 03001234567 today", 1500, [:slow, :fastest])
+  tab.store(:local, "scenario", json.encode(scenario))
+  expect tab.is_visible("Failing: 1 of 1 required message")
+  expect tab.has_text(css(".verdict"), "at 150 wpm. Cut off at “03001234567”: word 2 of 3,")
+  expect tab.texts(css(".loss")) == ["cut at “03001234567”"]
+  expect tab.texts(css(".at-fastest .outcome")) == ["Heard", "Heard"]
+  tab.click("Try a delay")
+  expect becomes_true(1s, () => tab.is_visible("Passing: 1 of 1 required message"))
+  expect tab.has_text(css(".toast"), "now comes 1.5 s later.")
 }

@@ -1,5 +1,6 @@
 // A plain screen reader to compare the real one with. It has a real queue, and moves through time a
 // tick at a time, counting off words as it finishes them. It calls none of the real one's code.
+import unicode
 import ./message { Fate, Message, Track }
 import ./rules { Manner, Rules, Speed }
 
@@ -15,6 +16,21 @@ table ticks_a_word(speed: Speed) -> Int {
   :fastest => 2
 }
 
+// Writes the word out as it's said, with spaces round each digit, and counts the parts.
+pub fn parts_said(word: Str) -> Int {
+  var said = ""
+  for character in word.replace("'", "").replace("’", "").chars {
+    category = unicode.category(character).label
+    if category[0] is 'L' | 'M' {
+      said.push_char(character)
+    } else {
+      said.add(if category == "Nd" { " {character} " } else { " " })
+    }
+  }
+
+  max(1, said.words().list().size)
+}
+
 fn manner_of(rules: Rules, track: Track) -> Manner {
   if track == :focus { return rules.focus }
   if track == :typing { return rules.typing }
@@ -22,7 +38,7 @@ fn manner_of(rules: Rules, track: Track) -> Manner {
   :waits
 }
 
-pub data Speech { index: Size, from: Int, words_done: Int = 0 }
+pub data Speech { index: Size, from: Int, words_done: Int = 0, ticks_into_word: Int = 0 }
 
 // How things stood at a tick, once all that was due had happened.
 pub data Glimpse { time: Int, speech: Speech?, queue: List<Size>, finished: List<Int> }
@@ -90,9 +106,13 @@ pub fn plain_run(messages: [Message], rules: Rules, speed: Speed) -> PlainRun {
   var glimpses = List<Glimpse>()
   var reader = PlainReader { messages, rules }, now = messages.first()?.at else 0
   while reader.fates.size < messages.size {
-    if edit reader.speech is some(speech)
-        and (now - speech.from) / tick % ticks_a_word(speed) == 0 {
-      speech.words_done += 1
+    if edit reader.speech is some(speech) {
+      speech.ticks_into_word += 1
+      word = messages[speech.index].words[speech.words_done]
+      if speech.ticks_into_word == parts_said(word) * ticks_a_word(speed) {
+        speech.words_done += 1
+        speech.ticks_into_word = 0
+      }
     }
 
     reader.carry_on(now)
@@ -128,8 +148,20 @@ fn Gap.length(self, speed: Speed) -> Int {
   }
 }
 
+// Words to generate, which take from one to four words' time.
+pub table Sample | text: Str {
+  letters        | "word"
+  shortened      | "don’t"
+  dash           | "-"
+  joined         | "follow-up"
+  postcode       | "N19"
+  price          | "£12.50,"
+}
+
+type Samples = List<Sample> where it.size <= 5
+
 // A message to generate, which comes some time after the one before it.
-pub data Arrival { track: Track, after: Gap, words: Few, on_page_for: Gap? }
+pub data Arrival { track: Track, after: Gap, words: Samples, on_page_for: Gap? }
 
 pub fn messages_from(arrivals: [Arrival], speed: Speed) -> List<Message> {
   var messages = List<Message>(), at = 0
@@ -138,7 +170,7 @@ pub fn messages_from(arrivals: [Arrival], speed: Speed) -> List<Message> {
     messages.push(Message {
       track: arrival.track,
       at,
-      words: List.filled_by(arrival.words, position => "word{position}"),
+      words: arrival.words.map(word => Text(word.text)),
       stale_at: arrival.on_page_for.map(stay => at + stay.length(speed)),
     })
   }

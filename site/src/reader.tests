@@ -1,5 +1,5 @@
 import ./message { Track }
-import ./plain_reader { Arrival, messages_from, plain_fates }
+import ./plain_reader { Arrival, messages_from, parts_said, plain_fates }
 import ./rules { QueueLimit }
 
 fn say(track: Track, at: Int, text: Str, stale_at: Int? = none) -> Message {
@@ -27,6 +27,16 @@ test "each digit takes a word's time, and so does each run of letters" {
     ("e\u{301}te\u{301}", 100),
   )
   expect fates_of([say(:notice, 0, word)]) == [:heard(0, length)]
+}
+
+// Letters, marks and digits of several kinds, both apostrophes, and some that look like those.
+const spellings = "aZß请ʼ\u{301}\u{93f}\u{20dd}07٣７'’‘-.,@£½²Ⅳ😀\u{200c}"
+
+test "any word takes the time that the plain reader gives it" (picks: List<u8>) {
+  characters = spellings.chars.list()
+  word = picks.map(pick => "{characters[pick % characters.size]}").join("")
+  message = Message { track: :notice, at: 0, words: [word] }
+  expect fates_of([message]) == [:heard(0, 100 * parts_said(word))]
 }
 
 test "notices wait for each other, in order" {

@@ -1,12 +1,12 @@
 // Scenarios to generate. Their events are close together, in no order, and often at one instant.
 import ./cue { Cue, Detail, Field, Keys, Pace, Start, Stay, Typing, Update, Wording, latest_start }
-import ./plain_reader { tick }
+import ./plain_reader { Sample, tick }
 import ./rules { Rules, Speed }
 import ./scenario { Scenario }
 
 type FieldId = Int where 1 <= it <= 3
 type Ticks = Int where 0 <= it <= 40
-type WordCount = Int where 1 <= it <= 6
+type Words = List<Sample> where 1 <= it.size <= 6
 
 // The part of the timeline that the events are in.
 table Stretch | start: Int {
@@ -24,7 +24,7 @@ table Phrase | keys: Str {
 type Act =
   | focus(FieldId)
   | typing(Phrase, Pace)
-  | update(words: WordCount, is_urgent: Bool, field: FieldId?, stay: Ticks?)
+  | update(words: Words, is_urgent: Bool, field: FieldId?, stay: Ticks?)
 
 data Placing { at: Ticks, act: Act, is_required: Bool }
 type Placings = List<Placing> where it.size <= 10
@@ -48,7 +48,7 @@ pub fn Sketch.scenario(self) -> Scenario {
     fields: [
       Field { id: 3, label: " Full name " },
       Field { id: 1, label: "Continue", control: :button },
-      Field { id: 2, label: "Get some help", control: :link },
+      Field { id: 2, label: "Get help 24/7", control: :link },
     ],
     cues,
     rules: @rules,
@@ -61,7 +61,7 @@ fn detail_of(act: Act) -> Detail {
     :focus(field) => :focus(field)
     :typing(phrase, pace) => :typing(Typing { keys: Keys(phrase.keys), pace })
     :update(words, is_urgent, field, stay) => :update(Update {
-      text: Wording(List.filled_by(words, position => "word{position}").join(" ")),
+      text: Wording(words.map(word => Text(word.text)).join(" ")),
       is_urgent,
       field: field.map(id => Int(id)),
       stay: stay.map(ticks => Stay((ticks + 2) * tick)),

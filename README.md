@@ -24,12 +24,34 @@ It's written in Stet, whose pages are experimental. It has no server.
   The browser holds one scenario for all its tabs, so the page asks before an example or a file
   replaces your work. If what it holds can't be read, the page says so and offers that as a file.
 
+## How long a message takes
+
+This is an estimate, and a real reader may be quicker or slower. It's the same for every message,
+labels and echoes included. *One word's time* is a minute divided by the speed, so 0.4 s at 150 wpm.
+
+- Words are parted by spaces of any kind, even no-break ones.
+- Within a word, each digit takes one word's time, and so does each unbroken run of letters. Accents
+  and other combining marks count as letters.
+- An apostrophe (' or ’) is ignored. Any other character ends a run, and takes no time.
+- Every word takes at least one word's time.
+
+So "don’t" takes one word's time, "follow-up" two and "£1,250.00" six. A word is unfinished until all
+its time has passed. A cut names the whole word as written, and "word 2 of 3" counts written words.
+
+In Chinese, Japanese, Thai, Lao, Khmer, Burmese and Tibetan, one run of letters can be a whole
+sentence, so the verdict warns that it can't be relied on.
+
 ## The rules that it keeps
 
 ### Proved
 
 These hold for every scenario, with any rules and speeds. A proof says nothing about a call that
 panics or runs out of memory.
+
+**A message's length** (timing.stet)
+
+- Every message is given the time that the rule above gives its words. That takes on trust what
+  Stet's Unicode tables call a letter, a mark or a digit.
 
 **From events to messages** (script.stet, with its terms in script_promises.stet)
 
@@ -55,7 +77,8 @@ panics or runs out of memory.
 **The verdict** (rehearsal.stet)
 
 - There's one run for each chosen speed, of the scenario's own messages by the scenario's own rules.
-- A required event fails exactly if it doesn't get the time for all its words in one of the runs.
+- A required event fails exactly if it doesn't get the whole time for all its words, digits and all,
+  in one of the runs.
 - The verdict is "passing" only if something is required and nothing fails, and "nothing required"
   only if no event is marked. Both of its counts are right.
 - There's a stale message to warn of exactly if a required one is begun stale in some run.
@@ -104,9 +127,6 @@ page with a real screen reader.
 
 - Should a required message fail if it finishes but is stale? Here it passes, and a passing verdict
   names the first such message. **Try a delay** counts that as a pass too.
-- How long should text without spaces take? Here it's one word, so a required message can pass that a
-  real reader wouldn't finish. The verdict warns of Chinese, Japanese, Thai, Lao, Khmer, Burmese and
-  Tibetan, but not of a long reference number or web address. It could be timed by its characters.
 - Should the echo of a word stop at a focus move? Here a word that's typed across one is echoed whole,
   though the form shows it split between two fields.
 - Should work outlast a browser's crash? Here the last minute of edits may not. The storage that would
@@ -116,8 +136,8 @@ page with a real screen reader.
 
 - A message is *stale* if the reader begins it once its update has left the page, or once the focus
   has left its field.
-- Every word takes the same time, and an echoed key counts as a word. Any space parts two words, even
-  a no-break one.
+- An echoed key counts as a word. A digit is one from 0 to 9 in any script, so "½" and "²" aren't.
+- **Sound** leaves out the word that a message is cut off at, even a number that was partly said.
 - The presets imitate no real product, so a pass here is no substitute for testing with real readers.
 - A message that ends just as another arrives was heard. Events at one instant go in the tracks'
   order, and then in the order that they were added.

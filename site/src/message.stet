@@ -1,6 +1,7 @@
 // What a screen reader is asked to say, and how that can end. All times are in milliseconds from
 // the start of the timeline.
 import unicode
+import ./timing
 
 // Things that happen at the same instant reach the reader in this order.
 pub table Track | title: Str        | noun: Str {
@@ -10,16 +11,31 @@ pub table Track | title: Str        | noun: Str {
   alert         | "Urgent alerts"   | "urgent alert"
 }
 
-pub data Message {
+pub type Message {
+  pub track: Track,
+  pub at: Int,
+  // A key that isn't echoed has no words, but it can still interrupt.
+  pub readonly words: List<Text>,
+  // How long the words take. It's counted once, since the run at every speed needs it.
+  pub readonly beats: Int,
+  // When the page stops showing what the message describes, if it ever does.
+  pub stale_at: Int?,
+  pub is_required: Bool,
+  // The id of the cue on the timeline that it came from.
+  pub cue: Int,
+}
+  claim @beats == timing.beats_due(@words)
+
+pub fn Message.new(
   track: Track,
   at: Int,
-  // A key that isn't echoed has no words, but it can still interrupt.
-  words: List<Text>,
-  // When the page stops showing what the message describes, if it ever does.
+  take words: List<Text>,
   stale_at: Int? = none,
   is_required: Bool = false,
-  // The id of the cue on the timeline that it came from.
   cue: Int = 0,
+) -> Message {
+  beats = timing.beats_of(words)
+  Message { track, at, words, beats, stale_at, is_required, cue }
 }
 
 pub fn Message.text(self) -> Text { @words.join(" ") }
@@ -35,11 +51,11 @@ pub fn Message.bare_word(self, position: Int) -> Text {
 }
 
 test "a word is quoted without its punctuation, unless that's all there is" {
-  message = Message { track: :focus, at: 0, words: ["name,", "."] }
+  message = Message(:focus, 0, ["name,", "."])
   expect message.bare_word(0) == "name" and message.bare_word(1) == "."
 }
 
-// Words are counted by their spaces, so in these scripts a whole sentence can pass for one word.
+// A run of letters takes one beat, and in these scripts that can be a whole sentence.
 pub fn Message.may_be_timed_short(self) -> Bool {
   @words.any(word => word.chars.any(character => is_in_unspaced_script(character)))
 }

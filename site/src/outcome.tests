@@ -1,7 +1,7 @@
 fn described(fate: Fate) -> Text {
   messages = [
-    Message { track: :notice, at: 1000, words: ["Draft", "not", "saved"], stale_at: 2000 },
-    Message { track: :focus, at: 2150, words: ["Name"] },
+    Message(:notice, 1000, ["Draft", "not", "saved"], stale_at: 2000),
+    Message(:focus, 2150, ["Name"]),
   ]
   outcome = outcome_of(messages, 0, fate)
   "{outcome.headline}: {outcome.reason}"
@@ -27,5 +27,4 @@ expect described(:dropped(2000, :out_of_date))
 
 expect described(:dropped(1000, :queue_full)) == "Dropped: turned away, since the queue was full"
 
-expect tally([Message { track: :typing, at: 0, words: [] }], [:dropped(0, :out_of_date)])
-  == Tally {}
+expect tally([Message(:typing, 0, [])], [:dropped(0, :out_of_date)]) == Tally {}

@@ -167,12 +167,9 @@ pub fn messages_from(arrivals: [Arrival], speed: Speed) -> List<Message> {
   var messages = List<Message>(), at = 0
   for arrival in arrivals {
     at += arrival.after.length(speed)
-    messages.push(Message {
-      track: arrival.track,
-      at,
-      words: arrival.words.map(word => Text(word.text)),
-      stale_at: arrival.on_page_for.map(stay => at + stay.length(speed)),
-    })
+    words = arrival.words.map(word => Text(word.text))
+    stale_at = arrival.on_page_for.map(stay => at + stay.length(speed))
+    messages.push(Message(arrival.track, at, words, stale_at: stale_at))
   }
 
   messages

@@ -35,35 +35,26 @@ fn key_presses(cue: Cue, typing: Typing, echo: Echo) -> List<Message> {
     }
 
     at = cue.at + presses.size * 1000 / keys_a_second(typing.pace)
-    presses.push(Message { track: :typing, at, words, cue: cue.id })
+    presses.push(Message(:typing, at, words, cue: cue.id))
   }
 
   presses
 }
 
-fn said_by(scenario: Scenario, cue: Cue) -> List<Message> {
-  blank = Message {
-    track: :focus,
-    at: cue.at,
-    words: [],
-    is_required: cue.is_required,
-    cue: cue.id,
-  }
+fn saying(cue: Cue, track: Track, text: Str, stale_at: Int? = none) -> Message {
+  Message(track, cue.at, split(text), stale_at: stale_at, is_required: cue.is_required, cue: cue.id)
+}
 
+fn said_by(scenario: Scenario, cue: Cue) -> List<Message> {
   match cue.detail {
-    :focus(id) => scenario.fields.filter(field => field.id == id).map(field => Message {
-      ..blank,
-      words: split("{field.label.trim()}, {role_of(field.control)}"),
-    })
+    :focus(id) => scenario.fields
+      .filter(field => field.id == id)
+      .map(field => saying(cue, :focus, "{field.label.trim()}, {role_of(field.control)}"))
     :typing(typing) => key_presses(cue, typing, scenario.rules.echo)
-    :update(update) => [
-      Message {
-        ..blank,
-        track: if update.is_urgent { :alert } else { :notice },
-        words: split(update.text),
-        stale_at: update.stay.map(stay => cue.at + stay),
-      },
-    ]
+    :update(update) => {
+      track: Track = if update.is_urgent { :alert } else { :notice }
+      [saying(cue, track, update.text, stale_at: update.stay.map(stay => cue.at + stay))]
+    }
   }
 }
 

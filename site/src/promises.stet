@@ -2,6 +2,7 @@
 // settings are spelled out afresh, so that a slip in one of the reader's helpers can't hide itself.
 import ./message { Fate, Message, Track }
 import ./rules { Manner, Rules, Speed }
+import ./timing { beats_due }
 
 // Whether the designer chose this manner for the track. There's no choice for routine notices.
 pub spec fn is_set_to(rules: Rules, track: Track, manner: Manner) -> Bool {
@@ -39,9 +40,10 @@ pub spec fn is_accounted_for(
   message = messages.get(index) else return false
   pace = speed.word_time()
   fate.start() >= message.at and match fate {
-    :heard(from, to) => to == from + message.words.size * pace
+    :heard(from, to) => to == from + beats_due(message.words) * pace
     :cut(from, to, word, by) => 0 <= word < message.words.size
-      and from + word * pace <= to < from + (word + 1) * pace
+      and from + beats_due(message.words[..word]) * pace <= to
+      and to < from + beats_due(message.words[..word + 1]) * pace
       and could_displace(messages, rules, index, by, to)
     :dropped(at, :cleared(by)) => could_displace(messages, rules, index, by, at)
       and is_set_to(rules, messages[by].track, :clears)

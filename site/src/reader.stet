@@ -6,6 +6,7 @@ import ./promises {
   was_waiting_for,
 }
 import ./rules { Rules, Speed }
+import ./timing
 
 part proofs/reader
 
@@ -232,7 +233,7 @@ fn Reader.start(edit self, index: Size, from: Int) {
     @has_kept_turns()
   }
 
-  @free_at = from + @messages[index].words.size * @speed.word_time()
+  @free_at = from + @messages[index].beats * @speed.word_time()
   @fates[index] = :heard(from, @free_at)
   @latest = index
 }
@@ -302,7 +303,8 @@ fn Reader.interrupt(edit self, by: Size) {
   current = @latest else return
   some(:heard(from, to)) = @fates[current] else return
   if to <= now or @rules.protects(@messages[current].track) { return }
-  @fates[current] = :cut(from, now, (now - from) / @speed.word_time(), by)
+  word = timing.words_finished(@messages[current].words, (now - from) / @speed.word_time())
+  @fates[current] = :cut(from, now, word, by)
   (@latest, @free_at) = (none, now)
   @start(by, now)
 }

@@ -3,7 +3,7 @@ import ./plain_reader { Arrival, messages_from, parts_said, plain_fates }
 import ./rules { QueueLimit }
 
 fn say(track: Track, at: Int, text: Str, stale_at: Int? = none) -> Message {
-  Message { track, at, words: text.words().list().map(word => Text(word)), stale_at }
+  Message(track, at, text.words().list().map(word => Text(word)), stale_at: stale_at)
 }
 
 // At this speed each word takes 100 ms.
@@ -35,7 +35,7 @@ const spellings = "aZß请ʼ\u{301}\u{93f}\u{20dd}07٣７'’‘-.,@£½²Ⅳ�
 test "any word takes the time that the plain reader gives it" (picks: List<u8>) {
   characters = spellings.chars.list()
   word = picks.map(pick => "{characters[pick % characters.size]}").join("")
-  message = Message { track: :notice, at: 0, words: [word] }
+  message = Message(:notice, 0, [word])
   expect fates_of([message]) == [:heard(0, 100 * parts_said(word))]
 }
 

@@ -8,6 +8,7 @@ import ./rules { Speed }
 import ./scenario { Scenario }
 import ./script
 import ./script_promises { announces, is_script_of }
+import ./timing { beats_due }
 
 // `fates` has one for each of the rehearsal's messages.
 pub data Run { key speed: Speed, fates: List<Fate> }
@@ -25,7 +26,7 @@ pub type Rehearsal { pub readonly messages: List<Message>, pub readonly runs: Li
   }
 
 spec fn had_time_to_finish(message: Message, fate: Fate, speed: Speed) -> Bool {
-  fate.was_spoken() and fate.end() - fate.start() >= message.words.size * speed.word_time()
+  fate.was_spoken() and fate.end() - fate.start() >= beats_due(message.words) * speed.word_time()
 }
 
 pub fn Rehearsal.new(scenario: Scenario) -> Rehearsal {

@@ -2,7 +2,7 @@
 import json { Json }
 import ./message { Track }
 
-// Every word takes the same time, which is a whole number of milliseconds at each of these speeds.
+// One word's time is a whole number of milliseconds at each of these speeds.
 pub table Speed | words_a_minute: Int | listener: Str {
   slowest       | 120                 | "New user"
   slow          | 150                 | "Careful"

@@ -53,14 +53,8 @@ fn messages_for(scenario: Scenario, cue: Cue) -> List<Message> {
 fn announcement(scenario: Scenario, cue: Cue, text: Str) -> Message {
   words = words_of(text)
   if words.is_empty() { panic("wording that isn't blank has a word") }
-  Message {
-    track: cue.track(),
-    at: cue.at,
-    words,
-    stale_at: form.end_of(scenario, cue),
-    is_required: cue.is_required,
-    cue: cue.id,
-  }
+  stale_at = form.end_of(scenario, cue)
+  Message(cue.track(), cue.at, words, stale_at: stale_at, is_required: cue.is_required, cue: cue.id)
 }
 
 fn words_of(text: Str) -> List<Text> { unicode.words(text).map(word => Text(word)) }
@@ -77,13 +71,7 @@ fn key_messages(scenario: Scenario, cue: Cue, typing: Typing) -> List<Message> {
     at = keys[index].at
     focus = moves.find_last_where(move => move.at <= at)
     stale_at = if focus is some(move) { form.focus_leaves(moves, move) } else { none }
-    Message {
-      track: :typing,
-      at,
-      words: echo_of(keys, index, scenario.rules.echo),
-      stale_at,
-      cue: cue.id,
-    }
+    Message(:typing, at, echo_of(keys, index, scenario.rules.echo), stale_at: stale_at, cue: cue.id)
   })
 }
 

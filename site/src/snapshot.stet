@@ -3,6 +3,7 @@ import ./message { Fate, Message }
 import ./promises { comes_before, is_ahead_of, is_in_time_order }
 import ./reader
 import ./rules { Rules, Speed }
+import ./timing { beats_due }
 
 // These are positions in the run's messages. The queue is in the order that it would be spoken, and
 // the past begins with the most recent.
@@ -80,22 +81,33 @@ spec fn stage_of(messages: [Message], fates: [Fate], index: Int, time: Int) -> S
 
 pub type WordState = said | saying | to_come | never_said
 
-// The state of the word at this position, in a message that's being spoken.
-pub fn word_state(fate: Fate, position: Int, word_time: Int, time: Int) -> WordState {
-  spec begins = fate.start() + position * word_time
+// The state of each word, in a message that's being spoken.
+pub fn word_states(message: Message, fate: Fate, word_time: Int, time: Int) -> List<WordState> {
+  claim result.size == message.words.size
   claim if word_time > 0 and fate.start() <= time {
-    match result {
-      :said => begins + word_time <= time
-      :saying => begins <= time < begins + word_time
-      :to_come => time < begins and if fate is :cut(_, _, word, _) { position < word }
-      :never_said => time < begins and fate is :cut(_, _, word, _) and position >= word
+    every position, state in result {
+      begins = fate.start() + beats_due(message.words[..position]) * word_time
+      ends = fate.start() + beats_due(message.words[..position + 1]) * word_time
+      match state {
+        :said => ends <= time
+        :saying => begins <= time < ends
+        :to_come => time < begins and if fate is :cut(_, _, word, _) { position < word }
+        :never_said => time < begins and fate is :cut(_, _, word, _) and position >= word
+      }
     }
   }
 
-  current = (time - fate.start()) / word_time
-  if position < current { return :said }
-  if position == current { return :saying }
-  if fate is :cut(_, _, word, _) and position >= word { :never_said } else { :to_come }
+  current = word_reached(message, fate, word_time, time)
+  List.filled_by(message.words.size, position => {
+    if position < current { return :said }
+    if position == current { return :saying }
+    if fate is :cut(_, _, word, _) and position >= word { :never_said } else { :to_come }
+  })
+}
+
+// The position of the first word that isn't finished by this time.
+fn word_reached(message: Message, fate: Fate, word_time: Int, time: Int) -> Size {
+  timing.words_finished(message.words, (time - fate.start()) / word_time)
 }
 
 // What's shown of a real run doesn't mislead.
@@ -129,9 +141,9 @@ pub proof fn scrubbing_matches_the_run(messages: [Message], rules: Rules, speed:
 spec fn shows_words_truly(message: Message, fate: Fate, word_time: Int, time: Int) -> Bool {
   require 0 < word_time <= 60_000 and Int.min_value() <= time <= Int.max_value()
 
-  current = (time - fate.start()) / word_time
-  0 <= current < message.words.size and every position in 0..message.words.size {
-    if word_state(fate, position, word_time, time) returns state {
+  if word_states(message, fate, word_time, time) returns states {
+    current = word_reached(message, fate, word_time, time)
+    current < message.words.size and every position, state in states {
       (state == :saying) == (position == current)
         and if fate is :cut(_, _, word, _) and position >= word { state is :saying | :never_said }
     }
@@ -140,7 +152,8 @@ spec fn shows_words_truly(message: Message, fate: Fate, word_time: Int, time: In
 
 // The words that have yet to be finished, and will be, in a message that's being spoken.
 pub fn words_left(message: Message, fate: Fate, word_time: Int, time: Int) -> Text {
-  (first, end) = ((time - fate.start()) / word_time, (fate.end() - fate.start()) / word_time)
+  first = word_reached(message, fate, word_time, time)
+  end = word_reached(message, fate, word_time, fate.end())
   message.words[first..end].join(" ")
 }
 
@@ -154,11 +167,7 @@ pub fn key_moment(message: Message, fate: Fate) -> Int {
 }
 
 test "a message that may jump the queue is listed first" {
-  messages = [
-    Message { track: :notice, at: 0, words: ["a"] },
-    Message { track: :notice, at: 10, words: ["b"] },
-    Message { track: :alert, at: 20, words: ["c"] },
-  ]
+  messages = [Message(:notice, 0, ["a"]), Message(:notice, 10, ["b"]), Message(:alert, 20, ["c"])]
   fates = [Fate.heard(0, 100), Fate.heard(200, 300), Fate.heard(100, 200)]
   rules = Rules { alert: :goes_next }
   expect snapshot_at(messages, fates, rules, 20) == Snapshot { speaking: 0, queue: [2, 1] }

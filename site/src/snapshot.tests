@@ -7,8 +7,7 @@ fn expect_words(message: Message, fate: Fate, speech: Speech, speed: Speed, time
     + [WordState.saying]
     + List.filled(max(finished - done - 1, 0), WordState.to_come)
     + List.filled(total - max(finished, done + 1), WordState.never_said)
-  expect List.filled_by(total, position => word_state(fate, position, speed.word_time(), time))
-    == expected
+  expect word_states(message, fate, speed.word_time(), time) == expected
   expect words_left(message, fate, speed.word_time(), time)
     == message.words[done..finished].join(" ")
 }

@@ -33,12 +33,11 @@ pub view SpeechPanel() {
 view Speaking(index: Size) {
   message = work.results.messages[index]
   fate = playback.followed.fates[index]
+  states = snapshot.word_states(message, fate, playback.followed.speed.word_time(), playback.time)
 
   <p class="spoken">
     for position, word in message.words key position {
-      state =
-        snapshot.word_state(fate, position, playback.followed.speed.word_time(), playback.time)
-      <span class="word {state.name}">{word}</span>" "
+      <span class="word {states[position].name}">{word}</span>" "
     }
   </p>
   <p class="caption">

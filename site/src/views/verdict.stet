@@ -47,7 +47,7 @@ pub view Verdict() {
       }
       if @mistimed is some(message) {
         <p class="alert warning caveat">
-          "Don’t rely on this verdict: words are counted by their spaces, so “{message.text()}” is timed as just {message.words.size.with_noun("word", "words")}. It may take longer to say."
+          "Don’t rely on this verdict: an unbroken run of letters counts as one word, so “{message.text()}” is timed as just {message.beats.with_noun("word", "words")}. It may take longer to say."
         </p>
       }
     </div>

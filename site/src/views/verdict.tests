@@ -2,6 +2,7 @@ import json
 import test_tabs { css, open_tab }
 import ../cue { Cue, Field, Update, Wording }
 import ../examples { Example }
+import ../phone_form { interrupted_alert }
 
 with test_tabs
 
@@ -46,4 +47,11 @@ test "the verdict warns exactly of languages without spaces, wherever they're sp
     tab.store(:local, "scenario", json.encode(scenario))
     expect tab.has_text(css(".verdict"), "Don’t rely on this verdict") == is_unspaced
   }
+}
+
+test "the warning gives the time that the message really gets" {
+  tab = open_tab("/")
+  scenario = interrupted_alert("请拨打12345，然后等待。", 5000, [:slow])
+  tab.store(:local, "scenario", json.encode(scenario))
+  expect tab.has_text(css(".caveat"), "“请拨打12345，然后等待。” is timed as just 7 words.")
 }

@@ -150,6 +150,26 @@ spec fn shows_words_truly(message: Message, fate: Fate, word_time: Int, time: In
   }
 }
 
+// A cut names the word that scrubbing shows in the millisecond before it, or else the next, if that
+// one has just had all its time.
+pub proof fn a_cut_names_the_word_on_show(messages: [Message], rules: Rules, speed: Speed) {
+  require is_in_time_order(messages)
+
+  claim if reader.read_aloud(messages, rules, speed) returns fates {
+    every i, message in messages {
+      if fates[i] is :cut(from, to, word, _) and from < to {
+        if word_states(message, fates[i], speed.word_time(), to - 1) returns states {
+          if to == from + beats_due(message.words[..word]) * speed.word_time() {
+            word > 0 and states[word - 1] == :saying
+          } else {
+            states[word] == :saying
+          }
+        }
+      }
+    }
+  }
+}
+
 // The words that have yet to be finished, and will be, in a message that's being spoken.
 pub fn words_left(message: Message, fate: Fate, word_time: Int, time: Int) -> Text {
   first = word_reached(message, fate, word_time, time)

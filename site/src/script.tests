@@ -1,6 +1,10 @@
 import ./cue { Field, Keys, Update, Wording }
 import ./examples { Example }
+import ./message { Fate }
+import ./phone_form { area, number, phone_form }
 import ./plain_script { plain_messages }
+import ./reader
+import ./rules { Preset }
 import ./sketch { Sketch }
 
 test "each cue says its words, and goes stale when the page moves on" {
@@ -31,6 +35,39 @@ expect echoes("é b", :characters) == ["é", "space", "b"]
 expect echoes("ab  cd", :words) == ["", "", "ab", "", "", "cd"]
 expect echoes(" a ", :words) == ["", "", "a"]
 expect echoes("ab", :silent) == ["", ""]
+
+// What a patient reader says after the first label, if the focus moves on between the 3 and the 8.
+fn speech_with_move_to(field: Int) -> List<(Text, Int, Fate)> {
+  cues = [
+    Cue { id: 1, at: 0, detail: :focus(area) },
+    Cue { id: 2, at: 2000, detail: :typing(Typing { keys: "5338012", pace: :steady }) },
+    Cue { id: 3, at: 2750, detail: :focus(field) },
+  ]
+  scenario = phone_form(cues, [:usual], rules: Preset.patient.rules())
+  messages = messages_of(scenario)
+  fates = reader.read_aloud(messages, scenario.rules, :usual)
+  var speech = List<(Text, Int, Fate)>()
+  for index, message in messages {
+    if index > 0 and not message.words.is_empty() {
+      speech.push((message.text(), message.at, fates[index]))
+    }
+  }
+
+  speech
+}
+
+test "a word's echo ends where the typing goes on in another field" {
+  expect speech_with_move_to(number) == [
+    ("533", 2500, :heard(2500, 3400)),
+    ("Number, edit text", 2750, :heard(3400, 4300)),
+    ("8012", 3500, :heard(4300, 5500)),
+  ]
+}
+
+test "a focus move to the same field doesn't end a word" {
+  expect speech_with_move_to(area)
+    == [("Area, edit text", 2750, :heard(2750, 3650)), ("5338012", 3500, :heard(3650, 5750))]
+}
 
 test "cues at one instant go by track, and then in the order that they were added" {
   var scenario = Example.blank.scenario()

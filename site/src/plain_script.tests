@@ -3,7 +3,6 @@
 import ./cue { Control, Cue, Pace, Typing }
 import ./message { Message, Track }
 import ./plain_reader { plain_fates }
-import ./rules { Echo }
 import ./scenario { Scenario }
 
 table role_of(control: Control) -> Str {
@@ -20,7 +19,17 @@ table keys_a_second(pace: Pace) -> Int {
 
 fn split(text: Str) -> List<Text> { text.words().list().map(word => Text(word)) }
 
-fn key_presses(cue: Cue, typing: Typing, echo: Echo) -> List<Message> {
+fn focused_field(scenario: Scenario, time: Int) -> Int? {
+  var focus: Int? = none, since = 0
+  for cue in scenario.cues {
+    if cue.detail is :focus(field) and since <= cue.at <= time { (focus, since) = (field, cue.at) }
+  }
+
+  focus
+}
+
+fn key_presses(scenario: Scenario, cue: Cue, typing: Typing) -> List<Message> {
+  (echo, gap) = (scenario.rules.echo, 1000 / keys_a_second(typing.pace))
   var presses = List<Message>(), word = ""
   for key in typing.keys.chars {
     var words = List<Text>()
@@ -29,12 +38,13 @@ fn key_presses(cue: Cue, typing: Typing, echo: Echo) -> List<Message> {
       words.push(if key.is_space() { "space" } else { "{key}" })
     }
 
-    if key.is_space() or presses.size + 1 == typing.keys.char_count() {
+    at = cue.at + presses.size * gap
+    moves_on = focused_field(scenario, at + gap) != focused_field(scenario, at)
+    if key.is_space() or moves_on or presses.size + 1 == typing.keys.char_count() {
       if echo == :words { words = split(word) }
       word = ""
     }
 
-    at = cue.at + presses.size * 1000 / keys_a_second(typing.pace)
     presses.push(Message(:typing, at, words, cue: cue.id))
   }
 
@@ -50,7 +60,7 @@ fn said_by(scenario: Scenario, cue: Cue) -> List<Message> {
     :focus(id) => scenario.fields
       .filter(field => field.id == id)
       .map(field => saying(cue, :focus, "{field.label.trim()}, {role_of(field.control)}"))
-    :typing(typing) => key_presses(cue, typing, scenario.rules.echo)
+    :typing(typing) => key_presses(scenario, cue, typing)
     :update(update) => {
       track: Track = if update.is_urgent { :alert } else { :notice }
       [saying(cue, track, update.text, stale_at: update.stay.map(stay => cue.at + stay))]

@@ -4,7 +4,7 @@ import ./message { Fate }
 import ./phone_form { area, number, phone_form }
 import ./plain_script { plain_messages }
 import ./reader
-import ./rules { Preset }
+import ./rules { Preset, Rules }
 import ./sketch { Sketch }
 
 test "each cue says its words, and goes stale when the page moves on" {
@@ -67,6 +67,28 @@ test "a word's echo ends where the typing goes on in another field" {
 test "a focus move to the same field doesn't end a word" {
   expect speech_with_move_to(area)
     == [("Area, edit text", 2750, :heard(2750, 3650)), ("5338012", 3500, :heard(3650, 5750))]
+}
+
+// Half of these fall on a key, and the rest between two.
+type HalfKeys = Int where 0 <= it <= 20
+type Moves = List<(HalfKeys, Bool)> where it.size <= 6
+
+test "the words echoed in a field are just what the form shows there" (moves: Moves) {
+  var cues: List<Cue> = [
+    Cue { id: 0, at: 0, detail: :typing(Typing { keys: "533 80é  12", pace: :quick }) },
+  ]
+  for (half_keys, is_area) in moves {
+    field = if is_area { area } else { number }
+    cues.push(Cue { id: cues.size, at: half_keys * 50, detail: :focus(field) })
+  }
+
+  scenario = phone_form(cues, [:usual], rules: Rules { echo: :words })
+  keys = messages_of(scenario).filter(message => message.track == :typing)
+  for field in [area, number] {
+    echoed = keys.filter(key => form.focus_at(form.focus_moves(scenario), key.at) == field)
+    expect echoed.map(key => key.text()).join("")
+      == form.typed_text(scenario, field, 1000).replace(" ", "")
+  }
 }
 
 test "cues at one instant go by track, and then in the order that they were added" {

@@ -128,8 +128,6 @@ page with a real screen reader.
 
 - Should a required message fail if it finishes but is stale? Here it passes, and a passing verdict
   names the first such message. **Try a delay** counts that as a pass too.
-- Should the echo of a word stop at a focus move? Here a word that's typed across one is echoed whole,
-  though the form shows it split between two fields.
 - Should work outlast a browser's crash? Here the last minute of edits may not. The storage that would
   keep them is separate, so what people have already saved would have to be moved.
 
@@ -142,6 +140,8 @@ page with a real screen reader.
 - The presets imitate no real product, so a pass here is no substitute for testing with real readers.
 - A message that ends just as another arrives was heard. Events at one instant go in the tracks'
   order, and then in the order that they were added.
+- With "Each word", a word is echoed at the key that ends it: a space, the last key of its typing
+  event, or a key whose next one goes to a different field. No field counts as a field of its own.
 - A key interrupts even if it isn't echoed. Typing can't be required.
 - A full queue turns away the newest notice.
 - A scenario has up to 60 events, which start within two minutes, and up to 8 fields.

@@ -1,7 +1,7 @@
 // Turns a scenario's cues into the messages that reach the reader.
 import unicode
 import ./cue { Cue, Typing }
-import ./form
+import ./form { FocusMove, Keystroke }
 import ./message { Message }
 import ./promises { is_in_time_order }
 import ./rules { Echo }
@@ -71,20 +71,29 @@ fn key_messages(scenario: Scenario, cue: Cue, typing: Typing) -> List<Message> {
     at = keys[index].at
     focus = moves.find_last_where(move => move.at <= at)
     stale_at = if focus is some(move) { form.focus_leaves(moves, move) } else { none }
-    Message(:typing, at, echo_of(keys, index, scenario.rules.echo), stale_at: stale_at, cue: cue.id)
+    words = echo_of(keys, moves, index, scenario.rules.echo)
+    Message(:typing, at, words, stale_at: stale_at, cue: cue.id)
   })
 }
 
-fn echo_of(keys: [form.Keystroke], index: Size, echo: Echo) -> List<Text> {
+fn echo_of(keys: [Keystroke], moves: [FocusMove], index: Size, echo: Echo) -> List<Text> {
   is_space = keys[index].character.is_space()
   match echo {
     :characters => [if is_space { "space" } else { "{keys[index].character}" }]
-    :words if is_space or index == keys.size - 1 => {
-      start = keys[..index].find_last_where(key => key.character.is_space()) else 0
+    :words if ends_word(keys, moves, index) => {
+      var start = index
+      while start > 0 and not ends_word(keys, moves, start - 1) { start -= 1 }
       words_of(keys[start..index + 1].map(key => "{key.character}").join(""))
     }
     :words | :silent => []
   }
+}
+
+// A word ends at a space, at the last key, or at a key whose next goes to a different field.
+fn ends_word(keys: [Keystroke], moves: [FocusMove], index: Size) -> Bool {
+  next = keys.get(index + 1) else return true
+  keys[index].character.is_space()
+    or form.focus_at(moves, next.at) != form.focus_at(moves, keys[index].at)
 }
 
 proof fn ids_differ(scenario: Scenario) {

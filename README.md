@@ -20,6 +20,7 @@ It's written in Stet, whose pages are experimental. It has no server.
 - **Read the verdict** at the top and the report at the bottom. **Try a delay** looks for the
   shortest delay to one update, in tenths of a second up to ten seconds, that lets a failing message
   through. With thousands of keys that takes minutes, so it can be stopped, and any edit stops it.
+- One drag is one step to **Undo**, and so is one press of an arrow key, however long it's held.
 - Work is kept in the browser, can be undone, and can be saved as a file. **Start from** has examples.
   The browser holds one scenario for all its tabs, so the page asks before an example or a file
   replaces your work. If what it holds can't be read, the page says so and offers that as a file.

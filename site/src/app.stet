@@ -29,6 +29,7 @@ const commands: List<Command<Shortcut>> = [
 var listener = shortcuts.Listener()
 
 fn press(key: KeyEvent) {
+  work.hold_key(key)
   if key.key == "Escape" { drag.cancel() }
   shortcut = @listener.press(key, commands) else return
   match shortcut {
@@ -38,7 +39,13 @@ fn press(key: KeyEvent) {
 }
 
 view Page() {
-  <div class="app" on.keydown={press(event)}>
+  // A key can be let go unheard, in another window, so the pointer releases it too.
+  <div
+    class="app"
+    on.keydown={press(event)}
+    on.keyup={work.release_key()}
+    on.pointerdown={work.release_key()}
+  >
     <header class="masthead">
       <span class="logo"><Icon name={icons.audio_lines}/></span>
       <h1>"What Gets Read Aloud"</h1>

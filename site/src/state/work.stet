@@ -9,10 +9,13 @@ import ../scenario { Scenario }
 
 var history = History<Scenario>.new(max_steps: 200)
 
-// A spell of typing in one field, with how things stood before it.
+// A spell of typing in one field, or one press of an arrow key, with how things stood before it.
 data Burst { name: Text, scenario: Scenario, history: History<Scenario> }
 
 var open_burst: Burst? = none
+
+// While an arrow key is down, this names the burst that changes join if they name none themselves.
+var held_key: Text? = none
 
 const storage_key = "scenario"
 
@@ -49,11 +52,12 @@ pub fn change(make_change: fn(edit Scenario), burst: Str? = none) {
   var changed = copy @saved.value
   make_change(edit changed)
   if changed == @saved.value { return }
-  if @open_burst is some(open) and burst == open.name[..] {
+  joins = burst.map(name => Text(name)) else @held_key
+  if @open_burst is some(open) and joins == open.name {
     // Typing that ends up where it began leaves nothing to undo.
     if changed == open.scenario { (@history, @open_burst) = (open.history, none) }
   } else {
-    @open_burst = burst.map(name => Burst { name, scenario: @saved.value, history: @history })
+    @open_burst = joins.map(name => Burst { name, scenario: @saved.value, history: @history })
     @history.record(@saved.value)
   }
 
@@ -61,6 +65,14 @@ pub fn change(make_change: fn(edit Scenario), burst: Str? = none) {
 }
 
 pub fn end_burst() { @open_burst = none }
+
+// An arrow key's press and all its repeats are one burst, whichever control they change.
+pub fn hold_key(key: KeyEvent) {
+  @held_key = if key.key.starts_with("Arrow") { key.key } else { none }
+  if not key.repeat and @open_burst?.name == @held_key { end_burst() }
+}
+
+pub fn release_key() { @held_key = none }
 
 pub fn undo_change() {
   end_burst()

@@ -53,8 +53,11 @@ view CueClip(clip: Clip) {
       return
     }
 
+    // The page would hear the key only after the change, which is too late to begin its burst.
     key.prevent_default()
-    selection.select(clip.cue.id)
+    key.stop_propagation()
+    work.hold_key(key)
+    if not key.repeat or selection.selected?.id != clip.cue.id { selection.select(clip.cue.id) }
     step = if key.shift { 1000 } else { 100 }
     match key.key {
       "ArrowLeft" => selection.nudge(-step)

@@ -89,6 +89,10 @@ pub fn Rehearsal.failures(self) -> List<Size> {
 }
 
 pub fn Rehearsal.runs_that_lose(self, index: Size) -> List<Run> {
+  require index < @messages.size
+  claim result
+    == @runs.filter(run => not had_time_to_finish(@messages[index], run.fates[index], run.speed))
+
   @runs.filter(run => run.fates[index] is not :heard(_, _))
 }
 

@@ -1,8 +1,8 @@
 import json
 import test_tabs { becomes_true, css, open_tab }
-import ../cue { Cue }
+import ../cue { Cue, Update }
 import ../examples { Example }
-import ../phone_form { interrupted_alert }
+import ../phone_form { area, interrupted_alert, phone_form }
 
 with test_tabs
 
@@ -87,4 +87,27 @@ test "a phone number that there's no time to hear out fails, until it's delayed"
   tab.click("Try a delay")
   expect becomes_true(1s, () => tab.is_visible("Passing: 1 of 1 required message"))
   expect tab.has_text(css(".toast"), "now comes 1.5 s later.")
+}
+
+// The slow reader is still on the first notice when the focus moves, so the second is safe in the
+// queue.
+test "a message that's heard at a slow speed and lost at a fast one fails, and is shown there" {
+  required = Update { text: "Enter your full postcode" }
+  cues = [
+    Cue { id: 1, at: 0, detail: :update(Update { text: "Your answers are saved" }) },
+    Cue { id: 2, at: 100, detail: :update(required), is_required: true },
+    Cue { id: 3, at: 1000, detail: :focus(area) },
+  ]
+  tab = open_tab("/")
+  tab.store(:local, "scenario", json.encode(phone_form(cues, [:slow, :fast])))
+  tab.click("Only lost or stale")
+  expect tab.texts(css(".at-slow .outcome")) == ["Cut off at “are”", "Heard late"]
+  expect tab.texts(css(".at-fast .outcome")) == ["Heard", "Cut off at “full”"]
+  expect tab.texts(css(".report .badge")) == ["Fails"]
+  expect tab.texts(css(".verdict p")) == [
+    "Enter your full postcode at 400 wpm. Cut off at “full”: word 3 of 4, by the focus move at 1 s.",
+  ]
+  tab.click("Show me")
+  expect tab.is_visible("In the ear, at 400 words a minute")
+  expect tab.texts(css(".saying")) == ["full"]
 }

@@ -82,6 +82,7 @@ panics or runs out of memory.
   in one of the runs.
 - The verdict is "passing" only if something is required and nothing fails, and "nothing required"
   only if no event is marked. Both of its counts are right.
+- The runs that a failure can be explained by are just those that lose it.
 - There's a stale message to warn of exactly if a required one is begun stale in some run.
 
 **Scrubbing** (snapshot.stet)
@@ -108,7 +109,8 @@ panics or runs out of memory.
 ### Only tested
 
 These are compared with a plain script and a plain tick-by-tick reader, on generated scenarios at
-all six speeds. Those two share no code with the real ones, and are in the plain_*.tests files.
+all six speeds. Those two share no code with the real ones but the type of a message, and are in the
+plain_*.tests files.
 
 - What becomes of a message that begins at the very instant of an interruption, and that a stale one
   is skipped at its turn and no sooner.
@@ -125,14 +127,14 @@ page with a real screen reader.
 
 ## Where the brief was silent
 
-### Open questions
+There are no open questions. The owner decided these:
 
-- Should a required message fail if it finishes but is stale? Here it passes, and a passing verdict
-  names the first such message. **Try a delay** counts that as a pass too.
-- Should work outlast a browser's crash? Here the last minute of edits may not. The storage that would
-  keep them is separate, so what people have already saved would have to be moved.
+- A required message that finishes stale passes, and a passing verdict names the first such message.
+  **Try a delay** may count that as a pass too.
+- Delays stay in tenths of a second.
+- A browser's crash may lose the last minute of edits. **Save file** is the safeguard.
 
-### What was decided
+These were decided along the way:
 
 - A message is *stale* if the reader begins it once its update has left the page, or once the focus
   has left its field.

@@ -53,8 +53,9 @@ view CueClip(clip: Clip) {
       return
     }
 
-    // The page would hear the key only after the change, which is too late to begin its burst.
     key.prevent_default()
+
+    // The page would hear the key only after the change, which is too late to begin its burst.
     key.stop_propagation()
     work.hold_key(key)
     if not key.repeat or selection.selected?.id != clip.cue.id { selection.select(clip.cue.id) }

@@ -89,7 +89,8 @@ panics or runs out of memory.
 
 - At any instant it finds the message that's being spoken, and the word that the reader is on. A word
   that's lost is never marked as said.
-- A cut names the word that's shown being spoken just then, or the next if that one has just finished.
+- A cut names the word that's shown being spoken just then, or the next if that one has just
+  finished. A message that's cut off at the instant it begins is never shown being spoken.
 - The queue lists just the messages that are waiting, once each, and they're spoken from the top
   down. The past lists just those that are over, latest first.
 

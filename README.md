@@ -20,6 +20,8 @@ It's written in Stet, whose pages are experimental. It has no server.
 - **Read the verdict** at the top and the report at the bottom. **Try a delay** looks for the
   shortest delay to one update, in tenths of a second up to ten seconds, that lets a failing message
   through. With thousands of keys that takes minutes, so it can be stopped, and any edit stops it.
+- **Key echoes** are counted apart from the other messages in each lane, and the report leaves out
+  their rows until **Show typing** is on.
 - One drag is one step to **Undo**, and so is one press of an arrow key, however long it's held.
 - Work is kept in the browser, can be undone, and can be saved as a file. **Start from** has examples.
   The browser holds one scenario for all its tabs, so the page asks before an example or a file
@@ -41,6 +43,31 @@ its time has passed. A cut names the whole word as written, and "word 2 of 3" co
 
 In Chinese, Japanese, Thai, Lao, Khmer, Burmese and Tibetan, one run of letters can be a whole
 sentence, so the verdict warns that it can't be relied on.
+
+## Hints and tied updates
+
+A field may have a **hint**, which the form shows under its label. A blank one is none.
+
+An update that's shown under a field is read *When it appears*, which is the default, *When it
+appears and with its field*, or *Only with its field*. The last two are **tied**, and the timeline
+marks them. The last sends no message of its own. An update that moves to the foot of the form, or
+whose field is removed, returns to the default.
+
+- **A focus move says** the label, the role, the hint, and then the field's tied updates that are on
+  the page at that instant, in the form's order. One that appears just then counts, and one that
+  leaves just then doesn't. It's all one message, and later changes to the page don't alter it.
+- **An update's readings** are its own message and each focus move that includes it. A reading
+  *finishes* it once its last word has had all its time, even if later words are cut off.
+- **A required update passes** if some reading finishes it at each chosen speed. Parts of readings
+  never add up. A required focus move needs all its words.
+- **A passing verdict** names the first required update that, at some speed, only a focus move
+  finishes. It also names the first required event for which, at some speed, every reading that
+  finishes it began stale, or began once the update had left the page.
+- **A failure** is explained at the slowest speed that loses it, by its last reading. With no
+  reading, it's *Never read*.
+- **The report** has one row for each update. At each speed, that row and the event's settings give
+  its own message's outcome. Unless that was heard in full, they also name the earliest focus move
+  that finishes it, or else the last one that includes it, or say that there's none.
 
 ## The rules that it keeps
 

@@ -71,15 +71,19 @@ pub fn seconds(time: Int) -> Text {
 
 expect [0, 50, 2450, 6300, 10_000].map(seconds) == ["0 s", "0.05 s", "2.45 s", "6.3 s", "10 s"]
 
-pub data Tally { lost: Int = 0, stale: Int = 0 }
+pub data Count { lost: Int = 0, stale: Int = 0 }
+
+// Echoes are counted apart, since quick typing cuts off nearly all of them.
+pub data Tally { messages: Count = Count {}, echoes: Count = Count {} }
 
 // Keys that aren't echoed have nothing to lose, so they aren't counted.
 pub fn tally(messages: [Message], fates: [Fate]) -> Tally {
   var total = Tally {}
   for index, message in messages {
     if message.words.is_empty() { continue }
-    if status_of(message, fates[index]).is_lost { total.lost += 1 }
-    if began_stale(message, fates[index]) { total.stale += 1 }
+    edit count = if message.track == :typing { total.echoes } else { total.messages }
+    if status_of(message, fates[index]).is_lost { count.lost += 1 }
+    if began_stale(message, fates[index]) { count.stale += 1 }
   }
 
   total

@@ -46,7 +46,8 @@ expect Rehearsal(Example.search.scenario()).verdict() == :failed(1, 1)
 test "each run's lost and stale messages are counted" {
   rehearsal = Rehearsal(Example.timeout.scenario())
   tallies = rehearsal.runs.map(run => outcome.tally(rehearsal.messages, run.fates))
-  expect tallies.map(tally => (tally.lost, tally.stale)) == [(2, 1), (1, 0), (0, 0)]
+  expect tallies.map(tally => (tally.messages.lost, tally.messages.stale))
+    == [(2, 1), (1, 0), (0, 0)]
 }
 
 test "a scenario's runs and verdict agree with the plain script and reader" (sketch: Sketch) {

@@ -50,6 +50,7 @@ test "a scenario can be built from nothing" {
   tab.type("Keys", "Jo")
   tab.type("Pace", "Quick, 10 keys a second")
   tab.type("Happens at, in seconds", "2")
+  tab.click("Show typing")
   expect tab.texts(css(".sent")) == ["0 s", "2 s", "2.1 s"]
 }
 

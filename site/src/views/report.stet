@@ -16,10 +16,11 @@ fn has_problem(index: Size) -> Bool {
   not work.results.is_always_heard(index) or work.results.is_ever_stale(index)
 }
 
-fn report_rows(only_problems: Bool) -> List<Row> {
+fn report_rows(only_problems: Bool, shows_typing: Bool) -> List<Row> {
   var rows = List<Row>()
   for index, message in work.results.messages {
-    if message.words.is_empty() or (only_problems and not has_problem(index)) { continue }
+    if message.words.is_empty() or (message.track == :typing and not shows_typing) { continue }
+    if only_problems and not has_problem(index) { continue }
     rows.push(Row { index, at: message.at, text: message.text() })
   }
 
@@ -45,9 +46,19 @@ fn report_columns() -> List<data_table.Column> {
   columns
 }
 
+table why_empty(only_problems: Bool, hides_echoes: Bool) -> Str {
+  false | false => "There’s nothing to read aloud yet."
+  false | true  => "Typing is hidden, and there’s nothing else to read aloud yet."
+  true  | false => "Nothing is lost or stale."
+  true  | true  => "Typing is hidden, and nothing else is lost or stale."
+}
+
 pub view Report() {
   var only_problems = false
-  live rows = report_rows(@only_problems)
+  var shows_typing = false
+  live has_echoes =
+    work.results.messages.any(message => message.track == :typing and not message.words.is_empty())
+  live rows = report_rows(@only_problems, @shows_typing)
   live columns = report_columns()
   live table = data_table.table(@rows, row => "{row.index}", @columns)
 
@@ -55,19 +66,16 @@ pub view Report() {
     <div class="row">
       <h2>"What became of every message"</h2>
       <label class="end">
+        <input type="checkbox" role="switch" checked={edit @shows_typing}/>"Show typing"
+      </label>
+      <label>
         <input type="checkbox" role="switch" checked={edit @only_problems}/>"Only lost or stale"
       </label>
     </div>
     <data_table.Table
       table={@table}
       label="Messages"
-      empty={
-        if @only_problems {
-          "Nothing is lost or stale."
-        } else {
-          "There’s nothing to read aloud yet."
-        }
-      }
+      empty={why_empty(@only_problems, @has_echoes and not @shows_typing)}
     >
       view cell(row, field) { <Cell index={Size(row.index)} field={field}/> }
     </data_table.Table>

@@ -1,8 +1,9 @@
 import json
 import test_tabs { becomes_true, css, open_tab }
-import ../cue { Cue, Update }
+import ../cue { Cue, Typing, Update }
 import ../examples { Example }
-import ../phone_form { area, interrupted_alert, phone_form }
+import ../phone_form { area, interrupted_alert, number, phone_form }
+import ../rules { Rules }
 
 with test_tabs
 
@@ -21,6 +22,8 @@ test "the verdict names the message, the speed, the word and the cause" {
 
 test "the report gives each message an ending at each speed" {
   tab = open_tab("/")
+  expect tab.count(css(".ending")) == 21
+  tab.click("Show typing")
   expect tab.count(css(".ending")) == 30
   expect tab.texts(css(".report .badge")) == ["Fails", "Passes"]
   tab.click("Only lost or stale")
@@ -110,4 +113,35 @@ test "a message that's heard at a slow speed and lost at a fast one fails, and i
   tab.click("Show me")
   expect tab.is_visible("In the ear, at 400 words a minute")
   expect tab.texts(css(".saying")) == ["full"]
+}
+
+test "echoes are counted apart, and have no rows until typing is shown" {
+  typing = Cue { id: 1, at: 0, detail: :typing(Typing { keys: "Okafor", pace: :steady }) }
+  tab = open_tab("/")
+  tab.store(:local, "scenario", json.encode(phone_form([typing], [:slow])))
+  expect tab.texts(css(".speed small")) == ["0 lost, 0 stale", "5 echoes lost"]
+  expect tab.count(css(".report .message")) == 0
+  expect tab.is_visible("Typing is hidden, and there’s nothing else to read aloud yet.")
+  tab.click("Only lost or stale")
+  expect tab.is_visible("Typing is hidden, and nothing else is lost or stale.")
+  tab.click("Show typing")
+  expect tab.texts(css(".report .message")) == ["O", "k", "a", "f", "o"]
+  tab.click("Only lost or stale")
+  expect tab.texts(css(".report .outcome"))
+    == ["O", "k", "a", "f", "o"].map(key => "Cut off at “{key}”") + ["Heard"]
+}
+
+// The label takes until 1.2 s, so both keys are still waiting when the focus moves on.
+test "stale echoes are counted apart too" {
+  cues = [
+    Cue { id: 1, at: 0, detail: :focus(area) },
+    Cue { id: 2, at: 100, detail: :typing(Typing { keys: "ab" }) },
+    Cue { id: 3, at: 1000, detail: :focus(number) },
+  ]
+  tab = open_tab("/")
+  tab.store(:local, "scenario", json.encode(phone_form(cues, [:slow], rules: Rules {
+    typing: :waits,
+  })))
+
+  expect tab.texts(css(".speed small")) == ["1 lost, 0 stale", "0 echoes lost, 2 stale"]
 }

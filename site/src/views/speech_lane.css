@@ -2,9 +2,9 @@
 
 .speed :global(svg) { grid-area: 1 / 2 / 3; margin-right: 0.4rem }
 .speed { display: grid; flex: 1; grid-template-columns: 1fr auto; align-items: center; gap: 0; text-align: left; font-size: 0.8rem; line-height: 1.3 }
-.speed small { grid-row: 2; color: var(--muted-foreground); font-size: 0.7rem }
+.speed small { grid-column: 1; color: var(--muted-foreground); font-size: 0.7rem }
 
-.speech { height: 3rem; cursor: ew-resize }
+.speech { min-height: 3rem; cursor: ew-resize }
 .speech span { position: absolute; overflow: hidden; text-overflow: ellipsis; white-space: nowrap }
 
 .utterance {

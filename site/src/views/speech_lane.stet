@@ -22,7 +22,13 @@ pub view SpeechLane(run: Run) {
     <div class="lane-head">
       <button class="plain speed" aria-pressed={@is_followed} on.click={playback.follow(run.speed)}>
         <strong>"{run.speed.words_a_minute} wpm"</strong>
-        <small>"{@tally.lost} lost, {@tally.stale} stale"</small>
+        <small>"{@tally.messages.lost} lost, {@tally.messages.stale} stale"</small>
+        if @tally.echoes != outcome.Count {} {
+          <small>
+            "{@tally.echoes.lost.with_noun("echo", "echoes")} lost"
+            if @tally.echoes.stale > 0 { ", {@tally.echoes.stale} stale" }
+          </small>
+        }
         if @is_followed { <Icon name={icons.ear}/> }
       </button>
     </div>

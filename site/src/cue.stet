@@ -22,7 +22,12 @@ pub table Control | label: Str | role: Str {
 
 pub Control is Json
 
-pub data Field is Json { key id: Int, label: Wording, control: Control = :text }
+pub data Field is Json {
+  key id: Int,
+  label: Wording,
+  control: Control = :text,
+  hint: Wording? = none,
+}
 
 pub table Pace | label: Str                | key_time: Int {
   slow         | "Slow, 2 keys a second"   | 500

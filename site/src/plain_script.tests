@@ -17,7 +17,7 @@ table keys_a_second(pace: Pace) -> Int {
   :quick  => 10
 }
 
-fn split(text: Str) -> List<Text> { text.words().list().map(word => Text(word)) }
+fn split(text: Str) -> List<Text> { text.replace("\u{a0}", " ").words().list().map(word => Text(word)) }
 
 fn focused_field(scenario: Scenario, time: Int) -> Int? {
   var focus: Int? = none, since = 0
@@ -59,7 +59,7 @@ fn said_by(scenario: Scenario, cue: Cue) -> List<Message> {
   match cue.detail {
     :focus(id) => scenario.fields
       .filter(field => field.id == id)
-      .map(field => saying(cue, :focus, "{field.label.trim()}, {role_of(field.control)}"))
+      .map(field => saying(cue, :focus, "{field.label.trim()}, {role_of(field.control)} {field.hint else ""}"))
     :typing(typing) => key_presses(scenario, cue, typing)
     :update(update) => {
       track: Track = if update.is_urgent { :alert } else { :notice }

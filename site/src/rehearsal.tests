@@ -1,4 +1,5 @@
 import json
+import ./address_form { address_form, focus, postcode, town }
 import ./cue { Start }
 import ./examples { Example }
 import ./outcome
@@ -31,6 +32,17 @@ test "a number is unfinished until its last digit has had its time" {
   )
   rehearsal = Rehearsal(interrupted_alert("Call 03001234567 today", focus_at, [:slow]))
   expect rehearsal.runs[0].fates[0] == fate and rehearsal.verdict() == verdict
+}
+
+test "a hint is part of a focus move's message" {
+  alone = Rehearsal(address_form([focus(postcode, 0)], hint: "Like N19 4AB"))
+  expect alone.messages.map(message => message.text()) == ["Postcode, edit text Like N19 4AB"]
+  expect alone.runs[0].fates == [:heard(0, 3600)]
+
+  left = Rehearsal(address_form([focus(postcode, 0), focus(town, 2000)], hint: "Like N19 4AB"))
+  ending = outcome.outcome_of(left.messages, 0, left.runs[0].fates[0])
+  expect ending.headline == "Cut off at “N19”"
+  expect ending.reason == "word 5 of 6, by the focus move at 2 s"
 }
 
 test "only the chosen speeds count" {

@@ -1,6 +1,6 @@
 // Turns a scenario's cues into the messages that reach the reader.
 import unicode
-import ./cue { Cue, Typing }
+import ./cue { Cue, Field, Typing }
 import ./form { FocusMove, Keystroke }
 import ./message { Message }
 import ./promises { is_in_time_order }
@@ -43,15 +43,20 @@ fn messages_for(scenario: Scenario, cue: Cue) -> List<Message> {
   match cue.detail {
     :focus(id) => {
       field = scenario.field(id)
-      [announcement(scenario, cue, "{unicode.trim(field.label)}, {field.control.role}")]
+      [announcement(scenario, cue, introduction(field))]
     }
     :typing(typing) => key_messages(scenario, cue, typing)
-    :update(update) => [announcement(scenario, cue, update.text)]
+    :update(update) => [announcement(scenario, cue, words_of(update.text))]
   }
 }
 
-fn announcement(scenario: Scenario, cue: Cue, text: Str) -> Message {
-  words = words_of(text)
+fn introduction(field: Field) -> List<Text> {
+  var words = words_of("{unicode.trim(field.label)}, {field.control.role}")
+  if field.hint is some(hint) { words.append(words_of(hint)) }
+  words
+}
+
+fn announcement(scenario: Scenario, cue: Cue, take words: List<Text>) -> Message {
   if words.is_empty() { panic("wording that isn't blank has a word") }
   stale_at = form.end_of(scenario, cue)
   Message(cue.track(), cue.at, words, stale_at: stale_at, is_required: cue.is_required, cue: cue.id)

@@ -1,4 +1,4 @@
-import ./cue { Field, Keys, Update, Wording }
+import ./cue { Keys, Update, Wording }
 import ./examples { Example }
 import ./message { Fate }
 import ./phone_form { area, number, phone_form }

@@ -1,7 +1,7 @@
 // What the claims about a scenario's messages mean. Nothing here is built, and none of it calls the
 // code that makes the messages.
 import unicode
-import ./cue { Cue, Typing }
+import ./cue { Cue, Field, Typing }
 import ./message { Message }
 import ./scenario { Scenario }
 
@@ -40,8 +40,7 @@ pub spec fn announces(scenario: Scenario, cue: Cue, message: Message) -> Bool {
     and not message.words.is_empty()
     and match cue.detail {
       :focus(id) => message.track == :focus and any field in scenario.fields {
-        field.id == id
-          and message.words == unicode.words("{unicode.trim(field.label)}, {field.control.role}")
+        field.id == id and message.words == words_about(field)
       }
       :update(update) => message.track == (if update.is_urgent { :alert } else { :notice })
         and message.words == unicode.words(update.text)
@@ -52,6 +51,12 @@ pub spec fn announces(scenario: Scenario, cue: Cue, message: Message) -> Bool {
         }
       :typing(_) => false
     }
+}
+
+// A field's label, its role and then its hint.
+pub spec fn words_about(field: Field) -> [Str] {
+  name = unicode.words("{unicode.trim(field.label)}, {field.control.role}")
+  if field.hint is some(hint) { name + unicode.words(hint) } else { name }
 }
 
 // A key that went missing couldn't interrupt, and a required message might pass for that reason.

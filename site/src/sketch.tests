@@ -46,7 +46,7 @@ pub fn Sketch.scenario(self) -> Scenario {
   Scenario {
     title: "Form",
     fields: [
-      Field { id: 3, label: " Full name " },
+      Field { id: 3, label: " Full name ", hint: " As on\u{a0}page 2" },
       Field { id: 1, label: "Continue", control: :button },
       Field { id: 2, label: "Get help 24/7", control: :link },
     ],

@@ -9,6 +9,7 @@ test "every text field keeps what fits, in any alphabet, through a reload" {
     (css("#cue-2"), "Keys", 60),
     ("Form", "Title", 400),
     ("Form", "Label 1", 400),
+    ("Form", "Hint 1", 400),
   )
   letter = each("a", "क")
   fits = letter.repeat(room / letter.size)

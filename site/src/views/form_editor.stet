@@ -1,9 +1,9 @@
 // The form's title and its fields.
 import icons { Icon }
-import ../cue { Control, Field }
+import ../cue { Control, Field, Wording }
 import ../scenario { max_fields }
 import ../state/work
-import ./entry_fields { WordingField }
+import ./entry_fields { EntryField, WordingField }
 
 pub view FormEditor() {
   <WordingField
@@ -52,5 +52,16 @@ view FieldEditor(field: Field, number: Int) {
     >
       <Icon name={icons.trash}/>
     </button>
+    <EntryField
+      label="Hint {number}"
+      text={field.hint else ""}
+      placeholder="None"
+      hint="This takes a few sentences at most. Any more isn’t kept."
+      accepts={typed => typed.is_blank() or Wording.of(typed) is not none}
+      on.enter={work.change(
+        it => it.put_field(Field { ..field, hint: Wording.of(value) }),
+        burst: "hint {field.id}",
+      )}
+    />
   </div>
 }

@@ -24,3 +24,23 @@ test "removing a field takes its focus move, even if that's selected" {
   tab.click("Event")
   expect tab.has_text(css(".sidebar"), "Pick an event on the timeline")
 }
+
+test "a hint is shown under its label, read, saved and undone, and a blank one is none" {
+  set_time_limit(120s)
+  tab = open_tab("/")
+  tab.click("Form")
+  tab.type("Hint 1", "Like N19 4AB")
+  tab.type("Hint 2", "Saves your answers")
+  tab.reload()
+  expect tab.texts(css(".mock-field :is(strong, .hint, .mock-text, .mock-button)"))
+    == ["Postcode", "Like N19 4AB", "N19", "Continue", "Saves your answers"]
+  expect tab.texts(css(".report .message"))[0] == "Postcode, edit text Like N19 4AB"
+
+  tab.click("Form")
+  tab.type("Hint 1", each("", "  "))
+  expect tab.attribute("Hint 1", "aria-invalid") == "false"
+  expect tab.texts(css(".mock-field .hint")) == ["Saves your answers"]
+  expect tab.texts(css(".report .message"))[0] == "Postcode, edit text"
+  tab.click("Undo")
+  expect tab.value("Hint 1") == "Like N19 4AB" and tab.is_disabled("Undo")
+}

@@ -42,7 +42,7 @@ pub view FormPreview() {
 
 view MockField(field: Field, has_focus: Bool) {
   <div class="mock-field">
-    if field.control == :text { <strong>{field.label}</strong> }
+    if field.control == :text { <strong>{field.label}</strong><Hint field={field}/> }
     <span class="mock-{field.control.name}" class.has-focus={has_focus}>
       if field.control == :text {
         {form.typed_text(work.scenario, field.id, playback.time)}
@@ -51,8 +51,13 @@ view MockField(field: Field, has_focus: Bool) {
       }
     </span>
     if has_focus { <span class="sr-only">"has the focus"</span> }
+    if field.control != :text { <Hint field={field}/> }
     <Updates field={field.id}/>
   </div>
+}
+
+view Hint(field: Field) {
+  if field.hint is some(hint) { <p class="hint">{hint}</p> }
 }
 
 view Updates(field: Int?) {

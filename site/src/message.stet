@@ -40,6 +40,9 @@ pub fn Message.new(
 
 pub fn Message.text(self) -> Text { @words.join(" ") }
 
+// Whether it says the words of the cue with this id.
+pub fn Message.reads(self, cue: Int) -> Bool { @cue == cue }
+
 // A word without the comma or period that follows it, for quoting by itself.
 pub fn Message.bare_word(self, position: Int) -> Text {
   word = @words[position]

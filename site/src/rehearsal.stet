@@ -2,18 +2,25 @@
 import ./cue { Cue }
 import ./message { Fate, Message }
 import ./outcome
-import ./promises { is_settled_notice, is_stale_by }
+import ./promises { is_settled_notice }
 import ./reader
+import ./rehearsal_promises {
+  had_time_for, is_failing, is_finished_by, is_finished_in, is_reading_of, is_stale_requirement,
+}
 import ./rules { Speed }
 import ./scenario { Scenario }
 import ./script
 import ./script_promises { announces, is_script_of }
-import ./timing { beats_due }
 
 // `fates` has one for each of the rehearsal's messages.
 pub data Run { key speed: Speed, fates: List<Fate> }
 
-pub type Rehearsal { pub readonly messages: List<Message>, pub readonly runs: List<Run> }
+pub type Rehearsal {
+  // These are in the order of their messages, which is by time and then by track.
+  pub readonly cues: List<Cue>,
+  pub readonly messages: List<Message>,
+  pub readonly runs: List<Run>,
+}
   // With no runs, every message would pass.
   claim not @runs.is_empty()
   // No speed is run twice, whatever a file lists, so no file can make more than six runs.
@@ -21,18 +28,16 @@ pub type Rehearsal { pub readonly messages: List<Message>, pub readonly runs: Li
   claim every run in @runs { run.fates.size == @messages.size }
   claim every run in @runs {
     every i in 0..@messages.size {
-      (run.fates[i] is :heard(_, _)) == had_time_to_finish(@messages[i], run.fates[i], run.speed)
+      (run.fates[i] is :heard(_, _)) == had_time_for(@messages[i].words, run.fates[i], run.speed)
     }
   }
-
-spec fn had_time_to_finish(message: Message, fate: Fate, speed: Speed) -> Bool {
-  fate.was_spoken() and fate.end() - fate.start() >= beats_due(message.words) * speed.word_time()
-}
 
 pub fn Rehearsal.new(scenario: Scenario) -> Rehearsal {
   claim every speed: Speed {
     result.runs.any(run => run.speed == speed) == scenario.speeds.has(speed)
   }
+
+  claim is_permutation(result.cues, scenario.cues)
 
   // The messages are the scenario's, and every run plays all of them by the scenario's rules.
   claim result.messages == script.messages_of(scenario) and is_script_of(scenario, result.messages)
@@ -50,74 +55,79 @@ pub fn Rehearsal.new(scenario: Scenario) -> Rehearsal {
     .filter(speed => scenario.speeds.has(speed))
     .map(speed => Run { speed, fates: reader.read_aloud(messages, scenario.rules, speed) })
 
-  Rehearsal { messages, runs }
+  Rehearsal { cues: scenario.cues.sorted_by(cue => (cue.at, Int(cue.track()))), messages, runs }
 }
 
-pub fn Rehearsal.is_always_heard(self, index: Size) -> Bool {
-  require index < @messages.size
-  claim result == every run in @runs {
-    had_time_to_finish(@messages[index], run.fates[index], run.speed)
-  }
+// The positions of the messages that say a cue's words, in the order that they're sent.
+pub fn Rehearsal.readings(self, cue: Int) -> List<Size> {
+  claim result == range_list(0, @messages.size).filter(i => is_reading_of(@messages[i], cue))
 
-  @runs.all(run => run.fates[index] is :heard(_, _))
-}
-
-// Whether the message at this position is required, and a listener at some speed misses a word of
-// it.
-pub spec fn Rehearsal.is_failing(self, index: Int) -> Bool {
-  0 <= index < @messages.size and @messages[index].is_required and any run in @runs {
-    not had_time_to_finish(@messages[index], run.fates[index], run.speed)
-  }
-}
-
-// The positions of the required messages that don't pass.
-pub fn Rehearsal.failures(self) -> List<Size> {
-  claim result == range_list(0, @messages.size).filter(i => @is_failing(i))
-  claim every i in 0..@messages.size {
-    result.has(i)
-      == (@messages[i].is_required and any run in @runs {
-        not had_time_to_finish(@messages[i], run.fates[i], run.speed)
-      })
-  }
-
-  var failures = List<Size>()
+  var readings = List<Size>()
   for index, message in @messages {
-    if message.is_required and not @is_always_heard(index) { failures.push(index) }
+    if message.reads(cue) { readings.push(index) }
   }
 
-  failures
+  readings
 }
 
-pub fn Rehearsal.runs_that_lose(self, index: Size) -> List<Run> {
-  require index < @messages.size
-  claim result
-    == @runs.filter(run => not had_time_to_finish(@messages[index], run.fates[index], run.speed))
+pub fn Rehearsal.finishes(self, cue: Int, run: Run, index: Size) -> Bool {
+  claim if @runs.has(run) { result == is_finished_by(self, cue, run, index) }
 
-  @runs.filter(run => run.fates[index] is not :heard(_, _))
+  run.fates[index] is :heard(_, _) and @messages[index].reads(cue)
 }
 
-pub fn Rehearsal.is_ever_stale(self, index: Size) -> Bool {
-  @runs.any(run => outcome.began_stale(@messages[index], run.fates[index]))
+// Whether some reading finishes the cue at every speed.
+pub fn Rehearsal.passes(self, cue: Int) -> Bool {
+  claim result == every run in @runs { is_finished_in(self, cue, run) }
+
+  readings = @readings(cue)
+  @runs.all(run => readings.any(index => @finishes(cue, run, index)))
 }
 
-spec fn Rehearsal.is_stale_requirement(self, index: Int) -> Bool {
-  0 <= index < @messages.size and @messages[index].is_required and any run in @runs {
-    run.fates[index].was_spoken() and is_stale_by(@messages[index], run.fates[index].start())
-  }
+// The required cues that don't pass.
+pub fn Rehearsal.failures(self) -> List<Cue> {
+  claim result == @cues.filter(cue => is_failing(self, cue))
+
+  @cues.filter(cue => cue.is_required and not @passes(cue.id))
+}
+
+// `reading` is the position of the message that the failure is explained by.
+pub data Failure { cue: Cue, run: Run, reading: Size? }
+
+pub fn Rehearsal.first_failure(self) -> Failure? {
+  cue = try @failures().first()
+  readings = @readings(cue.id)
+  run = @runs.first_where(it => not readings.any(index => @finishes(cue.id, it, index)))
+    else panic("a cue that fails is lost in some run")
+  Failure { cue, run, reading: readings.last() }
+}
+
+// The readings that finish a cue in one run.
+fn Rehearsal.finishers(self, cue: Int, run: Run) -> List<Size> {
+  @readings(cue).filter(index => @finishes(cue, run, index))
 }
 
 // A required message can pass and yet come too late to be of use.
-pub fn Rehearsal.first_stale_requirement(self) -> Message? {
-  claim (result is not none) == any i in 0..@messages.size { @is_stale_requirement(i) }
-  claim if result is some(late) {
-    any i in 0..@messages.size { @is_stale_requirement(i) and @messages[i] == late }
-  }
+pub fn Rehearsal.first_stale_requirement(self) -> Cue? {
+  claim result == @cues.first_where(cue => is_stale_requirement(self, cue))
 
-  for index, message in @messages {
-    if message.is_required and @is_ever_stale(index) { return message }
-  }
+  @cues.first_where(
+    cue => cue.is_required and @runs.any(run => {
+      finishers = @finishers(cue.id, run)
+      not finishers.is_empty()
+        and finishers.all(index => outcome.began_stale(@messages[index], run.fates[index]))
+    })
+  )
+}
 
-  none
+// The position of the message that a focus move or an update sends.
+pub fn Rehearsal.own_message(self, cue: Int) -> Size? {
+  @messages.find_where(message => message.cue == cue)
+}
+
+// The words of a focus move or an update.
+pub fn Rehearsal.text_of(self, cue: Cue) -> Text {
+  @messages[@own_message(cue.id) else panic("a cue always sends a message")].text()
 }
 
 pub type Verdict =
@@ -127,22 +137,18 @@ pub type Verdict =
 
 pub fn Rehearsal.verdict(self) -> Verdict {
   // A designer is never told that all is well while a listener misses a required word.
-  claim (result is :failed(_, _)) == any i in 0..@messages.size {
-    @messages[i].is_required and any run in @runs {
-      not had_time_to_finish(@messages[i], run.fates[i], run.speed)
-    }
-  }
+  claim (result is :failed(_, _)) == any cue in @cues { is_failing(self, cue) }
 
   // Both counts are right, and it only says that nothing is required if that's so.
-  spec marked = @messages.count(message => message.is_required)
-  spec failing = range_list(0, @messages.size).count(i => @is_failing(i))
+  spec marked = @cues.count(cue => cue.is_required)
+  spec failing = @cues.count(cue => is_failing(self, cue))
   claim match result {
     :nothing_required => marked == 0
     :passed(total) => total == marked and total > 0
     :failed(lost, total) => lost == failing and total == marked and 0 < lost <= total
   }
 
-  (failures, required) = (@failures().size, @messages.count(message => message.is_required))
+  (failures, required) = (@failures().size, @cues.count(cue => cue.is_required))
   if failures > 0 { return :failed(failures, required) }
   if required > 0 { :passed(required) } else { :nothing_required }
 }
@@ -151,26 +157,6 @@ pub fn Rehearsal.verdict(self) -> Verdict {
 pub proof fn verdict_is_about_the_events(scenario: Scenario) {
   claim if Rehearsal(scenario) returns rehearsal {
     if rehearsal.verdict() returns verdict { is_fair_verdict(scenario, rehearsal, verdict) }
-  }
-
-  if Rehearsal(scenario) returns rehearsal { failure_has_an_event(scenario, rehearsal) }
-}
-
-// A required event has no second message that could be heard in place of the one that fails.
-proof fn failure_has_an_event(scenario: Scenario, rehearsal: Rehearsal) {
-  require is_script_of(scenario, rehearsal.messages)
-  claim every i in 0..rehearsal.messages.size {
-    if rehearsal.is_failing(i) {
-      any cue in scenario.cues {
-        cue.is_required and not is_heard_in_every_run(scenario, rehearsal, cue)
-      }
-    }
-  }
-
-  prove every i, message in rehearsal.messages {
-    every j, other in rehearsal.messages {
-      if message.is_required and other.cue == message.cue { i == j }
-    }
   }
 }
 
@@ -188,8 +174,9 @@ spec fn is_fair_verdict(scenario: Scenario, rehearsal: Rehearsal, verdict: Verdi
 }
 
 spec fn is_heard_in_every_run(scenario: Scenario, rehearsal: Rehearsal, cue: Cue) -> Bool {
-  any i, message in rehearsal.messages {
-    announces(scenario, cue, message)
-      and every run in rehearsal.runs { had_time_to_finish(message, run.fates[i], run.speed) }
+  every run in rehearsal.runs {
+    any i, message in rehearsal.messages {
+      announces(scenario, cue, message) and had_time_for(message.words, run.fates[i], run.speed)
+    }
   }
 }

@@ -14,7 +14,7 @@ test "the error finishes at two speeds of three, so it fails" {
   // It has eight words and starts at 3.5 s, and the alert comes at 6.3 s.
   expect rehearsal.runs.map(run => run.fates[4])
     == [:cut(3500, 6300, 7, 6), :heard(3500, 5900), :heard(3500, 4700)]
-  expect rehearsal.failures() == [4]
+  expect rehearsal.failures().map(cue => cue.id) == [3]
   expect rehearsal.verdict() == :failed(1, 2)
 }
 
@@ -71,7 +71,7 @@ test "a scenario's runs and verdict agree with the plain script and reader" (ske
   })
 
   (failing, required) = (plain_failures(scenario), scenario.cues.count(cue => cue.is_required))
-  expect rehearsal.failures().map(index => messages[index].cue).sorted() == failing.sorted()
+  expect rehearsal.failures().map(cue => cue.id).sorted() == failing.sorted()
   match rehearsal.verdict() {
     :nothing_required => expect required == 0
     :passed(total) => expect total == required and total > 0 and failing.is_empty()

@@ -2,6 +2,7 @@
 // updates, since a designer has no say in when a visitor types, or in their reader's rules.
 import ./cue { Cue, Start, latest_start }
 import ./rehearsal { Rehearsal }
+import ./rehearsal_promises { is_failing }
 import ./scenario { Scenario }
 
 pub const longest_delay = 10_000
@@ -77,12 +78,12 @@ fn with_cue(scenario: Scenario, changed: Cue) -> Scenario {
 fn failing_cues(rehearsal: Rehearsal) -> List<Int> {
   claim every id: Int { result.has(id) == is_failing_cue(rehearsal, id) }
 
-  rehearsal.failures().map(index => rehearsal.messages[index].cue)
+  rehearsal.failures().map(cue => cue.id)
 }
 
 // The rest of this file defines the terms of the claims above, and isn't built.
 spec fn is_failing_cue(rehearsal: Rehearsal, id: Int) -> Bool {
-  any i, message in rehearsal.messages { message.cue == id and rehearsal.is_failing(i) }
+  any cue in rehearsal.cues { cue.id == id and is_failing(rehearsal, cue) }
 }
 
 // A delay stops at the end of the timeline.

@@ -36,8 +36,8 @@ pub fn show_message(index: Size, run: Run) {
 
 // Goes to where a required message is first lost, or to the start if none is.
 pub fn show_first_failure() {
-  index = work.results.failures().first() else return seek(0)
-  show_message(index, work.results.runs_that_lose(index)[0])
+  failure = work.results.first_failure() else return seek(0)
+  if failure.reading is some(index) { show_message(index, failure.run) }
 }
 
 task open_at_the_problem { show_first_failure() }

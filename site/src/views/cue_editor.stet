@@ -133,7 +133,7 @@ view StayFields(cue: Cue, update: Update) {
 }
 
 view Endings(id: Int) {
-  index = work.results.messages.find_where(message => message.cue == id) else return
+  index = work.results.own_message(id) else return
 
   <dl class="endings">
     for run in work.results.runs {

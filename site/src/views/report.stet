@@ -13,7 +13,10 @@ data Row { index: Int, at: Int, text: Text }
 Row is fields.Fields
 
 fn has_problem(index: Size) -> Bool {
-  not work.results.is_always_heard(index) or work.results.is_ever_stale(index)
+  message = work.results.messages[index]
+  work.results.runs.any(
+    run => outcome.status_of(message, run.fates[index]) is not :heard | :delayed
+  )
 }
 
 fn report_rows(only_problems: Bool, shows_typing: Bool) -> List<Row> {
@@ -92,7 +95,7 @@ view Cell(index: Size, field: Str) {
     </span>
     "at" => <span class="sent">{seconds(message.at)}</span>
     "required" => if message.is_required {
-      if work.results.is_always_heard(index) {
+      if work.results.passes(message.cue) {
         <span class="badge success">"Passes"</span>
       } else {
         <span class="badge danger">"Fails"</span>

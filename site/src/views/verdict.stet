@@ -1,6 +1,7 @@
 // Whether the required messages pass, and why the first that fails does.
 import icons { Icon }
 import ../outcome
+import ../rehearsal { Failure }
 import ../state/playback
 import ../state/search
 import ../state/work
@@ -33,7 +34,10 @@ pub view Verdict() {
           <p>
             "Every required word is spoken at every chosen speed. "
             if work.results.first_stale_requirement() is some(late) {
-              <StatusLabel status={:stale} text="But “{late.text()}” can be stale by then."/>
+              <StatusLabel
+                status={:stale}
+                text="But “{work.results.text_of(late)}” can be stale by then."
+              />
             }
           </p>
         }
@@ -42,7 +46,7 @@ pub view Verdict() {
           <strong>
             "Failing: {failures} of {required.with_noun("required message", "required messages")}"
           </strong>
-          if work.results.failures().first() is some(index) { <Failure index={index}/> }
+          <FirstFailure/>
         }
       }
       if @mistimed is some(message) {
@@ -65,12 +69,13 @@ pub view Verdict() {
   </section>
 }
 
-view Failure(index: Size) {
-  run = work.results.runs_that_lose(index).first() else return
+view FirstFailure() {
+  Failure { cue, run, reading } = work.results.first_failure() else return
+  index = reading else return
   ending = outcome.outcome_of(work.results.messages, index, run.fates[index])
 
   <p>
-    <q>{work.results.messages[index].text()}</q>
+    <q>{work.results.text_of(cue)}</q>
     " at {run.speed.words_a_minute} wpm. {ending.headline}: {ending.reason}."
   </p>
 }

@@ -1,0 +1,46 @@
+// What the claims about a verdict mean. Nothing here is built, and none of it calls the code that
+// judges a run.
+import ./cue { Cue }
+import ./message { Fate, Message }
+import ./promises { is_stale_by }
+import ./rehearsal { Rehearsal, Run }
+import ./rules { Speed }
+import ./timing { beats_due }
+
+// Whether one spell of speech was long enough for these words, at the start of its message.
+pub spec fn had_time_for(words: [Text], fate: Fate, speed: Speed) -> Bool {
+  fate.was_spoken() and fate.end() - fate.start() >= beats_due(words) * speed.word_time()
+}
+
+pub spec fn is_reading_of(message: Message, cue: Int) -> Bool { message.cue == cue }
+
+// Whether the message at this position is a reading that gives the cue's last word all its time.
+pub spec fn is_finished_by(rehearsal: Rehearsal, cue: Int, run: Run, index: Int) -> Bool {
+  (some(message), some(fate)) = (rehearsal.messages.get(index), run.fates.get(index))
+    else return false
+  message.cue == cue and had_time_for(message.words, fate, run.speed)
+}
+
+pub spec fn is_finished_in(rehearsal: Rehearsal, cue: Int, run: Run) -> Bool {
+  any i in 0..rehearsal.messages.size { is_finished_by(rehearsal, cue, run, i) }
+}
+
+// Whether the cue is required, and a listener at some speed never hears it to its end.
+pub spec fn is_failing(rehearsal: Rehearsal, cue: Cue) -> Bool {
+  cue.is_required and any run in rehearsal.runs { not is_finished_in(rehearsal, cue.id, run) }
+}
+
+spec fn begins_too_late(rehearsal: Rehearsal, cue: Cue, run: Run, index: Int) -> Bool {
+  (some(message), some(fate)) = (rehearsal.messages.get(index), run.fates.get(index))
+    else return false
+  is_stale_by(message, fate.start())
+}
+
+// Whether the cue is required, and at some speed it's finished, but only too late.
+pub spec fn is_stale_requirement(rehearsal: Rehearsal, cue: Cue) -> Bool {
+  cue.is_required and any run in rehearsal.runs {
+    is_finished_in(rehearsal, cue.id, run) and every i in 0..rehearsal.messages.size {
+      if is_finished_by(rehearsal, cue.id, run, i) { begins_too_late(rehearsal, cue, run, i) }
+    }
+  }
+}

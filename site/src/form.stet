@@ -1,6 +1,7 @@
 // What the form shows at a given time.
-import ./cue { Cue, Typing, Update }
+import ./cue { Cue, Typing }
 import ./scenario { Scenario }
+import ./script_promises { shown_under }
 
 pub data FocusMove { cue: Int, at: Int, field: Int }
 pub data Keystroke { at: Int, character: Char }
@@ -59,14 +60,22 @@ pub fn end_of(scenario: Scenario, cue: Cue) -> Int? {
   }
 }
 
-// The updates that show beside a field, or at the foot of the form if `field` is none.
-pub fn updates_at(scenario: Scenario, field: Int?, time: Int) -> List<Update> {
-  var updates = List<Update>()
-  for cue in scenario.cues.sorted_by(it => it.at) {
-    :update(update) = cue.detail else continue
-    has_gone = end_of(scenario, cue) is some(end) and end <= time
-    if update.field == field and cue.at <= time and not has_gone { updates.push(update) }
-  }
+// The updates that show beside a field, or at the foot of the form if `field` is none, from the top
+// down.
+pub fn updates_at(scenario: Scenario, field: Int?, time: Int) -> List<Cue> {
+  claim result == shown_under(scenario, field, time)
 
-  updates
+  scenario.cues.filter(cue => is_showing(cue, field, time)).sorted_by(cue => cue.at)
+}
+
+fn is_showing(cue: Cue, field: Int?, time: Int) -> Bool {
+  cue.detail is :update(update)
+    and update.field == field
+    and cue.at <= time
+    and not has_left(cue, time)
+}
+
+// Whether the cue is an update that has been taken off the page by this time.
+pub fn has_left(cue: Cue, time: Int) -> Bool {
+  cue.detail is :update(update) and update.stay is some(stay) and cue.at + stay <= time
 }

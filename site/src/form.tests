@@ -1,4 +1,5 @@
 import ./examples { Example }
+import ./layout
 
 test "keys go to the field that has the focus as each is pressed" {
   var scenario = Example.typing.scenario()
@@ -9,7 +10,8 @@ test "keys go to the field that has the focus as each is pressed" {
 }
 
 fn banners(time: Int) -> List<Text> {
-  updates_at(Example.timeout.scenario(), none, time).map(update => update.text)
+  updates_at(Example.timeout.scenario(), none, time)
+    .map(cue => layout.label_of(Example.timeout.scenario(), cue))
 }
 
 expect banners(4499) == []

@@ -11,6 +11,9 @@ pub table Track | title: Str        | noun: Str {
   alert         | "Urgent alerts"   | "urgent alert"
 }
 
+// A tied update, within a focus move's message. Its words end just before position `end`.
+pub data Passage { cue: Int, end: Size }
+
 pub type Message {
   pub track: Track,
   pub at: Int,
@@ -23,8 +26,10 @@ pub type Message {
   pub is_required: Bool,
   // The id of the cue on the timeline that it came from.
   pub cue: Int,
+  pub readonly passages: List<Passage> = [],
 }
   claim @beats == timing.beats_due(@words)
+  claim every passage in @passages { passage.end <= @words.size }
 
 pub fn Message.new(
   track: Track,
@@ -38,10 +43,17 @@ pub fn Message.new(
   Message { track, at, words, beats, stale_at, is_required, cue }
 }
 
+// Goes on to say the words of the update with this id.
+pub fn Message.add_passage(edit self, cue: Int, take words: List<Text>) {
+  @beats += timing.beats_of(words)
+  @words.append(words)
+  @passages.push(Passage { cue, end: @words.size })
+}
+
 pub fn Message.text(self) -> Text { @words.join(" ") }
 
 // Whether it says the words of the cue with this id.
-pub fn Message.reads(self, cue: Int) -> Bool { @cue == cue }
+pub fn Message.reads(self, cue: Int) -> Bool { @cue == cue or @passages.any(passage => passage.cue == cue) }
 
 // A word without the comma or period that follows it, for quoting by itself.
 pub fn Message.bare_word(self, position: Int) -> Text {

@@ -3,6 +3,7 @@
 import ./cue { Control, Cue, Pace, Typing }
 import ./message { Message, Track }
 import ./plain_reader { plain_fates }
+import ./rules { Speed }
 import ./scenario { Scenario }
 
 table role_of(control: Control) -> Str {
@@ -57,6 +58,7 @@ fn saying(cue: Cue, track: Track, text: Str, stale_at: Int? = none) -> Message {
 
 fn said_by(scenario: Scenario, cue: Cue) -> List<Message> {
   match cue.detail {
+    :update(update) if update.occasion == :only_with_field => []
     :focus(id) => scenario.fields
       .filter(field => field.id == id)
       .map(field => saying(cue, :focus, "{field.label.trim()}, {role_of(field.control)} {field.hint else ""}"))
@@ -66,6 +68,22 @@ fn said_by(scenario: Scenario, cue: Cue) -> List<Message> {
       [saying(cue, track, update.text, stale_at: update.stay.map(stay => cue.at + stay))]
     }
   }
+}
+
+// The tied updates that a focus move finds. Each is put on the page at its time, and later taken off.
+fn tied_words(scenario: Scenario, move: Cue) -> List<(Int, List<Text>)> {
+  :focus(field) = move.detail else return []
+  var page = List<(Int, List<Text>)>()
+  for now in Set.of(scenario.cues.map(cue => Int(cue.at)).sorted()) {
+    for cue in scenario.cues {
+      :update(update) = cue.detail else continue
+      if cue.at != now or now > move.at or update.field != field { continue }
+      if update.occasion != :on_appearing { page.push((cue.id, split(update.text))) }
+      if update.stay is some(stay) and move.at - now >= stay { page.retain(it => it.0 != cue.id) }
+    }
+  }
+
+  page
 }
 
 pub fn plain_messages(scenario: Scenario) -> List<Message> {
@@ -85,7 +103,9 @@ pub fn plain_messages(scenario: Scenario) -> List<Message> {
         }
 
         if focus is not none and track is :focus | :typing { said_in_field.push(messages.size) }
-        messages.push(message)
+        var whole = copy message
+        for (id, words) in tied_words(scenario, cue) { whole.add_passage(id, words) }
+        messages.push(whole)
       }
     }
   }
@@ -93,15 +113,41 @@ pub fn plain_messages(scenario: Scenario) -> List<Message> {
   messages
 }
 
-// The ids of the required cues that the plain reader doesn't finish at one of the speeds.
-pub fn plain_failures(scenario: Scenario) -> List<Int> {
-  messages = plain_messages(scenario)
-  var lost = Set<Int>()
-  for speed in scenario.speeds {
-    for index, fate in plain_fates(messages, scenario.rules, speed) {
-      if fate is not :heard(_, _) { lost.add(messages[index].cue) }
+// A time that the plain reader got to the end of a cue's words.
+pub data Hearing { cue: Int, is_own: Bool, is_late: Bool }
+
+// It takes the cues' words off the end of each message, and so doesn't rely on its passages.
+pub fn plain_hearings(scenario: Scenario, messages: [Message], speed: Speed) -> List<Hearing> {
+  var hearings = List<Hearing>()
+  for index, fate in plain_fates(messages, scenario.rules, speed) {
+    message = messages[index]
+    (from, said) = match fate {
+      :heard(start, _) => (start, Int(message.words.size))
+      :cut(start, _, word, _) => (start, word)
+      :dropped(_, _) => continue
+    }
+
+    is_stale = (message.stale_at else (from + 1)) <= from
+    var end: Int = message.words.size
+    if said == end { hearings.push(Hearing { cue: message.cue, is_own: true, is_late: is_stale }) }
+    for (id, words) in reverse tied_words(scenario, cue_of(scenario, message.cue)) {
+      cue = cue_of(scenario, id)
+      is_gone = cue.detail is :update(update) and update.stay is some(stay) and from - cue.at >= stay
+      if said >= end { hearings.push(Hearing { cue: id, is_own: false, is_late: is_stale or is_gone }) }
+      end -= words.size
     }
   }
 
-  scenario.cues.filter(cue => cue.is_required and lost.has(cue.id)).map(cue => cue.id)
+  hearings
+}
+
+fn cue_of(scenario: Scenario, id: Int) -> Cue { scenario.cues.filter(cue => cue.id == id)[0] }
+
+// The ids of the required cues that the plain reader doesn't finish at one of the speeds.
+pub fn plain_failures(scenario: Scenario) -> List<Int> {
+  messages = plain_messages(scenario)
+  runs = scenario.speeds.map(speed => plain_hearings(scenario, messages, speed))
+  scenario.cues
+    .filter(cue => cue.is_required and not runs.all(run => run.any(it => it.cue == cue.id)))
+    .map(cue => cue.id)
 }

@@ -1,11 +1,14 @@
 // A scenario's runs at each of its speeds, and the verdict on its required messages.
+import unicode
 import ./cue { Cue }
+import ./form
 import ./message { Fate, Message }
 import ./outcome
 import ./promises { is_settled_notice }
 import ./reader
 import ./rehearsal_promises {
   had_time_for, is_failing, is_finished_by, is_finished_in, is_reading_of, is_stale_requirement,
+  relies_on_focus,
 }
 import ./rules { Speed }
 import ./scenario { Scenario }
@@ -73,7 +76,11 @@ pub fn Rehearsal.readings(self, cue: Int) -> List<Size> {
 pub fn Rehearsal.finishes(self, cue: Int, run: Run, index: Size) -> Bool {
   claim if @runs.has(run) { result == is_finished_by(self, cue, run, index) }
 
-  run.fates[index] is :heard(_, _) and @messages[index].reads(cue)
+  match run.fates[index] {
+    :heard(_, _) => @messages[index].reads(cue)
+    :cut(_, _, word, _) => @messages[index].passages.any(it => it.cue == cue and it.end <= word)
+    :dropped(_, _) => false
+  }
 }
 
 // Whether some reading finishes the cue at every speed.
@@ -107,6 +114,13 @@ fn Rehearsal.finishers(self, cue: Int, run: Run) -> List<Size> {
   @readings(cue).filter(index => @finishes(cue, run, index))
 }
 
+// Whether a reading began stale, or began once the update that it reads had left the page.
+pub fn Rehearsal.began_too_late(self, cue: Cue, run: Run, index: Size) -> Bool {
+  fate = run.fates[index]
+  outcome.began_stale(@messages[index], fate)
+    or (fate.was_spoken() and form.has_left(cue, fate.start()))
+}
+
 // A required message can pass and yet come too late to be of use.
 pub fn Rehearsal.first_stale_requirement(self) -> Cue? {
   claim result == @cues.first_where(cue => is_stale_requirement(self, cue))
@@ -114,20 +128,32 @@ pub fn Rehearsal.first_stale_requirement(self) -> Cue? {
   @cues.first_where(
     cue => cue.is_required and @runs.any(run => {
       finishers = @finishers(cue.id, run)
-      not finishers.is_empty()
-        and finishers.all(index => outcome.began_stale(@messages[index], run.fates[index]))
+      not finishers.is_empty() and finishers.all(index => @began_too_late(cue, run, index))
     })
   )
 }
 
-// The position of the message that a focus move or an update sends.
+// A visitor may never come back to a field, and would then miss this update at some speed.
+pub fn Rehearsal.first_reliant_on_focus(self) -> Cue? {
+  claim result == @cues.first_where(cue => relies_on_focus(self, cue))
+
+  @cues.first_where(
+    cue => cue.is_required and @runs.any(run => {
+      finishers = @finishers(cue.id, run)
+      not finishers.is_empty() and finishers.all(index => @messages[index].cue != cue.id)
+    })
+  )
+}
+
+// The position of the message that a focus move or an update sends, if it sends one.
 pub fn Rehearsal.own_message(self, cue: Int) -> Size? {
   @messages.find_where(message => message.cue == cue)
 }
 
 // The words of a focus move or an update.
 pub fn Rehearsal.text_of(self, cue: Cue) -> Text {
-  @messages[@own_message(cue.id) else panic("a cue always sends a message")].text()
+  if cue.detail is :update(update) { return unicode.words(update.text).join(" ") }
+  @messages[@own_message(cue.id) else panic("a focus move always sends a message")].text()
 }
 
 pub type Verdict =

@@ -1,11 +1,15 @@
 import json
-import ./address_form { address_form, focus, postcode, town }
-import ./cue { Start }
+import ./address_form {
+  address_form, advice_id, error_id, focus, key_press, leave_and_return, postcode, postcode_advice,
+  postcode_error, session_alert, town,
+}
+import ./cue { Start, Stay }
 import ./examples { Example }
 import ./outcome
 import ./phone_form { interrupted_alert }
 import ./plain_reader { plain_fates }
-import ./plain_script { plain_failures, plain_messages }
+import ./plain_script { Hearing, plain_failures, plain_hearings, plain_messages }
+import ./rules { Preset }
 import ./sketch { Sketch }
 
 test "the error finishes at two speeds of three, so it fails" {
@@ -45,6 +49,93 @@ test "a hint is part of a focus move's message" {
   expect ending.reason == "word 5 of 6, by the focus move at 2 s"
 }
 
+// The ids of the events that a passing verdict names, as relying on a focus move and as stale.
+fn warnings(rehearsal: Rehearsal) -> (Int?, Int?) {
+  (rehearsal.first_reliant_on_focus()?.id, rehearsal.first_stale_requirement()?.id)
+}
+
+test "an error that's cut off passes once it's tied, by a different reading at each speed" {
+  untied = Rehearsal(address_form(leave_and_return(:on_appearing), speeds: [:slow, :fast]))
+  expect untied.verdict() == :failed(1, 1) and untied.runs[0].fates[0] == :cut(1000, 2000, 2, 1)
+
+  tied = Rehearsal(address_form(leave_and_return(:also_with_field), speeds: [:slow, :fast]))
+  expect tied.verdict() == :passed(1) and tied.messages[2].words.size == 7
+  expect tied.runs[0].fates == [:cut(1000, 2000, 2, 1), :heard(2000, 3200), :heard(5000, 7800)]
+  expect tied.runs[1].fates[0] == :heard(1000, 1600)
+  expect warnings(tied) == (error_id, none)
+}
+
+test "a focus move finishes an update only once the last word has had all its time" {
+  (key_at, verdict) = each((Start(7800), Verdict.passed(1)), (Start(7799), Verdict.failed(1, 1)))
+  cues = leave_and_return(:also_with_field) + [key_press(key_at)]
+  expect Rehearsal(address_form(cues)).verdict() == verdict
+}
+
+test "an update passes though later words are cut off, and a focus move needs them all" {
+  rehearsal = Rehearsal(address_form([
+    postcode_error(:only_with_field),
+    postcode_advice(:only_with_field),
+    Cue { ..focus(postcode, 5000), is_required: true },
+    key_press(8200),
+  ]))
+  expect rehearsal.runs[0].fates == [:cut(5000, 8200, 8, 1), :heard(8200, 8600)]
+  expect rehearsal.messages[0].words.size == 10
+  expect rehearsal.failures().map(cue => cue.id) == [advice_id, 5000]
+  expect rehearsal.verdict() == :failed(2, 3)
+}
+
+test "a focus move reads an update that appears just then, and not one that leaves just then" {
+  cases: List<(Start, Stay?, Bool)> = [
+    (5000, none, true), (5100, none, false), (1000, 4000, false), (1000, 4100, true),
+  ]
+  for (at, stay, is_read) in cases {
+    error = postcode_error(:only_with_field, at: at, stay: stay)
+    rehearsal = Rehearsal(address_form([error, focus(postcode, 5000)]))
+    expect rehearsal.readings(error_id).size == Int(is_read)
+    expect rehearsal.verdict() == if is_read { :passed(1) } else { :failed(1, 1) }
+    expect rehearsal.first_stale_requirement() is none
+  }
+}
+
+fn behind_an_alert(error: Cue) -> Rehearsal {
+  cues = [error, session_alert(4000), focus(postcode, 5000)]
+  Rehearsal(address_form(cues, rules: Preset.patient.rules()))
+}
+
+test "an update is stale only if every reading that finishes it comes too late" {
+  only = behind_an_alert(postcode_error(:only_with_field, stay: 5000))
+  expect only.runs[0].fates[1] == :heard(6400, 9200)
+  expect only.verdict() == :passed(1) and warnings(only) == (error_id, error_id)
+
+  also = behind_an_alert(postcode_error(:also_with_field, stay: 5000))
+  expect also.verdict() == :passed(1) and warnings(also) == (none, none)
+}
+
+test "an update that's still on the page is stale if the focus had moved on" {
+  cues = [
+    postcode_error(:only_with_field),
+    session_alert(4000),
+    focus(postcode, 5000),
+    focus(town, 6400),
+  ]
+  rehearsal = Rehearsal(address_form(cues, rules: Preset.patient.rules()))
+  expect rehearsal.verdict() == :passed(1) and warnings(rehearsal) == (error_id, error_id)
+}
+
+test "parts of readings never add up" {
+  // Each of the three readings gets through three of the error's four words.
+  cues = [
+    postcode_error(:also_with_field),
+    focus(postcode, 2200),
+    focus(postcode, 4600),
+    key_press(7000),
+  ]
+  rehearsal = Rehearsal(address_form(cues))
+  expect rehearsal.runs[0].fates[..3]
+    == [:cut(1000, 2200, 3, 1), :cut(2200, 4600, 6, 2), :cut(4600, 7000, 6, 3)]
+  expect rehearsal.verdict() == :failed(1, 1) and rehearsal.first_failure()?.reading == 2
+}
+
 test "only the chosen speeds count" {
   var scenario = Example.timeout.scenario()
   scenario.choose_speed(:slow, false)
@@ -62,8 +153,25 @@ test "each run's lost and stale messages are counted" {
     == [(2, 1), (1, 0), (0, 0)]
 }
 
+// The first required cue that's heard at some speed, but only in ways that have this fault.
+fn plain_warning(scenario: Scenario, has_fault: fn(Hearing) -> Bool) -> Int? {
+  messages = plain_messages(scenario)
+  runs = scenario.speeds.map(speed => plain_hearings(scenario, messages, speed))
+  for cue in scenario.cues.sorted_by(it => (it.at, Int(it.track()))) {
+    for run in runs {
+      hearings = run.filter(hearing => hearing.cue == cue.id)
+      if cue.is_required and hearings.size > 0 and hearings.all(has_fault) { return cue.id }
+    }
+  }
+
+  none
+}
+
 test "a scenario's runs and verdict agree with the plain script and reader" (sketch: Sketch) {
-  scenario = sketch.scenario()
+  for scenario in sketch.scenarios() { expect_plain_verdict(scenario) }
+}
+
+fn expect_plain_verdict(scenario: Scenario) {
   (rehearsal, messages) = (Rehearsal(scenario), plain_messages(scenario))
   expect rehearsal.runs == scenario.speeds.map(speed => Run {
     speed,
@@ -72,6 +180,8 @@ test "a scenario's runs and verdict agree with the plain script and reader" (ske
 
   (failing, required) = (plain_failures(scenario), scenario.cues.count(cue => cue.is_required))
   expect rehearsal.failures().map(cue => cue.id).sorted() == failing.sorted()
+  expect warnings(rehearsal)
+    == (plain_warning(scenario, it => not it.is_own), plain_warning(scenario, it => it.is_late))
   match rehearsal.verdict() {
     :nothing_required => expect required == 0
     :passed(total) => expect total == required and total > 0 and failing.is_empty()
@@ -79,8 +189,8 @@ test "a scenario's runs and verdict agree with the plain script and reader" (ske
   }
 }
 
-// A file as the page saves it, with every part of the format.
-const saved_file = concat([
+// A file as the page saved it before there were hints and ties.
+const older_file = concat([
   `{"title":"Pay","fields":[{"id":1,"label":"Card","control":"text"},`,
   `{"id":2,"label":"Help","control":"link"}],"cues":[`,
   `{"id":1,"at":0,"detail":{"focus":1},"is_required":false},`,
@@ -91,7 +201,22 @@ const saved_file = concat([
   `"protects_alerts":false,"skips_stale":true,"queue_limit":2},"speeds":["slow","fast"]}`,
 ]).utf8_lossy()
 
-expect json.try_decode<Scenario>(saved_file).map(it => Rehearsal(it).verdict()) == :failed(1, 1)
+test "work from before hints and ties opens, with the same outcomes and verdict" {
+  scenario = json.decode<Scenario>(older_file)
+  expect scenario.fields.all(field => field.hint is none)
+  expect scenario.cues[2].detail is :update(update) and update.occasion == :on_appearing
+  rehearsal = Rehearsal(scenario)
+  expect rehearsal.runs.map(run => run.fates[rehearsal.own_message(3) else 0])
+    == [:cut(1900, 2000, 0, 3), :cut(1900, 2000, 0, 3)]
+  expect rehearsal.verdict() == :failed(1, 1)
+}
+
+// A file with every part of the format.
+const saved_file = older_file
+  .replace(`"control":"text"`, `"control":"text","hint":"On its front"`)
+  .replace(`"stay":3000`, `"stay":3000,"occasion":"also_with_field"`)
+
+expect json.try_decode<Scenario>(saved_file).map(it => json.encode(it)) == saved_file
 
 test "a file with one byte changed is either refused or can be rehearsed" {
   var opened = 0

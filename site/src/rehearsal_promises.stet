@@ -12,13 +12,17 @@ pub spec fn had_time_for(words: [Text], fate: Fate, speed: Speed) -> Bool {
   fate.was_spoken() and fate.end() - fate.start() >= beats_due(words) * speed.word_time()
 }
 
-pub spec fn is_reading_of(message: Message, cue: Int) -> Bool { message.cue == cue }
+pub spec fn is_reading_of(message: Message, cue: Int) -> Bool {
+  message.cue == cue or any passage in message.passages { passage.cue == cue }
+}
 
 // Whether the message at this position is a reading that gives the cue's last word all its time.
 pub spec fn is_finished_by(rehearsal: Rehearsal, cue: Int, run: Run, index: Int) -> Bool {
   (some(message), some(fate)) = (rehearsal.messages.get(index), run.fates.get(index))
     else return false
-  message.cue == cue and had_time_for(message.words, fate, run.speed)
+  (message.cue == cue and had_time_for(message.words, fate, run.speed)) or any passage in message.passages {
+    passage.cue == cue and had_time_for(message.words[..passage.end], fate, run.speed)
+  }
 }
 
 pub spec fn is_finished_in(rehearsal: Rehearsal, cue: Int, run: Run) -> Bool {
@@ -33,7 +37,7 @@ pub spec fn is_failing(rehearsal: Rehearsal, cue: Cue) -> Bool {
 spec fn begins_too_late(rehearsal: Rehearsal, cue: Cue, run: Run, index: Int) -> Bool {
   (some(message), some(fate)) = (rehearsal.messages.get(index), run.fates.get(index))
     else return false
-  is_stale_by(message, fate.start())
+  is_stale_by(message, fate.start()) or (cue.detail is :update(update) and update.stay is some(stay) and fate.start() >= cue.at + stay)
 }
 
 // Whether the cue is required, and at some speed it's finished, but only too late.
@@ -41,6 +45,15 @@ pub spec fn is_stale_requirement(rehearsal: Rehearsal, cue: Cue) -> Bool {
   cue.is_required and any run in rehearsal.runs {
     is_finished_in(rehearsal, cue.id, run) and every i in 0..rehearsal.messages.size {
       if is_finished_by(rehearsal, cue.id, run, i) { begins_too_late(rehearsal, cue, run, i) }
+    }
+  }
+}
+
+// Whether the cue is required, and at some speed it's finished, but not by a message of its own.
+pub spec fn relies_on_focus(rehearsal: Rehearsal, cue: Cue) -> Bool {
+  cue.is_required and any run in rehearsal.runs {
+    is_finished_in(rehearsal, cue.id, run) and every i, message in rehearsal.messages {
+      if is_finished_by(rehearsal, cue.id, run, i) { message.cue != cue.id }
     }
   }
 }

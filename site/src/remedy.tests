@@ -1,3 +1,4 @@
+import ./address_form { address_form, focus, postcode, postcode_error, session_alert }
 import ./cue { Keys, Typing, Update }
 import ./examples { Example }
 import ./plain_script { plain_failures }
@@ -30,6 +31,11 @@ test "a notice that only holds up a required message can be delayed" {
     Cue { id: 3, at: 2000, detail: :focus(2) },
   ]
   expect delay_for(scenario) == (1, 100)
+}
+
+test "an alert can be delayed until a focus move has finished a tied error" {
+  cues = [postcode_error(:only_with_field), focus(postcode, 5000), session_alert(7000)]
+  expect delay_for(address_form(cues)) == (7000, 7800)
 }
 
 // A required notice, and from 50 ms later this many silent keys, a tenth of a second apart.
@@ -74,10 +80,12 @@ fn plain_delay(scenario: Scenario) -> (Int, Int)? {
 }
 
 test "the search agrees with one that asks the plain reader" (sketch: Sketch) {
-  scenario = sketch.scenario()
-  if plain_delay(scenario) is some(delay) {
-    expect delay_for(scenario) == delay
-  } else {
-    expect delay_for(scenario) is none
+  set_time_limit(120s)
+  for scenario in sketch.scenarios() {
+    if plain_delay(scenario) is some(delay) {
+      expect delay_for(scenario) == delay
+    } else {
+      expect delay_for(scenario) is none
+    }
   }
 }

@@ -94,7 +94,9 @@ pub fn Scenario.remove_field(edit self, id: Int) {
   if @fields.size == 1 { return }
   var cues = @cues.filter(cue => cue.detail != :focus(id))
   for edit cue in cues {
-    if edit cue.detail is :update(update) and update.field == id { update.field = none }
+    if cue.detail is :update(update) and update.field == id {
+      cue.detail = :update(update.shown_under(none))
+    }
   }
 
   self = Scenario { ..self, cues, fields: @fields.filter(field => field.id != id) }

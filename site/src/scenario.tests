@@ -7,14 +7,18 @@ fn sample() -> Scenario {
     cues: [
       Cue { id: 1, at: 0, detail: :focus(1) },
       Cue { id: 2, at: 500, detail: :focus(2) },
-      Cue { id: 3, at: 900, detail: :update(Update { text: "Too long", field: 2 }) },
+      Cue {
+        id: 3,
+        at: 900,
+        detail: :update(Update { text: "Too long", field: 2, occasion: :only_with_field }),
+      },
     ],
     rules: Rules {},
     speeds: [:usual],
   }
 }
 
-test "removing a field removes its focus moves, and keeps its updates" {
+test "removing a field removes its focus moves, and keeps its updates, untied" {
   var scenario = sample()
   scenario.remove_field(2)
   expect scenario.cues.map(cue => cue.detail) == [:focus(1), :update(Update { text: "Too long" })]
@@ -43,6 +47,7 @@ test "a saved scenario reads back, unless it has been damaged" {
   (good, bad) = each(
     (`"id":3`, `"id":1`),
     (`"field":2`, `"field":9`),
+    (`"field":2,`, " "),
     (`["usual"]`, `[]`),
     (`"at":500`, `"at":-1`),
     (`Too long`, ` `),

@@ -13,7 +13,6 @@ import ./script_promises {
 pub fn messages_of(scenario: Scenario) -> List<Message> {
   claim is_script_of(scenario, result)
   claim is_in_time_order(result) and is_in_track_order(result)
-  claim result.count(message => message.is_required) == scenario.cues.count(cue => cue.is_required)
 
   var messages = List<Message>()
   for done, cue in scenario.cues {
@@ -21,9 +20,6 @@ pub fn messages_of(scenario: Scenario) -> List<Message> {
     invariant every message in messages {
       any i in 0..done { comes_from(scenario, scenario.cues[i], message) }
     }
-
-    invariant messages.count(message => message.is_required)
-      == scenario.cues[..done].count(it => it.is_required)
 
     proof ids_differ(scenario)
     messages.append(messages_for(scenario, cue))
@@ -36,30 +32,41 @@ fn messages_for(scenario: Scenario, cue: Cue) -> List<Message> {
   claim is_covered_by(scenario, cue, result)
   claim every message in result { comes_from(scenario, cue, message) }
   claim every message in result { message.cue == cue.id }
-  claim if scenario.cues.has(cue) {
-    result.count(message => message.is_required) == Int(cue.is_required)
-  }
 
   match cue.detail {
-    :focus(id) => {
-      field = scenario.field(id)
-      [announcement(scenario, cue, introduction(field))]
-    }
+    :focus(id) => [focus_message(scenario, cue, scenario.field(id))]
     :typing(typing) => key_messages(scenario, cue, typing)
-    :update(update) => [announcement(scenario, cue, words_of(update.text))]
+    :update(update) if update.occasion == :only_with_field => []
+    :update(update) => [announcement(scenario, cue, spoken_words(update.text))]
   }
 }
 
+fn focus_message(scenario: Scenario, move: Cue, field: Field) -> Message {
+  var message = announcement(scenario, move, introduction(field))
+  for cue in form.updates_at(scenario, field.id, move.at) {
+    if cue.detail is :update(update) and update.occasion.is_tied {
+      message.add_passage(cue.id, spoken_words(update.text))
+    }
+  }
+
+  message
+}
+
 fn introduction(field: Field) -> List<Text> {
-  var words = words_of("{unicode.trim(field.label)}, {field.control.role}")
+  var words = spoken_words("{unicode.trim(field.label)}, {field.control.role}")
   if field.hint is some(hint) { words.append(words_of(hint)) }
   words
 }
 
 fn announcement(scenario: Scenario, cue: Cue, take words: List<Text>) -> Message {
-  if words.is_empty() { panic("wording that isn't blank has a word") }
   stale_at = form.end_of(scenario, cue)
   Message(cue.track(), cue.at, words, stale_at: stale_at, is_required: cue.is_required, cue: cue.id)
+}
+
+fn spoken_words(wording: Str) -> List<Text> {
+  words = words_of(wording)
+  if words.is_empty() { panic("wording that isn't blank has a word") }
+  words
 }
 
 fn words_of(text: Str) -> List<Text> { unicode.words(text).map(word => Text(word)) }

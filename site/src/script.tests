@@ -1,6 +1,9 @@
+import ./address_form {
+  address_form, advice_id, error_id, focus, postcode, postcode_advice, postcode_error, town,
+}
 import ./cue { Keys, Update, Wording }
 import ./examples { Example }
-import ./message { Fate }
+import ./message { Fate, Passage }
 import ./phone_form { area, number, phone_form }
 import ./plain_script { plain_messages }
 import ./reader
@@ -91,6 +94,23 @@ test "the words echoed in a field are just what the form shows there" (moves: Mo
   }
 }
 
+test "a focus move says the label, the role, the hint and then the tied updates, oldest first" {
+  cues = [
+    postcode_advice(:also_with_field),
+    postcode_error(:only_with_field),
+    focus(postcode, 5000),
+    focus(town, 9000),
+  ]
+  messages = messages_of(address_form(cues, hint: "Like N19 4AB"))
+  expect messages.map(message => message.text()) == [
+    "Use capital letters",
+    "Postcode, edit text Like N19 4AB Enter your full postcode Use capital letters",
+    "Town, edit text",
+  ]
+  expect messages[1].passages
+    == [Passage { cue: error_id, end: 10 }, Passage { cue: advice_id, end: 13 }]
+}
+
 test "cues at one instant go by track, and then in the order that they were added" {
   var scenario = Example.blank.scenario()
   _ = scenario.add_cue(0, :update(Update { text: "alert", is_urgent: true }))
@@ -123,7 +143,7 @@ test "the longest required update at the latest time keeps all of its words" {
     == [Message(:notice, 120_000, words, stale_at: 240_000, is_required: true, cue: id)]
 }
 
-// The proof leaves this to a check in `announcement`, which mustn't ever go off.
+// The proof leaves this to a check in `spoken_words`, which mustn't ever go off.
 test "any character that's accepted as wording makes a word" {
   for point in 0..0x11_0000 {
     character = Char.of(point) else continue
@@ -132,5 +152,5 @@ test "any character that's accepted as wording makes a word" {
 }
 
 test "the messages agree with those of a plain script" (sketch: Sketch) {
-  expect messages_of(sketch.scenario()) == plain_messages(sketch.scenario())
+  for scenario in sketch.scenarios() { expect messages_of(scenario) == plain_messages(scenario) }
 }

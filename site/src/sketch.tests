@@ -1,5 +1,5 @@
 // Scenarios to generate. Their events are close together, in no order, and often at one instant.
-import ./cue { Cue, Detail, Field, Keys, Pace, Start, Stay, Typing, Update, Wording, latest_start }
+import ./cue { Cue, Detail, Field, Keys, Occasion, Pace, Start, Stay, Typing, Update, Wording, latest_start }
 import ./plain_reader { Sample, tick }
 import ./rules { Rules, Speed }
 import ./scenario { Scenario }
@@ -24,7 +24,7 @@ table Phrase | keys: Str {
 type Act =
   | focus(FieldId)
   | typing(Phrase, Pace)
-  | update(words: Words, is_urgent: Bool, field: FieldId?, stay: Ticks?)
+  | update(words: Words, is_urgent: Bool, place: (FieldId, Occasion)?, stay: Ticks?)
 
 data Placing { at: Ticks, act: Act, is_required: Bool }
 type Placings = List<Placing> where it.size <= 10
@@ -56,14 +56,33 @@ pub fn Sketch.scenario(self) -> Scenario {
   }
 }
 
+// The scenario as drawn, and then one in which ties matter more often. That has all its updates
+// required and under one field, most of its focus moves to that field, and more time between them.
+pub fn Sketch.scenarios(self) -> List<Scenario> {
+  drawn = @scenario()
+  var cues = copy drawn.cues
+  for edit cue in cues {
+    cue.at = Start((cue.at - @stretch.start) * 2)
+    if cue.detail == :focus(2) { cue.detail = :focus(1) }
+    if cue.detail is :update(update) {
+      occasion = if update.field is none { :also_with_field } else { update.occasion }
+      cue.detail = :update(Update { ..update, field: 1, occasion })
+      cue.is_required = true
+    }
+  }
+
+  [drawn, Scenario { ..drawn, cues }]
+}
+
 fn detail_of(act: Act) -> Detail {
   match act {
     :focus(field) => :focus(field)
     :typing(phrase, pace) => :typing(Typing { keys: Keys(phrase.keys), pace })
-    :update(words, is_urgent, field, stay) => :update(Update {
+    :update(words, is_urgent, place, stay) => :update(Update {
       text: Wording(words.map(word => Text(word.text)).join(" ")),
       is_urgent,
-      field: field.map(id => Int(id)),
+      field: place.map(it => Int(it.0)),
+      occasion: place.map(it => it.1) else :on_appearing,
       stay: stay.map(ticks => Stay((ticks + 2) * tick)),
     })
   }

@@ -100,7 +100,7 @@ view UpdateFields(cue: Cue, update: Update) {
       "Shown under"
       <select
         value={update.field}
-        on.change={put_detail(cue, :update(Update { ..update, field: value }))}
+        on.change={put_detail(cue, :update(update.shown_under(value)))}
       >
         <option value="">"The form"</option>
         for choice in work.scenario.fields { <option value="{choice.id}">{choice.label}</option> }

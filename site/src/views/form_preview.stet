@@ -61,7 +61,8 @@ view Hint(field: Field) {
 }
 
 view Updates(field: Int?) {
-  for index, update in form.updates_at(work.scenario, field, playback.time) key index {
+  for cue in form.updates_at(work.scenario, field, playback.time) {
+    :update(update) = cue.detail else continue
     <p class="update track-{update.track().name}">
       <TrackIcon track={update.track()}/>{update.text}
     </p>

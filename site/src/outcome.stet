@@ -7,6 +7,7 @@ pub table Status | label: Str    | is_lost: Bool {
   stale          | "Heard stale" | false
   cut            | "Cut off"     | true
   dropped        | "Dropped"     | true
+  unread         | "Never read"  | true
 }
 
 pub fn status_of(message: Message, fate: Fate) -> Status {
@@ -53,7 +54,7 @@ fn explain(messages: [Message], cause: Cause) -> Text {
   }
 }
 
-fn mention(message: Message) -> Text { "the {message.track.noun} at {seconds(message.at)}" }
+pub fn mention(message: Message) -> Text { "the {message.track.noun} at {seconds(message.at)}" }
 
 fn why_stale(message: Message) -> Str {
   match message.track {

@@ -150,6 +150,12 @@ pub fn Rehearsal.own_message(self, cue: Int) -> Size? {
   @messages.find_where(message => message.cue == cue)
 }
 
+// The earliest focus move that finishes an update in this run, or else the last that includes it.
+pub fn Rehearsal.focus_reading(self, cue: Int, run: Run) -> Size? {
+  moves = @readings(cue).filter(index => @messages[index].cue != cue)
+  moves.first_where(index => @finishes(cue, run, index)) else moves.last()
+}
+
 // The words of a focus move or an update.
 pub fn Rehearsal.text_of(self, cue: Cue) -> Text {
   if cue.detail is :update(update) { return unicode.words(update.text).join(" ") }

@@ -1,4 +1,5 @@
 // The playhead, and which of the runs the preview follows.
+import ../account { Ending }
 import ../rehearsal { Run }
 import ../rules { Speed }
 import ../snapshot
@@ -29,15 +30,15 @@ pub fn play_or_pause() {
   @is_playing = not @is_playing
 }
 
-pub fn show_message(index: Size, run: Run) {
-  follow(run.speed)
-  seek(snapshot.key_moment(work.results.messages[index], run.fates[index]))
+pub fn show_ending(ending: Ending, speed: Speed) {
+  follow(speed)
+  seek(ending.moment)
 }
 
-// Goes to where a required message is first lost, or to the start if none is.
+// Goes to the reading that the verdict explains, or to the start if nothing fails.
 pub fn show_first_failure() {
   failure = work.results.first_failure() else return seek(0)
-  if failure.reading is some(index) { show_message(index, failure.run) }
+  show_ending(account.ending_of(work.results, failure.cue, failure.run, failure.reading), failure.run.speed)
 }
 
 task open_at_the_problem { show_first_failure() }

@@ -1,6 +1,7 @@
 // A table of what became of every message at every speed.
 import fields
 import extra/data_table
+import ../account
 import ../outcome { seconds }
 import ../rehearsal { Run }
 import ../state/playback
@@ -109,7 +110,7 @@ view Cell(index: Size, field: Str) {
 
 view Ending(index: Size, run: Run) {
   fn show() {
-    playback.show_message(index, run)
+    playback.show_ending(account.message_ending(work.results, run, index), run.speed)
     Window.scroll_into_view("stage")
   }
 

@@ -2,4 +2,4 @@
 .outcome :global(svg) { flex: none }
 .is-heard, .is-delayed { color: var(--good) }
 .is-stale { color: var(--stale) }
-.is-cut, .is-dropped { color: var(--lost) }
+.is-cut, .is-dropped, .is-unread { color: var(--lost) }

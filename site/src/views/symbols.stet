@@ -20,6 +20,7 @@ pub view StatusLabel(status: outcome.Status, text: Str) {
       :stale => <Icon name={icons.hourglass}/>
       :cut => <Icon name={icons.scissors}/>
       :dropped => <Icon name={icons.ban}/>
+      :unread => <Icon name={icons.ear_off}/>
     }
     {text}
   </span>

@@ -1,6 +1,6 @@
 // Whether the required messages pass, and why the first that fails does.
 import icons { Icon }
-import ../outcome
+import ../account
 import ../rehearsal { Failure }
 import ../state/playback
 import ../state/search
@@ -33,6 +33,11 @@ pub view Verdict() {
           </strong>
           <p>
             "Every required word is spoken at every chosen speed. "
+            if work.results.first_reliant_on_focus() is some(tied) {
+              <span class="reliant">
+                "“{work.results.text_of(tied)}” relies on a focus move, and a visitor may never return to its field. "
+              </span>
+            }
             if work.results.first_stale_requirement() is some(late) {
               <StatusLabel
                 status={:stale}
@@ -71,11 +76,12 @@ pub view Verdict() {
 
 view FirstFailure() {
   Failure { cue, run, reading } = work.results.first_failure() else return
-  index = reading else return
-  ending = outcome.outcome_of(work.results.messages, index, run.fates[index])
+  ending = account.ending_of(work.results, cue, run, reading)
 
   <p>
     <q>{work.results.text_of(cue)}</q>
-    " at {run.speed.words_a_minute} wpm. {ending.headline}: {ending.reason}."
+    if reading is not none { " at {run.speed.words_a_minute} wpm" }
+    if ending.focus_move is some(move) { ", with {move}" }
+    ". {ending.outcome.headline}: {ending.outcome.reason}."
   </p>
 }

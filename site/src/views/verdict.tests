@@ -1,8 +1,14 @@
 import json
-import test_tabs { css, open_tab }
-import ../cue { Cue, Field, Update, Wording }
+import test_tabs { BrowserTab, css, open_tab }
+import ../address_form {
+  address_form, focus, key_press, leave_and_return, postcode, postcode_advice, postcode_error,
+  session_alert,
+}
+import ../cue { Cue, Field, Occasion, Update, Wording }
 import ../examples { Example }
 import ../phone_form { interrupted_alert }
+import ../rules { Preset }
+import ../scenario { Scenario }
 
 with test_tabs
 
@@ -54,4 +60,69 @@ test "the warning gives the time that the message really gets" {
   scenario = interrupted_alert("请拨打12345，然后等待。", 5000, [:slow])
   tab.store(:local, "scenario", json.encode(scenario))
   expect tab.has_text(css(".caveat"), "“请拨打12345，然后等待。” is timed as just 7 words.")
+}
+
+fn verdict_on(tab: BrowserTab, scenario: Scenario) -> List<Text> {
+  tab.store(:local, "scenario", json.encode(scenario))
+  tab.texts(css(".verdict :is(strong, p)"))
+}
+
+const all_spoken = "Every required word is spoken at every chosen speed."
+
+const reliant =
+  "“Enter your full postcode” relies on a focus move, and a visitor may never return to its field."
+
+test "a passing verdict says if it relies on a focus move, or on a reading that's stale" {
+  tab = open_tab("/")
+  passing = "Passing: 1 of 1 required message"
+  expect verdict_on(tab, address_form(leave_and_return(:also_with_field), speeds: [:slow, :fast]))
+    == [passing, "{all_spoken} {reliant}"]
+
+  for (occasion, text) in [
+    (
+      Occasion.only_with_field,
+      "{all_spoken} {reliant} But “Enter your full postcode” can be stale by then.",
+    ),
+    (Occasion.also_with_field, Text(all_spoken)),
+  ] {
+    cues = [postcode_error(occasion, stay: 5000), session_alert(4000), focus(postcode, 5000)]
+    expect verdict_on(tab, address_form(cues, rules: Preset.patient.rules())) == [passing, text]
+  }
+}
+
+test "a failure is explained by its last reading, which Show me goes to" {
+  tab = open_tab("/")
+  opening = "Enter your full postcode at 150 wpm, with the focus move at 5 s."
+  expect verdict_on(tab, address_form(leave_and_return(:also_with_field) + [key_press(7700)]))[1]
+    == "{opening} Cut off at “postcode”: word 7 of 7, by the typing at 7.7 s."
+  tab.click("Show me")
+  expect tab.texts(css(".clock")) == ["7.65 s"] and tab.texts(css(".saying")) == ["postcode"]
+
+  cues = leave_and_return(:also_with_field) + [key_press(7800)]
+  expect verdict_on(tab, address_form(cues, hint: "Like N19 4AB"))[1]
+    == "{opening} Cut off at “4AB”: word 6 of 10, by the typing at 7.8 s."
+}
+
+test "updates that share a focus move are judged apart" {
+  cues = [
+    postcode_error(:only_with_field),
+    postcode_advice(:only_with_field),
+    Cue { ..focus(postcode, 5000), is_required: true },
+    key_press(8200),
+  ]
+  expect verdict_on(open_tab("/"), address_form(cues)) == [
+    "Failing: 2 of 3 required messages",
+    "Use capital letters at 150 wpm, with the focus move at 5 s. Cut off at “capital”: word 9 of 10, by the typing at 8.2 s.",
+  ]
+}
+
+test "an update with no reading is never read, and Show me goes to where it appears" {
+  tab = open_tab("/")
+  cues = [postcode_error(:only_with_field, at: 5100), focus(postcode, 5000)]
+  expect verdict_on(tab, address_form(cues)) == [
+    "Failing: 1 of 1 required message",
+    "Enter your full postcode. Never read: no focus move reaches its field while it’s on the page.",
+  ]
+  tab.click("Show me")
+  expect tab.texts(css(".clock")) == ["5.10 s"]
 }

@@ -1,0 +1,70 @@
+// Puts into words what became of a cue in one run, which can take more than one message to tell.
+import ./cue { Cue }
+import ./form
+import ./outcome { Outcome, Status }
+import ./rehearsal { Rehearsal, Run }
+import ./snapshot
+
+// `moment` is the best time to look at it. `focus_move` names the one that read a tied update.
+pub data Ending { outcome: Outcome, moment: Int, focus_move: Text? = none }
+
+// `remark` says that no focus move makes up for a message that's lost.
+pub data Account { endings: List<Ending>, remark: Text? = none }
+
+const out_of_reach = "no focus move reaches its field while it’s on the page"
+
+pub fn account_of(rehearsal: Rehearsal, cue: Cue, run: Run) -> Account {
+  own = rehearsal.own_message(cue.id) else return Account {
+    endings: [ending_of(rehearsal, cue, run, rehearsal.focus_reading(cue.id, run))],
+  }
+
+  var account = Account { endings: [message_ending(rehearsal, run, own)] }
+  :update(update) = cue.detail else return account
+  if run.fates[own] is :heard(_, _) { return account }
+  if rehearsal.focus_reading(cue.id, run) is some(index) {
+    account.endings.push(ending_of(rehearsal, cue, run, index))
+  } else {
+    account.remark = if update.occasion.is_tied {
+      out_of_reach
+    } else {
+      "no focus move reads it, since it isn’t tied"
+    }
+  }
+
+  account
+}
+
+pub fn message_ending(rehearsal: Rehearsal, run: Run, index: Size) -> Ending {
+  Ending {
+    outcome: outcome.outcome_of(rehearsal.messages, index, run.fates[index]),
+    moment: snapshot.key_moment(rehearsal.messages[index], run.fates[index]),
+  }
+}
+
+// How one of a cue's readings ended, or that it has none.
+pub fn ending_of(rehearsal: Rehearsal, cue: Cue, run: Run, reading: Size?) -> Ending {
+  index = reading else return Ending {
+    outcome: Outcome { status: :unread, headline: Status.unread.label, reason: out_of_reach },
+    moment: cue.at,
+  }
+
+  message = rehearsal.messages[index]
+  if message.cue == cue.id { return message_ending(rehearsal, run, index) }
+  focus_move = outcome.mention(message)
+  if not rehearsal.finishes(cue.id, run, index) {
+    return Ending { ..message_ending(rehearsal, run, index), focus_move }
+  }
+
+  // The update was heard, whatever became of the words after it.
+  fate = run.fates[index]
+  var heard = outcome.outcome_of(rehearsal.messages, index, :heard(fate.start(), fate.end()))
+  if heard.status != :stale and form.has_left(cue, fate.start()) {
+    heard = Outcome {
+      status: :stale,
+      headline: Status.stale.label,
+      reason: "{heard.reason}; it had already left the page",
+    }
+  }
+
+  Ending { outcome: heard, moment: fate.start(), focus_move }
+}

@@ -11,8 +11,6 @@ pub data Ending { outcome: Outcome, moment: Int, focus_move: Text? = none }
 // `remark` says that no focus move makes up for a message that's lost.
 pub data Account { endings: List<Ending>, remark: Text? = none }
 
-const out_of_reach = "no focus move reaches its field while it’s on the page"
-
 pub fn account_of(rehearsal: Rehearsal, cue: Cue, run: Run) -> Account {
   own = rehearsal.own_message(cue.id) else return Account {
     endings: [ending_of(rehearsal, cue, run, rehearsal.focus_reading(cue.id, run))],
@@ -25,9 +23,9 @@ pub fn account_of(rehearsal: Rehearsal, cue: Cue, run: Run) -> Account {
     account.endings.push(ending_of(rehearsal, cue, run, index))
   } else {
     account.remark = if update.occasion.is_tied {
-      out_of_reach
+      "No focus move reaches its field while it’s on the page."
     } else {
-      "no focus move reads it, since it isn’t tied"
+      "No focus move reads it, since it isn’t tied."
     }
   }
 
@@ -44,7 +42,11 @@ pub fn message_ending(rehearsal: Rehearsal, run: Run, index: Size) -> Ending {
 // How one of a cue's readings ended, or that it has none.
 pub fn ending_of(rehearsal: Rehearsal, cue: Cue, run: Run, reading: Size?) -> Ending {
   index = reading else return Ending {
-    outcome: Outcome { status: :unread, headline: Status.unread.label, reason: out_of_reach },
+    outcome: Outcome {
+      status: :unread,
+      headline: Status.unread.label,
+      reason: "no focus move reaches its field while it’s on the page",
+    },
     moment: cue.at,
   }
 

@@ -18,10 +18,10 @@ fn told(cues: List<Cue>, rules: Rules = Rules {}) -> List<Text> {
 const own_cut = "1950, own: Cut off at “full”: word 3 of 4, by the focus move at 2 s"
 
 expect told(leave_and_return(:on_appearing))
-  == [own_cut, "no focus move reads it, since it isn’t tied"]
+  == [own_cut, "No focus move reads it, since it isn’t tied."]
 
 expect told([postcode_error(:also_with_field), focus(town, 2000)])
-  == [own_cut, "no focus move reaches its field while it’s on the page"]
+  == [own_cut, "No focus move reaches its field while it’s on the page."]
 
 expect told([postcode_error(:only_with_field), focus(town, 2000)])
   == ["1000, own: Never read: no focus move reaches its field while it’s on the page"]

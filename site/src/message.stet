@@ -52,6 +52,8 @@ pub fn Message.add_passage(edit self, cue: Int, take words: List<Text>) {
 
 pub fn Message.text(self) -> Text { @words.join(" ") }
 
+pub fn Message.is_echo(self) -> Bool { @track == :typing and not @words.is_empty() }
+
 // Whether it says the words of the cue with this id.
 pub fn Message.reads(self, cue: Int) -> Bool { @cue == cue or @passages.any(passage => passage.cue == cue) }
 

@@ -1,7 +1,7 @@
 // The settings of the selected cue.
 import icons { Icon }
+import ../account
 import ../cue { Cue, Detail, Keys, Pace, Start, Stay, Typing, Update, shortest_stay }
-import ../outcome
 import ../state/selection
 import ../state/work
 import ./entry_fields { EntryField, SecondsField, WordingField }
@@ -44,7 +44,7 @@ pub view CueEditor(cue: Cue) {
       />
       "Required: it must be heard in full"
     </label>
-    <Endings id={cue.id}/>
+    <Endings cue={cue}/>
   }
 }
 
@@ -98,10 +98,7 @@ view UpdateFields(cue: Cue, update: Update) {
     </label>
     <label>
       "Shown under"
-      <select
-        value={update.field}
-        on.change={put_detail(cue, :update(update.shown_under(value)))}
-      >
+      <select value={update.field} on.change={put_detail(cue, :update(update.shown_under(value)))}>
         <option value="">"The form"</option>
         for choice in work.scenario.fields { <option value="{choice.id}">{choice.label}</option> }
       </select>
@@ -132,16 +129,18 @@ view StayFields(cue: Cue, update: Update) {
   }
 }
 
-view Endings(id: Int) {
-  index = work.results.own_message(id) else return
-
+view Endings(cue: Cue) {
   <dl class="endings">
     for run in work.results.runs {
-      ending = outcome.outcome_of(work.results.messages, index, run.fates[index])
+      told = account.account_of(work.results, cue, run)
       <dt>"{run.speed.words_a_minute} wpm"</dt>
       <dd>
-        <StatusLabel status={ending.status} text={ending.headline}/>
-        <p class="hint">{ending.reason}</p>
+        for position, ending in told.endings key position {
+          if ending.focus_move is some(move) { <p class="hint">"With {move}:"</p> }
+          <StatusLabel status={ending.outcome.status} text={ending.outcome.headline}/>
+          <p class="hint">{ending.outcome.reason}</p>
+        }
+        if told.remark is some(remark) { <p class="hint">{remark}</p> }
       </dd>
     }
   </dl>

@@ -7,3 +7,5 @@
 .ending { display: grid; justify-items: start; gap: 0; max-width: 18rem; text-align: left; white-space: normal }
 .ending small { color: var(--muted-foreground); font-size: 0.75rem }
 .ending:hover small { text-decoration: underline }
+.ending + .ending { margin-top: 0.35rem }
+.remark { max-width: 18rem; margin: 0.2rem 0 0; color: var(--muted-foreground); font-size: 0.75rem; white-space: normal }

@@ -1,34 +1,62 @@
 // A table of what became of every message at every speed.
 import fields
 import extra/data_table
-import ../account
+import ../account { Account, Ending }
+import ../cue { Cue }
+import ../message { Track }
 import ../outcome { seconds }
 import ../rehearsal { Run }
+import ../rules { Speed }
 import ../state/playback
 import ../state/work
 import ./symbols { StatusLabel, TrackIcon }
 
-// `index` is the message's position in the rehearsal.
-data Row { index: Int, at: Int, text: Text }
+// A focus move, an update or a key's echo. `echo` is that message's position in the rehearsal.
+data Row { cue: Int, echo: Int? = none, at: Int, track: Track, text: Text }
 
 Row is fields.Fields
 
-fn has_problem(index: Size) -> Bool {
-  message = work.results.messages[index]
+fn account_for(row: Row, run: Run) -> Account {
+  if row.echo is some(index) {
+    return Account { endings: [account.message_ending(work.results, run, Size(index))] }
+  }
+
+  account.account_of(work.results, cue_of(row), run)
+}
+
+fn cue_of(row: Row) -> Cue {
+  work.scenario.cue(row.cue) else panic("each row is of a cue")
+}
+
+fn has_problem(row: Row) -> Bool {
   work.results.runs.any(
-    run => outcome.status_of(message, run.fates[index]) is not :heard | :delayed
+    run => account_for(row, run).endings
+      .any(ending => ending.outcome.status is not :heard | :delayed)
   )
 }
 
 fn report_rows(only_problems: Bool, shows_typing: Bool) -> List<Row> {
-  var rows = List<Row>()
+  var rows = work.results.cues.filter(cue => cue.track() != :typing).map(cue => Row {
+    cue: cue.id,
+    at: cue.at,
+    track: cue.track(),
+    text: work.results.text_of(cue),
+  })
+
   for index, message in work.results.messages {
-    if message.words.is_empty() or (message.track == :typing and not shows_typing) { continue }
-    if only_problems and not has_problem(index) { continue }
-    rows.push(Row { index, at: message.at, text: message.text() })
+    if shows_typing and message.is_echo() {
+      rows.push(Row {
+        cue: message.cue,
+        echo: index,
+        at: message.at,
+        track: :typing,
+        text: message.text(),
+      })
+    }
   }
 
-  rows
+  if only_problems { rows.retain(has_problem) }
+  rows.sorted_by(row => (row.at, Int(row.track)))
 }
 
 fn report_columns() -> List<data_table.Column> {
@@ -60,11 +88,10 @@ table why_empty(only_problems: Bool, hides_echoes: Bool) -> Str {
 pub view Report() {
   var only_problems = false
   var shows_typing = false
-  live has_echoes =
-    work.results.messages.any(message => message.track == :typing and not message.words.is_empty())
+  live has_echoes = work.results.messages.any(message => message.is_echo())
   live rows = report_rows(@only_problems, @shows_typing)
   live columns = report_columns()
-  live table = data_table.table(@rows, row => "{row.index}", @columns)
+  live table = data_table.table(@rows, row => "{row.cue} {row.echo else -1}", @columns)
 
   <section class="panel report" aria-label="Report">
     <div class="row">
@@ -81,43 +108,43 @@ pub view Report() {
       label="Messages"
       empty={why_empty(@only_problems, @has_echoes and not @shows_typing)}
     >
-      view cell(row, field) { <Cell index={Size(row.index)} field={field}/> }
+      view cell(row, field) { <Cell row={row} field={field}/> }
     </data_table.Table>
     if @rows.size > 10 { <data_table.Footer table={@table}/> }
   </section>
 }
 
-view Cell(index: Size, field: Str) {
-  message = work.results.messages.get(index) else return
-
+view Cell(row: Row, field: Str) {
   match field {
-    "text" => <span class="message track-{message.track.name}">
-      <TrackIcon track={message.track}/>{message.text()}
+    "text" => <span class="message track-{row.track.name}">
+      <TrackIcon track={row.track}/>{row.text}
     </span>
-    "at" => <span class="sent">{seconds(message.at)}</span>
-    "required" => if message.is_required {
-      if work.results.passes(message.cue) {
+    "at" => <span class="sent">{seconds(row.at)}</span>
+    "required" => if cue_of(row).is_required {
+      if work.results.passes(row.cue) {
         <span class="badge success">"Passes"</span>
       } else {
         <span class="badge danger">"Fails"</span>
       }
     }
     else => if work.results.runs.first_where(it => it.speed.name == field) is some(run) {
-      <Ending index={index} run={run}/>
+      <Endings told={account_for(row, run)} speed={run.speed}/>
     }
   }
 }
 
-view Ending(index: Size, run: Run) {
-  fn show() {
-    playback.show_ending(account.message_ending(work.results, run, index), run.speed)
+view Endings(told: Account, speed: Speed) {
+  fn show(ending: Ending) {
+    playback.show_ending(ending, speed)
     Window.scroll_into_view("stage")
   }
 
-  ending = outcome.outcome_of(work.results.messages, index, run.fates[index])
-
-  <button class="plain ending at-{run.speed.name}" on.click={show()}>
-    <StatusLabel status={ending.status} text={ending.headline}/>
-    <small>{ending.reason}</small>
-  </button>
+  for position, ending in told.endings key position {
+    <button class="plain ending at-{speed.name}" on.click={show(ending)}>
+      if ending.focus_move is some(move) { <small>"With {move}:"</small> }
+      <StatusLabel status={ending.outcome.status} text={ending.outcome.headline}/>
+      <small>{ending.outcome.reason}</small>
+    </button>
+  }
+  if told.remark is some(remark) { <p class="remark">{remark}</p> }
 }

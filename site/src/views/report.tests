@@ -1,5 +1,8 @@
 import json
 import test_tabs { becomes_true, css, open_tab }
+import ../address_form {
+  address_form, focus, key_press, leave_and_return, postcode, postcode_advice, postcode_error,
+}
 import ../cue { Cue, Typing, Update }
 import ../examples { Example }
 import ../phone_form { area, interrupted_alert, number, phone_form }
@@ -144,4 +147,62 @@ test "stale echoes are counted apart too" {
   })))
 
   expect tab.texts(css(".speed small")) == ["1 lost, 0 stale", "0 echoes lost, 2 stale"]
+}
+
+test "a tied update's one row, and its settings, give its own cut and the focus move that mends it" {
+  tab = open_tab("/")
+  scenario = address_form(leave_and_return(:also_with_field), speeds: [:slow, :fast])
+  tab.store(:local, "scenario", json.encode(scenario))
+  expect tab.texts(css(".report .message")) == [
+    "Enter your full postcode",
+    "Town, edit text",
+    "Postcode, edit text Enter your full postcode",
+  ]
+  tab.click("Only lost or stale")
+  slow: List<Text> = [
+    "Cut off at “full”", "word 3 of 4, by the focus move at 2 s",
+    "With the focus move at 5 s:", "Heard", "in full, at once",
+  ]
+  fast: List<Text> = ["Heard", "in full, at once"]
+  expect tab.texts(css(".at-slow > *")) == slow and tab.texts(css(".at-fast > *")) == fast
+  expect tab.texts(css(".report .badge")) == ["Passes"]
+  tab.click(css("#cue-1"))
+  expect tab.texts(css(".endings dd > *")) == slow + fast
+
+  tab.click(css(".speed-fast button"))
+  tab.click(css(".at-slow .is-heard"))
+  expect tab.is_visible("In the ear, at 150 words a minute")
+  expect tab.texts(css(".clock")) == ["5.00 s"] and tab.texts(css(".saying")) == ["Postcode,"]
+}
+
+test "a lost update's row and settings say if no focus move reads it" {
+  tab = open_tab("/")
+  tab.store(:local, "scenario", json.encode(address_form(leave_and_return(:on_appearing))))
+  tab.click(css("#cue-1"))
+  remark = "No focus move reads it, since it isn’t tied."
+  expect tab.texts(css(".remark")) == [remark] and tab.has_text(css(".endings"), remark)
+}
+
+test "an update that sends no message still has a row, in its place" {
+  cues = [
+    Cue { ..focus(postcode, 5000), is_required: true },
+    key_press(8200),
+    postcode_advice(:only_with_field, at: 8200),
+    postcode_error(:only_with_field),
+  ]
+  tab = open_tab("/")
+  tab.store(:local, "scenario", json.encode(address_form(cues)))
+  tab.click("Show typing")
+  expect tab.texts(css(".report .message")) == [
+    "Enter your full postcode",
+    "Postcode, edit text Enter your full postcode",
+    "N",
+    "Use capital letters",
+  ]
+  expect tab.texts(css(".report .outcome")) == ["Heard", "Heard", "Heard", "Never read"]
+  expect tab.texts(css(".report .badge")) == ["Passes", "Passes", "Fails"]
+  tab.click("Only lost or stale")
+  expect tab.texts(css(".sent")) == ["8.2 s"]
+  tab.click(css(".report .is-unread"))
+  expect tab.texts(css(".clock")) == ["8.20 s"]
 }

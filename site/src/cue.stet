@@ -95,6 +95,8 @@ pub fn Cue.field(self) -> Int? {
   }
 }
 
+pub fn Cue.is_tied(self) -> Bool { @detail is :update(update) and update.occasion.is_tied }
+
 // The part of a cue that's moved: all of it, or just the time at which it leaves the page.
 pub type Grip = whole | end
 

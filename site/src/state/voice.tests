@@ -1,4 +1,6 @@
+import json
 import test_tabs { open_tab, wait }
+import ../address_form { address_form, focus, key_press, postcode, postcode_error }
 
 type FakeVoice {}
 
@@ -22,4 +24,18 @@ test "the voice says just what's heard" with test_tabs, Voice = FakeVoice {} {
   expect Voice.hush.calls.size == 1
   tab.click("Pause")
   expect Voice.hush.calls.size == 2
+}
+
+test "the voice says a focus move's hint and tied update as one message, up to its cut"
+    with test_tabs, Voice = FakeVoice {} {
+  cues = [postcode_error(:only_with_field, at: 0), focus(postcode, 100), key_press(4600)]
+  tab = open_tab("/")
+  tab.set_frame_rate(10)
+  tab.store(:local, "scenario", json.encode(address_form(cues, hint: "Like N19 4AB")))
+  tab.type("Playhead", "0")
+  tab.click("Sound")
+  tab.click("Play")
+  wait(4s)
+  expect Voice.say.calls.map(call => call.args.words)
+    == ["Postcode, edit text Like N19 4AB Enter your"]
 }

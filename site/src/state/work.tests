@@ -68,6 +68,10 @@ test "on each control that arrow keys change, a press is one step however long i
     ("Postcode, at 0 s", ["Moves to"]),
     ("N19, at 1.5 s", ["Pace"]),
     ("Draft saved, at 4.5 s", ["Urgency", "Shown under"]),
+    (
+      "There is a problem. Enter your full postcode, at 3.5 s, required",
+      ["Urgency", "Read", "Shown under"],
+    ),
     ("Form", ["Kind of Postcode", "Kind of Continue"]),
   ]
   for (opener, labels) in lists {

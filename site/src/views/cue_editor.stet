@@ -1,7 +1,7 @@
 // The settings of the selected cue.
 import icons { Icon }
 import ../account
-import ../cue { Cue, Detail, Keys, Pace, Start, Stay, Typing, Update, shortest_stay }
+import ../cue { Cue, Detail, Keys, Occasion, Pace, Start, Stay, Typing, Update, shortest_stay }
 import ../state/selection
 import ../state/work
 import ./entry_fields { EntryField, SecondsField, WordingField }
@@ -104,6 +104,17 @@ view UpdateFields(cue: Cue, update: Update) {
       </select>
     </label>
   </div>
+  if update.field is not none {
+    <label>
+      "Read"
+      <select
+        value={update.occasion}
+        on.change={put_detail(cue, :update(Update { ..update, occasion: value }))}
+      >
+        for choice in Occasion.all { <option value={choice.name}>{choice.label}</option> }
+      </select>
+    </label>
+  }
 }
 
 view StayFields(cue: Cue, update: Update) {

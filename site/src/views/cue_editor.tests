@@ -1,4 +1,8 @@
-import test_tabs { css, open_tab }
+import json
+import test_tabs { becomes_true, css, open_tab }
+import ../address_form {
+  address_form, focus, leave_and_return, postcode, postcode_error, session_alert,
+}
 
 with test_tabs
 
@@ -85,4 +89,52 @@ test "one letter too many doesn't erase the words that were typed before it" {
   tab.click(css("#cue-3"))
   tab.click(css("#cue-4"))
   expect tab.value("Words") == longest
+}
+
+test "a tie is marked on the timeline, saved, and one step to undo" {
+  set_time_limit(120s)
+  tab = open_tab("/")
+  tab.store(:local, "scenario", json.encode(address_form(leave_and_return(:on_appearing))))
+  tab.click(css("#cue-1"))
+  expect tab.is_visible("Failing: 1 of 1 required message") and tab.count(css(".tie")) == 0
+  tab.type("Read", each("When it appears and with its field", "Only with its field"))
+  tab.click("Undo")
+  expect tab.value("Read") == "on_appearing" and tab.is_disabled("Undo")
+  tab.click("Redo")
+  tab.reload()
+  expect tab.is_visible("Passing: 1 of 1 required message") and tab.count(css("#cue-1 .tie")) == 1
+  expect tab.attribute(css("#cue-1"), "aria-label")
+    == "Enter your full postcode, at 1 s, required, tied to its field"
+}
+
+test "a tie follows an update to another field, and ends at the foot of the form" {
+  tab = open_tab("/")
+  tab.store(:local, "scenario", json.encode(address_form(leave_and_return(:only_with_field))))
+  tab.click(css("#cue-1"))
+  tab.type("Shown under", "Town")
+  expect tab.texts(css(".report .message"))[1] == "Town, edit text Enter your full postcode"
+  tab.type("Shown under", "The form")
+  expect not tab.has_text(css(".settings"), "When it appears") and tab.count(css(".tie")) == 0
+  tab.type("Shown under", "Postcode")
+  expect tab.value("Read") == "on_appearing"
+}
+
+test "removing a field unties its update, and one Undo brings back the field, tie and focus move" {
+  cues = [postcode_error(:only_with_field), focus(postcode, 5000), session_alert(7000)]
+  tab = open_tab("/")
+  tab.store(:local, "scenario", json.encode(address_form(cues)))
+  expect tab.is_visible("Failing: 1 of 1 required message")
+  tab.click("Try a delay")
+  expect becomes_true(1s, () => tab.is_visible("Your session ends in five minutes, at 7.8 s"))
+  expect tab.is_visible("Passing: 1 of 1 required message")
+  delayed = tab.stored(:local, "scenario")
+
+  tab.click("Form")
+  tab.click("Remove Postcode")
+  tab.type("Playhead", "1000")
+  expect tab.texts(css(".banners .update")) == ["Enter your full postcode"]
+  expect tab.texts(css(".saying")) == ["Enter"] and tab.count(css(".tie, .track-focus .clip")) == 0
+  tab.click("Undo")
+  expect tab.stored(:local, "scenario") == delayed
+    and tab.count(css(".tie, .track-focus .clip")) == 2
 }

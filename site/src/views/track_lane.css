@@ -22,6 +22,7 @@
   background: color-mix(in srgb, var(--track) 13%, var(--panel));
 }
 
+.tie { display: flex; flex: none; color: var(--track) }
 .words { overflow: hidden; text-overflow: ellipsis; white-space: nowrap }
 
 .clip:hover { border-color: var(--track) }

@@ -43,7 +43,8 @@ pub view TrackLane(track: Track, visible: Int) {
 
 view CueClip(clip: Clip) {
   live label = layout.label_of(work.scenario, clip.cue)
-  live suffix = if clip.cue.is_required { ", required" } else { "" }
+  live required_mark = if clip.cue.is_required { ", required" } else { "" }
+  live tie_mark = if clip.cue.is_tied() { ", tied to its field" } else { "" }
 
   fn press(key: KeyEvent) {
     if key.ctrl
@@ -70,7 +71,7 @@ view CueClip(clip: Clip) {
   <button
     class="plain clip"
     id="cue-{clip.cue.id}"
-    aria-label="{@label}, at {seconds(clip.cue.at)}{@suffix}"
+    aria-label="{@label}, at {seconds(clip.cue.at)}{@required_mark}{@tie_mark}"
     aria-pressed={selection.selected?.id == clip.cue.id}
     on.click={selection.select(clip.cue.id)}
     on.keydown={press(event)}
@@ -82,6 +83,7 @@ view CueClip(clip: Clip) {
     style.width="{percent(clip.end - clip.cue.at, work.span)}%"
     style.--row="{clip.row}"
   >
+    if clip.cue.is_tied() { <span class="tie"><Icon name={icons.link}/></span> }
     if clip.cue.is_required { <span class="required-tag">"Required"</span> }
     <span class="words">{@label}</span>
     if clip.cue.detail is :update(update) and update.stay is not none {

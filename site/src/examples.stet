@@ -1,4 +1,5 @@
-// Scenarios to start from. Each of the first three has a different fault to find.
+// Scenarios to start from. Each of the first three has a different fault to find, and the fourth
+// passes only because its error is tied to its field.
 import ./cue { Cue, Detail, Field, Stay, Typing, Update, Wording }
 import ./rules { Rules }
 import ./scenario { Scenario }
@@ -7,6 +8,7 @@ pub table Example | title: Str {
   timeout         | "A timeout talks over an error"
   typing          | "Typing straight past an error"
   search          | "A search box that won't stop talking"
+  tied | "An error that's read again with its field"
   blank           | "An empty timeline"
 }
 
@@ -15,6 +17,7 @@ pub fn Example.scenario(self) -> Scenario {
     :timeout => housing_form()
     :typing => passport_form()
     :search => polling_form()
+    :tied => delivery_form()
     :blank => blank_form()
   }
 }
@@ -107,6 +110,25 @@ fn polling_form() -> Scenario {
       Cue { id: 7, at: 9500, detail: :focus(2) },
     ],
     rules: Rules { focus: :clears, typing: :waits, echo: :silent },
+    speeds: [:slow, :usual, :fast],
+  }
+}
+
+fn delivery_form() -> Scenario {
+  error = Update { text: "Enter your full postcode", field: 1, occasion: :also_with_field }
+  Scenario {
+    title: "Order a new bin",
+    fields: [Field { id: 1, label: "Postcode", hint: "Like N19 4AB" }, Field { id: 2, label: "Town" }],
+    cues: [
+      Cue { id: 1, at: 0, detail: :focus(1) },
+      Cue { id: 2, at: 3800, detail: :typing(Typing { keys: "N19", pace: :slow }) },
+      Cue { id: 3, at: 5500, detail: :focus(2) },
+      Cue { id: 4, at: 5700, detail: :update(error), is_required: true },
+      Cue { id: 5, at: 7300, detail: :typing(Typing { keys: "London" }) },
+      Cue { id: 6, at: 10_000, detail: :focus(1) },
+      Cue { id: 7, at: 15_500, detail: :typing(Typing { keys: " 4AB", pace: :slow }) },
+    ],
+    rules: Rules {},
     speeds: [:slow, :usual, :fast],
   }
 }

@@ -126,3 +126,17 @@ test "an update with no reading is never read, and Show me goes to where it appe
   tab.click("Show me")
   expect tab.texts(css(".clock")) == ["5.10 s"]
 }
+
+test "the example with a tie passes only because of it" {
+  tab = open_tab("/")
+  tab.click("Start from")
+  tab.click("An error that's read again with its field")
+  expect tab.texts(css(".verdict :is(strong, p)"))
+    == ["Passing: 1 of 1 required message", "{all_spoken} {reliant}"]
+  tab.click(css("#cue-4"))
+  tab.type("Read", "When it appears")
+  expect tab.has_text(
+    css(".verdict"),
+    "at 150 wpm. Cut off at “your”: word 2 of 4, by the typing at 7.3 s.",
+  )
+}

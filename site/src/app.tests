@@ -1,6 +1,6 @@
 import json
 import test_tabs { css, open_tab, wait }
-import ./cue { Typing }
+import ./cue { Cue, Field, Typing, Update, Wording }
 import ./examples { Example }
 import ./rules { Speed }
 
@@ -43,6 +43,27 @@ test "the largest scenario is drawn, and takes no more cues" {
   tab.click("Add urgent alert")
   expect tab.has_text(css(".toast"), "The timeline is full. It holds 60 events.")
   expect tab.count(css(".speed-slowest .utterance")) == 3600
+}
+
+test "the longest focus moves are drawn and judged" {
+  set_time_limit(120s)
+  longest = Wording("a ".repeat(200))
+  var scenario = Example.blank.scenario()
+  scenario.put_field(Field { id: 1, label: longest, hint: longest })
+  for speed in Speed.all { scenario.choose_speed(speed, true) }
+  update = Update { text: longest, field: 1, occasion: :only_with_field }
+  scenario.cues = List.filled_by(60, id => Cue {
+    id,
+    at: id * 2000,
+    detail: if id < 30 { :update(update) } else { :focus(1) },
+    is_required: true,
+  })
+
+  // Each focus move cuts off the one before it, and the last reads all thirty updates.
+  tab = open_tab("/")
+  tab.store(:local, "scenario", json.encode(scenario))
+  expect tab.is_visible("Failing: 29 of 60 required messages")
+  expect tab.has_text(css(".verdict"), "word 5 of 6402, by the focus move at 62 s.")
 }
 
 test "random use doesn't break the page" {

@@ -1,5 +1,6 @@
 .report { --background: var(--panel); display: grid; grid-template-columns: minmax(0, 1fr); gap: 0.6rem; padding: 0.85rem }
 
+.row { column-gap: 1.2rem }
 .message { display: flex; align-items: center; gap: 0.5rem; min-width: 10rem; white-space: normal; overflow-wrap: anywhere }
 .message :global(svg) { flex: none; color: var(--track) }
 .sent { white-space: nowrap }

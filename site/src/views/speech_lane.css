@@ -1,7 +1,7 @@
 .followed, .followed .lane-head { background: color-mix(in srgb, #ffdd57 14%, var(--panel)) }
 
 .speed :global(svg) { grid-area: 1 / 2 / 3; margin-right: 0.4rem }
-.speed { display: grid; flex: 1; grid-template-columns: 1fr auto; align-items: center; gap: 0; text-align: left; font-size: 0.8rem; line-height: 1.3 }
+.speed { display: grid; flex: 1; grid-template-columns: 1fr auto; align-items: center; gap: 0; padding-block: 0.2rem; text-align: left; font-size: 0.8rem; line-height: 1.3 }
 .speed small { grid-column: 1; color: var(--muted-foreground); font-size: 0.7rem }
 
 .speech { min-height: 3rem; cursor: ew-resize }

@@ -23,7 +23,6 @@ pub type Message {
   pub readonly beats: Int,
   // When the page stops showing what the message describes, if it ever does.
   pub stale_at: Int?,
-  pub is_required: Bool,
   // The id of the cue on the timeline that it came from.
   pub cue: Int,
   pub readonly passages: List<Passage> = [],
@@ -36,11 +35,10 @@ pub fn Message.new(
   at: Int,
   take words: List<Text>,
   stale_at: Int? = none,
-  is_required: Bool = false,
   cue: Int = 0,
 ) -> Message {
   beats = timing.beats_of(words)
-  Message { track, at, words, beats, stale_at, is_required, cue }
+  Message { track, at, words, beats, stale_at, cue }
 }
 
 // Goes on to say the words of the update with this id.

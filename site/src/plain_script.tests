@@ -53,7 +53,7 @@ fn key_presses(scenario: Scenario, cue: Cue, typing: Typing) -> List<Message> {
 }
 
 fn saying(cue: Cue, track: Track, text: Str, stale_at: Int? = none) -> Message {
-  Message(track, cue.at, split(text), stale_at: stale_at, is_required: cue.is_required, cue: cue.id)
+  Message(track, cue.at, split(text), stale_at: stale_at, cue: cue.id)
 }
 
 fn said_by(scenario: Scenario, cue: Cue) -> List<Message> {

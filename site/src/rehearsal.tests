@@ -18,6 +18,7 @@ test "the error finishes at two speeds of three, so it fails" {
   // It has eight words and starts at 3.5 s, and the alert comes at 6.3 s.
   expect rehearsal.runs.map(run => run.fates[4])
     == [:cut(3500, 6300, 7, 6), :heard(3500, 5900), :heard(3500, 4700)]
+  expect rehearsal.cues.filter(cue => cue.is_required).map(cue => cue.id) == [3, 5]
   expect rehearsal.failures().map(cue => cue.id) == [3]
   expect rehearsal.verdict() == :failed(1, 2)
 }

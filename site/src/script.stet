@@ -60,7 +60,7 @@ fn introduction(field: Field) -> List<Text> {
 
 fn announcement(scenario: Scenario, cue: Cue, take words: List<Text>) -> Message {
   stale_at = form.end_of(scenario, cue)
-  Message(cue.track(), cue.at, words, stale_at: stale_at, is_required: cue.is_required, cue: cue.id)
+  Message(cue.track(), cue.at, words, stale_at: stale_at, cue: cue.id)
 }
 
 fn spoken_words(wording: Str) -> List<Text> {
@@ -75,7 +75,7 @@ fn words_of(text: Str) -> List<Text> { unicode.words(text).map(word => Text(word
 fn key_messages(scenario: Scenario, cue: Cue, typing: Typing) -> List<Message> {
   claim result.size == typing.keys.char_count()
   claim every position, message in result {
-    is_key_press(cue, typing, position, message) and not message.is_required
+    is_key_press(cue, typing, position, message) and message.passages.is_empty()
   }
 
   (moves, keys) = (form.focus_moves(scenario), form.keystrokes(cue.at, typing))

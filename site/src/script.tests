@@ -24,7 +24,6 @@ test "each cue says its words, and goes stale when the page moves on" {
     (8700, "No address found", 11_700),
     (12_000, "Continue, button", -1),
   ]
-  expect messages.filter(message => message.is_required).map(message => message.cue) == [3, 5]
 }
 
 fn echoes(keys: Keys, echo: Echo) -> List<Text> {
@@ -140,7 +139,7 @@ test "the longest required update at the latest time keeps all of its words" {
   scenario.put_cue(Cue { id, at: 120_000, detail: :update(update), is_required: true })
   words = List.filled(99, Text("abc")) + ["last"]
   expect messages_of(scenario)
-    == [Message(:notice, 120_000, words, stale_at: 240_000, is_required: true, cue: id)]
+    == [Message(:notice, 120_000, words, stale_at: 240_000, cue: id)]
 }
 
 // The proof leaves this to a check in `spoken_words`, which mustn't ever go off.

@@ -29,17 +29,16 @@ pub spec fn is_covered_by(scenario: Scenario, cue: Cue, messages: [Message]) -> 
 
 pub spec fn comes_from(scenario: Scenario, cue: Cue, message: Message) -> Bool {
   if cue.detail is :typing(_) {
-    message.cue == cue.id and message.track == :typing and not message.is_required and message.passages.is_empty()
+    message.cue == cue.id and message.track == :typing and message.passages.is_empty()
   } else {
     announces(scenario, cue, message)
   }
 }
 
-// Whether the message has a focus move's or an update's time, track, words and required mark.
+// Whether the message has a focus move's or an update's time, track and words.
 pub spec fn announces(scenario: Scenario, cue: Cue, message: Message) -> Bool {
   message.cue == cue.id
     and message.at == cue.at
-    and message.is_required == cue.is_required
     and not message.words.is_empty()
     and match cue.detail {
       :focus(id) => message.track == :focus and any field in scenario.fields {

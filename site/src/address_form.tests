@@ -13,7 +13,8 @@ pub fn address_form(
   rules: Rules = Rules {},
 ) -> Scenario {
   fields: List<Field> = [
-    Field { id: postcode, label: "Postcode", hint }, Field { id: town, label: "Town" },
+    Field { id: postcode, label: "Postcode", hint },
+    Field { id: town, label: "Town" },
   ]
   Scenario { title: "Address", fields, cues, rules, speeds }
 }

@@ -42,11 +42,12 @@ pub data Typing is Json { keys: Keys, pace: Pace = :steady }
 
 pub fn Typing.duration(self) -> Int { @keys.char_count() * @pace.key_time }
 
-// When an update is read. A tied one is part of each focus move to its field while it's on the page.
-pub table Occasion | label: Str | is_tied: Bool {
-  on_appearing | "When it appears" | false
-  also_with_field | "When it appears and with its field" | true
-  only_with_field | "Only with its field" | true
+// When an update is read. A tied one is part of each focus move to its field while it's on the
+// page.
+pub table Occasion | label: Str                           | is_tied: Bool {
+  on_appearing     | "When it appears"                    | false
+  also_with_field  | "When it appears and with its field" | true
+  only_with_field  | "Only with its field"                | true
 }
 
 pub Occasion is Json
@@ -60,8 +61,7 @@ pub data Update is Json {
   // How long it's on the page, or none if it's never taken away.
   stay: Stay? = none,
   occasion: Occasion = :on_appearing,
-}
-  where field is not none or occasion == :on_appearing
+} where field is not none or occasion == :on_appearing
 
 // At the foot of the form, there's no field to be tied to.
 pub fn Update.shown_under(self, field: Int?) -> Update {

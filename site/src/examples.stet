@@ -8,7 +8,7 @@ pub table Example | title: Str {
   timeout         | "A timeout talks over an error"
   typing          | "Typing straight past an error"
   search          | "A search box that won't stop talking"
-  tied | "An error that's read again with its field"
+  tied            | "An error that's read again with its field"
   blank           | "An empty timeline"
 }
 
@@ -118,7 +118,10 @@ fn delivery_form() -> Scenario {
   error = Update { text: "Enter your full postcode", field: 1, occasion: :also_with_field }
   Scenario {
     title: "Order a new bin",
-    fields: [Field { id: 1, label: "Postcode", hint: "Like N19 4AB" }, Field { id: 2, label: "Town" }],
+    fields: [
+      Field { id: 1, label: "Postcode", hint: "Like N19 4AB" },
+      Field { id: 2, label: "Town" },
+    ],
     cues: [
       Cue { id: 1, at: 0, detail: :focus(1) },
       Cue { id: 2, at: 3800, detail: :typing(Typing { keys: "N19", pace: :slow }) },

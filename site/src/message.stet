@@ -53,7 +53,9 @@ pub fn Message.text(self) -> Text { @words.join(" ") }
 pub fn Message.is_echo(self) -> Bool { @track == :typing and not @words.is_empty() }
 
 // Whether it says the words of the cue with this id.
-pub fn Message.reads(self, cue: Int) -> Bool { @cue == cue or @passages.any(passage => passage.cue == cue) }
+pub fn Message.reads(self, cue: Int) -> Bool {
+  @cue == cue or @passages.any(passage => passage.cue == cue)
+}
 
 // A word without the comma or period that follows it, for quoting by itself.
 pub fn Message.bare_word(self, position: Int) -> Text {

@@ -18,7 +18,9 @@ table keys_a_second(pace: Pace) -> Int {
   :quick  => 10
 }
 
-fn split(text: Str) -> List<Text> { text.replace("\u{a0}", " ").words().list().map(word => Text(word)) }
+fn split(text: Str) -> List<Text> {
+  text.replace("\u{a0}", " ").words().list().map(word => Text(word))
+}
 
 fn focused_field(scenario: Scenario, time: Int) -> Int? {
   var focus: Int? = none, since = 0
@@ -61,7 +63,13 @@ fn said_by(scenario: Scenario, cue: Cue) -> List<Message> {
     :update(update) if update.occasion == :only_with_field => []
     :focus(id) => scenario.fields
       .filter(field => field.id == id)
-      .map(field => saying(cue, :focus, "{field.label.trim()}, {role_of(field.control)} {field.hint else ""}"))
+      .map(
+        field => saying(
+          cue,
+          :focus,
+          "{field.label.trim()}, {role_of(field.control)} {field.hint else ""}",
+        )
+      )
     :typing(typing) => key_presses(scenario, cue, typing)
     :update(update) => {
       track: Track = if update.is_urgent { :alert } else { :notice }
@@ -70,7 +78,8 @@ fn said_by(scenario: Scenario, cue: Cue) -> List<Message> {
   }
 }
 
-// The tied updates that a focus move finds. Each is put on the page at its time, and later taken off.
+// The tied updates that a focus move finds. Each is put on the page at its time, and later taken
+// off.
 fn tied_words(scenario: Scenario, move: Cue) -> List<(Int, List<Text>)> {
   :focus(field) = move.detail else return []
   var page = List<(Int, List<Text>)>()
@@ -129,11 +138,18 @@ pub fn plain_hearings(scenario: Scenario, messages: [Message], speed: Speed) -> 
 
     is_stale = (message.stale_at else (from + 1)) <= from
     var end: Int = message.words.size
-    if said == end { hearings.push(Hearing { cue: message.cue, is_own: true, is_late: is_stale }) }
+    if said == end {
+      hearings.push(Hearing { cue: message.cue, is_own: true, is_late: is_stale })
+    }
+
     for (id, words) in reverse tied_words(scenario, cue_of(scenario, message.cue)) {
       cue = cue_of(scenario, id)
-      is_gone = cue.detail is :update(update) and update.stay is some(stay) and from - cue.at >= stay
-      if said >= end { hearings.push(Hearing { cue: id, is_own: false, is_late: is_stale or is_gone }) }
+      is_gone =
+        cue.detail is :update(update) and update.stay is some(stay) and from - cue.at >= stay
+      if said >= end {
+        hearings.push(Hearing { cue: id, is_own: false, is_late: is_stale or is_gone })
+      }
+
       end -= words.size
     }
   }

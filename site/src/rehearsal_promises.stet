@@ -18,11 +18,12 @@ pub spec fn is_reading_of(message: Message, cue: Int) -> Bool {
 
 // Whether the message at this position is a reading that gives the cue's last word all its time.
 pub spec fn is_finished_by(rehearsal: Rehearsal, cue: Int, run: Run, index: Int) -> Bool {
-  (some(message), some(fate)) = (rehearsal.messages.get(index), run.fates.get(index))
-    else return false
-  (message.cue == cue and had_time_for(message.words, fate, run.speed)) or any passage in message.passages {
-    passage.cue == cue and had_time_for(message.words[..passage.end], fate, run.speed)
-  }
+  (some(message), some(fate)) =
+    (rehearsal.messages.get(index), run.fates.get(index)) else return false
+  (message.cue == cue and had_time_for(message.words, fate, run.speed))
+    or any passage in message.passages {
+      passage.cue == cue and had_time_for(message.words[..passage.end], fate, run.speed)
+    }
 }
 
 pub spec fn is_finished_in(rehearsal: Rehearsal, cue: Int, run: Run) -> Bool {
@@ -35,9 +36,12 @@ pub spec fn is_failing(rehearsal: Rehearsal, cue: Cue) -> Bool {
 }
 
 spec fn begins_too_late(rehearsal: Rehearsal, cue: Cue, run: Run, index: Int) -> Bool {
-  (some(message), some(fate)) = (rehearsal.messages.get(index), run.fates.get(index))
-    else return false
-  is_stale_by(message, fate.start()) or (cue.detail is :update(update) and update.stay is some(stay) and fate.start() >= cue.at + stay)
+  (some(message), some(fate)) =
+    (rehearsal.messages.get(index), run.fates.get(index)) else return false
+  is_stale_by(message, fate.start())
+    or (cue.detail is :update(update)
+      and update.stay is some(stay)
+      and fate.start() >= cue.at + stay)
 }
 
 // Whether the cue is required, and at some speed it's finished, but only too late.

@@ -33,6 +33,7 @@ pub fn find_delay(scenario: Scenario) -> Cue? {
   }
 
   before = Rehearsal(scenario)
+  failing = failing_cues(before)
   updates = scenario.cues.filter(cue => cue.detail is :update(_))
   for steps in 1..longest_delay / step + 1 {
     invariant every tenths in 1..steps {
@@ -42,7 +43,7 @@ pub fn find_delay(scenario: Scenario) -> Cue? {
     for cue in updates {
       delayed = cue.shifted(:whole, steps * step)
       prove identical(delayed, later(cue, steps))
-      if improves_on(Rehearsal(with_cue(scenario, delayed)), before) {
+      if improves_on(Rehearsal(with_cue(scenario, delayed)), before, failing) {
         prove every moved in scenario.cues {
           if moved.id == cue.id { moved.at == cue.at }
         }
@@ -56,10 +57,12 @@ pub fn find_delay(scenario: Scenario) -> Cue? {
   none
 }
 
-fn improves_on(after: Rehearsal, before: Rehearsal) -> Bool {
+// `failing` is what fails in `before`, which is worked out once for the whole search.
+fn improves_on(after: Rehearsal, before: Rehearsal, failing: [Int]) -> Bool {
+  proved require every id: Int { failing.has(id) == is_failing_cue(before, id) }
   claim result == is_better(after, before)
 
-  (left, failing) = (failing_cues(after), failing_cues(before))
+  left = failing_cues(after)
   left.all(id => failing.has(id)) and failing.any(id => not left.has(id))
 }
 

@@ -138,8 +138,7 @@ test "the longest required update at the latest time keeps all of its words" {
   id = scenario.add_cue(120_000, :update(update)) else panic("the timeline is empty")
   scenario.put_cue(Cue { id, at: 120_000, detail: :update(update), is_required: true })
   words = List.filled(99, Text("abc")) + ["last"]
-  expect messages_of(scenario)
-    == [Message(:notice, 120_000, words, stale_at: 240_000, cue: id)]
+  expect messages_of(scenario) == [Message(:notice, 120_000, words, stale_at: 240_000, cue: id)]
 }
 
 // The proof leaves this to a check in `spoken_words`, which mustn't ever go off.

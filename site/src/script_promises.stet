@@ -65,7 +65,10 @@ pub spec fn words_about(field: Field) -> [Str] {
 
 // An update is on the page from the instant that it appears, and not at the instant that it leaves.
 pub spec fn is_on_page(cue: Cue, field: Int?, time: Int) -> Bool {
-  cue.detail is :update(update) and update.field == field and cue.at <= time and if update.stay is some(stay) { time < cue.at + stay }
+  cue.detail is :update(update)
+    and update.field == field
+    and cue.at <= time
+    and if update.stay is some(stay) { time < cue.at + stay }
 }
 
 // The oldest is at the top, and those that appear together are in the order that they were added.

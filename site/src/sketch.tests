@@ -1,5 +1,7 @@
 // Scenarios to generate. Their events are close together, in no order, and often at one instant.
-import ./cue { Cue, Detail, Field, Keys, Occasion, Pace, Start, Stay, Typing, Update, Wording, latest_start }
+import ./cue {
+  Cue, Detail, Field, Keys, Occasion, Pace, Start, Stay, Typing, Update, Wording, latest_start,
+}
 import ./plain_reader { Sample, tick }
 import ./rules { Rules, Speed }
 import ./scenario { Scenario }

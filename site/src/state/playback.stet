@@ -38,7 +38,10 @@ pub fn show_ending(ending: Ending, speed: Speed) {
 // Goes to the reading that the verdict explains, or to the start if nothing fails.
 pub fn show_first_failure() {
   failure = work.results.first_failure() else return seek(0)
-  show_ending(account.ending_of(work.results, failure.cue, failure.run, failure.reading), failure.run.speed)
+  show_ending(
+    account.ending_of(work.results, failure.cue, failure.run, failure.reading),
+    failure.run.speed,
+  )
 }
 
 task open_at_the_problem { show_first_failure() }

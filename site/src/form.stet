@@ -1,7 +1,7 @@
 // What the form shows at a given time.
 import ./cue { Cue, Typing }
 import ./scenario { Scenario }
-import ./script_promises { shown_under }
+import ./script_promises { is_on_page }
 
 pub data FocusMove { cue: Int, at: Int, field: Int }
 pub data Keystroke { at: Int, character: Char }
@@ -63,7 +63,10 @@ pub fn end_of(scenario: Scenario, cue: Cue) -> Int? {
 // The updates that show beside a field, or at the foot of the form if `field` is none, from the top
 // down.
 pub fn updates_at(scenario: Scenario, field: Int?, time: Int) -> List<Cue> {
-  claim result == shown_under(scenario, field, time)
+  claim is_permutation(result, scenario.cues.filter(cue => is_on_page(cue, field, time)))
+  claim every later in 0..result.size {
+    every earlier in 0..later { result[earlier].at <= result[later].at }
+  }
 
   scenario.cues.filter(cue => is_showing(cue, field, time)).sorted_by(cue => cue.at)
 }

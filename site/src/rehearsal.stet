@@ -4,16 +4,20 @@ import ./cue { Cue }
 import ./form
 import ./message { Fate, Message }
 import ./outcome
-import ./promises { is_settled_notice }
+import ./promises { is_accounted_for, is_in_time_order, is_settled_notice }
 import ./reader
 import ./rehearsal_promises {
-  had_time_for, is_failing, is_finished_by, is_finished_in, is_reading_of, is_stale_requirement,
+  had_time_for, is_timed_truly, is_failing, is_finished_by, is_finished_in,
+  is_finished_only_by_others, is_finished_only_late, is_reading_of, is_stale_requirement,
   relies_on_focus,
 }
-import ./rules { Speed }
+import ./rules { Rules, Speed }
 import ./scenario { Scenario }
 import ./script
-import ./script_promises { announces, is_script_of }
+import ./script_promises { announces, comes_from, finds, is_passage_of, is_script_of }
+import ./timing
+
+part proofs/rehearsal
 
 // `fates` has one for each of the rehearsal's messages.
 pub data Run { key speed: Speed, fates: List<Fate> }
@@ -28,11 +32,14 @@ pub type Rehearsal {
   claim not @runs.is_empty()
   // No speed is run twice, whatever a file lists, so no file can make more than six runs.
   claim every speed: Speed { @runs.count(run => run.speed == speed) <= 1 }
+  claim every later in 0..@runs.size {
+    every earlier in 0..later {
+      @runs[earlier].speed.words_a_minute < @runs[later].speed.words_a_minute
+    }
+  }
   claim every run in @runs { run.fates.size == @messages.size }
   claim every run in @runs {
-    every i in 0..@messages.size {
-      (run.fates[i] is :heard(_, _)) == had_time_for(@messages[i].words, run.fates[i], run.speed)
-    }
+    every i in 0..@messages.size { is_timed_truly(@messages[i], run.fates[i], run.speed) }
   }
 
 pub fn Rehearsal.new(scenario: Scenario) -> Rehearsal {
@@ -41,6 +48,9 @@ pub fn Rehearsal.new(scenario: Scenario) -> Rehearsal {
   }
 
   claim is_permutation(result.cues, scenario.cues)
+  claim every later in 0..result.cues.size {
+    every earlier in 0..later { result.cues[earlier].at <= result.cues[later].at }
+  }
 
   // The messages are the scenario's, and every run plays all of them by the scenario's rules.
   claim result.messages == script.messages_of(scenario) and is_script_of(scenario, result.messages)
@@ -56,9 +66,23 @@ pub fn Rehearsal.new(scenario: Scenario) -> Rehearsal {
   messages = script.messages_of(scenario)
   runs = Speed.all
     .filter(speed => scenario.speeds.has(speed))
-    .map(speed => Run { speed, fates: reader.read_aloud(messages, scenario.rules, speed) })
+    .map(speed => run_at(messages, scenario.rules, speed))
 
   Rehearsal { cues: scenario.cues.sorted_by(cue => (cue.at, Int(cue.track()))), messages, runs }
+}
+
+fn run_at(messages: [Message], rules: Rules, speed: Speed) -> Run {
+  proved require is_in_time_order(messages)
+  claim result.speed == speed and result.fates == reader.read_aloud(messages, rules, speed)
+  claim result.fates.size == messages.size
+  claim every i in 0..messages.size { is_timed_truly(messages[i], result.fates[i], speed) }
+
+  fates = reader.read_aloud(messages, rules, speed)
+  prove every i in 0..messages.size { is_timed_truly(messages[i], fates[i], speed) } by {
+    true_account_is_timed_truly(messages, rules, speed, i, fates[i])
+  }
+
+  Run { speed, fates }
 }
 
 // The positions of the messages that say a cue's words, in the order that they're sent.
@@ -102,6 +126,25 @@ pub fn Rehearsal.failures(self) -> List<Cue> {
 pub data Failure { cue: Cue, run: Run, reading: Size? }
 
 pub fn Rehearsal.first_failure(self) -> Failure? {
+  claim result?.cue == @cues.first_where(cue => is_failing(self, cue))
+
+  // It's explained at the slowest speed that loses it, by its last reading if it has any.
+  claim if result is some(failure) {
+    @runs.has(failure.run)
+      and not is_finished_in(self, failure.cue.id, failure.run)
+      and every run in @runs {
+        run.speed.words_a_minute >= failure.run.speed.words_a_minute
+          or is_finished_in(self, failure.cue.id, run)
+      }
+  }
+
+  claim if result is some(failure) {
+    failure.reading
+      == range_list(0, @messages.size)
+        .filter(i => is_reading_of(@messages[i], failure.cue.id))
+        .last()
+  }
+
   cue = try @failures().first()
   readings = @readings(cue.id)
   run = @runs.first_where(it => not readings.any(index => @finishes(cue.id, it, index)))
@@ -111,11 +154,15 @@ pub fn Rehearsal.first_failure(self) -> Failure? {
 
 // The readings that finish a cue in one run.
 fn Rehearsal.finishers(self, cue: Int, run: Run) -> List<Size> {
+  claim if @runs.has(run) {
+    every i: Size { result.has(i) == is_finished_by(self, cue, run, i) }
+  }
+
   @readings(cue).filter(index => @finishes(cue, run, index))
 }
 
 // Whether a reading began stale, or began once the update that it reads had left the page.
-pub fn Rehearsal.began_too_late(self, cue: Cue, run: Run, index: Size) -> Bool {
+fn Rehearsal.began_too_late(self, cue: Cue, run: Run, index: Size) -> Bool {
   fate = run.fates[index]
   outcome.began_stale(@messages[index], fate)
     or (fate.was_spoken() and form.has_left(cue, fate.start()))
@@ -125,24 +172,28 @@ pub fn Rehearsal.began_too_late(self, cue: Cue, run: Run, index: Size) -> Bool {
 pub fn Rehearsal.first_stale_requirement(self) -> Cue? {
   claim result == @cues.first_where(cue => is_stale_requirement(self, cue))
 
-  @cues.first_where(
-    cue => cue.is_required and @runs.any(run => {
-      finishers = @finishers(cue.id, run)
-      not finishers.is_empty() and finishers.all(index => @began_too_late(cue, run, index))
-    })
-  )
+  @cues.first_where(cue => cue.is_required and @runs.any(run => @is_only_late(cue, run)))
+}
+
+fn Rehearsal.is_only_late(self, cue: Cue, run: Run) -> Bool {
+  claim if @runs.has(run) { result == is_finished_only_late(self, cue, run) }
+
+  finishers = @finishers(cue.id, run)
+  not finishers.is_empty() and finishers.all(index => @began_too_late(cue, run, index))
 }
 
 // A visitor may never come back to a field, and would then miss this update at some speed.
 pub fn Rehearsal.first_reliant_on_focus(self) -> Cue? {
   claim result == @cues.first_where(cue => relies_on_focus(self, cue))
 
-  @cues.first_where(
-    cue => cue.is_required and @runs.any(run => {
-      finishers = @finishers(cue.id, run)
-      not finishers.is_empty() and finishers.all(index => @messages[index].cue != cue.id)
-    })
-  )
+  @cues.first_where(cue => cue.is_required and @runs.any(run => @is_only_with_focus(cue.id, run)))
+}
+
+fn Rehearsal.is_only_with_focus(self, cue: Int, run: Run) -> Bool {
+  claim if @runs.has(run) { result == is_finished_only_by_others(self, cue, run) }
+
+  finishers = @finishers(cue, run)
+  not finishers.is_empty() and finishers.all(index => @messages[index].cue != cue)
 }
 
 // The position of the message that a focus move or an update sends, if it sends one.
@@ -152,6 +203,11 @@ pub fn Rehearsal.own_message(self, cue: Int) -> Size? {
 
 // The earliest focus move that finishes an update in this run, or else the last that includes it.
 pub fn Rehearsal.focus_reading(self, cue: Int, run: Run) -> Size? {
+  spec including = @readings(cue).filter(i => @messages[i].cue != cue)
+  claim if @runs.has(run) {
+    result == (including.first_where(i => is_finished_by(self, cue, run, i)) else including.last())
+  }
+
   moves = @readings(cue).filter(index => @messages[index].cue != cue)
   moves.first_where(index => @finishes(cue, run, index)) else moves.last()
 }
@@ -190,6 +246,21 @@ pub proof fn verdict_is_about_the_events(scenario: Scenario) {
   claim if Rehearsal(scenario) returns rehearsal {
     if rehearsal.verdict() returns verdict { is_fair_verdict(scenario, rehearsal, verdict) }
   }
+
+  if Rehearsal(scenario) returns rehearsal {
+    prove every cue in scenario.cues {
+      if cue.is_required {
+        is_heard_in_every_run(scenario, rehearsal, cue) == not is_failing(rehearsal, cue)
+      }
+    } by {
+      failing_is_going_unheard(scenario, rehearsal, cue)
+    }
+
+    prove rehearsal.cues.count(cue => cue.is_required)
+      == scenario.cues.count(cue => cue.is_required)
+    prove (any cue in rehearsal.cues { is_failing(rehearsal, cue) })
+      == any cue in scenario.cues { is_failing(rehearsal, cue) }
+  }
 }
 
 spec fn is_fair_verdict(scenario: Scenario, rehearsal: Rehearsal, verdict: Verdict) -> Bool {
@@ -205,10 +276,29 @@ spec fn is_fair_verdict(scenario: Scenario, rehearsal: Rehearsal, verdict: Verdi
   }
 }
 
+// At each speed, one unbroken spell of speech says all of the cue's words.
 spec fn is_heard_in_every_run(scenario: Scenario, rehearsal: Rehearsal, cue: Cue) -> Bool {
+  opaque
   every run in rehearsal.runs {
     any i, message in rehearsal.messages {
-      announces(scenario, cue, message) and had_time_for(message.words, run.fates[i], run.speed)
+      says_all_of(scenario, cue, message, run.fates[i], run.speed)
     }
   }
+}
+
+// The message is the cue's own, or else that of a focus move which finds the cue under its field.
+spec fn says_all_of(
+  scenario: Scenario,
+  cue: Cue,
+  message: Message,
+  fate: Fate,
+  speed: Speed,
+) -> Bool {
+  opaque
+  (announces(scenario, cue, message) and had_time_for(message.words, fate, speed))
+    or any passage in message.passages {
+      is_passage_of(cue, message, passage)
+        and had_time_for(message.words[..passage.end], fate, speed)
+        and any move in scenario.cues { announces(scenario, move, message) and finds(move, cue) }
+    }
 }

@@ -12,6 +12,18 @@ pub spec fn had_time_for(words: [Text], fate: Fate, speed: Speed) -> Bool {
   fate.was_spoken() and fate.end() - fate.start() >= beats_due(words) * speed.word_time()
 }
 
+// A message is heard exactly if it had time for all its words. One that's cut off had time for
+// those before the word that's named, and for no more.
+pub spec fn is_timed_truly(message: Message, fate: Fate, speed: Speed) -> Bool {
+  opaque
+  (fate is :heard(_, _)) == had_time_for(message.words, fate, speed)
+    and if fate is :cut(_, _, word, _) {
+      0 <= word < message.words.size
+        and had_time_for(message.words[..word], fate, speed)
+        and not had_time_for(message.words[..word + 1], fate, speed)
+    }
+}
+
 pub spec fn is_reading_of(message: Message, cue: Int) -> Bool {
   message.cue == cue or any passage in message.passages { passage.cue == cue }
 }
@@ -44,20 +56,26 @@ spec fn begins_too_late(rehearsal: Rehearsal, cue: Cue, run: Run, index: Int) ->
       and fate.start() >= cue.at + stay)
 }
 
-// Whether the cue is required, and at some speed it's finished, but only too late.
-pub spec fn is_stale_requirement(rehearsal: Rehearsal, cue: Cue) -> Bool {
-  cue.is_required and any run in rehearsal.runs {
-    is_finished_in(rehearsal, cue.id, run) and every i in 0..rehearsal.messages.size {
-      if is_finished_by(rehearsal, cue.id, run, i) { begins_too_late(rehearsal, cue, run, i) }
-    }
+pub spec fn is_finished_only_late(rehearsal: Rehearsal, cue: Cue, run: Run) -> Bool {
+  opaque
+  is_finished_in(rehearsal, cue.id, run) and every i in 0..rehearsal.messages.size {
+    if is_finished_by(rehearsal, cue.id, run, i) { begins_too_late(rehearsal, cue, run, i) }
   }
 }
 
-// Whether the cue is required, and at some speed it's finished, but not by a message of its own.
-pub spec fn relies_on_focus(rehearsal: Rehearsal, cue: Cue) -> Bool {
-  cue.is_required and any run in rehearsal.runs {
-    is_finished_in(rehearsal, cue.id, run) and every i, message in rehearsal.messages {
-      if is_finished_by(rehearsal, cue.id, run, i) { message.cue != cue.id }
-    }
+pub spec fn is_stale_requirement(rehearsal: Rehearsal, cue: Cue) -> Bool {
+  cue.is_required and any run in rehearsal.runs { is_finished_only_late(rehearsal, cue, run) }
+}
+
+// Only a focus move's message can finish a cue that isn't its own.
+pub spec fn is_finished_only_by_others(rehearsal: Rehearsal, cue: Int, run: Run) -> Bool {
+  opaque
+  is_finished_in(rehearsal, cue, run) and every i, message in rehearsal.messages {
+    if is_finished_by(rehearsal, cue, run, i) { message.cue != cue }
   }
+}
+
+pub spec fn relies_on_focus(rehearsal: Rehearsal, cue: Cue) -> Bool {
+  cue.is_required
+    and any run in rehearsal.runs { is_finished_only_by_others(rehearsal, cue.id, run) }
 }

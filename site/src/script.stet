@@ -2,13 +2,16 @@
 import unicode
 import ./cue { Cue, Field, Typing }
 import ./form { FocusMove, Keystroke }
-import ./message { Message }
+import ./message { Message, Passage }
 import ./promises { is_in_time_order }
 import ./rules { Echo }
 import ./scenario { Scenario }
 import ./script_promises {
-  comes_from, is_covered_by, is_in_track_order, is_key_press, is_script_of,
+  announces, is_tied, says_in_turn, describes, update_words, words_about, is_on_page, finds,
+  is_passage_of, comes_from, is_covered_by, is_in_track_order, is_key_press, is_script_of,
 }
+
+part proofs/script
 
 pub fn messages_of(scenario: Scenario) -> List<Message> {
   claim is_script_of(scenario, result)
@@ -42,17 +45,32 @@ fn messages_for(scenario: Scenario, cue: Cue) -> List<Message> {
 }
 
 fn focus_message(scenario: Scenario, move: Cue, field: Field) -> Message {
+  claim result.cue == move.id and result.at == move.at and result.track == move.track()
+  claim not result.words.is_empty()
+  claim describes(scenario, field, move.at, result)
+
   var message = announcement(scenario, move, introduction(field))
-  for cue in form.updates_at(scenario, field.id, move.at) {
-    if cue.detail is :update(update) and update.occasion.is_tied {
-      message.add_passage(cue.id, spoken_words(update.text))
-    }
+  shown = form.updates_at(scenario, field.id, move.at)
+  tied = shown.filter(cue => cue.is_tied())
+  prove identical(tied, shown.filter(cue => is_tied(cue)))
+  for done, cue in tied {
+    invariant message.cue == move.id and message.at == move.at and message.track == move.track()
+    invariant not message.words.is_empty()
+    invariant says_in_turn(message, words_about(field), tied[..done])
+
+    :update(update) = cue.detail else panic("only an update can be tied")
+    spec before = message
+    message.add_passage(cue.id, spoken_words(update.text))
+    proof one_more_passage(before, message, words_about(field), tied[..done], cue)
+    prove tied[..done] + [cue] == tied[..done + 1]
   }
 
   message
 }
 
 fn introduction(field: Field) -> List<Text> {
+  claim result == words_about(field) and not result.is_empty()
+
   var words = spoken_words("{unicode.trim(field.label)}, {field.control.role}")
   if field.hint is some(hint) { words.append(words_of(hint)) }
   words
@@ -64,6 +82,8 @@ fn announcement(scenario: Scenario, cue: Cue, take words: List<Text>) -> Message
 }
 
 fn spoken_words(wording: Str) -> List<Text> {
+  claim result == unicode.words(wording) and not result.is_empty()
+
   words = words_of(wording)
   if words.is_empty() { panic("wording that isn't blank has a word") }
   words
@@ -108,7 +128,45 @@ fn ends_word(keys: [Keystroke], moves: [FocusMove], index: Size) -> Bool {
     or form.focus_at(moves, next.at) != form.focus_at(moves, keys[index].at)
 }
 
-proof fn ids_differ(scenario: Scenario) {
+// A focus move reads just the tied updates that are under its field, each whole and once.
+pub proof fn reads_what_it_finds(scenario: Scenario, move: Cue, message: Message) {
+  require move.detail is :focus(_) and announces(scenario, move, message)
+  claim every cue in scenario.cues {
+    message.passages.count(passage => passage.cue == cue.id) == Int(finds(move, cue))
+  }
+
+  claim every passage in message.passages {
+    any cue in scenario.cues { finds(move, cue) and is_passage_of(cue, message, passage) }
+  }
+
+  :focus(id) = move.detail else return
+  field = scenario.fields.first_where(
+    it => it.id == id and describes(scenario, it, move.at, message)
+  ) else return
+  if form.updates_at(scenario, id, move.at) returns shown {
+    tied = shown.filter(cue => is_tied(cue))
+    prove says_in_turn(message, words_about(field), tied)
+    prove message.passages.size == tied.size
+      and every i, passage in message.passages { is_passage_of(tied[i], message, passage) }
+    prove every cue in tied { scenario.cues.has(cue) and finds(move, cue) }
+    prove every i, passage in message.passages {
+      any cue in scenario.cues { finds(move, cue) and is_passage_of(cue, message, passage) }
+    } by {
+      prove scenario.cues.has(tied[i])
+        and finds(move, tied[i])
+        and is_passage_of(tied[i], message, passage)
+    }
+
+    prove every cue in scenario.cues {
+      message.passages.count(passage => passage.cue == cue.id) == Int(finds(move, cue))
+    } by {
+      same_ids(message.passages, tied, cue.id)
+      tied_once(scenario, shown, id, move.at, cue)
+    }
+  }
+}
+
+pub proof fn ids_differ(scenario: Scenario) {
   claim every j in 0..scenario.cues.size {
     every i in 0..j { scenario.cues[i].id != scenario.cues[j].id }
   }

@@ -1,8 +1,9 @@
-// What the claims about a scenario's messages mean. Nothing here is built, and none of it calls the
-// code that makes the messages.
+// What the claims about a scenario's messages mean. Nothing here is built. Of the code that makes
+// the messages, it calls only `form.updates_at`, which has claims of its own.
 import unicode
 import ./cue { Cue, Field, Typing }
-import ./message { Message }
+import ./form
+import ./message { Message, Passage }
 import ./scenario { Scenario }
 
 // Each focus move is exactly one message, and so is each update unless it's read only with its
@@ -42,7 +43,7 @@ pub spec fn announces(scenario: Scenario, cue: Cue, message: Message) -> Bool {
     and not message.words.is_empty()
     and match cue.detail {
       :focus(id) => message.track == :focus and any field in scenario.fields {
-        field.id == id and says_in_turn(message, words_about(field), tied_to(scenario, id, cue.at))
+        field.id == id and describes(scenario, field, cue.at, message)
       }
       :update(update) => message.track == (if update.is_urgent { :alert } else { :notice })
         and update.occasion != :only_with_field
@@ -71,32 +72,56 @@ pub spec fn is_on_page(cue: Cue, field: Int?, time: Int) -> Bool {
     and if update.stay is some(stay) { time < cue.at + stay }
 }
 
-// The oldest is at the top, and those that appear together are in the order that they were added.
-pub spec fn shown_under(scenario: Scenario, field: Int?, time: Int) -> [Cue] {
-  scenario.cues.filter(cue => is_on_page(cue, field, time)).sorted_by(cue => cue.at)
-}
-
 pub spec fn is_tied(cue: Cue) -> Bool {
   cue.detail is :update(update) and update.occasion is :also_with_field | :only_with_field
 }
 
-pub spec fn tied_to(scenario: Scenario, field: Int, time: Int) -> [Cue] {
-  shown_under(scenario, field, time).filter(cue => is_tied(cue))
+// Whether the message is about the field, and then says the tied updates that the form shows there.
+pub spec fn describes(scenario: Scenario, field: Field, time: Int, message: Message) -> Bool {
+  opaque
+  form.updates_at(scenario, field.id, time) returns _
+    and says_in_turn(
+      message,
+      words_about(field),
+      form.updates_at(scenario, field.id, time).filter(cue => is_tied(cue)),
+    )
 }
 
+// Splitting text into words fails to return only if memory runs out.
 pub spec fn update_words(cue: Cue) -> [Str] {
-  if cue.detail is :update(update) { unicode.words(update.text) } else { [] }
+  opaque
+  :update(update) = cue.detail else return []
+  if unicode.words(update.text) returns _ { unicode.words(update.text) } else { [] }
 }
 
 // Whether the message is these opening words and then those of each update, with nothing between,
 // and knows where each update ends.
 pub spec fn says_in_turn(message: Message, opening: [Str], updates: [Cue]) -> Bool {
-  message.words == opening + updates.flat_map(cue => update_words(cue))
-    and message.passages.size == updates.size
-    and every i, passage in message.passages {
-      passage.cue == updates[i].id
-        and passage.end == opening.size + updates[..i + 1].flat_map(cue => update_words(cue)).size
+  opaque
+  (words, passages) = (message.words, message.passages)
+  opening.size <= words.size
+    and words[..opening.size] == opening
+    and passages.size == updates.size
+    and words.size
+      == if passages.size == 0 { opening.size } else { passages[passages.size - 1].end }
+    and every i, passage in passages {
+      start = if i == 0 { opening.size } else { passages[i - 1].end }
+      is_passage_of(updates[i], message, passage)
+        and passage.end == start + update_words(updates[i]).size
     }
+}
+
+// Whether one cue is a focus move, and the other a tied update that's under its field just then.
+pub spec fn finds(move: Cue, cue: Cue) -> Bool {
+  move.detail is :focus(field) and is_tied(cue) and is_on_page(cue, field, move.at)
+}
+
+// Whether the passage ends with all of this update's words, in their order.
+pub spec fn is_passage_of(cue: Cue, message: Message, passage: Passage) -> Bool {
+  words = update_words(cue)
+  passage.cue == cue.id
+    and words.size <= passage.end <= message.words.size
+    and message.words[passage.end - words.size..passage.end] == words
 }
 
 // A key that went missing couldn't interrupt, and a required message might pass for that reason.

@@ -4,7 +4,7 @@ import ./cue { Cue }
 import ./form
 import ./message { Fate, Message }
 import ./outcome
-import ./promises { is_accounted_for, is_in_time_order, is_settled_notice }
+import ./promises { is_in_time_order, is_settled_notice }
 import ./reader
 import ./rehearsal_promises {
   had_time_for, is_timed_truly, is_failing, is_finished_by, is_finished_in,
@@ -15,7 +15,6 @@ import ./rules { Rules, Speed }
 import ./scenario { Scenario }
 import ./script
 import ./script_promises { announces, comes_from, finds, is_passage_of, is_script_of }
-import ./timing
 
 part proofs/rehearsal
 
@@ -77,12 +76,7 @@ fn run_at(messages: [Message], rules: Rules, speed: Speed) -> Run {
   claim result.fates.size == messages.size
   claim every i in 0..messages.size { is_timed_truly(messages[i], result.fates[i], speed) }
 
-  fates = reader.read_aloud(messages, rules, speed)
-  prove every i in 0..messages.size { is_timed_truly(messages[i], fates[i], speed) } by {
-    true_account_is_timed_truly(messages, rules, speed, i, fates[i])
-  }
-
-  Run { speed, fates }
+  Run { speed, fates: reader.read_aloud(messages, rules, speed) }
 }
 
 // The positions of the messages that say a cue's words, in the order that they're sent.
@@ -256,8 +250,6 @@ pub proof fn verdict_is_about_the_events(scenario: Scenario) {
       failing_is_going_unheard(scenario, rehearsal, cue)
     }
 
-    prove rehearsal.cues.count(cue => cue.is_required)
-      == scenario.cues.count(cue => cue.is_required)
     prove (any cue in rehearsal.cues { is_failing(rehearsal, cue) })
       == any cue in scenario.cues { is_failing(rehearsal, cue) }
   }

@@ -7,8 +7,8 @@ import ./promises { is_in_time_order }
 import ./rules { Echo }
 import ./scenario { Scenario }
 import ./script_promises {
-  announces, is_tied, says_in_turn, describes, update_words, words_about, is_on_page, finds,
-  is_passage_of, comes_from, is_covered_by, is_in_track_order, is_key_press, is_script_of,
+  announces, comes_from, describes, finds, is_covered_by, is_in_track_order, is_key_press,
+  is_on_page, is_passage_of, is_script_of, is_tied, says_in_turn, update_words, words_about,
 }
 
 part proofs/script
@@ -148,14 +148,6 @@ pub proof fn reads_what_it_finds(scenario: Scenario, move: Cue, message: Message
     prove says_in_turn(message, words_about(field), tied)
     prove message.passages.size == tied.size
       and every i, passage in message.passages { is_passage_of(tied[i], message, passage) }
-    prove every cue in tied { scenario.cues.has(cue) and finds(move, cue) }
-    prove every i, passage in message.passages {
-      any cue in scenario.cues { finds(move, cue) and is_passage_of(cue, message, passage) }
-    } by {
-      prove scenario.cues.has(tied[i])
-        and finds(move, tied[i])
-        and is_passage_of(tied[i], message, passage)
-    }
 
     prove every cue in scenario.cues {
       message.passages.count(passage => passage.cue == cue.id) == Int(finds(move, cue))
@@ -166,7 +158,7 @@ pub proof fn reads_what_it_finds(scenario: Scenario, move: Cue, message: Message
   }
 }
 
-pub proof fn ids_differ(scenario: Scenario) {
+proof fn ids_differ(scenario: Scenario) {
   claim every j in 0..scenario.cues.size {
     every i in 0..j { scenario.cues[i].id != scenario.cues[j].id }
   }

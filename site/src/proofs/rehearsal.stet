@@ -1,22 +1,6 @@
 // Lemmas that take a verdict from fates and ids back to times and words.
 part of rehearsal
 
-proof fn true_account_is_timed_truly(
-  messages: [Message],
-  rules: Rules,
-  speed: Speed,
-  index: Size,
-  fate: Fate,
-) {
-  require index < messages.size and is_accounted_for(messages, rules, speed, index, fate)
-  claim is_timed_truly(messages[index], fate, speed)
-
-  words = messages[index].words
-  if fate is :cut(_, _, word, _) {
-    prove timing.beats_due(words[..word + 1]) <= timing.beats_due(words)
-  }
-}
-
 proof fn failing_is_going_unheard(scenario: Scenario, rehearsal: Rehearsal, cue: Cue) {
   require is_script_of(scenario, rehearsal.messages) and scenario.cues.has(cue) and cue.is_required
   claim is_heard_in_every_run(scenario, rehearsal, cue) == not is_failing(rehearsal, cue)
@@ -43,12 +27,12 @@ proof fn ids_tell_the_truth(scenario: Scenario, cue: Cue, message: Message) {
     }
   }
 
-  script.ids_differ(scenario)
   prove every other in scenario.cues {
     if other.id == cue.id { identical(other, cue) }
   }
 
   prove cue.detail is not :typing(_)
+
   if scenario.cues.first_where(it => comes_from(scenario, it, message)) is some(source) {
     if source.detail is :focus(_) { script.reads_what_it_finds(scenario, source, message) }
   }

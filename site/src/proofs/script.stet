@@ -15,13 +15,7 @@ proof fn tied_once(scenario: Scenario, shown: [Cue], field: Int, time: Int, cue:
   ids_differ(scenario)
   prove every other in scenario.cues { (other.id == cue.id) == identical(other, cue) }
   tied = shown.filter(other => is_tied(other))
-  on_page = scenario.cues.filter(other => is_on_page(other, field, time))
-  prove every other in tied { scenario.cues.has(other) }
   prove tied.count(other => other.id == cue.id) == tied.count_of(cue)
-  prove tied.count_of(cue) == if is_tied(cue) { shown.count_of(cue) } else { 0 }
-  prove shown.count_of(cue) == on_page.count_of(cue)
-  prove on_page.count_of(cue)
-    == if is_on_page(cue, field, time) { scenario.cues.count_of(cue) } else { 0 }
   prove scenario.cues.count_of(cue) == 1
 }
 
@@ -36,7 +30,4 @@ proof fn one_more_passage(
   require after.words == before.words + update_words(next)
   require after.passages == before.passages + [Passage { cue: next.id, end: after.words.size }]
   claim says_in_turn(after, opening, updates + [next])
-
-  prove every i, passage in before.passages { is_passage_of(updates[i], after, passage) }
-  prove is_passage_of(next, after, after.passages[updates.size])
 }

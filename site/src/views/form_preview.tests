@@ -1,6 +1,7 @@
 import json
 import test_tabs { BoundingBox, css, open_tab }
-import ../cue { Start, Update }
+import ../address_form { address_form, focus, postcode }
+import ../cue { Cue, Occasion, Start, Update, Wording }
 import ../examples { Example }
 
 with test_tabs
@@ -36,4 +37,26 @@ test "the focus and the newest notice are both in sight, however full the form i
     expect is_inside(tab.bounding_box(css(".banners .update:last-child")), banners)
     expect is_inside(banners, tab.bounding_box(css(".preview")))
   }
+}
+
+// The alert was added first, so it's above a notice that appears with it, whatever their tracks.
+test "a focus move reads the tied updates in the order that the form shows them" {
+  placed: List<(Wording, Start, Bool, Occasion)> = [
+    ("Last", 2000, false, :only_with_field),
+    ("Urgent", 1000, true, :only_with_field),
+    ("Untied", 1000, false, :on_appearing),
+    ("Routine", 1000, false, :also_with_field),
+  ]
+  var cues: List<Cue> = [focus(postcode, 2000)]
+  for (text, at, is_urgent, occasion) in placed {
+    update = Update { text, is_urgent, field: postcode, occasion }
+    cues.push(Cue { id: cues.size, at, detail: :update(update) })
+  }
+
+  tab = open_tab("/")
+  tab.store(:local, "scenario", json.encode(address_form(cues)))
+  tab.type("Playhead", "2000")
+  expect tab.texts(css(".mock-field .update")) == ["Urgent", "Untied", "Routine", "Last"]
+  expect tab.texts(css(".spoken .word"))
+    == ["Postcode,", "edit", "text", "Urgent", "Routine", "Last"]
 }

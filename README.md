@@ -19,7 +19,8 @@ It's written in Stet, whose pages are experimental. It has no server.
   wait. Press a speed's lane to follow that run. **Sound** reads it in the browser's voice.
 - **Read the verdict** at the top and the report at the bottom. **Try a delay** looks for the
   shortest delay to one update, in tenths of a second up to ten seconds, that lets a failing message
-  through. With thousands of keys that takes minutes, so it can be stopped, and any edit stops it.
+  through. With thousands of keys, or dozens of long tied updates, that takes minutes. So it can be
+  stopped, and any edit stops it.
 - **Key echoes** are counted apart from the other messages in each lane, and the report leaves out
   their rows until **Show typing** is on.
 - One drag is one step to **Undo**, and so is one press of an arrow key, however long it's held.
@@ -83,8 +84,12 @@ panics or runs out of memory.
 
 **From events to messages** (script.stet, with its terms in script_promises.stet)
 
-- Each focus move and update becomes exactly one message, with its time, its track, all of its words
-  and its required mark. An update goes stale when it leaves the page.
+- Each focus move and update becomes exactly one message, with its time, its track and all of its
+  words. An update that's read only with its field becomes none. An update's own message goes stale
+  when it leaves the page.
+- A focus move says the label, the role and the hint, and then just the tied updates that are under
+  its field at that instant, each whole and once, with no other words. They're in the order of the
+  list that the form is drawn from, which has the oldest first (form.stet).
 - Each key becomes one message at its own time, and there are no other messages.
 - They reach the reader in order of time, and then of track.
 
@@ -102,15 +107,22 @@ panics or runs out of memory.
 - If stale messages are skipped, none that has waited is begun stale.
 - If alerts are protected, each is heard in full unless it has gone stale.
 
-**The verdict** (rehearsal.stet)
+**The verdict** (rehearsal.stet, with its terms in rehearsal_promises.stet)
 
 - There's one run for each chosen speed, of the scenario's own messages by the scenario's own rules.
-- A required event fails exactly if it doesn't get the whole time for all its words, digits and all,
-  in one of the runs.
+- A required event passes exactly if, in every run, a single reading is spoken for long enough to
+  say all its words, digits and all, and whatever comes before them. That reading is its own message,
+  or a focus move that finds it tied under its field. So parts of readings never add up.
 - The verdict is "passing" only if something is required and nothing fails, and "nothing required"
   only if no event is marked. Both of its counts are right.
-- The runs that a failure can be explained by are just those that lose it.
-- There's a stale message to warn of exactly if a required one is begun stale in some run.
+- The failure that's picked to explain is the earliest, at the slowest speed that loses it, by its
+  last reading. It has no reading to explain only if no message says it.
+- There's a stale event to warn of exactly if, in some run, a required one is finished only by
+  readings that began stale or once it had left the page. There's a reliance on a focus move to warn
+  of exactly if, in some run, a required one is finished but not by its own message. Each warning
+  gets the earliest such event.
+- The focus move that's picked for an update's row is the earliest that finishes it, or else the last
+  that includes it. When the row names it is only tested.
 
 **Scrubbing** (snapshot.stet)
 
@@ -131,7 +143,8 @@ panics or runs out of memory.
 ### Checked as it runs
 
 - A scenario is checked whenever it's edited or opened: its limits, that its ids differ, that each
-  event's field exists, that it has a speed, and that no typing is required. The proofs rely on this.
+  event's field exists, that it has a speed, that no typing is required, and that only an update
+  under a field is tied. The proofs rely on this.
 - Each focus move and update is checked to have at least one word.
 
 ### Only tested
@@ -143,15 +156,16 @@ plain_*.tests files.
 - What becomes of a message that begins at the very instant of an interruption, and that a stale one
   is skipped at its turn and no sooner.
 - What a key's echo says, when a focus move or an echo goes stale, and that events on one track at
-  one instant go in the order that they were added.
+  one instant go in the order that they were added, as do updates that appear together under a field.
+- Which of two events at one instant a warning names.
 - The numbers and names that the claims take on trust: each speed, each pace of typing, the order of
   the tracks, and what's said after a field's label.
 - The words that are sent to the voice.
 
 Examples alone test where text is split into words, which languages are warned of, the wording of each
-outcome, the lanes' counts, the picture of the form, and all that the page draws, edits and saves,
-including that it hands the rules the right scenario. Nobody has listened to the voice, or tried this
-page with a real screen reader.
+outcome, the lanes' counts, the picture of the form, that older work opens with the same outcomes, and
+all that the page draws, edits and saves, including that it hands the rules the right scenario. Nobody
+has listened to the voice, or tried this page with a real screen reader.
 
 ## Where the brief was silent
 
@@ -166,6 +180,14 @@ These were decided along the way:
 
 - A message is *stale* if the reader begins it once its update has left the page, or once the focus
   has left its field.
+- A focus move doesn't go stale because an update in it leaves the page. Only that update does.
+- "First", "earliest" and "last" go by the timeline, and not by when the reader gets to a message.
+- A tie goes with an update that's moved to another field.
+- The row of an untied update that's lost says that no focus move reads it.
+- **Only lost or stale** keeps an update whose own message is lost, even if a focus move finishes it.
+- A lane counts messages, so an update that's never read isn't among its lost ones. It mentions
+  echoes only if some are lost or stale.
+- For an update that's never read, **Show me** and the report go to where it appears.
 - An echoed key counts as a word. A digit is one from 0 to 9 in any script, so "½" and "²" aren't.
 - **Sound** leaves out the word that a message is cut off at, even a number that was partly said.
 - The presets imitate no real product, so a pass here is no substitute for testing with real readers.
@@ -176,7 +198,8 @@ These were decided along the way:
 - A key interrupts even if it isn't echoed. Typing can't be required.
 - A full queue turns away the newest notice.
 - A scenario has up to 60 events, which start within two minutes, and up to 8 fields.
-- Words take up to 400 bytes, and keys up to 60. A field that grows past that keeps what last fitted.
+- Words and hints take up to 400 bytes, and keys up to 60. A field that grows past that keeps what
+  last fitted.
 
 ## The code
 

@@ -7,9 +7,8 @@ import ./outcome
 import ./promises { is_in_time_order, is_settled_notice }
 import ./reader
 import ./rehearsal_promises {
-  had_time_for, is_timed_truly, is_failing, is_finished_by, is_finished_in,
-  is_finished_only_by_others, is_finished_only_late, is_reading_of, is_stale_requirement,
-  relies_on_focus,
+  had_time_for, is_failing, is_finished_by, is_finished_in, is_finished_only_by_others,
+  is_finished_only_late, is_reading_of, is_stale_requirement, is_timed_truly, relies_on_focus,
 }
 import ./rules { Rules, Speed }
 import ./scenario { Scenario }

@@ -70,6 +70,22 @@ whose field is removed, returns to the default.
   its own message's outcome. Unless that was heard in full, they also name the earliest focus move
   that finishes it, or else the last one that includes it, or say that there's none.
 
+## Keeping only a field's latest notice
+
+**Keep only a field's latest notice** is a switch under *Screen reader*. It's off in every preset and
+example, and in older work. With it on:
+
+- **A routine notice under a field replaces** an earlier one under that field that's still waiting.
+  One that has begun, even at that very instant, isn't waiting. A full queue doesn't turn the newer
+  one away, since the queue gets no longer.
+- **The older one is dropped** at that instant, and is lost like any other dropped message. Its reason
+  names the newer one.
+- **The newer one takes the older one's place** in the queue, unless that would put it ahead of
+  another routine notice. Notices keep their order, so it then goes right behind the last of them.
+- Urgent alerts, notices at the foot of the form and updates that are read *Only with its field*
+  neither replace nor are replaced.
+- A replaced notice stays on the page for as long as before. If it's tied, focus moves still read it.
+
 ## The rules that it keeps
 
 ### Proved
@@ -169,7 +185,12 @@ has listened to the voice, or tried this page with a real screen reader.
 
 ## Where the brief was silent
 
-There are no open questions. The owner decided these:
+**One question is open: may a replacement pass another routine notice?** Say that a notice under
+Street is waiting, then one under Town, and a newer one comes under Street. In the older one's place
+it would be spoken before Town's, which came first, and the brief says that routine notices keep
+their order. So for now Town's is spoken first, and the newer one straight after it.
+
+The owner decided these:
 
 - A required message that finishes stale passes, and a passing verdict names the first such message.
   **Try a delay** may count that as a pass too.

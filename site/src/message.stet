@@ -25,6 +25,8 @@ pub type Message {
   pub stale_at: Int?,
   // The id of the cue on the timeline that it came from.
   pub cue: Int,
+  // The id of the field that an update is shown under. No other message has one.
+  pub field: Int?,
   pub readonly passages: List<Passage> = [],
 }
   claim @beats == timing.beats_due(@words)
@@ -36,9 +38,10 @@ pub fn Message.new(
   take words: List<Text>,
   stale_at: Int? = none,
   cue: Int = 0,
+  field: Int? = none,
 ) -> Message {
   beats = timing.beats_of(words)
-  Message { track, at, words, beats, stale_at, cue }
+  Message { track, at, words, beats, stale_at, cue, field }
 }
 
 // Goes on to say the words of the update with this id.

@@ -54,8 +54,8 @@ fn key_presses(scenario: Scenario, cue: Cue, typing: Typing) -> List<Message> {
   presses
 }
 
-fn saying(cue: Cue, track: Track, text: Str, stale_at: Int? = none) -> Message {
-  Message(track, cue.at, split(text), stale_at: stale_at, cue: cue.id)
+fn saying(cue: Cue, track: Track, text: Str, stale_at: Int? = none, field: Int? = none) -> Message {
+  Message(track, cue.at, split(text), stale_at: stale_at, cue: cue.id, field: field)
 }
 
 fn said_by(scenario: Scenario, cue: Cue) -> List<Message> {
@@ -73,7 +73,8 @@ fn said_by(scenario: Scenario, cue: Cue) -> List<Message> {
     :typing(typing) => key_presses(scenario, cue, typing)
     :update(update) => {
       track: Track = if update.is_urgent { :alert } else { :notice }
-      [saying(cue, track, update.text, stale_at: update.stay.map(stay => cue.at + stay))]
+      stale_at = update.stay.map(stay => cue.at + stay)
+      [saying(cue, track, update.text, stale_at: stale_at, field: update.field)]
     }
   }
 }

@@ -78,7 +78,8 @@ fn introduction(field: Field) -> List<Text> {
 
 fn announcement(scenario: Scenario, cue: Cue, take words: List<Text>) -> Message {
   stale_at = form.end_of(scenario, cue)
-  Message(cue.track(), cue.at, words, stale_at: stale_at, cue: cue.id)
+  field = if cue.detail is :update(update) { update.field } else { none }
+  Message(cue.track(), cue.at, words, stale_at: stale_at, cue: cue.id, field: field)
 }
 
 fn spoken_words(wording: Str) -> List<Text> {

@@ -36,7 +36,7 @@ pub spec fn comes_from(scenario: Scenario, cue: Cue, message: Message) -> Bool {
   }
 }
 
-// Whether the message has a focus move's or an update's time, track and words.
+// Whether the message has a focus move's or an update's time, track and words, and an update's field.
 pub spec fn announces(scenario: Scenario, cue: Cue, message: Message) -> Bool {
   message.cue == cue.id
     and message.at == cue.at
@@ -47,6 +47,7 @@ pub spec fn announces(scenario: Scenario, cue: Cue, message: Message) -> Bool {
       }
       :update(update) => message.track == (if update.is_urgent { :alert } else { :notice })
         and update.occasion != :only_with_field
+        and message.field == update.field
         and message.words == unicode.words(update.text)
         and message.passages.is_empty()
         and if update.stay is some(stay) {

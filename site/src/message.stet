@@ -88,7 +88,7 @@ fn is_in_unspaced_script(character: Char) -> Bool {
 pub fn Message.is_stale(self, now: Int) -> Bool { @stale_at is some(stale_at) and stale_at <= now }
 
 // Here and in Fate, `by` is the position of another message in the same run.
-pub type Cause = cleared(by: Size) | out_of_date | queue_full
+pub type Cause = cleared(by: Size) | replaced(by: Size) | out_of_date | queue_full
 
 pub type Fate =
   | heard(from: Int, to: Int)

@@ -49,6 +49,7 @@ pub fn outcome_of(messages: [Message], index: Size, fate: Fate) -> Outcome {
 fn explain(messages: [Message], cause: Cause) -> Text {
   match cause {
     :cleared(by) => "cleared from the queue by {mention(messages[by])}"
+    :replaced(by) => "replaced by {mention(messages[by])}"
     :out_of_date => "skipped, since it was stale when its turn came"
     :queue_full => "turned away, since the queue was full"
   }

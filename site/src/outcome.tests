@@ -2,6 +2,7 @@ fn described(fate: Fate) -> Text {
   messages = [
     Message(:notice, 1000, ["Draft", "not", "saved"], stale_at: 2000),
     Message(:focus, 2150, ["Name"]),
+    Message(:notice, 4400, ["Draft", "saved"]),
   ]
   outcome = outcome_of(messages, 0, fate)
   "{outcome.headline}: {outcome.reason}"
@@ -21,6 +22,8 @@ expect described(:cut(2000, 2150, 1, 1))
 
 expect described(:dropped(2150, :cleared(1)))
   == "Dropped: cleared from the queue by the focus move at 2.15 s"
+
+expect described(:dropped(4400, :replaced(2))) == "Dropped: replaced by the routine notice at 4.4 s"
 
 expect described(:dropped(2000, :out_of_date))
   == "Dropped: skipped, since it was stale when its turn came"

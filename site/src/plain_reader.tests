@@ -72,6 +72,16 @@ fn PlainReader.carry_on(edit self, now: Int) {
 
 fn PlainReader.arrive(edit self, index: Size, now: Int) {
   (tracks, rules) = (@messages.map(message => message.track), @rules)
+  if rules.keeps_latest_notice and tracks[index] == :notice and @messages[index].field is some(field) {
+    for position, other in copy @queue {
+      if tracks[other] != :notice or @messages[other].field != field { continue }
+      @fates[other] = :dropped(now, :replaced(index))
+      _ = @queue.remove(position)
+      @queue.push(index)
+      return
+    }
+  }
+
   notices = @queue.count(other => tracks[other] == :notice)
   if tracks[index] == :notice and rules.queue_limit is some(limit) and notices == limit {
     @fates[index] = :dropped(now, :queue_full)
@@ -159,9 +169,10 @@ pub table Sample | text: Str {
 }
 
 type Samples = List<Sample> where it.size <= 5
+type FieldId = Int where 1 <= it <= 2
 
 // A message to generate, which comes some time after the one before it.
-pub data Arrival { track: Track, after: Gap, words: Samples, on_page_for: Gap? }
+pub data Arrival { track: Track, after: Gap, words: Samples, on_page_for: Gap?, field: FieldId? }
 
 pub fn messages_from(arrivals: [Arrival], speed: Speed) -> List<Message> {
   var messages = List<Message>(), at = 0
@@ -169,7 +180,8 @@ pub fn messages_from(arrivals: [Arrival], speed: Speed) -> List<Message> {
     at += arrival.after.length(speed)
     words = arrival.words.map(word => Text(word.text))
     stale_at = arrival.on_page_for.map(stay => at + stay.length(speed))
-    messages.push(Message(arrival.track, at, words, stale_at: stale_at))
+    field = arrival.field.map(id => Int(id))
+    messages.push(Message(arrival.track, at, words, stale_at: stale_at, field: field))
   }
 
   messages

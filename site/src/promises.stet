@@ -47,6 +47,7 @@ pub spec fn is_accounted_for(
       and could_displace(messages, rules, index, by, to)
     :dropped(at, :cleared(by)) => could_displace(messages, rules, index, by, at)
       and is_set_to(rules, messages[by].track, :clears)
+    :dropped(at, :replaced(by)) => may_replace(messages, rules, index, by) and at == messages[by].at
     :dropped(at, :out_of_date) => rules.skips_stale and is_stale_by(message, at)
     :dropped(at, :queue_full) =>
       rules.queue_limit is not none and message.track == :notice and at == message.at
@@ -65,6 +66,16 @@ spec fn could_displace(
     and messages[by].at == time
     and may_interrupt(rules, messages[by])
     and not is_protected(rules, messages[index])
+}
+
+// Whether the switch is on, and these are an earlier and a later routine notice under one field.
+pub spec fn may_replace(messages: [Message], rules: Rules, older: Int, newer: Int) -> Bool {
+  rules.keeps_latest_notice
+    and 0 <= older < newer < messages.size
+    and messages[older].track == :notice
+    and messages[newer].track == :notice
+    and messages[older].field is not none
+    and messages[older].field == messages[newer].field
 }
 
 // If both were spoken, the first was over before the second began.

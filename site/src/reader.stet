@@ -256,7 +256,9 @@ fn Reader.receive(edit self) {
 
   index = @fates.size
   (track, now) = (@messages[index].track, @messages[index].at)
-  if track == :notice and @is_queue_full() {
+  if @outdated_by(index) is some(older) {
+    @fates[older] = :dropped(now, :replaced(index))
+  } else if track == :notice and @is_queue_full() {
     @fates.push(:dropped(now, :queue_full))
     return
   }
@@ -265,6 +267,19 @@ fn Reader.receive(edit self) {
   manner = @rules.manner(track)
   if manner == :clears { @clear_queue(index) }
   if manner.interrupts { @interrupt(index) }
+}
+
+// The waiting notice that the message at this position replaces, if there is one.
+fn Reader.outdated_by(self, newer: Size) -> Size? {
+  if not @rules.keeps_latest_notice or @messages[newer].track != :notice { return none }
+  field = try @messages[newer].field
+  for index, fate in @fates {
+    if fate is none and @messages[index].track == :notice and @messages[index].field == field {
+      return index
+    }
+  }
+
+  none
 }
 
 fn Reader.is_queue_full(self) -> Bool {

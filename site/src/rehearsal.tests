@@ -204,7 +204,7 @@ const older_file = concat([
 
 test "work from before hints and ties opens, with the same outcomes and verdict" {
   scenario = json.decode<Scenario>(older_file)
-  expect scenario.fields.all(field => field.hint is none)
+  expect scenario.fields.all(field => field.hint is none) and not scenario.rules.keeps_latest_notice
   expect scenario.cues[2].detail is :update(update) and update.occasion == :on_appearing
   rehearsal = Rehearsal(scenario)
   expect rehearsal.runs.map(run => run.fates[rehearsal.own_message(3) else 0])
@@ -216,6 +216,7 @@ test "work from before hints and ties opens, with the same outcomes and verdict"
 const saved_file = older_file
   .replace(`"control":"text"`, `"control":"text","hint":"On its front"`)
   .replace(`"stay":3000`, `"stay":3000,"occasion":"also_with_field"`)
+  .replace(`"queue_limit":2`, `"queue_limit":2,"keeps_latest_notice":true`)
 
 expect json.try_decode<Scenario>(saved_file).map(it => json.encode(it)) == saved_file
 

@@ -49,6 +49,8 @@ pub data Rules is Json {
   skips_stale: Bool = false,
   // How many routine notices may wait at once.
   queue_limit: QueueLimit? = none,
+  // Whether a routine notice under a field replaces one that's still waiting there.
+  keeps_latest_notice: Bool = false,
 }
 
 // No setting lets a routine notice do anything but wait.

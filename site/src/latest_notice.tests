@@ -1,0 +1,65 @@
+// Whole scenarios in which a field's latest notice is kept.
+import ./cue { Cue }
+import ./examples { Example }
+import ./message { Fate }
+import ./rehearsal { Rehearsal }
+import ./rules { Preset, Rules }
+import ./scenario { Scenario }
+import ./street_form { four, nine, one, street_form, town, urgent }
+
+// What becomes of the messages after the opening notice, which is always heard until 2 s.
+fn fates_in(scenario: Scenario) -> List<Fate> {
+  fates = Rehearsal(scenario).runs[0].fates
+  expect fates[0] == :heard(0, 2000)
+  fates[1..]
+}
+
+const both_heard: List<Fate> = [:heard(2000, 3200), :heard(3200, 4400)]
+const first_replaced: List<Fate> = [:dropped(1000, :replaced(2)), :heard(2000, 3200)]
+
+test "the switch is off in every preset and example" {
+  expect Preset.all.all(preset => not preset.rules().keeps_latest_notice)
+  expect Example.all.all(example => not example.scenario().rules.keeps_latest_notice)
+}
+
+test "each waiting notice is replaced by the next, unless the switch is off" {
+  var scenario = street_form([nine(), four(), one()])
+  expect fates_in(scenario)
+    == [:dropped(1000, :replaced(2)), :dropped(1500, :replaced(3)), :heard(2000, 3200)]
+  scenario.rules.keeps_latest_notice = false
+  expect fates_in(scenario) == both_heard + [Fate.heard(4400, 5600)]
+}
+
+test "a notice that has begun, even at that very instant, isn't replaced" {
+  expect fates_in(street_form([nine(), four(at: 1900)]))
+    == [:dropped(1900, :replaced(2)), :heard(2000, 3200)]
+  expect fates_in(street_form([nine(), four(at: 2000)])) == both_heard
+}
+
+test "of two notices that come together and have to wait, the one that was added last is kept" {
+  expect fates_in(street_form([four(), Cue { ..nine(), at: 1000 }])) == first_replaced
+}
+
+test "notices under different fields, or at the foot of the form, are all heard" {
+  expect fates_in(street_form([nine(), four(field: town)])) == both_heard
+  expect fates_in(street_form([nine(field: none), four(field: none)])) == both_heard
+}
+
+test "an urgent alert neither replaces nor is replaced" {
+  patient = Preset.patient.rules()
+  expect fates_in(street_form([nine(), urgent(four())], rules: patient)) == both_heard.reversed()
+  expect fates_in(street_form([urgent(nine()), four()], rules: patient)) == both_heard
+  expect fates_in(street_form([urgent(nine()), urgent(four())], rules: patient)) == both_heard
+}
+
+test "an update that's read only with its field neither replaces nor is replaced" {
+  expect fates_in(street_form([nine(), four(occasion: :only_with_field)])) == [:heard(2000, 3200)]
+  expect fates_in(street_form([nine(occasion: :only_with_field), four()])) == [:heard(2000, 3200)]
+}
+
+test "a full queue takes a replacement, and turns away any other notice" {
+  rules = Rules { queue_limit: 1 }
+  expect fates_in(street_form([nine(), four()], rules: rules)) == first_replaced
+  expect fates_in(street_form([nine(), four(field: town)], rules: rules))
+    == [:heard(2000, 3200), :dropped(1000, :queue_full)]
+}

@@ -1,0 +1,38 @@
+// A form that counts matching streets, for tests of keeping only a field's latest notice.
+import ./cue { Cue, Field, Occasion, Start, Update, Wording }
+import ./rules { Preset, Rules }
+import ./scenario { Scenario }
+
+pub const street = 1
+pub const town = 2
+
+// The switch is on, and a notice at the foot of the form keeps the reader busy until 2 s.
+pub fn street_form(cues: List<Cue>, rules: Rules = Preset.typical.rules()) -> Scenario {
+  Scenario {
+    title: "Streets",
+    fields: [Field { id: street, label: "Street" }, Field { id: town, label: "Town" }],
+    cues: [notice(0, "Your answers have been saved", none)] + cues,
+    rules: Rules { ..rules, keeps_latest_notice: true },
+    speeds: [:slow],
+  }
+}
+
+// Each of these events has its time for an id.
+pub fn notice(at: Start, text: Wording, field: Int?, occasion: Occasion = :on_appearing) -> Cue {
+  Cue { id: at, at, detail: :update(Update { text, field, occasion }) }
+}
+
+pub fn nine(field: Int? = street, occasion: Occasion = :on_appearing) -> Cue {
+  notice(500, "Nine streets match", field, occasion: occasion)
+}
+
+pub fn four(at: Start = 1000, field: Int? = street, occasion: Occasion = :on_appearing) -> Cue {
+  notice(at, "Four streets match", field, occasion: occasion)
+}
+
+pub fn one() -> Cue { notice(1500, "One street matches", street) }
+
+pub fn urgent(cue: Cue) -> Cue {
+  :update(update) = cue.detail else panic("only an update can be urgent")
+  Cue { ..cue, detail: :update(Update { ..update, is_urgent: true }) }
+}

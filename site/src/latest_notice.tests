@@ -5,7 +5,8 @@ import ./message { Fate }
 import ./rehearsal { Rehearsal }
 import ./rules { Preset, Rules }
 import ./scenario { Scenario }
-import ./street_form { four, nine, one, street_form, town, urgent }
+import ./snapshot
+import ./street_form { four, nine, notice, one, street_form, town, typed, urgent }
 
 // What becomes of the messages after the opening notice, which is always heard until 2 s.
 fn fates_in(scenario: Scenario) -> List<Fate> {
@@ -62,4 +63,54 @@ test "a full queue takes a replacement, and turns away any other notice" {
   expect fates_in(street_form([nine(), four()], rules: rules)) == first_replaced
   expect fates_in(street_form([nine(), four(field: town)], rules: rules))
     == [:heard(2000, 3200), :dropped(1000, :queue_full)]
+}
+
+// What's said after the opening notice, in order, with the time that each ends.
+fn speech_in(scenario: Scenario) -> List<(Text, Int)> {
+  rehearsal = Rehearsal(scenario)
+  var speech = List<(Text, Int)>()
+  for index, message in rehearsal.messages {
+    if index > 0
+        and not message.words.is_empty()
+        and rehearsal.runs[0].fates[index] is :heard(_, to) {
+      speech.push((message.text(), to))
+    }
+  }
+
+  speech.sorted_by(it => it.1)
+}
+
+fn queue_in(scenario: Scenario, time: Int) -> List<Text> {
+  rehearsal = Rehearsal(scenario)
+  now = snapshot.snapshot_at(rehearsal.messages, rehearsal.runs[0].fates, scenario.rules, time)
+  now.queue.map(index => rehearsal.messages[index].text())
+}
+
+test "the newer notice takes the older one's place, ahead of an echo that came between them" {
+  scenario = street_form([nine(), four(), typed(600, "Mill")], rules: Preset.patient.rules())
+  expect speech_in(scenario) == [("Four streets match", 3200), ("Mill", 3600)]
+  expect queue_in(scenario, 950) == ["Nine streets match", "Mill"]
+  expect queue_in(scenario, 1000) == ["Four streets match", "Mill"]
+}
+
+test "a place is handed on by each replacement, and stays behind what was ahead of it" {
+  cues = [typed(100, "Old"), nine(), typed(600, "Mill"), four(), typed(1100, "Road"), one()]
+  expect speech_in(street_form(cues, rules: Preset.patient.rules()))
+    == [("Old", 2400), ("One street matches", 3600), ("Mill", 4000), ("Road", 4400)]
+}
+
+test "a replacement never passes another notice, and goes right behind the last of them" {
+  other = notice(1000, "Two towns match", each(some(town), none))
+  cues = [nine(), typed(600, "Mill"), other, typed(1100, "Road"), one()]
+  scenario = street_form(cues, rules: Preset.patient.rules())
+  expect speech_in(scenario)
+    == [("Mill", 2400), ("Two towns match", 3600), ("One street matches", 4800), ("Road", 5200)]
+  expect queue_in(scenario, 1500) == ["Mill", "Two towns match", "One street matches", "Road"]
+}
+
+test "a notice that was turned away doesn't hold a replacement back" {
+  cues = [nine(), typed(600, "Mill"), four(field: town), one()]
+  scenario = street_form(cues, rules: Rules { ..Preset.patient.rules(), queue_limit: 1 })
+  expect speech_in(scenario) == [("One street matches", 3200), ("Mill", 3600)]
+  expect queue_in(scenario, 1500) == ["One street matches", "Mill"]
 }

@@ -77,7 +77,10 @@ fn PlainReader.arrive(edit self, index: Size, now: Int) {
       if tracks[other] != :notice or @messages[other].field != field { continue }
       @fates[other] = :dropped(now, :replaced(index))
       _ = @queue.remove(position)
-      @queue.push(index)
+
+      // It takes the older one's place, but notices keep their order.
+      behind_notices = (@queue.find_last_where(it => tracks[it] == :notice) else -1) + 1
+      @queue.insert(max(position, behind_notices), index)
       return
     }
   }
@@ -185,4 +188,23 @@ pub fn messages_from(arrivals: [Arrival], speed: Speed) -> List<Message> {
   }
 
   messages
+}
+
+// Most of these are notices under a field, and they come faster than they can be said.
+pub data Rush { track: Track?, after: Few, word: Sample, on_page_for: Gap?, field: FieldId }
+
+pub fn rushed(rushes: [Rush]) -> List<Arrival> {
+  rushes.map(rush => Arrival {
+    track: rush.track else :notice,
+    after: :ticks(rush.after),
+    words: [rush.word, rush.word],
+    on_page_for: rush.on_page_for,
+    field: rush.field,
+  })
+}
+
+// The rules as drawn but with the switch on, and then the same with nothing allowed to jump the queue.
+pub fn replacing(rules: Rules) -> List<Rules> {
+  on = Rules { ..rules, keeps_latest_notice: true }
+  [on, Rules { ..on, focus: :waits, typing: :waits, alert: :waits }]
 }

@@ -117,6 +117,12 @@ type Reader {
   // There's one for each message that has arrived, and those that are none make up the queue. A
   // message counts as heard as soon as it starts, and that's corrected if it's cut off.
   fates: List<Fate?> = [],
+  // Each of those has a place in the queue, which is its own position unless it replaced a notice.
+  // Those that share a place go in the order that they arrived.
+  places: List<Size> = [],
+  // The place of the last notice that joined the back of the queue. A replacement takes this. It's
+  // the older one's own place unless a notice waits behind that, which mustn't be passed.
+  last_notice_place: Size = 0,
   // The message that started last, and when the voice will be done with it.
   latest: Size? = none,
   free_at: Int = 0,
@@ -201,7 +207,7 @@ fn Reader.speak_until(edit self, deadline: Int?) {
   }
 }
 
-// The oldest waiting message that may jump the queue, or else the oldest of all.
+// The oldest waiting message that may jump the queue, or else the one in the first place.
 fn Reader.next_in_line(self) -> Size? {
   claim if result is some(next) {
     @is_first_in_line(next)
@@ -210,11 +216,14 @@ fn Reader.next_in_line(self) -> Size? {
   }
 
   oldest = try @fates.find_where(fate => fate is none)
+  var first = oldest
   for index in oldest..@fates.size {
-    if @fates[index] is none and @rules.manner(@messages[index].track) != :waits { return index }
+    if @fates[index] is not none { continue }
+    if @rules.manner(@messages[index].track) != :waits { return index }
+    if @places[index] < @places[first] { first = index }
   }
 
-  oldest
+  first
 }
 
 fn Reader.start(edit self, index: Size, from: Int) {
@@ -258,11 +267,18 @@ fn Reader.receive(edit self) {
   (track, now) = (@messages[index].track, @messages[index].at)
   if @outdated_by(index) is some(older) {
     @fates[older] = :dropped(now, :replaced(index))
-  } else if track == :notice and @is_queue_full() {
+    @fates.push(none)
+    @places.push(@last_notice_place)
+    return
+  }
+
+  @places.push(index)
+  if track == :notice and @is_queue_full() {
     @fates.push(:dropped(now, :queue_full))
     return
   }
 
+  if track == :notice { @last_notice_place = index }
   @fates.push(none)
   manner = @rules.manner(track)
   if manner == :clears { @clear_queue(index) }

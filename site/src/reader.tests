@@ -1,5 +1,5 @@
 import ./message { Track }
-import ./plain_reader { Arrival, messages_from, parts_said, plain_fates }
+import ./plain_reader { Arrival, Rush, messages_from, parts_said, plain_fates, replacing, rushed }
 import ./rules { QueueLimit }
 
 fn say(track: Track, at: Int, text: Str, stale_at: Int? = none) -> Message {
@@ -108,6 +108,17 @@ test "the queue holds just as many notices as its limit, besides the one being s
 test "the reader agrees with a plain one at every speed" (arrivals: List<Arrival>, rules: Rules) {
   for speed in Speed.all {
     messages = messages_from(arrivals, speed)
+    expect read_aloud(messages, rules, speed) == plain_fates(messages, rules, speed)
+  }
+}
+
+test "the reader agrees with a plain one when notices pile up" (
+  rushes: List<Rush>,
+  drawn: Rules,
+  speed: Speed,
+) {
+  messages = messages_from(rushed(rushes), speed)
+  for rules in replacing(drawn) {
     expect read_aloud(messages, rules, speed) == plain_fates(messages, rules, speed)
   }
 }

@@ -55,10 +55,31 @@ pub fn snapshot_at(messages: [Message], fates: [Fate], rules: Rules, time: Int) 
     }
   }
 
-  now.queue.sort_by(index => rules.manner(messages[index].track) == :waits)
+  places = places_in_queue(messages, fates)
+  now.queue.sort_by(index => (rules.manner(messages[index].track) == :waits, places[index]))
   now.past.sort_by(index => fates[index].end())
   now.past.reverse()
   now
+}
+
+// The place that the reader gave each message. A replacement shares that of the last notice to join
+// the back of the queue.
+fn places_in_queue(messages: [Message], fates: [Fate]) -> List<Size> {
+  replacements =
+    fates.filter_map(fate => if fate is :dropped(_, :replaced(by)) { by } else { none })
+  var places = List<Size>(), last_notice_place: Size = 0
+  for index, message in messages {
+    if replacements.has(index) {
+      places.push(last_notice_place)
+    } else {
+      places.push(index)
+      if message.track == :notice and fates[index] is not :dropped(_, :queue_full) {
+        last_notice_place = index
+      }
+    }
+  }
+
+  places
 }
 
 spec type Stage = unseen | waiting | spoken | over

@@ -1,4 +1,4 @@
-import ./plain_reader { Arrival, Speech, messages_from, plain_run, tick }
+import ./plain_reader { Arrival, Rush, Speech, messages_from, plain_run, replacing, rushed, tick }
 
 fn expect_words(message: Message, fate: Fate, speech: Speech, speed: Speed, time: Int) {
   (done, total) = (speech.words_done, message.words.size)
@@ -13,13 +13,26 @@ fn expect_words(message: Message, fate: Fate, speech: Speech, speed: Speed, time
 }
 
 type Arrivals = List<Arrival> where it.size <= 12
+type Rushes = List<Rush> where it.size <= 12
 
 test "scrubbing shows a plain reader's word and queue at every tick" (
   arrivals: Arrivals,
   rules: Rules,
   speed: Speed,
 ) {
-  messages = messages_from(arrivals, speed)
+  expect_plain_glimpses(messages_from(arrivals, speed), rules, speed)
+}
+
+test "scrubbing shows a plain reader's queue when notices pile up" (
+  rushes: Rushes,
+  drawn: Rules,
+  speed: Speed,
+) {
+  messages = messages_from(rushed(rushes), speed)
+  for rules in replacing(drawn) { expect_plain_glimpses(messages, rules, speed) }
+}
+
+fn expect_plain_glimpses(messages: [Message], rules: Rules, speed: Speed) {
   fates = reader.read_aloud(messages, rules, speed)
   for glimpse in plain_run(messages, rules, speed).glimpses {
     // Nothing changes between one tick and the next.

@@ -1,5 +1,5 @@
 // A form that counts matching streets, for tests of keeping only a field's latest notice.
-import ./cue { Cue, Field, Occasion, Start, Update, Wording }
+import ./cue { Cue, Field, Keys, Occasion, Start, Typing, Update, Wording }
 import ./rules { Preset, Rules }
 import ./scenario { Scenario }
 
@@ -31,6 +31,10 @@ pub fn four(at: Start = 1000, field: Int? = street, occasion: Occasion = :on_app
 }
 
 pub fn one() -> Cue { notice(1500, "One street matches", street) }
+
+pub fn typed(at: Start, keys: Keys) -> Cue {
+  Cue { id: at, at, detail: :typing(Typing { keys, pace: :quick }) }
+}
 
 pub fn urgent(cue: Cue) -> Cue {
   :update(update) = cue.detail else panic("only an update can be urgent")

@@ -1,4 +1,5 @@
 // Whole scenarios in which a field's latest notice is kept.
+import ./address_form { focus }
 import ./cue { Cue }
 import ./examples { Example }
 import ./message { Fate }
@@ -6,7 +7,7 @@ import ./rehearsal { Rehearsal }
 import ./rules { Preset, Rules }
 import ./scenario { Scenario }
 import ./snapshot
-import ./street_form { four, nine, notice, one, street_form, town, typed, urgent }
+import ./street_form { four, nine, notice, one, street, street_form, town, typed, urgent }
 
 // What becomes of the messages after the opening notice, which is always heard until 2 s.
 fn fates_in(scenario: Scenario) -> List<Fate> {
@@ -21,6 +22,21 @@ const first_replaced: List<Fate> = [:dropped(1000, :replaced(2)), :heard(2000, 3
 test "the switch is off in every preset and example" {
   expect Preset.all.all(preset => not preset.rules().keeps_latest_notice)
   expect Example.all.all(example => not example.scenario().rules.keeps_latest_notice)
+}
+
+test "in the search box, the second count is replaced at the two slower speeds" {
+  var scenario = Example.search.scenario()
+  scenario.rules.keeps_latest_notice = true
+  rehearsal = Rehearsal(scenario)
+  [count, newer, answer] = [4, 5, 6].filter_map(id => rehearsal.own_message(id)) else {
+    panic("each sends a message")
+  }
+
+  [slow, usual, fast] = rehearsal.runs else panic("it has three speeds")
+  expect slow.fates[count] == :dropped(4400, :replaced(newer))
+  expect usual.fates[count] == :dropped(4400, :replaced(newer))
+  expect usual.fates[answer] == :heard(6600, 8400)
+  expect fast.fates.all(fate => fate is not :dropped(_, :replaced(_)))
 }
 
 test "each waiting notice is replaced by the next, unless the switch is off" {
@@ -63,6 +79,12 @@ test "a full queue takes a replacement, and turns away any other notice" {
   expect fates_in(street_form([nine(), four()], rules: rules)) == first_replaced
   expect fates_in(street_form([nine(), four(field: town)], rules: rules))
     == [:heard(2000, 3200), :dropped(1000, :queue_full)]
+}
+
+test "a focus move still reads a tied notice that was replaced" {
+  cues = [nine(occasion: :also_with_field), four(), focus(street, 5000)]
+  expect speech_in(street_form(cues))
+    == [("Four streets match", 3200), ("Street, edit text Nine streets match", 7400)]
 }
 
 // What's said after the opening notice, in order, with the time that each ends.

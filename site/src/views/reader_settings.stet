@@ -50,6 +50,15 @@ pub view ReaderSettings() {
     />
     "Skip messages that have gone stale"
   </label>
+  <label>
+    <input
+      type="checkbox"
+      role="switch"
+      checked={@chosen.keeps_latest_notice}
+      on.change={work.change(it => it.rules.keeps_latest_notice = checked)}
+    />
+    "Keep only a field's latest notice"
+  </label>
   <Speeds/>
 }
 

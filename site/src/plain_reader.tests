@@ -72,7 +72,9 @@ fn PlainReader.carry_on(edit self, now: Int) {
 
 fn PlainReader.arrive(edit self, index: Size, now: Int) {
   (tracks, rules) = (@messages.map(message => message.track), @rules)
-  if rules.keeps_latest_notice and tracks[index] == :notice and @messages[index].field is some(field) {
+  if rules.keeps_latest_notice
+      and tracks[index] == :notice
+      and @messages[index].field is some(field) {
     for position, other in copy @queue {
       if tracks[other] != :notice or @messages[other].field != field { continue }
       @fates[other] = :dropped(now, :replaced(index))
@@ -203,7 +205,8 @@ pub fn rushed(rushes: [Rush]) -> List<Arrival> {
   })
 }
 
-// The rules as drawn but with the switch on, and then the same with nothing allowed to jump the queue.
+// The rules as drawn but with the switch on, and then the same with nothing allowed to jump the
+// queue.
 pub fn replacing(rules: Rules) -> List<Rules> {
   on = Rules { ..rules, keeps_latest_notice: true }
   [on, Rules { ..on, focus: :waits, typing: :waits, alert: :waits }]

@@ -86,7 +86,11 @@ pub spec fn comes_before(first: Fate, second: Fate) -> Bool {
 // Whether a message with this fate was in the queue when the one at a later position arrived.
 pub spec fn was_waiting_for(messages: [Message], fate: Fate, later: Int) -> Bool {
   arrival = messages.get(later) else return false
-  if fate is :dropped(_, :cleared(by)) { by > later } else { fate.start() > arrival.at }
+  match fate {
+    :dropped(_, :cleared(by)) => by > later
+    :dropped(_, :replaced(by)) => by >= later
+    else => fate.start() > arrival.at
+  }
 }
 
 // How many routine notices were in the queue when the message at this position arrived.
@@ -123,11 +127,47 @@ pub spec fn may_jump(rules: Rules, message: Message) -> Bool {
   may_interrupt(rules, message) or is_set_to(rules, message.track, :goes_next)
 }
 
-// The queue's order: those that may jump it come first, and otherwise it's first come, first
-// served.
-pub spec fn is_ahead_of(messages: [Message], rules: Rules, first: Int, second: Int) -> Bool {
+// Whether the message at this position replaced another.
+pub spec fn is_replacement(fates: [Fate], index: Int) -> Bool {
+  any fate in fates { fate is :dropped(_, :replaced(by)) and by == index }
+}
+
+// Whether the message at this position is a routine notice that wasn't turned away.
+pub spec fn is_admitted_notice(messages: [Message], fates: [Fate], index: Int) -> Bool {
+  (some(message), some(fate)) = (messages.get(index), fates.get(index)) else return false
+  message.track == :notice and fate is not :dropped(_, :queue_full)
+}
+
+// A message's place in the queue is its own position. But a replacement shares the place of the
+// last notice that was admitted before it.
+pub spec fn place_of(messages: [Message], fates: [Fate], index: Int) -> Int {
+  opaque
+  if is_replacement(fates, index) { last_notice_place(messages, fates, index) } else { index }
+}
+
+// The place of the last notice to be admitted before this position.
+pub spec fn last_notice_place(messages: [Message], fates: [Fate], index: Int) -> Int {
+  if index <= 0 { return 0 }
+  if is_admitted_notice(messages, fates, index - 1) and not is_replacement(fates, index - 1) {
+    index - 1
+  } else {
+    last_notice_place(messages, fates, index - 1)
+  }
+}
+
+// The queue's order: those that may jump it come first, and otherwise it goes by place. Within a
+// place it's first come, first served.
+pub spec fn is_ahead_of(
+  messages: [Message],
+  fates: [Fate],
+  rules: Rules,
+  first: Int,
+  second: Int,
+) -> Bool {
   (some(a), some(b)) = (messages.get(first), messages.get(second)) else return false
-  if may_jump(rules, a) == may_jump(rules, b) { first < second } else { may_jump(rules, a) }
+  if may_jump(rules, a) != may_jump(rules, b) { return may_jump(rules, a) }
+  (here, there) = (place_of(messages, fates, first), place_of(messages, fates, second))
+  here < there or (here == there and first < second)
 }
 
 // Whether words of a message with this fate are being said at that time.

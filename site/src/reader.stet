@@ -1,8 +1,9 @@
 // The simplified screen reader: one voice, and a queue of the messages that wait for it.
 import ./message { Fate, Message }
 import ./promises {
-  comes_before, gives_way, is_accounted_for, is_ahead_of, is_in_time_order, is_protected, is_set_to,
-  is_settled_notice, is_spoken_at, is_stale_by, may_interrupt, notices_ahead, reaches_limit,
+  comes_before, gives_way, is_accounted_for, is_admitted_notice, is_ahead_of, is_in_time_order,
+  is_protected, is_replacement, is_set_to, is_settled_notice, is_spoken_at, is_stale_by,
+  last_notice_place, may_interrupt, may_jump, may_replace, notices_ahead, place_of, reaches_limit,
   was_waiting_for,
 }
 import ./rules { Rules, Speed }
@@ -19,12 +20,35 @@ pub fn read_aloud(messages: [Message], rules: Rules, speed: Speed) -> List<Fate>
   claim result.size == messages.size
   claim every i in 0..result.size { is_accounted_for(messages, rules, speed, i, result[i]) }
 
-  // A notice is turned away exactly if as many as the limit were already waiting.
+  // A notice is turned away exactly if as many as the limit were already waiting, and it replaces
+  // none.
   claim every j in 0..result.size {
     if is_settled_notice(messages, j) {
       (result[j] is :dropped(_, :queue_full))
-        == reaches_limit(rules, notices_ahead(messages, result, j))
+        == (reaches_limit(rules, notices_ahead(messages, result, j))
+          and not is_replacement(result, j))
     }
+  }
+
+  // With the switch on, a notice replaces any earlier one that it finds waiting under its field.
+  claim every j in 0..result.size {
+    every i in 0..j {
+      if may_replace(messages, rules, i, j) and was_waiting_for(messages, result[i], j) {
+        result[i] is :dropped(_, :replaced(by)) and by == j
+      }
+    }
+  }
+
+  // So two never wait together: the earlier has left the queue by the time that the later comes.
+  claim every j in 0..result.size {
+    every i in 0..j {
+      if may_replace(messages, rules, i, j) { result[i].start() <= messages[j].at }
+    }
+  }
+
+  // A notice is never given up for one that's then turned away.
+  claim every fate in result {
+    if fate is :dropped(_, :replaced(by)) { is_admitted_notice(messages, result, by) }
   }
 
   // Routine notices never cut off or clear another message, and they keep their order.
@@ -64,7 +88,7 @@ pub fn read_aloud(messages: [Message], rules: Rules, speed: Speed) -> List<Fate>
   // Of two that were waiting together, the one behind isn't spoken until the one ahead is over.
   claim every j in 0..result.size {
     every i in 0..result.size {
-      if is_ahead_of(messages, rules, i, j)
+      if is_ahead_of(messages, result, rules, i, j)
           and result[j].was_spoken()
           and max(messages[i].at, messages[j].at) < result[j].start() {
         result[i].end() <= result[j].start()
@@ -97,17 +121,22 @@ pub fn read_aloud(messages: [Message], rules: Rules, speed: Speed) -> List<Fate>
     // These two become the claims about interruptions and about the queue's order.
     invariant reader.has_given_way() and reader.has_kept_turns()
     invariant reader.has_never_idled()
+    invariant reader.keeps_only_the_latest() and reader.has_true_places()
 
     spec before = reader
     reader.speak_until(message.at)
+    proof places_are_still_true(before, reader)
     proof limit_is_still_kept(before, reader)
     reader.receive()
   }
 
   spec before = reader
   reader.speak_until(none)
+  proof places_are_still_true(before, reader)
   proof limit_is_still_kept(before, reader)
-  reader.fates.map(fate => fate else panic("the queue has been emptied"))
+  fates = reader.fates.map(fate => fate else panic("the queue has been emptied"))
+  proof places_are_true(reader, fates, fates.size)
+  fates
 }
 
 type Reader {
@@ -128,6 +157,15 @@ type Reader {
   free_at: Int = 0,
 }
   claim is_in_time_order(@messages) and @fates.size <= @messages.size
+  claim @places.size == @fates.size and @last_notice_place <= max(@fates.size - 1, 0)
+  claim every i, place in @places { place == i or (place < i and @messages[i].track == :notice) }
+  claim every j in 0..@fates.size {
+    if @fates[j] is none and @messages[j].track == :notice {
+      @places[j] <= @last_notice_place and every i in 0..j {
+        if @fates[i] is none and @messages[i].track == :notice { @places[i] <= @places[j] }
+      }
+    }
+  }
   claim every i in 0..@fates.size {
     if @fates[i] is some(fate) { is_accounted_for(@messages, @rules, @speed, i, fate) }
   }
@@ -140,7 +178,7 @@ type Reader {
     }
   }
   claim every fate in @fates {
-    if fate is some(:dropped(_, :cleared(by))) { by < @fates.size }
+    if fate is some(:dropped(_, :cleared(by) | :replaced(by))) { by < @fates.size }
   }
   claim every i in 0..@fates.size {
     if @fates[i] is some(fate) and fate.was_spoken() { fate.end() <= @free_at }
@@ -172,7 +210,7 @@ type Reader {
 // Works through the queue up to and including the deadline, or to its end if there's none.
 fn Reader.speak_until(edit self, deadline: Int?) {
   claim @messages == old @messages and @rules == old @rules and @speed == old @speed
-  claim @fates.size == old @fates.size
+  claim @fates.size == old @fates.size and @has_the_places_of(old self)
   claim if deadline is none {
     every fate in @fates { fate is not none }
   }
@@ -185,9 +223,11 @@ fn Reader.speak_until(edit self, deadline: Int?) {
   claim if (old self).holds_the_queue_back() { @holds_the_queue_back() and @agrees_with(old self) }
   claim if (old self).has_given_way() { @has_given_way() }
   claim if (old self).has_kept_turns() { @has_kept_turns() }
+  claim if (old self).keeps_only_the_latest() { @keeps_only_the_latest() }
   claim if (old self).has_given_way() and (old self).has_never_idled() { @has_never_idled() }
 
   loop {
+    invariant @has_the_places_of(old self)
     invariant if (old self).has_given_way() and (old self).has_never_idled() { @has_never_idled() }
     invariant if (old self).has_given_way() { @has_given_way() }
     invariant if (old self).holds_the_queue_back() {
@@ -218,6 +258,14 @@ fn Reader.next_in_line(self) -> Size? {
   oldest = try @fates.find_where(fate => fate is none)
   var first = oldest
   for index in oldest..@fates.size {
+    invariant oldest <= first <= index and first < @fates.size and @fates[first] is none
+    invariant every i in 0..index {
+      if @fates[i] is none {
+        not may_jump(@rules, @messages[i])
+          and (@places[first] < @places[i] or (@places[first] == @places[i] and first <= i))
+      }
+    }
+
     if @fates[index] is not none { continue }
     if @rules.manner(@messages[index].track) != :waits { return index }
     if @places[index] < @places[first] { first = index }
@@ -230,7 +278,7 @@ fn Reader.start(edit self, index: Size, from: Int) {
   proved require index < @fates.size and @fates[index] is none
   proved require from >= @free_at and from >= @messages[index].at
   proved require if @messages[index].track == :notice {
-    every i in 0..index { @fates[i] is not none }
+    every i in 0..index { @fates[i] is not none or @messages[i].track != :notice }
   }
 
   proved require if @rules.skips_stale and is_stale_by(@messages[index], from) {
@@ -254,6 +302,7 @@ fn Reader.receive(edit self) {
     and @holds_the_queue_back()
     and @keeps_the_limit()
   proved require @has_given_way() and @has_kept_turns() and @has_never_idled()
+  proved require @keeps_only_the_latest() and @has_true_places()
   claim @messages == old @messages and @rules == old @rules and @speed == old @speed
   claim @fates.size == old @fates.size + 1 and @is_no_later_than(@messages[old @fates.size].at)
   claim @holds_the_queue_back()
@@ -262,6 +311,8 @@ fn Reader.receive(edit self) {
   claim @has_never_idled()
   claim @agrees_with(old self)
   claim @keeps_the_limit()
+  claim @keeps_only_the_latest()
+  claim @has_true_places()
 
   index = @fates.size
   (track, now) = (@messages[index].track, @messages[index].at)
@@ -272,14 +323,15 @@ fn Reader.receive(edit self) {
     return
   }
 
-  @places.push(index)
   if track == :notice and @is_queue_full() {
     @fates.push(:dropped(now, :queue_full))
+    @places.push(index)
     return
   }
 
   if track == :notice { @last_notice_place = index }
   @fates.push(none)
+  @places.push(index)
   manner = @rules.manner(track)
   if manner == :clears { @clear_queue(index) }
   if manner.interrupts { @interrupt(index) }
@@ -287,6 +339,15 @@ fn Reader.receive(edit self) {
 
 // The waiting notice that the message at this position replaces, if there is one.
 fn Reader.outdated_by(self, newer: Size) -> Size? {
+  proved require newer == @fates.size and newer < @messages.size
+  claim if result is some(older) {
+    older < newer and @fates[older] is none and may_replace(@messages, @rules, older, newer)
+  } else {
+    every i in 0..newer {
+      @fates[i] is not none or not may_replace(@messages, @rules, i, newer)
+    }
+  }
+
   if not @rules.keeps_latest_notice or @messages[newer].track != :notice { return none }
   field = try @messages[newer].field
   for index, fate in @fates {

@@ -36,7 +36,8 @@ pub spec fn comes_from(scenario: Scenario, cue: Cue, message: Message) -> Bool {
   }
 }
 
-// Whether the message has a focus move's or an update's time, track and words, and an update's field.
+// Whether the message has a focus move's or an update's time, track and words, and an update's
+// field.
 pub spec fn announces(scenario: Scenario, cue: Cue, message: Message) -> Bool {
   message.cue == cue.id
     and message.at == cue.at

@@ -1,6 +1,8 @@
 // What the reader is doing at one instant of a run.
 import ./message { Fate, Message }
-import ./promises { comes_before, is_ahead_of, is_in_time_order }
+import ./promises {
+  comes_before, is_ahead_of, is_in_time_order, is_replacement, last_notice_place, place_of,
+}
 import ./reader
 import ./rules { Rules, Speed }
 import ./timing { beats_due }
@@ -23,7 +25,7 @@ pub fn snapshot_at(messages: [Message], fates: [Fate], rules: Rules, time: Int) 
 
   claim every later in 0..result.queue.size {
     every earlier in 0..later {
-      is_ahead_of(messages, rules, result.queue[earlier], result.queue[later])
+      is_ahead_of(messages, fates, rules, result.queue[earlier], result.queue[later])
     }
   }
 
@@ -65,16 +67,23 @@ pub fn snapshot_at(messages: [Message], fates: [Fate], rules: Rules, time: Int) 
 // The place that the reader gave each message. A replacement shares that of the last notice to join
 // the back of the queue.
 fn places_in_queue(messages: [Message], fates: [Fate]) -> List<Size> {
+  claim result.size == messages.size
+  claim every i, place in result { place == place_of(messages, fates, i) }
+
   replacements =
     fates.filter_map(fate => if fate is :dropped(_, :replaced(by)) { by } else { none })
-  var places = List<Size>(), last_notice_place: Size = 0
+  var places = List<Size>(), last_joined: Size = 0
   for index, message in messages {
+    invariant places.size == index and last_joined == last_notice_place(messages, fates, index)
+    invariant every i, place in places { place == place_of(messages, fates, i) }
+
+    prove replacements.has(index) == is_replacement(fates, index)
     if replacements.has(index) {
-      places.push(last_notice_place)
+      places.push(last_joined)
     } else {
       places.push(index)
       if message.track == :notice and fates[index] is not :dropped(_, :queue_full) {
-        last_notice_place = index
+        last_joined = index
       }
     }
   }

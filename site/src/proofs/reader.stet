@@ -34,11 +34,12 @@ spec fn Reader.holds_the_queue_back(self) -> Bool {
   }
 }
 
-// Each notice so far was turned away exactly if it found the queue full.
+// Each notice so far was turned away exactly if it found the queue full, and replaced none.
 spec fn Reader.keeps_the_limit(self) -> Bool {
   every j in 0..@fates.size {
     if is_settled_notice(@messages, j) {
-      (@fates[j] is some(:dropped(_, :queue_full))) == reaches_limit(@rules, @notices_found_by(j))
+      (@fates[j] is some(:dropped(_, :queue_full)))
+        == (reaches_limit(@rules, @notices_found_by(j)) and @places[j] == j)
     }
   }
 }
@@ -52,6 +53,7 @@ spec fn Reader.agrees_with(self, before: Reader) -> Bool {
     and every j in 0..before.fates.size {
       (@fates[j] is some(:dropped(_, :queue_full)))
           == (before.fates[j] is some(:dropped(_, :queue_full)))
+        and @places[j] == before.places[j]
         and if is_settled_notice(@messages, j) {
           every i in 0..j { @found_notice(j, i) == before.found_notice(j, i) }
         }
@@ -63,7 +65,7 @@ proof fn limit_is_still_kept(before: Reader, after: Reader) {
   claim every j in 0..before.fates.size {
     if is_settled_notice(after.messages, j) {
       (after.fates[j] is some(:dropped(_, :queue_full)))
-        == reaches_limit(after.rules, after.notices_found_by(j))
+        == (reaches_limit(after.rules, after.notices_found_by(j)) and after.places[j] == j)
     }
   }
 }
@@ -93,7 +95,7 @@ spec fn Reader.has_kept_turns(self) -> Bool {
       every i in 0..@fates.size {
         if @fates[j] is some(b)
             and b.was_spoken()
-            and is_ahead_of(@messages, @rules, i, j)
+            and @is_ahead(i, j)
             and max(@messages[i].at, @messages[j].at) < b.start() {
           @fates[i] is some(a) and a.end() <= b.start()
         }
@@ -101,9 +103,17 @@ spec fn Reader.has_kept_turns(self) -> Bool {
     }
 }
 
+// The queue's order, by the places that the reader has given out.
+spec fn Reader.is_ahead(self, first: Int, second: Int) -> Bool {
+  (some(a), some(b)) = (@messages.get(first), @messages.get(second)) else return false
+  (some(here), some(there)) = (@places.get(first), @places.get(second)) else return false
+  if may_jump(@rules, a) != may_jump(@rules, b) { return may_jump(@rules, a) }
+  here < there or (here == there and first < second)
+}
+
 spec fn Reader.is_first_in_line(self, index: Int) -> Bool {
   0 <= index < @fates.size and @fates[index] is none and every i in 0..@fates.size {
-    if @fates[i] is none { not is_ahead_of(@messages, @rules, i, index) }
+    if @fates[i] is none { not @is_ahead(i, index) }
   }
 }
 
@@ -112,6 +122,8 @@ spec fn Reader.is_cleared_from(self, before: Reader, by: Size) -> Bool {
   @messages == before.messages
     and @rules == before.rules
     and @speed == before.speed
+    and @places == before.places
+    and @last_notice_place == before.last_notice_place
     and @latest == before.latest
     and @free_at == before.free_at
     and @fates.size == before.fates.size
@@ -142,4 +154,99 @@ spec fn Reader.has_never_idled(self) -> Bool {
 
 spec fn Reader.waited_until(self, index: Int) -> Int {
   if @fates.get(index) is some(some(fate)) { fate.start() } else { @free_at }
+}
+
+// With the switch on, a notice is out of the queue once a later one has come under its field.
+spec fn Reader.keeps_only_the_latest(self) -> Bool {
+  every j in 0..@fates.size {
+    every i in 0..j {
+      if may_replace(@messages, @rules, i, j) {
+        @fates[i] is some(fate)
+          and fate.start() <= @messages[j].at
+          and if fate is :dropped(_, :cleared(by) | :replaced(by)) { by <= j }
+      }
+    }
+  }
+}
+
+// The position of the message that replaced the one at this position.
+spec fn Reader.replacer_of(self, index: Int) -> Size? {
+  if @fates.get(index) is some(some(:dropped(_, :replaced(by)))) { by } else { none }
+}
+
+spec fn Reader.was_turned_away(self, index: Int) -> Bool {
+  @fates.get(index) is some(some(:dropped(_, :queue_full)))
+}
+
+// Whether the message at this position is a notice that joined the back of the queue.
+spec fn Reader.has_joined(self, index: Int) -> Bool {
+  0 <= index < @fates.size
+    and @messages[index].track == :notice
+    and @places[index] == index
+    and not @was_turned_away(index)
+}
+
+// Whether the notice at `place` was the last to join the back of the queue before position `end`.
+spec fn Reader.joined_last(self, place: Int, end: Int) -> Bool {
+  place < end and @has_joined(place) and every k in place + 1..end { not @has_joined(k) }
+}
+
+// Just the replacements have a place that isn't their own, and it's that of the last notice to
+// join.
+spec fn Reader.has_true_places(self) -> Bool {
+  opaque
+  (every i in 0..@fates.size {
+    if @replacer_of(i) is some(by) {
+      by < @fates.size and @places[by] != by and not @was_turned_away(by)
+    }
+  })
+    and (every j in 0..@fates.size {
+      if @places[j] != j {
+        @joined_last(@places[j], j) and any i in 0..j { @replacer_of(i) == j }
+      }
+    })
+    and every i in 0..@fates.size {
+      if @messages[i].track == :notice and not @was_turned_away(i) {
+        @joined_last(@last_notice_place, @fates.size)
+      }
+    }
+}
+
+// Whether nothing that the places depend on has changed.
+spec fn Reader.has_the_places_of(self, before: Reader) -> Bool {
+  @messages == before.messages
+    and @places == before.places
+    and @last_notice_place == before.last_notice_place
+    and every i in 0..@fates.size {
+      @replacer_of(i) == before.replacer_of(i) and @was_turned_away(i) == before.was_turned_away(i)
+    }
+}
+
+proof fn places_are_still_true(before: Reader, after: Reader) {
+  require before.has_true_places() and after.has_the_places_of(before)
+  claim after.has_true_places()
+
+  prove every k in 0..after.fates.size { after.has_joined(k) == before.has_joined(k) }
+}
+
+// The places that the reader gave out are those that its results imply.
+proof fn places_are_true(reader: Reader, fates: [Fate], count: Int) {
+  require reader.has_true_places() and 0 <= count <= fates.size and fates.size == reader.fates.size
+  require every i, fate in fates { reader.fates[i] == some(fate) }
+  claim every j in 0..count {
+    is_replacement(fates, j) == (reader.places[j] != j)
+      and place_of(reader.messages, fates, j) == reader.places[j]
+      and if is_replacement(fates, j) { fates[j] is not :dropped(_, :queue_full) }
+  }
+
+  claim every place in 0..count {
+    if reader.joined_last(place, count) {
+      last_notice_place(reader.messages, fates, count) == place
+    }
+  }
+
+  if count > 0 {
+    places_are_true(reader, fates, count - 1)
+    prove is_replacement(fates, count - 1) == (reader.places[count - 1] != count - 1)
+  }
 }

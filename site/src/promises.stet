@@ -138,6 +138,13 @@ pub spec fn is_admitted_notice(messages: [Message], fates: [Fate], index: Int) -
   message.track == :notice and fate is not :dropped(_, :queue_full)
 }
 
+// Whether the notice at position `last` is the last to be admitted before position `index`.
+pub spec fn is_last_admitted(messages: [Message], fates: [Fate], last: Int, index: Int) -> Bool {
+  last < index
+    and is_admitted_notice(messages, fates, last)
+    and every k in last + 1..index { not is_admitted_notice(messages, fates, k) }
+}
+
 // A message's place in the queue is its own position. But a replacement shares the place of the
 // last notice that was admitted before it.
 pub spec fn place_of(messages: [Message], fates: [Fate], index: Int) -> Int {
@@ -147,6 +154,8 @@ pub spec fn place_of(messages: [Message], fates: [Fate], index: Int) -> Int {
 
 // The place of the last notice to be admitted before this position.
 pub spec fn last_notice_place(messages: [Message], fates: [Fate], index: Int) -> Int {
+  claim result == 0 or (result < index and is_admitted_notice(messages, fates, result))
+
   if index <= 0 { return 0 }
   if is_admitted_notice(messages, fates, index - 1) and not is_replacement(fates, index - 1) {
     index - 1
@@ -168,6 +177,22 @@ pub spec fn is_ahead_of(
   if may_jump(rules, a) != may_jump(rules, b) { return may_jump(rules, a) }
   (here, there) = (place_of(messages, fates, first), place_of(messages, fates, second))
   here < there or (here == there and first < second)
+}
+
+// Whether two notices are ahead of just the same focus moves, keys and alerts.
+pub spec fn stand_together(
+  messages: [Message],
+  fates: [Fate],
+  rules: Rules,
+  first: Int,
+  second: Int,
+) -> Bool {
+  every other, message in messages {
+    if message.track != :notice {
+      is_ahead_of(messages, fates, rules, first, other)
+        == is_ahead_of(messages, fates, rules, second, other)
+    }
+  }
 }
 
 // Whether words of a message with this fate are being said at that time.

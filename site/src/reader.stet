@@ -2,9 +2,9 @@
 import ./message { Fate, Message }
 import ./promises {
   comes_before, gives_way, is_accounted_for, is_admitted_notice, is_ahead_of, is_in_time_order,
-  is_protected, is_replacement, is_set_to, is_settled_notice, is_spoken_at, is_stale_by,
-  last_notice_place, may_interrupt, may_jump, may_replace, notices_ahead, place_of, reaches_limit,
-  was_waiting_for,
+  is_last_admitted, is_protected, is_replacement, is_set_to, is_settled_notice, is_spoken_at,
+  is_stale_by, last_notice_place, may_interrupt, may_jump, may_replace, notices_ahead, place_of,
+  reaches_limit, stand_together, was_waiting_for,
 }
 import ./rules { Rules, Speed }
 import ./timing
@@ -137,6 +137,36 @@ pub fn read_aloud(messages: [Message], rules: Rules, speed: Speed) -> List<Fate>
   fates = reader.fates.map(fate => fate else panic("the queue has been emptied"))
   proof places_are_true(reader, fates, fates.size)
   fates
+}
+
+// A replacement stands in the queue just where the last notice admitted before it does. That's the
+// one that it replaced, unless another has come between them.
+pub proof fn a_replacement_takes_the_place(messages: [Message], rules: Rules, speed: Speed) {
+  require is_in_time_order(messages)
+
+  claim if read_aloud(messages, rules, speed) returns fates {
+    every older, fate in fates {
+      if fate is :dropped(_, :replaced(newer)) {
+        every last in older..newer {
+          if is_last_admitted(messages, fates, last, newer) {
+            stand_together(messages, fates, rules, last, newer)
+          }
+        }
+      }
+    }
+  }
+
+  if read_aloud(messages, rules, speed) returns fates {
+    prove every newer in 0..fates.size {
+      every last in 0..newer {
+        if is_replacement(fates, newer) and is_last_admitted(messages, fates, last, newer) {
+          stand_together(messages, fates, rules, last, newer)
+        }
+      }
+    } by {
+      place_is_handed_on(messages, fates, last, newer)
+    }
+  }
 }
 
 type Reader {
@@ -317,6 +347,7 @@ fn Reader.receive(edit self) {
   index = @fates.size
   (track, now) = (@messages[index].track, @messages[index].at)
   if @outdated_by(index) is some(older) {
+    prove @free_at > now
     @fates[older] = :dropped(now, :replaced(index))
     @fates.push(none)
     @places.push(@last_notice_place)

@@ -250,3 +250,11 @@ proof fn places_are_true(reader: Reader, fates: [Fate], count: Int) {
     prove is_replacement(fates, count - 1) == (reader.places[count - 1] != count - 1)
   }
 }
+
+proof fn place_is_handed_on(messages: [Message], fates: [Fate], last: Int, index: Int) {
+  require is_last_admitted(messages, fates, last, index)
+  claim last_notice_place(messages, fates, index) == place_of(messages, fates, last)
+  decreases index - last
+
+  if index > last + 1 { place_is_handed_on(messages, fates, last, index - 1) }
+}

@@ -347,6 +347,7 @@ fn Reader.receive(edit self) {
   index = @fates.size
   (track, now) = (@messages[index].track, @messages[index].at)
   if @outdated_by(index) is some(older) {
+    // Since the older one is waiting, the voice is busy, and the newer one has to wait too.
     prove @free_at > now
     @fates[older] = :dropped(now, :replaced(index))
     @fates.push(none)

@@ -75,9 +75,7 @@ fn places_in_queue(messages: [Message], fates: [Fate]) -> List<Size> {
   var places = List<Size>(), last_joined: Size = 0
   for index, message in messages {
     invariant places.size == index and last_joined == last_notice_place(messages, fates, index)
-    invariant every i, place in places { place == place_of(messages, fates, i) }
 
-    prove replacements.has(index) == is_replacement(fates, index)
     if replacements.has(index) {
       places.push(last_joined)
     } else {

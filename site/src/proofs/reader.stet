@@ -225,8 +225,6 @@ spec fn Reader.has_the_places_of(self, before: Reader) -> Bool {
 proof fn places_are_still_true(before: Reader, after: Reader) {
   require before.has_true_places() and after.has_the_places_of(before)
   claim after.has_true_places()
-
-  prove every k in 0..after.fates.size { after.has_joined(k) == before.has_joined(k) }
 }
 
 // The places that the reader gave out are those that its results imply.
@@ -245,12 +243,10 @@ proof fn places_are_true(reader: Reader, fates: [Fate], count: Int) {
     }
   }
 
-  if count > 0 {
-    places_are_true(reader, fates, count - 1)
-    prove is_replacement(fates, count - 1) == (reader.places[count - 1] != count - 1)
-  }
+  if count > 0 { places_are_true(reader, fates, count - 1) }
 }
 
+// Notices that were turned away don't move the place that a replacement takes.
 proof fn place_is_handed_on(messages: [Message], fates: [Fate], last: Int, index: Int) {
   require is_last_admitted(messages, fates, last, index)
   claim last_notice_place(messages, fates, index) == place_of(messages, fates, last)

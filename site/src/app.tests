@@ -1,6 +1,6 @@
 import json
 import test_tabs { css, open_tab, wait }
-import ./cue { Cue, Field, Typing, Update, Wording }
+import ./cue { Cue, Detail, Field, Typing, Update, Wording }
 import ./examples { Example }
 import ./rules { Speed }
 
@@ -64,6 +64,21 @@ test "the longest focus moves are drawn and judged" {
   tab.store(:local, "scenario", json.encode(scenario))
   expect tab.is_visible("Failing: 29 of 60 required messages")
   expect tab.has_text(css(".verdict"), "word 5 of 6402, by the focus move at 62 s.")
+}
+
+test "the most replacements are drawn and judged" {
+  set_time_limit(120s)
+  var scenario = Example.blank.scenario()
+  scenario.rules.keeps_latest_notice = true
+  for speed in Speed.all { scenario.choose_speed(speed, true) }
+  detail = Detail.update(Update { text: Wording("a ".repeat(200)), field: 1 })
+  scenario.cues = List.filled_by(60, id => Cue { id, at: id * 100, detail, is_required: true })
+
+  // The first is still being spoken when the last comes, so only those two are heard.
+  tab = open_tab("/")
+  tab.store(:local, "scenario", json.encode(scenario))
+  expect tab.is_visible("Failing: 58 of 60 required messages")
+  expect tab.texts(css(".speed small")) == List.filled(6, Text("58 lost, 0 stale"))
 }
 
 test "random use doesn't break the page" {

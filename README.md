@@ -101,8 +101,8 @@ panics or runs out of memory.
 **From events to messages** (script.stet, with its terms in script_promises.stet)
 
 - Each focus move and update becomes exactly one message, with its time, its track and all of its
-  words. An update that's read only with its field becomes none. An update's own message goes stale
-  when it leaves the page.
+  words. An update that's read only with its field becomes none. An update's own message has its
+  field, and goes stale when it leaves the page.
 - A focus move says the label, the role and the hint, and then just the tied updates that are under
   its field at that instant, each whole and once, with no other words. They're in the order of the
   list that the form is drawn from, which has the oldest first (form.stet).
@@ -114,8 +114,16 @@ panics or runs out of memory.
 - Every message ends up heard in full, cut off at the word that was being spoken, or dropped with a
   cause. A message that's blamed did arrive at that instant, and was allowed to interrupt. One that's
   skipped as stale was stale.
-- A notice is turned away exactly if as many notices as the limit were already waiting.
-- A routine notice never cuts off or clears another message, and notices are spoken in their order.
+- A notice is turned away exactly if as many notices as the limit were already waiting, and it
+  replaces none.
+- A routine notice never cuts off or clears another message, and notices are spoken in their order,
+  even if some are replaced.
+- If only a field's latest notice is kept, no two routine notices under one field wait together. One
+  that's found waiting is replaced by the one that finds it, which is never turned away.
+- A notice is replaced only if that switch is on, and only by a later routine notice under the same
+  field. It's dropped unspoken at the instant that the later one arrives.
+- A replacement is ahead of just the same focus moves, keys and alerts as the last notice before it
+  that wasn't turned away. That's the one that it replaced, unless another came between them.
 - No message waits while the reader is silent.
 - No two messages are spoken at once. Those that wait together are spoken in the queue's order.
 - Unless it's protected, no message is spoken through an interruption that comes after it has begun,
@@ -171,6 +179,9 @@ plain_*.tests files.
 
 - What becomes of a message that begins at the very instant of an interruption, and that a stale one
   is skipped at its turn and no sooner.
+- That a notice whose turn comes at the very instant of a newer one isn't replaced.
+- That with **Keep only a field's latest notice** off, every outcome and verdict is as it was before
+  there was such a switch.
 - What a key's echo says, when a focus move or an echo goes stale, and that events on one track at
   one instant go in the order that they were added, as do updates that appear together under a field.
 - Which of two events at one instant a warning names.
@@ -217,7 +228,9 @@ These were decided along the way:
 - With "Each word", a word is echoed at the key that ends it: a space, the last key of its typing
   event, or a key whose next one goes to a different field. No field counts as a field of its own.
 - A key interrupts even if it isn't echoed. Typing can't be required.
-- A full queue turns away the newest notice.
+- A full queue turns away the newest notice, unless that replaces another.
+- Of two notices that come under one field at one instant, the one that was added last is the newer.
+- Pressing a preset turns off **Keep only a field's latest notice**, as it sets every other rule.
 - A scenario has up to 60 events, which start within two minutes, and up to 8 fields.
 - Words and hints take up to 400 bytes, and keys up to 60. A field that grows past that keeps what
   last fitted.

@@ -364,6 +364,9 @@ fn Reader.receive(edit self) {
   if track == :notice { @last_notice_place = index }
   @fates.push(none)
   @places.push(index)
+
+  // Only a message with no words can interrupt and free the voice within one instant.
+  prove @messages[index].words.is_empty() or @messages[index].beats > 0
   manner = @rules.manner(track)
   if manner == :clears { @clear_queue(index) }
   if manner.interrupts { @interrupt(index) }

@@ -112,22 +112,25 @@ panics or runs out of memory.
 **The reader** (reader.stet, with its terms in promises.stet)
 
 - Every message ends up heard in full, cut off at the word that was being spoken, or dropped with a
-  cause. A message that's blamed did arrive at that instant, and was allowed to interrupt. One that's
-  skipped as stale was stale.
-- A notice is turned away exactly if as many notices as the limit were already waiting, and it
-  replaces none.
+  cause. A message that's blamed for a cut or a clearing did arrive at that instant, and was allowed
+  to interrupt. One that's skipped as stale was stale.
+- A notice is turned away exactly if the queue already holds its limit of notices, and this one
+  replaces none of them.
 - A routine notice never cuts off or clears another message, and notices are spoken in their order,
   even if some are replaced.
-- If only a field's latest notice is kept, no two routine notices under one field wait together. One
-  that's found waiting is replaced by the one that finds it, which is never turned away.
+- With **Keep only a field's latest notice** on, no two routine notices under one field wait
+  together: the newer replaces the older. A full queue never turns the newer one away, but it can
+  still be lost in any other way, and then neither is heard in full.
 - A notice is replaced only if that switch is on, and only by a later routine notice under the same
   field. It's dropped unspoken at the instant that the later one arrives.
-- A replacement is ahead of just the same focus moves, keys and alerts as the last notice before it
-  that wasn't turned away. That's the one that it replaced, unless another came between them.
+- The newer notice takes the older one's place in the queue. If other notices have joined the queue
+  since the older one, it goes right behind the last of them instead.
 - No message waits while the reader is silent.
-- No two messages are spoken at once. Those that wait together are spoken in the queue's order.
-- Unless it's protected, no message is spoken through an interruption that comes after it has begun,
-  or stays in the queue after a clearing.
+- No two messages are spoken at once. Of those that wait together, any that may interrupt or jump the
+  queue go first. Otherwise they go in the order that they came, apart from replacements.
+- An interruption stops a message that began before it, and no earlier message is left waiting after
+  a clearing. Protected alerts are spared both. That the interrupting message is then spoken at once
+  is only tested.
 - If stale messages are skipped, none that has waited is begun stale.
 - If alerts are protected, each is heard in full unless it has gone stale.
 
@@ -141,10 +144,10 @@ panics or runs out of memory.
   only if no event is marked. Both of its counts are right.
 - The failure that's picked to explain is the earliest, at the slowest speed that loses it, by its
   last reading. It has no reading to explain only if no message says it.
-- There's a stale event to warn of exactly if, in some run, a required one is finished only by
-  readings that began stale or once it had left the page. There's a reliance on a focus move to warn
-  of exactly if, in some run, a required one is finished but not by its own message. Each warning
-  gets the earliest such event.
+- A required event is found to be stale exactly if, at some speed, it's finished, but only by
+  readings that began stale or once it had left the page.
+- A required update is found to rely on a focus move exactly if, at some speed, a focus move finishes
+  it and its own message doesn't. For this warning and the stale one, the earliest event is picked.
 - The focus move that's picked for an update's row is the earliest that finishes it, or else the last
   that includes it. When the row names it is only tested.
 
@@ -154,12 +157,16 @@ panics or runs out of memory.
   that's lost is never marked as said.
 - A cut names the word that's shown being spoken just then, or the next if that one has just
   finished. A message that's cut off at the instant it begins is never shown being spoken.
-- The queue lists just the messages that are waiting, once each, and they're spoken from the top
-  down. The past lists just those that are over, latest first.
+- **Waiting** lists just the messages that are waiting, once each, and they're spoken from the top
+  down. **Just before** lists those that are over, latest first, though the page shows only 20.
+  Neither lists a key that isn't echoed.
 
 **Try a delay** (remedy.stet)
 
-- It changes only the time of one update. A failing message then passes, and no passing one fails.
+- It changes only the time of one update. At least one required message that failed then passes, and
+  none that passed fails.
+- It promises nothing about messages that aren't required. One that was heard may be lost, even a
+  field's newest notice, if an older one is delayed past it and replaces it.
 - No fewer tenths of a second would do, for any update, and it gives up only if no number of tenths
   up to ten seconds would. A delay that falls between two tenths isn't tried, and none goes past the
   two-minute mark.

@@ -45,3 +45,65 @@ from 0 s to 2 s, and Nine and Four are "Nine streets match" and "Four streets ma
 5. **Letters that a reader may spell out are timed as one word, with no warning.** With nothing else
    on the timeline, a required "Call HMRC DVLA" at 0 s passes, though an urgent alert comes at 1.2 s.
    Spelled out, it would take 3.6 s. Government forms have many such names.
+
+## 2027-01-09, a second look
+
+**Three small bugs, and none gives a wrong verdict.** This review looked where the one above didn't.
+All of it was tried on the built page, in Chromium, with touch and high contrast emulated.
+
+- About 9,700 random presses, drags and keys, mixed with playing, sorting, zooming, searching and
+  keys pressed during a drag. Nothing panicked. Some 630 times, the verdict, the timeline and the
+  report were compared with a fresh tab on the saved work, and they agreed.
+- Touch, high contrast, the browser's own undo in a text box, held keys, and the words sent to the
+  voice.
+- Blocked storage, going Back to the page, a frozen tab, and a tab of an older build left open beside
+  this one, which says that it can't save and overwrites nothing.
+- Saving and opening files with odd characters, and files that an editor has rewritten.
+- **Try a delay** on a full, ordinary form: 60 events, 450 keys and six speeds took 7 s to give up.
+
+Nobody listened to the voice, or used a real screen reader or touch screen.
+
+### Bugs
+
+Unless one says otherwise, start from "A timeout talks over an error".
+
+1. **After a drag by touch, an event's settings show the wrong time, and the drag can be lost.** On a
+   tablet, tap "Draft saved", and type 5 in "Happens at". Then drag the event to 8 s with a finger.
+   The box should say 8, as it does after a drag by mouse. It still says 5, above outcomes that are
+   for 8 s, until the box loses the focus. Press Backspace there, and the event jumps to 4.5 s, where
+   it was before both edits. Undo brings 8 s back. "On the page for" also keeps its old number when
+   the event's end is dragged.
+2. **A click is lost after refused text.** Pick "Draft saved", type 500 in "Happens at", and click
+   the box beside "Required". It should be ticked, since that's what was pressed. The box moves up
+   from under the pointer, and the event stays unrequired.
+3. **A cut misquotes a word that ends in three dots.** On an empty timeline, a required notice
+   "Saving..." comes at 0 s, and an urgent alert at 0.2 s. README.md says that a cut names the whole
+   word as written, so it should be “Saving...”, or “Saving” as for a word with one period. The
+   verdict and the report say “Saving..”.
+
+### For the owner to decide
+
+None of these breaks a rule in README.md, but each could hurt a user. The speed is 150 wpm, and the
+rules are Typical.
+
+1. **A focus move doesn't say what's been typed in its field, so a pass can be too hopeful.** Real
+   readers usually do. "An error that's read again with its field" passes, and the visitor comes back
+   to a box that holds "N19". Put "N19" at the start of the hint to stand for that, and it fails, cut
+   off at “your”. Should the value be read, or the verdict warn that it isn't?
+2. **A tied update can be spoken long after it has left, with no stale warning.** Street's hint is
+   "For example, 14 Mill Road". A required "Nine streets match" is under Street from 0 s to 1.1 s, and
+   is read only with its field. The focus moves there at 1 s. Its words begin at 4.6 s, yet its row
+   says "Heard, in full, at once". Should staleness go by when the update's own words begin?
+3. **Keys that aren't echoed use up a queue that they're said to keep.** "Your answers have been
+   saved" comes at 0 s, a required "Nine streets match" at 0.5 s, and "Two towns match" at 0.6 s.
+   "Mill" is typed from 1 s, at 4 keys a second. With "Each character", both waiting notices are
+   heard. With "Each word", each key lets one begin and the next key cuts it off, so both are lost.
+   "Nothing" fails too. This errs toward failing.
+4. **The form can hide the error that's being spoken.** The form has four text boxes. The focus moves
+   to the last at 0 s, and a notice comes under it at 2 s. Press Play. The notice is read out, but it's
+   below the edge of "On the screen" until that's scrolled by hand.
+5. **With high contrast (forced colors), nothing marks the word that's being spoken.** The lanes also
+   lose their blocks and their stale stripes, and the followed lane's counts are gray on dark blue.
+   The verdict and the report can still be read.
+6. **Try a delay says "Try fewer words" where that can't help.** The only event is a required
+   "Error" that's read only with its field. What it lacks is a focus move.

@@ -2,9 +2,10 @@
 import json
 import test_tabs { BrowserTab, becomes_true, css, open_tab }
 import ../address_form { focus }
-import ../cue { Cue }
+import ../cue { Cue, Wording }
+import ../rules { Rules }
 import ../scenario { Scenario }
-import ../street_form { four, nine, one, street, street_form }
+import ../street_form { bare_street_form, four, nine, one, required_nine, street, street_form }
 
 with test_tabs
 
@@ -90,4 +91,20 @@ test "a delay can let a notice begin before it's replaced" {
   tab.click("Try a delay")
   expect becomes_true(1s, () => tab.is_visible("Passing: 1 of 1 required message"))
   expect tab.has_text(css(".toast"), "“Four streets match” now comes 0.1 s later.")
+}
+
+test "a search gives up rather than put an old count last, and says so" {
+  scenario = bare_street_form(
+    [focus(street, 0), required_nine(1000), four(at: 1200)],
+    hint: Wording("word ".repeat(30)),
+    rules: Rules { keeps_latest_notice: true },
+  )
+  tab = open_with(scenario)
+  tab.click("Try a delay")
+  expect becomes_true(1s, () => tab.count(css(".toast")) == 1)
+  expect tab.has_text(
+    css(".toast"),
+    "doesn’t help. The updates under each field were kept in order.",
+  )
+  expect tab.stored(:local, "scenario") == json.encode(scenario) and tab.is_disabled("Undo")
 }

@@ -20,11 +20,14 @@ pub fn find_delay(scenario: Scenario) -> Cue? {
     }
   }
 
-  // If some tenths of a second would do for any update, up to ten seconds, it finds a delay that's
-  // no longer.
+  // Old news is never put after the news that came to correct it.
+  claim if result is some(delayed) { keeps_order(scenario, delayed) }
+
+  // If some tenths of a second would do for any update, up to ten seconds and in that order, it
+  // finds a delay that's no longer.
   claim every tenths in 1..=100 {
     every cue in scenario.cues {
-      if cue.detail is :update(_) and is_mended_by(scenario, later(cue, tenths)) {
+      if cue.detail is :update(_) and is_remedy(scenario, later(cue, tenths)) {
         result is some(delayed) and every moved in scenario.cues {
           if moved.id == delayed.id { delayed.at - moved.at <= tenths * 100 }
         }
@@ -94,6 +97,33 @@ spec fn later(cue: Cue, tenths: Int) -> Cue {
   require tenths >= 0
 
   Cue { ..cue, at: Start(min(cue.at + tenths * 100, latest_start)) }
+}
+
+spec fn is_remedy(scenario: Scenario, changed: Cue) -> Bool {
+  is_mended_by(scenario, changed) and keeps_order(scenario, changed)
+}
+
+// Whether, with this cue changed, each two updates under one field stand as they did. Of two that
+// come together, the one that was added first is above.
+spec fn keeps_order(scenario: Scenario, changed: Cue) -> Bool {
+  every j, second in scenario.cues {
+    every i, first in scenario.cues {
+      if i < j and are_under_one_field(first, second) {
+        (first.at <= second.at) == (new_time(first, changed) <= new_time(second, changed))
+      }
+    }
+  }
+}
+
+spec fn are_under_one_field(first: Cue, second: Cue) -> Bool {
+  first.detail is :update(one)
+    and second.detail is :update(other)
+    and one.field is not none
+    and one.field == other.field
+}
+
+spec fn new_time(cue: Cue, changed: Cue) -> Int {
+  if cue.id == changed.id { changed.at } else { cue.at }
 }
 
 // Whether, with this cue changed, one that failed passes and none that passed fails.

@@ -93,6 +93,16 @@ expect delay_for(typed_over(0, 101)) is none
 expect delay_for(typed_over(119_750, 3)) == (1, 120_000)
 expect delay_for(typed_over(119_750, 4)) is none
 
+// The ids of the updates under each field, from the top down.
+fn plain_order(scenario: Scenario) -> List<List<Int>> {
+  in_time = scenario.cues.sorted_by(cue => cue.at)
+  scenario.fields.map(
+    field => in_time
+      .filter(cue => cue.detail is :update(update) and update.field == field.id)
+      .map(cue => cue.id)
+  )
+}
+
 fn plain_delay(scenario: Scenario) -> (Int, Int)? {
   failing = plain_failures(scenario)
   if failing.is_empty() { return none }
@@ -101,7 +111,9 @@ fn plain_delay(scenario: Scenario) -> (Int, Int)? {
       if cue.detail is not :update(_) { continue }
       var cues = copy scenario.cues
       cues[index].at = Start(min(cue.at + delay, 120_000))
-      left = plain_failures(Scenario { ..scenario, cues })
+      delayed = Scenario { ..scenario, cues }
+      if plain_order(delayed) != plain_order(scenario) { continue }
+      left = plain_failures(delayed)
       if left.size < failing.size and left.all(id => failing.has(id)) {
         return (cue.id, cues[index].at)
       }

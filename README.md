@@ -19,8 +19,10 @@ It's written in Stet, whose pages are experimental. It has no server.
   wait. Press a speed's lane to follow that run. **Sound** reads it in the browser's voice.
 - **Read the verdict** at the top and the report at the bottom. **Try a delay** looks for the
   shortest delay to one update, in tenths of a second up to ten seconds, that lets a failing message
-  through. With thousands of keys, or dozens of long tied updates, that takes minutes. So it can be
-  stopped, and any edit stops it.
+  through. It keeps the updates under each field in the form's order, which is by time and then by
+  when they were added. Those at the foot of the form may pass each other, and you can move anything
+  by hand. With thousands of keys, or dozens of long tied updates, the search takes minutes. So it
+  can be stopped, and any edit stops it.
 - **Key echoes** are counted apart from the other messages in each lane, and the report leaves out
   their rows until **Show typing** is on.
 - One drag is one step to **Undo**, and so is one press of an arrow key, however long it's held.
@@ -165,11 +167,11 @@ panics or runs out of memory.
 
 - It changes only the time of one update. At least one required message that failed then passes, and
   none that passed fails.
-- It promises nothing about messages that aren't required. One that was heard may be lost, even a
-  field's newest notice, if an older one is delayed past it and replaces it.
-- No fewer tenths of a second would do, for any update, and it gives up only if no number of tenths
-  up to ten seconds would. A delay that falls between two tenths isn't tried, and none goes past the
-  two-minute mark.
+- It never changes the order of the updates under a field, whatever their kind and whatever the rules.
+- It promises nothing else about messages that aren't required. One that was heard may be lost.
+- Of the delays that keep that order, none of fewer tenths of a second would do, for any update, and
+  it gives up only if no number of tenths up to ten seconds would. A delay that falls between two
+  tenths isn't tried, and none goes past the two-minute mark.
 
 ### Checked as it runs
 

@@ -9,7 +9,7 @@ pub const longest_delay = 10_000
 pub const step = 100
 
 // Returns an update at its new time. That's the fewest steps of delay which make a failing message
-// pass, and make no passing one fail.
+// pass, make no passing one fail, and leave the updates under each field in their order.
 pub fn find_delay(scenario: Scenario) -> Cue? {
   // Only the time of one update changes, and that mends something and breaks nothing.
   claim if result is some(delayed) {
@@ -40,12 +40,13 @@ pub fn find_delay(scenario: Scenario) -> Cue? {
   updates = scenario.cues.filter(cue => cue.detail is :update(_))
   for steps in 1..longest_delay / step + 1 {
     invariant every tenths in 1..steps {
-      every cue in updates { not is_mended_by(scenario, later(cue, tenths)) }
+      every cue in updates { not is_remedy(scenario, later(cue, tenths)) }
     }
 
     for cue in updates {
       delayed = cue.shifted(:whole, steps * step)
       prove identical(delayed, later(cue, steps))
+      if overtakes(scenario, cue, delayed) { continue }
       if improves_on(Rehearsal(with_cue(scenario, delayed)), before, failing) {
         prove every moved in scenario.cues {
           if moved.id == cue.id { moved.at == cue.at }
@@ -58,6 +59,27 @@ pub fn find_delay(scenario: Scenario) -> Cue? {
   }
 
   none
+}
+
+// Whether a delay takes an update past another under its field. The form goes by time, and then by
+// position in the scenario.
+fn overtakes(scenario: Scenario, cue: Cue, delayed: Cue) -> Bool {
+  proved require scenario.cues.has(cue) and cue.detail is :update(_)
+  proved require delayed.id == cue.id and cue.at <= delayed.at
+  claim result == not keeps_order(scenario, delayed)
+
+  field = cue.field() else return false
+  own = scenario.cues.find(cue) else panic("only the scenario's own cues are delayed")
+  for index, other in scenario.cues {
+    if other.detail is :update(update)
+        and update.field == field
+        and (cue.at, own) < (other.at, index)
+        and (other.at, index) < (delayed.at, own) {
+      return true
+    }
+  }
+
+  false
 }
 
 // `failing` is what fails in `before`, which is worked out once for the whole search.

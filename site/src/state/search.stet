@@ -28,7 +28,7 @@ pub action try_delay() {
   match await Searcher.find_delay(work.scenario) {
     :found(delayed) => apply(delayed)
     :no_help => toasts.show(
-      "Delaying any one update, in steps of {seconds(remedy.step)} up to {seconds(remedy.longest_delay)}, doesn’t help. Try fewer words."
+      "Delaying any one update, in steps of {seconds(remedy.step)} up to {seconds(remedy.longest_delay)}, doesn’t help. The updates under each field were kept in order. Try fewer words."
     )
     else => toasts.show("The search couldn’t start.", kind: :error)
   }

@@ -1,7 +1,8 @@
 import ./address_form {
-  address_form, focus, key_press, leave_and_return, postcode, postcode_advice, postcode_error,
-  session_alert, town,
+  address_form, advice_id, focus, key_press, leave_and_return, postcode, postcode_advice,
+  postcode_error, session_alert, town,
 }
+import ./cue { Stay, Update }
 import ./rules { Preset, Rules }
 
 // What's said of the first of these cues, a line at a time, with the moment that each line shows.
@@ -65,12 +66,24 @@ test "an update is heard though its focus move is cut off afterwards" {
 test "a focus move that waits reads an update late, or stale if either has moved on" {
   rules = Preset.patient.rules()
   others: List<Cue> = [session_alert(4000), focus(postcode, 5000)]
-  expect told([postcode_error(:only_with_field, stay: 5401)] + others, rules: rules)
+  expect told([postcode_error(:only_with_field, stay: 6601)] + others, rules: rules)
     == ["6400, the focus move at 5 s: Heard late: in full, after waiting 1.4 s"]
-  expect told([postcode_error(:only_with_field, stay: 5400)] + others, rules: rules) == [
+  expect told([postcode_error(:only_with_field, stay: 6600)] + others, rules: rules) == [
     "6400, the focus move at 5 s: Heard stale: in full, after waiting 1.4 s; it had already left the page",
   ]
   expect told([postcode_error(:only_with_field), focus(town, 6000)] + others, rules: rules) == [
     "6400, the focus move at 5 s: Heard stale: in full, after waiting 1.4 s; the focus had already moved on",
   ]
+}
+
+// The label takes until 6.2 s, and the error above the advice until 7.8 s.
+test "an update's first word comes after those of the updates above it" {
+  (stay, outcome) = each(
+    (Stay(6301), "Heard: in full, at once"),
+    (Stay(6300), "Heard stale: in full, at once; it had already left the page"),
+  )
+  update = Update { text: "Use capitals", field: postcode, stay, occasion: :only_with_field }
+  advice = Cue { id: advice_id, at: 1500, detail: :update(update) }
+  expect told([advice, postcode_error(:only_with_field), focus(postcode, 5000)])
+    == ["5000, the focus move at 5 s: {outcome}"]
 }

@@ -94,7 +94,9 @@ test "a focus move reads an update that appears just then, and not one that leav
     rehearsal = Rehearsal(address_form([error, focus(postcode, 5000)]))
     expect rehearsal.readings(error_id).size == Int(is_read)
     expect rehearsal.verdict() == if is_read { :passed(1) } else { :failed(1, 1) }
-    expect rehearsal.first_stale_requirement() is none
+
+    // The one that leaves at 5.1 s is read, but its words begin at 6.2 s.
+    expect (rehearsal.first_stale_requirement() is not none) == (stay == 4100)
   }
 }
 

@@ -3,10 +3,12 @@ import test_tabs { becomes_true, css, open_tab }
 import ../address_form {
   address_form, focus, key_press, leave_and_return, postcode, postcode_advice, postcode_error,
 }
-import ../cue { Cue, Typing, Update }
+import ../cue { Cue, Stay, Typing, Update }
 import ../examples { Example }
 import ../phone_form { area, interrupted_alert, number, phone_form }
 import ../rules { Rules }
+import ../scenario { Scenario }
+import ../street_form { bare_street_form, street }
 
 with test_tabs
 
@@ -205,4 +207,45 @@ test "an update that sends no message still has a row, in its place" {
   expect tab.texts(css(".sent")) == ["8.2 s"]
   tab.click(css(".report .is-unread"))
   expect tab.texts(css(".clock")) == ["8.20 s"]
+}
+
+// The focus moves at 1 s, and the label and the hint take nine words' time.
+fn count_behind_a_hint(stay: Stay) -> Scenario {
+  update = Update { text: "Nine streets match", field: street, stay, occasion: :only_with_field }
+  count = Cue { id: 1, at: 0, detail: :update(update), is_required: true }
+  bare_street_form([count, focus(street, 1000)], hint: "For example, 14 Mill Road")
+}
+
+const stale_warning = "But “Nine streets match” can be stale by then."
+
+test "a tied update is stale if it has left the page when its own first word begins" {
+  (stay, is_stale) = each((Stay(1100), true), (Stay(4600), true), (Stay(4700), false))
+  tab = open_tab("/")
+  tab.store(:local, "scenario", json.encode(count_behind_a_hint(stay)))
+  told: List<Text> = if is_stale {
+    ["With the focus move at 1 s:", "Heard stale", "in full, at once; it had already left the page"]
+  } else {
+    ["With the focus move at 1 s:", "Heard", "in full, at once"]
+  }
+
+  expect tab.texts(css(".at-slow > *")) == told + ["Heard", "in full, at once"]
+  expect tab.texts(css(".speed small")) == ["0 lost, 0 stale"]
+  expect tab.is_visible("Passing: 1 of 1 required message")
+  expect tab.has_text(css(".verdict"), "“Nine streets match” relies on a focus move")
+  expect tab.has_text(css(".verdict"), stale_warning) == is_stale
+  tab.click(css("#cue-1"))
+  expect tab.texts(css(".endings dd > *")) == told
+  tab.click("Only lost or stale")
+  expect tab.texts(css(".report .message")) == if is_stale { ["Nine streets match"] } else { [] }
+}
+
+test "a tied update can be stale at one speed only, and isn't skipped for that" {
+  var scenario = count_behind_a_hint(3000)
+  scenario.choose_speed(:fast, true)
+  scenario.rules.skips_stale = true
+  tab = open_tab("/")
+  tab.store(:local, "scenario", json.encode(scenario))
+  expect tab.texts(css(".at-slow .outcome")) == ["Heard stale", "Heard"]
+  expect tab.texts(css(".at-fast .outcome")) == ["Heard", "Heard"]
+  expect tab.is_visible("Passing: 1 of 1 required message") and tab.is_visible(stale_warning)
 }

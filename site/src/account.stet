@@ -3,6 +3,7 @@ import ./cue { Cue }
 import ./form
 import ./outcome { Outcome, Status }
 import ./rehearsal { Rehearsal, Run }
+import ./rehearsal_promises { begins_too_late, is_finished_by, is_heard_fresh, is_reading_of }
 import ./snapshot
 
 // `moment` is the best time to look at it. `focus_move` names the one that read a tied update.
@@ -12,6 +13,15 @@ pub data Ending { outcome: Outcome, moment: Int, focus_move: Text? = none }
 pub data Account { endings: List<Ending>, remark: Text? = none }
 
 pub fn account_of(rehearsal: Rehearsal, cue: Cue, run: Run) -> Account {
+  // Nobody is told that all was well with words that came once they were gone from the page.
+  claim if rehearsal.runs.has(run) {
+    every ending in result.endings {
+      if ending.outcome.status is :heard | :delayed {
+        any i in 0..rehearsal.messages.size { is_heard_fresh(rehearsal, cue, run, i) }
+      }
+    }
+  }
+
   own = rehearsal.own_message(cue.id) else return Account {
     endings: [ending_of(rehearsal, cue, run, rehearsal.focus_reading(cue.id, run))],
   }
@@ -41,6 +51,17 @@ pub fn message_ending(rehearsal: Rehearsal, run: Run, index: Size) -> Ending {
 
 // How one of a cue's readings ended, or that it has none.
 pub fn ending_of(rehearsal: Rehearsal, cue: Cue, run: Run, reading: Size?) -> Ending {
+  claim if rehearsal.runs.has(run)
+      and reading is some(i)
+      and is_reading_of(rehearsal.messages[i], cue.id) {
+    match result.outcome.status {
+      :heard | :delayed => is_heard_fresh(rehearsal, cue, run, i)
+      :stale =>
+        is_finished_by(rehearsal, cue.id, run, i) and begins_too_late(rehearsal, cue, run, i)
+      :cut | :dropped | :unread => not is_finished_by(rehearsal, cue.id, run, i)
+    }
+  }
+
   index = reading else return Ending {
     outcome: Outcome {
       status: :unread,

@@ -3,7 +3,9 @@ import ./address_form {
   postcode_error, session_alert, town,
 }
 import ./cue { Stay, Update }
+import ./plain_script { plain_hearings, plain_messages }
 import ./rules { Preset, Rules }
+import ./sketch { Sketch }
 
 // What's said of the first of these cues, a line at a time, with the moment that each line shows.
 fn told(cues: List<Cue>, rules: Rules = Rules {}) -> List<Text> {
@@ -86,4 +88,20 @@ test "an update's first word comes after those of the updates above it" {
   advice = Cue { id: advice_id, at: 1500, detail: :update(update) }
   expect told([advice, postcode_error(:only_with_field), focus(postcode, 5000)])
     == ["5000, the focus move at 5 s: {outcome}"]
+}
+
+test "an update is told as heard, fresh or stale, as the plain reader heard it" (sketch: Sketch) {
+  for scenario in sketch.scenarios() {
+    rehearsal = Rehearsal(scenario)
+    for run in rehearsal.runs {
+      hearings = plain_hearings(scenario, plain_messages(scenario), run.speed)
+      for cue in scenario.cues.filter(it => it.detail is :update(_)) {
+        heard = hearings.filter(it => it.cue == cue.id)
+        named = heard.first_where(it => it.is_own) else heard.first()
+        ending =
+          account_of(rehearsal, cue, run).endings.first_where(it => not it.outcome.status.is_lost)
+        expect ending.map(it => it.outcome.status == :stale) == named.map(it => it.is_late)
+      }
+    }
+  }
 }

@@ -11,8 +11,8 @@ pub table Track | title: Str        | noun: Str {
   alert         | "Urgent alerts"   | "urgent alert"
 }
 
-// A tied update, within a focus move's message. Its words end just before position `end`.
-pub data Passage { cue: Int, end: Size }
+// A tied update, within a focus move's message. Its words are those at `start..end`.
+pub data Passage { cue: Int, start: Size, end: Size }
 
 pub type Message {
   pub track: Track,
@@ -30,7 +30,7 @@ pub type Message {
   pub readonly passages: List<Passage> = [],
 }
   claim @beats == timing.beats_due(@words)
-  claim every passage in @passages { passage.end <= @words.size }
+  claim every passage in @passages { passage.start <= passage.end <= @words.size }
 
 pub fn Message.new(
   track: Track,
@@ -46,9 +46,10 @@ pub fn Message.new(
 
 // Goes on to say the words of the update with this id.
 pub fn Message.add_passage(edit self, cue: Int, take words: List<Text>) {
+  start = @words.size
   @beats += timing.beats_of(words)
   @words.append(words)
-  @passages.push(Passage { cue, end: @words.size })
+  @passages.push(Passage { cue, start, end: @words.size })
 }
 
 pub fn Message.text(self) -> Text { @words.join(" ") }

@@ -7,7 +7,7 @@ import ./rules { Manner, Rules, Speed }
 // Every message has to arrive on a tick.
 pub const tick = 50
 
-table ticks_a_word(speed: Speed) -> Int {
+pub table ticks_a_word(speed: Speed) -> Int {
   :slowest => 10
   :slow    => 8
   :usual   => 6

@@ -2,7 +2,7 @@
 // events in order, and marks what was said in a field as stale when the focus leaves that field.
 import ./cue { Control, Cue, Pace, Typing }
 import ./message { Message, Track }
-import ./plain_reader { plain_fates }
+import ./plain_reader { parts_said, plain_fates, tick, ticks_a_word }
 import ./rules { Speed }
 import ./scenario { Scenario }
 
@@ -145,8 +145,10 @@ pub fn plain_hearings(scenario: Scenario, messages: [Message], speed: Speed) -> 
 
     for (id, words) in reverse tied_words(scenario, cue_of(scenario, message.cue)) {
       cue = cue_of(scenario, id)
+      parts_before = message.words[..end - words.size].sum(word => parts_said(word))
+      begins = from + parts_before * ticks_a_word(speed) * tick
       is_gone =
-        cue.detail is :update(update) and update.stay is some(stay) and from - cue.at >= stay
+        cue.detail is :update(update) and update.stay is some(stay) and begins - cue.at >= stay
       if said >= end {
         hearings.push(Hearing { cue: id, is_own: false, is_late: is_stale or is_gone })
       }

@@ -47,13 +47,24 @@ pub spec fn is_failing(rehearsal: Rehearsal, cue: Cue) -> Bool {
   cue.is_required and any run in rehearsal.runs { not is_finished_in(rehearsal, cue.id, run) }
 }
 
-spec fn begins_too_late(rehearsal: Rehearsal, cue: Cue, run: Run, index: Int) -> Bool {
+// What a message says before it gets to the cue's words. For the cue's own message, that's nothing.
+spec fn words_before(message: Message, cue: Int) -> [Text] {
+  passage = message.passages.first_where(it => it.cue == cue) else return []
+  message.words[..passage.start]
+}
+
+// Whether the message begins stale, or the cue has left the page when its own first word begins.
+pub spec fn begins_too_late(rehearsal: Rehearsal, cue: Cue, run: Run, index: Int) -> Bool {
   (some(message), some(fate)) =
     (rehearsal.messages.get(index), run.fates.get(index)) else return false
   is_stale_by(message, fate.start())
     or (cue.detail is :update(update)
       and update.stay is some(stay)
-      and fate.start() >= cue.at + stay)
+      and fate.start() + beats_due(words_before(message, cue.id)) * run.speed.word_time() >= cue.at + stay)
+}
+
+pub spec fn is_heard_fresh(rehearsal: Rehearsal, cue: Cue, run: Run, index: Int) -> Bool {
+  is_finished_by(rehearsal, cue.id, run, index) and not begins_too_late(rehearsal, cue, run, index)
 }
 
 pub spec fn is_finished_only_late(rehearsal: Rehearsal, cue: Cue, run: Run) -> Bool {

@@ -106,8 +106,10 @@ test "a focus move says the label, the role, the hint and then the tied updates,
     "Postcode, edit text Like N19 4AB Enter your full postcode Use capital letters",
     "Town, edit text",
   ]
-  expect messages[1].passages
-    == [Passage { cue: error_id, end: 10 }, Passage { cue: advice_id, end: 13 }]
+  expect messages[1].passages == [
+    Passage { cue: error_id, start: 6, end: 10 },
+    Passage { cue: advice_id, start: 10, end: 13 },
+  ]
 }
 
 test "cues at one instant go by track, and then in the order that they were added" {

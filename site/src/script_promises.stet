@@ -118,11 +118,12 @@ pub spec fn finds(move: Cue, cue: Cue) -> Bool {
   move.detail is :focus(field) and is_tied(cue) and is_on_page(cue, field, move.at)
 }
 
-// Whether the passage ends with all of this update's words, in their order.
+// Whether the passage is all of this update's words, in their order.
 pub spec fn is_passage_of(cue: Cue, message: Message, passage: Passage) -> Bool {
   words = update_words(cue)
   passage.cue == cue.id
     and words.size <= passage.end <= message.words.size
+    and passage.start == passage.end - words.size
     and message.words[passage.end - words.size..passage.end] == words
 }
 

@@ -28,6 +28,7 @@ proof fn one_more_passage(
 ) {
   require says_in_turn(before, opening, updates)
   require after.words == before.words + update_words(next)
-  require after.passages == before.passages + [Passage { cue: next.id, end: after.words.size }]
+  require after.passages
+    == before.passages + [Passage { cue: next.id, start: before.words.size, end: after.words.size }]
   claim says_in_turn(after, opening, updates + [next])
 }

@@ -63,9 +63,12 @@ whose field is removed, returns to the default.
   *finishes* it once its last word has had all its time, even if later words are cut off.
 - **A required update passes** if some reading finishes it at each chosen speed. Parts of readings
   never add up. A required focus move needs all its words.
+- **A reading that finishes an update is stale** if its message began stale, or if the update has left
+  the page when its own first word begins, even at that very instant. The report, **Only lost or
+  stale**, the event's settings and the verdict go by that. The lanes count whole messages.
 - **A passing verdict** names the first required update that, at some speed, only a focus move
   finishes. It also names the first required event for which, at some speed, every reading that
-  finishes it began stale, or began once the update had left the page.
+  finishes it is stale.
 - **A failure** is explained at the slowest speed that loses it, by its last reading. With no
   reading, it's *Never read*.
 - **The report** has one row for each update. At each speed, that row and the event's settings give
@@ -147,7 +150,11 @@ panics or runs out of memory.
 - The failure that's picked to explain is the earliest, at the slowest speed that loses it, by its
   last reading. It has no reading to explain only if no message says it.
 - A required event is found to be stale exactly if, at some speed, it's finished, but only by
-  readings that began stale or once it had left the page.
+  readings that began stale, or that got to its first word once it had left the page.
+- An update's row and settings are told that it was heard fresh only if a reading finishes it, and it
+  hadn't left the page when its first word began. A reading that's named is called stale exactly if
+  it finishes the update and is stale. That's the outcome's kind, and its wording is only tested
+  (account.stet).
 - A required update is found to rely on a focus move exactly if, at some speed, a focus move finishes
   it and its own message doesn't. For this warning and the stale one, the earliest event is picked.
 - The focus move that's picked for an update's row is the earliest that finishes it, or else the last

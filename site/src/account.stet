@@ -1,6 +1,5 @@
 // Puts into words what became of a cue in one run, which can take more than one message to tell.
 import ./cue { Cue }
-import ./form
 import ./outcome { Outcome, Status }
 import ./rehearsal { Rehearsal, Run }
 import ./rehearsal_promises { begins_too_late, is_finished_by, is_heard_fresh, is_reading_of }
@@ -26,7 +25,7 @@ pub fn account_of(rehearsal: Rehearsal, cue: Cue, run: Run) -> Account {
     endings: [ending_of(rehearsal, cue, run, rehearsal.focus_reading(cue.id, run))],
   }
 
-  var account = Account { endings: [message_ending(rehearsal, run, own)] }
+  var account = Account { endings: [ending_of(rehearsal, cue, run, own)] }
   :update(update) = cue.detail else return account
   if run.fates[own] is :heard(_, _) { return account }
   if rehearsal.focus_reading(cue.id, run) is some(index) {
@@ -72,16 +71,15 @@ pub fn ending_of(rehearsal: Rehearsal, cue: Cue, run: Run, reading: Size?) -> En
   }
 
   message = rehearsal.messages[index]
-  if message.cue == cue.id { return message_ending(rehearsal, run, index) }
-  focus_move = outcome.mention(message)
+  focus_move: Text? = if message.cue == cue.id { none } else { outcome.mention(message) }
   if not rehearsal.finishes(cue.id, run, index) {
     return Ending { ..message_ending(rehearsal, run, index), focus_move }
   }
 
-  // The update was heard, whatever became of the words after it.
+  // The cue was heard, whatever became of the words after it.
   fate = run.fates[index]
   var heard = outcome.outcome_of(rehearsal.messages, index, :heard(fate.start(), fate.end()))
-  if heard.status != :stale and form.has_left(cue, fate.start()) {
+  if heard.status != :stale and rehearsal.began_too_late(cue, run, index) {
     heard = Outcome {
       status: :stale,
       headline: Status.stale.label,

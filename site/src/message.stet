@@ -11,8 +11,9 @@ pub table Track | title: Str        | noun: Str {
   alert         | "Urgent alerts"   | "urgent alert"
 }
 
-// A tied update, within a focus move's message. Its words are those at `start..end`.
-pub data Passage { cue: Int, start: Size, end: Size }
+// A tied update, within a focus move's message. Its words are those at `start..end`, and
+// `beats_before` is how long the message takes to get to them.
+pub data Passage { cue: Int, start: Size, end: Size, beats_before: Int }
 
 pub type Message {
   pub track: Track,
@@ -30,7 +31,10 @@ pub type Message {
   pub readonly passages: List<Passage> = [],
 }
   claim @beats == timing.beats_due(@words)
-  claim every passage in @passages { passage.start <= passage.end <= @words.size }
+  claim every passage in @passages {
+    passage.start <= passage.end <= @words.size
+      and passage.beats_before == timing.beats_due(@words[..passage.start])
+  }
 
 pub fn Message.new(
   track: Track,
@@ -46,10 +50,10 @@ pub fn Message.new(
 
 // Goes on to say the words of the update with this id.
 pub fn Message.add_passage(edit self, cue: Int, take words: List<Text>) {
-  start = @words.size
+  (start, beats_before) = (@words.size, @beats)
   @beats += timing.beats_of(words)
   @words.append(words)
-  @passages.push(Passage { cue, start, end: @words.size })
+  @passages.push(Passage { cue, start, end: @words.size, beats_before })
 }
 
 pub fn Message.text(self) -> Text { @words.join(" ") }
@@ -59,6 +63,12 @@ pub fn Message.is_echo(self) -> Bool { @track == :typing and not @words.is_empty
 // Whether it says the words of the cue with this id.
 pub fn Message.reads(self, cue: Int) -> Bool {
   @cue == cue or @passages.any(passage => passage.cue == cue)
+}
+
+// How long it takes to get to the first word of a cue that it reads.
+pub fn Message.beats_before(self, cue: Int) -> Int {
+  passage = @passages.first_where(it => it.cue == cue) else return 0
+  passage.beats_before
 }
 
 // A word without the comma or period that follows it, for quoting by itself.

@@ -7,8 +7,9 @@ import ./outcome
 import ./promises { is_in_time_order, is_settled_notice }
 import ./reader
 import ./rehearsal_promises {
-  had_time_for, is_failing, is_finished_by, is_finished_in, is_finished_only_by_others,
-  is_finished_only_late, is_reading_of, is_stale_requirement, is_timed_truly, relies_on_focus,
+  begins_too_late, had_time_for, is_failing, is_finished_by, is_finished_in,
+  is_finished_only_by_others, is_finished_only_late, is_reading_of, is_stale_requirement,
+  is_timed_truly, relies_on_focus,
 }
 import ./rules { Rules, Speed }
 import ./scenario { Scenario }
@@ -154,11 +155,16 @@ fn Rehearsal.finishers(self, cue: Int, run: Run) -> List<Size> {
   @readings(cue).filter(index => @finishes(cue, run, index))
 }
 
-// Whether a reading began stale, or began once the update that it reads had left the page.
-fn Rehearsal.began_too_late(self, cue: Cue, run: Run, index: Size) -> Bool {
-  fate = run.fates[index]
-  outcome.began_stale(@messages[index], fate)
-    or (fate.was_spoken() and form.has_left(cue, fate.start()))
+// Whether a reading that finishes a cue began stale, or got to the cue's first word once that had
+// left the page.
+pub fn Rehearsal.began_too_late(self, cue: Cue, run: Run, index: Size) -> Bool {
+  claim if @runs.has(run) and is_finished_by(self, cue.id, run, index) {
+    result == begins_too_late(self, cue, run, index)
+  }
+
+  (message, fate) = (@messages[index], run.fates[index])
+  first_word_at = fate.start() + message.beats_before(cue.id) * run.speed.word_time()
+  outcome.began_stale(message, fate) or form.has_left(cue, first_word_at)
 }
 
 // A required message can pass and yet come too late to be of use.

@@ -55,12 +55,14 @@ spec fn words_before(message: Message, cue: Int) -> [Text] {
 
 // Whether the message begins stale, or the cue has left the page when its own first word begins.
 pub spec fn begins_too_late(rehearsal: Rehearsal, cue: Cue, run: Run, index: Int) -> Bool {
+  opaque
   (some(message), some(fate)) =
     (rehearsal.messages.get(index), run.fates.get(index)) else return false
   is_stale_by(message, fate.start())
     or (cue.detail is :update(update)
       and update.stay is some(stay)
-      and fate.start() + beats_due(words_before(message, cue.id)) * run.speed.word_time() >= cue.at + stay)
+      and fate.start() + beats_due(words_before(message, cue.id)) * run.speed.word_time()
+        >= cue.at + stay)
 }
 
 pub spec fn is_heard_fresh(rehearsal: Rehearsal, cue: Cue, run: Run, index: Int) -> Bool {

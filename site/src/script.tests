@@ -107,8 +107,8 @@ test "a focus move says the label, the role, the hint and then the tied updates,
     "Town, edit text",
   ]
   expect messages[1].passages == [
-    Passage { cue: error_id, start: 6, end: 10 },
-    Passage { cue: advice_id, start: 10, end: 13 },
+    Passage { cue: error_id, start: 6, end: 10, beats_before: 9 },
+    Passage { cue: advice_id, start: 10, end: 13, beats_before: 13 },
   ]
 }
 

@@ -21,10 +21,10 @@ pub fn bare_street_form(
 
 // The switch is on, and a notice at the foot of the form keeps the reader busy until 2 s.
 pub fn street_form(cues: List<Cue>, rules: Rules = Preset.typical.rules()) -> Scenario {
-  bare_street_form(
-    [notice(0, "Your answers have been saved", none)] + cues,
-    rules: Rules { ..rules, keeps_latest_notice: true },
-  )
+  bare_street_form([notice(0, "Your answers have been saved", none)] + cues, rules: Rules {
+    ..rules,
+    keeps_latest_notice: true,
+  })
 }
 
 // Each of these events has its time for an id.

@@ -29,6 +29,13 @@ proof fn one_more_passage(
   require says_in_turn(before, opening, updates)
   require after.words == before.words + update_words(next)
   require after.passages
-    == before.passages + [Passage { cue: next.id, start: before.words.size, end: after.words.size }]
+    == before.passages + [
+      Passage {
+        cue: next.id,
+        start: before.words.size,
+        end: after.words.size,
+        beats_before: before.beats,
+      },
+    ]
   claim says_in_turn(after, opening, updates + [next])
 }

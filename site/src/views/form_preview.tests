@@ -1,8 +1,10 @@
 import json
-import test_tabs { BoundingBox, css, open_tab }
+import test_tabs { BoundingBox, BrowserTab, css, open_tab, wait }
 import ../address_form { address_form, focus, postcode }
-import ../cue { Cue, Occasion, Start, Update, Wording }
+import ../cue { Cue, Field, Occasion, Start, Update, Wording }
 import ../examples { Example }
+import ../rules { Rules }
+import ../scenario { Scenario }
 
 with test_tabs
 
@@ -59,4 +61,67 @@ test "a focus move reads the tied updates in the order that the form shows them"
   expect tab.texts(css(".mock-field .update")) == ["Urgent", "Untied", "Routine", "Last"]
   expect tab.texts(css(".spoken .word"))
     == ["Postcode,", "edit", "text", "Urgent", "Routine", "Last"]
+}
+
+// The focus moves at 0 s, and an error comes under the last of these text boxes at 2 s.
+fn error_under_last(labels: List<Wording>, focused: Int) -> Scenario {
+  error = Update { text: "Enter a real postcode", field: labels.size }
+  Scenario {
+    title: "Address",
+    fields: List.filled_by(labels.size, i => Field { id: i + 1, label: labels[i] }),
+    cues: [focus(focused, 0), Cue { id: 1, at: 2000, detail: :update(error) }],
+    rules: Rules {},
+    speeds: [:slow],
+  }
+}
+
+fn open_at(width: Int, height: Int, scenario: Scenario) -> BrowserTab {
+  tab = open_tab("/")
+  tab.resize(width, height)
+  tab.store(:local, "scenario", json.encode(scenario))
+  tab.reload()
+  tab.focus("Playhead")
+  tab
+}
+
+fn is_in_view(tab: BrowserTab, selector: Str) -> Bool {
+  is_inside(tab.bounding_box(css(selector)), tab.bounding_box(css(".sheet")))
+}
+
+test "an error under the focused field is in view while it's spoken, and afterwards" {
+  tab = open_at(1440, 900, error_under_last(["Name", "Street", "Town", "Postcode"], 4))
+  for time in ["2500", "5000"] {
+    tab.type("Playhead", time)
+    expect is_in_view(tab, ".update") and is_in_view(tab, ".has-focus")
+  }
+}
+
+fn eight_boxes() -> Scenario {
+  error_under_last(List.filled_by(8, i => Wording("Box {i}")), 1)
+}
+
+test "the form goes to an error that's far from the focus and comes back, and the page stays still" {
+  set_time_limit(120s)
+  (width, height) = each((1440, 900), (390, 800))
+  is_playing = each(false, true)
+  tab = open_at(width, height, eight_boxes())
+  tab.set_frame_rate(10)
+  if is_playing { tab.click("Play") }
+  masthead = tab.bounding_box(css(".masthead"))
+  for (time, shown, hidden) in [(2500, ".update", ".has-focus"), (5000, ".has-focus", ".update")] {
+    if is_playing { wait(2500ms) } else { tab.type("Playhead", "{time}") }
+    expect is_in_view(tab, shown) and not is_in_view(tab, hidden)
+    expect tab.bounding_box(css(".masthead")) == masthead
+  }
+}
+
+test "the form can be scrolled by hand, and stays there until the playhead moves" {
+  tab = open_at(1440, 900, eight_boxes())
+  tab.type("Playhead", "2500")
+  expect is_in_view(tab, ".update")
+  tab.scroll_by(css(".sheet"), 0.0, -1000.0)
+  wait(2s)
+  expect is_in_view(tab, ".has-focus") and not is_in_view(tab, ".update")
+  tab.type("Playhead", "2550")
+  expect is_in_view(tab, ".update")
 }

@@ -1,8 +1,11 @@
 import json
+import random
 import test_tabs { BoundingBox, BrowserTab, css, open_tab, wait }
 import ../address_form { address_form, focus, postcode }
-import ../cue { Cue, Field, Occasion, Start, Update, Wording }
+import ../cue { Control, Cue, Field, Occasion, Start, Stay, Update, Wording }
 import ../examples { Example }
+import ../plain_reader { plain_fates }
+import ../plain_script { plain_messages }
 import ../rules { Rules }
 import ../scenario { Scenario }
 
@@ -124,4 +127,87 @@ test "the form can be scrolled by hand, and stays there until the playhead moves
   expect is_in_view(tab, ".has-focus") and not is_in_view(tab, ".update")
   tab.type("Playhead", "2550")
   expect is_in_view(tab, ".update")
+}
+
+// A full form whose hints and updates are of any length. Half of the updates are under its last
+// field or at its foot, so that those places overflow.
+fn crowded_form(seed: Int) -> Scenario {
+  var draw = random.new(u64(seed))
+  var fields = List<Field>(), cues = List<Cue>()
+  for id in 1..=8 {
+    hint = Wording.of("hint ".repeat([0, 0, 5, 80][draw.below(4)]))
+    fields.push(Field { id, label: Wording("Box {id}"), control: Control.all[draw.below(3)], hint })
+  }
+
+  for id in 0..20 {
+    at = Start(draw.below(160) * 50)
+    field = if draw.below(2) == 0 { 8 } else { 1 + draw.below(8) }
+    update = Update {
+      text: Wording("Update {id} {"m".repeat([1, 1, 60, 380][draw.below(4)])}"),
+      field: if draw.below(3) == 0 { none } else { field },
+      stay: if draw.below(4) == 0 { Stay(2000) } else { none },
+    }
+
+    cues.push(Cue { id, at, detail: if id < 4 { :focus(field) } else { :update(update) } })
+  }
+
+  Scenario { title: "Crowded", fields, cues, rules: Rules {}, speeds: [:fastest] }
+}
+
+// The update whose own message the plain reader is speaking, if that's on the page.
+fn spoken_update(scenario: Scenario, time: Int) -> Update? {
+  messages = plain_messages(scenario)
+  fates = plain_fates(messages, scenario.rules, scenario.speeds[0])
+  index = try fates.find_where(fate => fate.start() <= time < fate.end())
+  cue = try scenario.cue(messages[index].cue)
+  :update(update) = cue.detail else return none
+  if update.stay is some(stay) and cue.at + stay <= time { none } else { update }
+}
+
+// What fits has to be wholly in view, and what doesn't has to fill the view from its top. Boxes
+// scroll by whole pixels.
+fn shows_all_that_fits(inner: BoundingBox, outer: BoundingBox) -> Bool {
+  if inner.height <= outer.height - 2.0 {
+    is_inside(inner, outer)
+  } else {
+    (inner.y - outer.y).abs() <= 2.0
+  }
+}
+
+fn expect_the_right_view(tab: BrowserTab, spoken: Update?) {
+  sheet = tab.bounding_box(css(".sheet"))
+  if spoken is some(update) {
+    box = if update.field is none { tab.bounding_box(css(".banners")) } else { sheet }
+    expect shows_all_that_fits(tab.bounding_box(css(".update", text: update.text)), box)
+    if update.field is not none { return }
+  } else if tab.count(css(".banners .update")) > 0 {
+    newest = tab.bounding_box(css(".banners .update:last-child"))
+    expect shows_all_that_fits(newest, tab.bounding_box(css(".banners")))
+  }
+
+  if tab.count(css(".has-focus")) == 0 { return }
+  (control, field) =
+    (tab.bounding_box(css(".has-focus")), tab.bounding_box(css(".mock-field:has(.has-focus)")))
+  expect is_inside(control, sheet)
+
+  // A label and a hint that would push the control out of view give way to it.
+  is_pushed_out = control.y + control.height - field.y > sheet.height - 2.0
+  expect shows_all_that_fits(field, sheet) or is_pushed_out
+}
+
+test "wherever the playhead goes in a crowded form, the spoken update shows, or else the focus" {
+  set_time_limit(120s)
+  (width, height, first_seed) = each((1440, 900, 0), (390, 800, 4))
+  tab = open_at(width, height, crowded_form(first_seed))
+  for seed in first_seed..first_seed + 4 {
+    scenario = crowded_form(seed)
+    tab.store(:local, "scenario", json.encode(scenario))
+
+    // The playhead jumps both ways.
+    for jump in 1..=16 {
+      time = jump * 3650 % 10_000
+      tab.type("Playhead", "{time}")
+      expect_the_right_view(tab, spoken_update(scenario, time))
+    }
+  }
 }

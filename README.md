@@ -17,6 +17,10 @@ It's written in Stet, whose pages are experimental. It has no server.
 - **Choose the reader's rules** and speeds under *Screen reader*, and your own fields under *Form*.
 - **Scrub** the ruler or press **Play** to see the form beside the words being spoken and those that
   wait. Press a speed's lane to follow that run. **Sound** reads it in the browser's voice.
+- **On the screen** follows the playhead. It shows an update while that update's own message is being
+  spoken, even at the foot of the form. At other times it shows the focused field with the updates
+  under it, as far as they fit, and the foot shows its newest. An update that's too tall is shown from
+  its top. You can scroll the form by hand while the playhead is still.
 - **Read the verdict** at the top and the report at the bottom. **Try a delay** looks for the
   shortest delay to one update, in tenths of a second up to ten seconds, that lets a failing message
   through. It keeps the updates under each field in the form's order, which is by time and then by
@@ -204,6 +208,9 @@ plain_*.tests files.
 - The numbers and names that the claims take on trust: each speed, each pace of typing, the order of
   the tracks, and what's said after a field's label.
 - The words that are sent to the voice.
+
+What **On the screen** scrolls to is checked against the plain reader on eight generated forms, in
+Chromium, at two sizes of window.
 
 Examples alone test where text is split into words, which languages are warned of, the wording of each
 outcome, the lanes' counts, the picture of the form, that older work opens with the same outcomes, and

@@ -1,21 +1,47 @@
 // A picture of the form at the playhead. Its controls aren't real, so that they take no focus.
-import ../cue { Field }
+import page
+import ../cue { Cue, Field }
 import ../form
 import ../state/playback
 import ../state/work
 import ./scrolling
 import ./symbols { TrackIcon }
 
+// The cue whose own message is being spoken.
+live spoken: Cue? = if playback.now.speaking is some(index) {
+  work.scenario.cue(work.results.messages[index].cue)
+} else {
+  none
+}
+
+// Shows a whole field from its top, unless that would push the part that matters out of view.
+fn show_field() {
+  part = if page.exists("#sheet .is-spoken") { ".is-spoken" } else { ".has-focus" }
+  field = ".mock-field:has({part})"
+  (some(sheet), some(outer), some(inner)) =
+    (page.rect("#sheet"), page.rect(field), page.rect("#sheet {part}")) else return
+  fits = inner.y + inner.height - outer.y < sheet.height - 1.0
+  scrolling.keep_in_view("sheet", if fits { field } else { part })
+}
+
+fn show_banner() {
+  banner = if page.exists("#banners .is-spoken") { ".is-spoken" } else { ".update:last-child" }
+  scrolling.keep_in_view("banners", banner, is_reversed: true)
+}
+
 pub view FormPreview() {
   live focused = form.focus_at(form.focus_moves(work.scenario), playback.time)
   live banner_count = form.updates_at(work.scenario, none, playback.time).size
+  live under_focus = @focused.map(id => form.updates_at(work.scenario, id, playback.time).size)
 
-  // Banners take room from the fields.
-  task follow_focus {
-    restart on @focused, @banner_count
+  // While the playhead is still, an edit or another speed can change what there is to show, and
+  // banners take room from the fields. Otherwise the form stays where it's scrolled by hand.
+  task follow_playhead {
+    restart on playback.time, @spoken, @focused, @under_focus, @banner_count
 
     await next_draw()
-    scrolling.keep_in_view("sheet", ".mock-field:has(.has-focus)")
+    show_field()
+    show_banner()
   }
 
   <section class="panel preview" aria-label="On the screen">
@@ -29,6 +55,7 @@ pub view FormPreview() {
       </div>
       <div
         class="banners"
+        id="banners"
         tabindex="0"
         role="group"
         aria-label="The foot of the form"
@@ -63,7 +90,7 @@ view Hint(field: Field) {
 view Updates(field: Int?) {
   for cue in form.updates_at(work.scenario, field, playback.time) {
     :update(update) = cue.detail else continue
-    <p class="update track-{update.track().name}">
+    <p class="update track-{update.track().name}" class.is-spoken={cue.id == @spoken?.id}>
       <TrackIcon track={update.track()}/>{update.text}
     </p>
   }

@@ -22,12 +22,13 @@ fn is_inside(inner: BoundingBox, outer: BoundingBox) -> Bool {
   outer.y <= inner.y and inner.y + inner.height <= outer.y + outer.height
 }
 
-test "the focus and the newest notice are both in sight, however full the form is" {
+test "in a silence, the focus and the newest notice are in sight, however full the form is" {
   set_time_limit(120s)
   var scenario = Example.blank.scenario()
   for _ in 0..6 { scenario.add_field() }
   _ = scenario.add_cue(0, :focus(each(1, 3, 8)))
-  for index in 0..each(2, 59) {
+  (notices, all_spoken) = each((2, 6000), (59, 26_000))
+  for index in 0..notices {
     _ = scenario.add_cue(Start(100 + index * 100), :update(Update { text: "Saved" }))
   }
 
@@ -36,7 +37,7 @@ test "the focus and the newest notice are both in sight, however full the form i
   for width in [1440, 390] {
     tab.resize(width, 1000)
     tab.type("Playhead", "0")
-    tab.type("Playhead", "6000")
+    tab.type("Playhead", "{all_spoken}")
     (focus, banners) = (tab.bounding_box(css(".has-focus")), tab.bounding_box(css(".banners")))
     expect is_inside(focus, tab.bounding_box(css(".sheet"))) and not focus.overlaps(banners)
     expect is_inside(tab.bounding_box(css(".banners .update:last-child")), banners)

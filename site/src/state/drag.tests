@@ -1,4 +1,4 @@
-import test_tabs { BrowserTab, css, open_tab }
+import test_tabs { BrowserTab, css, open_blank_tab, open_tab }
 
 with test_tabs
 
@@ -69,4 +69,42 @@ test "Undo during a drag can take away the held cue's field" {
   tab.pointer_up()
   expect tab.is_visible("Failing: 1 of 2 required messages")
   expect tab.value("Happens at, in seconds") == "6.6"
+}
+
+const time_box = "Happens at, in seconds"
+const stay_box = "On the page for, in seconds"
+
+// "Draft saved" is picked. It comes at 4.5 s, and stays for 2 s.
+fn open_on_a_tablet() -> BrowserTab {
+  tab = open_blank_tab()
+  tab.add_touch_screen()
+  tab.visit("/")
+  tab.resize(1440, 1000)
+  tab.tap(css("#cue-4"))
+  tab
+}
+
+// Unlike the mouse, a finger that drags leaves the focus where it was.
+fn swipe(tab: BrowserTab, selector: Str, seconds: F64) {
+  (ruler, box) = (tab.bounding_box(css("#ruler")), tab.bounding_box(css(selector)))
+  tab.finger_down(css(selector), 4.0, 8.0)
+  tab.finger_move(
+    css("#ruler"),
+    box.x + 4.0 - ruler.x + seconds * ruler.width / 15.0,
+    box.y + 8.0 - ruler.y,
+  )
+  tab.finger_up()
+}
+
+test "after a drag by touch, the box that was typed in has the new time, and starts from that" {
+  tab = open_on_a_tablet()
+  tab.type(time_box, "5")
+  swipe(tab, "#cue-4", 3.0)
+  expect tab.value(time_box) == "8" and tab.is_focused(time_box)
+  tab.press("backspace")
+  expect tab.value(time_box) == "" and tab.is_visible("Draft saved, at 8 s")
+
+  tab.type(stay_box, "3")
+  swipe(tab, "#cue-4 .grip", 2.0)
+  expect tab.value(stay_box) == "5"
 }

@@ -1,4 +1,7 @@
+import json
 import test_tabs { BrowserTab, css, open_blank_tab, open_tab }
+import ../examples { Example }
+import ../scenario { Scenario }
 
 with test_tabs
 
@@ -107,4 +110,54 @@ test "after a drag by touch, the box that was typed in has the new time, and sta
   tab.type(stay_box, "3")
   swipe(tab, "#cue-4 .grip", 2.0)
   expect tab.value(stay_box) == "5"
+}
+
+// The ways that a number can change while its box keeps the focus.
+type Meddling = drag | drag_and_back | undo | other_tab
+
+fn saved_scenario(tab: BrowserTab) -> Scenario {
+  json.try_decode<Scenario>(tab.stored(:local, "scenario") else "") else panic("it's been saved")
+}
+
+fn saved_number(tab: BrowserTab, grip: Grip) -> Int? {
+  cue = try saved_scenario(tab).cue(4)
+  if grip == :end and cue.detail is :update(update) { try update.stay } else { cue.at }
+}
+
+fn meddle(tab: BrowserTab, grip: Grip, handle: Str, meddling: Meddling) {
+  match meddling {
+    :drag => swipe(tab, handle, 2.0)
+    :drag_and_back => for seconds in [2.0, -2.0] { swipe(tab, handle, seconds) }
+
+    // In some browsers, pressing a button doesn't give it the focus.
+    :undo => tab.fire_event("Undo", "click")
+    :other_tab => {
+      var scenario = saved_scenario(tab)
+      scenario.put_cue(scenario.cues[3].shifted(grip, 2000))
+      tab.store(:local, "scenario", json.encode(scenario))
+    }
+  }
+}
+
+test "whatever was typed, a box shows a number that's changed some other way, and starts from it" {
+  set_time_limit(120s)
+  (box, grip, handle) = each((time_box, Grip.whole, "#cue-4"), (stay_box, Grip.end, "#cue-4 .grip"))
+  tab = open_on_a_tablet()
+  for typed in ["3", "3,50", "500", ""] {
+    for meddling in Meddling.all {
+      // This gives Undo a change to take back, even if what's typed is refused.
+      tab.store(:local, "scenario", json.encode(Example.timeout.scenario()))
+      tab.click(css("#cue-4"))
+      swipe(tab, handle, 0.5)
+      tab.type(box, typed)
+      expect tab.value(box) == typed
+
+      meddle(tab, grip, handle, meddling)
+      number = saved_number(tab, grip)
+      expect tab.value(box).to_float() == number.map(time => F64(time) / 1000.0)
+      expect tab.is_focused(box) and tab.attribute(box, "aria-invalid") == "false"
+      tab.type(box, "")
+      expect saved_number(tab, grip) == number
+    }
+  }
 }

@@ -29,6 +29,8 @@ It's written in Stet, whose pages are experimental. It has no server.
   can be stopped, and any edit stops it.
 - **Key echoes** are counted apart from the other messages in each lane, and the report leaves out
   their rows until **Show typing** is on.
+- An event's settings follow a drag, by mouse or by touch. If a box's value changes in any way but
+  typing there, the box shows the new value, and further typing starts from that.
 - One drag is one step to **Undo**, and so is one press of an arrow key, however long it's held.
 - Work is kept in the browser, can be undone, and can be saved as a file. **Start from** has examples.
   The browser holds one scenario for all its tabs, so the page asks before an example or a file

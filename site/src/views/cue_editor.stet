@@ -63,7 +63,7 @@ view TypingFields(cue: Cue, typing: Typing) {
     label="Keys"
     text={typing.keys}
     hint="This needs a key at least, and a few words at most. Any more isn’t kept."
-    accepts={typed => Keys.of(typed) is not none}
+    kept_as={typed => Keys.of(typed)}
     on.enter={put_detail(cue, :typing(Typing { ..typing, keys: Keys(value) }), burst: "keys")}
   />
   <p class="hint">"Each key goes to whichever text box has the focus."</p>

@@ -6,18 +6,41 @@ import ../cue { Wording, latest_start }
 import ../outcome { seconds }
 import ../state/work
 
+// What's in a field, the value before the typing began, and the value that the typing has left.
+data Draft { typed: Text, original: Text, kept: Text }
+
+// `kept_as` gives what `text` will be once this is entered, or none if it isn't acceptable.
 pub view EntryField(
   label: Str,
   text: Str,
   hint: Str,
-  accepts: fn(Str) -> Bool,
+  kept_as: fn(Str) -> Text?,
   on.enter: Text,
   is_number: Bool = false,
   ...input,
 ) {
-  var draft: Text? = none
-  var original = ""
-  live is_refused = @draft is some(typed) and not accepts(typed)
+  var draft: Draft? = none
+  live is_refused = @draft is some(draft) and kept_as(draft.typed) is none
+
+  // A drag by touch, or another tab, can change the value while the field keeps the focus.
+  task drop_outdated_draft {
+    restart on text
+
+    if @draft?.kept != text { @draft = none }
+  }
+
+  fn enter(typed: Text) {
+    original = @draft?.original else Text(text)
+    if kept_as(typed) is some(kept) {
+      @draft = Draft { typed, original, kept }
+      on.enter(typed)
+    } else if is_number or typed.is_blank() {
+      @draft = Draft { typed, original, kept: original }
+      on.enter(original)
+    } else {
+      @draft = Draft { typed, original, kept: text }
+    }
+  }
 
   <div>
     <label>
@@ -26,16 +49,8 @@ pub view EntryField(
         ...
         autocomplete="off"
         aria-invalid={@is_refused}
-        value={@draft else Text(text)}
-        on.input={
-          if @draft is none { @original = text }
-          @draft = value
-          if accepts(value) {
-            on.enter(value)
-          } else if is_number or value.is_blank() {
-            on.enter(@original)
-          }
-        }
+        value={@draft?.typed else Text(text)}
+        on.input={enter(value)}
         on.blur={
           @draft = none
           work.end_burst()
@@ -52,7 +67,7 @@ pub view WordingField(label: Str, text: Str, on.enter: Wording, id: HtmlName? = 
     label={label}
     text={text}
     hint="This needs a word at least, and a few sentences at most. Any more isn’t kept."
-    accepts={typed => Wording.of(typed) is not none}
+    kept_as={typed => Wording.of(typed)}
     on.enter={if Wording.of(value) is some(wording) { on.enter(wording) }}
   />
 }
@@ -62,12 +77,14 @@ pub view SecondsField(label: Str, time: Int, least: Int, on.enter: Int) {
     label={label}
     inputmode="decimal"
     is_number={true}
-    text={seconds(time).replace(" s", "")}
+    text={write_seconds(time)}
     hint="Enter a number from {seconds(least)} to {seconds(latest_start)}."
-    accepts={typed => read_seconds(typed, least) is not none}
+    kept_as={typed => read_seconds(typed, least).map(write_seconds)}
     on.enter={if read_seconds(value, least) is some(entered) { on.enter(entered) }}
   />
 }
+
+fn write_seconds(time: Int) -> Text { seconds(time).replace(" s", "") }
 
 fn read_seconds(text: Str, least: Int) -> Int? {
   number = try text.trim().replace(",", ".").to_float()

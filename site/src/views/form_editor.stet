@@ -57,7 +57,7 @@ view FieldEditor(field: Field, number: Int) {
       text={field.hint else ""}
       placeholder="None"
       hint="This takes a few sentences at most. Any more isn’t kept."
-      accepts={typed => typed.is_blank() or Wording.of(typed) is not none}
+      kept_as={typed => if typed.is_blank() { "" } else { Wording.of(typed) }}
       on.enter={work.change(
         it => it.put_field(Field { ..field, hint: Wording.of(value) }),
         burst: "hint {field.id}",

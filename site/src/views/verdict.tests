@@ -9,6 +9,7 @@ import ../examples { Example }
 import ../phone_form { interrupted_alert }
 import ../rules { Preset }
 import ../scenario { Scenario }
+import ../street_form { bare_street_form, notice, urgent }
 
 with test_tabs
 
@@ -139,4 +140,27 @@ test "the example with a tie passes only because of it" {
     css(".verdict"),
     "at 150 wpm. Cut off at “your”: word 2 of 4, by the typing at 7.3 s.",
   )
+}
+
+test "a cut quotes a word that ends in dots whole, wherever it's named" {
+  (text, quoted) = each(
+    (Wording("Saving..."), "“Saving...”"),
+    (Wording("Saving."), "“Saving”"),
+    (Wording("Saving,"), "“Saving”"),
+  )
+  cues = [
+    Cue { ..notice(0, text, none), is_required: true },
+    urgent(notice(200, "Time is up", none)),
+  ]
+  tab = open_tab("/")
+  expect verdict_on(tab, bare_street_form(cues))[1]
+    == "{text} at 150 wpm. Cut off at {quoted}: word 1 of 1, by the urgent alert at 0.2 s."
+  expect tab.texts(css(".report .is-cut")) == ["Cut off at {quoted}"]
+  expect tab.texts(css(".loss")) == ["cut at {quoted}"]
+  tab.click(css("#cue-0"))
+  expect tab.texts(css(".endings .is-cut")) == ["Cut off at {quoted}"]
+  tab.type("Playhead", "100")
+  expect tab.texts(css(".now .is-cut")) == ["Will be cut off at {quoted}"]
+  tab.type("Playhead", "300")
+  expect tab.texts(css(".past .is-cut")) == ["Cut off at {quoted}"]
 }

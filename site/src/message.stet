@@ -73,6 +73,12 @@ pub fn Message.beats_before(self, cue: Int) -> Int {
 
 // A word without the comma or period that follows it, for quoting by itself.
 pub fn Message.bare_word(self, position: Int) -> Text {
+  // It leaves off at most a comma, or a period that stands alone, and never the whole word.
+  spec written = @words[position]
+  claim result == written
+    or (not result.is_empty()
+      and (written == result + "," or (written == result + "." and not result.ends_with("."))))
+
   word = @words[position]
   if word.size > 1 and word[word.size - 1] is ',' | '.' {
     word.first_bytes(word.size - 1)

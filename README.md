@@ -48,7 +48,8 @@ labels and echoes included. *One word's time* is a minute divided by the speed, 
 - Every word takes at least one word's time.
 
 So "don’t" takes one word's time, "follow-up" two and "£1,250.00" six. A word is unfinished until all
-its time has passed. A cut names the whole word as written, and "word 2 of 3" counts written words.
+its time has passed. A cut names the whole word as written, less a comma or a single period at its
+end, so "Saving." is quoted as “Saving” and "Saving..." whole. "Word 2 of 3" counts written words.
 
 In Chinese, Japanese, Thai, Lao, Khmer, Burmese and Tibetan, one run of letters can be a whole
 sentence, so the verdict warns that it can't be relied on.
@@ -108,6 +109,11 @@ panics or runs out of memory.
 
 - Every message is given the time that the rule above gives its words. That takes on trust what
   Stet's Unicode tables call a letter, a mark or a digit.
+
+**Quoting a word** (message.stet)
+
+- The word that a cut names loses at most a comma, or a period that stands alone, from its end. That
+  it does lose those is only tested.
 
 **From events to messages** (script.stet, with its terms in script_promises.stet)
 

@@ -71,7 +71,8 @@ pub fn Message.beats_before(self, cue: Int) -> Int {
   passage.beats_before
 }
 
-// A word without the comma or period that follows it, for quoting by itself.
+// A word without the comma or period that follows it, for quoting by itself. Two or more periods
+// are part of the word.
 pub fn Message.bare_word(self, position: Int) -> Text {
   // It leaves off at most a comma, or a period that stands alone, and never the whole word.
   spec written = @words[position]
@@ -80,7 +81,7 @@ pub fn Message.bare_word(self, position: Int) -> Text {
       and (written == result + "," or (written == result + "." and not result.ends_with("."))))
 
   word = @words[position]
-  if word.size > 1 and word[word.size - 1] is ',' | '.' {
+  if word.size > 1 and word[word.size - 1] is ',' | '.' and not word.ends_with("..") {
     word.first_bytes(word.size - 1)
   } else {
     word

@@ -227,16 +227,18 @@ has listened to the voice, or tried this page with a real screen reader.
 
 ## Where the brief was silent
 
-**One question is open: may a replacement pass another routine notice?** Say that a notice under
-Street is waiting, then one under Town, and a newer one comes under Street. In the older one's place
-it would be spoken before Town's, which came first, and the brief says that routine notices keep
-their order. So for now Town's is spoken first, and the newer one straight after it.
-
 The owner decided these:
 
 - A required message that finishes stale passes, and a passing verdict names the first such message.
   **Try a delay** may count that as a pass too.
 - Delays stay in tenths of a second.
+- A replacement never passes another routine notice, even if its field is put off again and again.
+  The newer notice replaces the older even if it's later lost itself.
+- A message whose turn comes at the very instant of an interruption has begun, and is cut off. Each
+  key that interrupts can cut off another message, even if it isn't echoed.
+- A focus move doesn't say what's typed in its field, and letters are never spelled out. **Both can
+  make a pass too hopeful.** A designer can allow for them by putting the value in the field's hint,
+  or spaces between the letters, as in "H M R C".
 - A browser's crash may lose the last minute of edits. **Save file** is the safeguard.
 
 These were decided along the way:
@@ -258,7 +260,7 @@ These were decided along the way:
   order, and then in the order that they were added.
 - With "Each word", a word is echoed at the key that ends it: a space, the last key of its typing
   event, or a key whose next one goes to a different field. No field counts as a field of its own.
-- A key interrupts even if it isn't echoed. Typing can't be required.
+- Typing can't be required.
 - A full queue turns away the newest notice, unless that replaces another.
 - Of two notices that come under one field at one instant, the one that was added last is the newer.
 - Pressing a preset turns off **Keep only a field's latest notice**, as it sets every other rule.

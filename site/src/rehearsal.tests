@@ -1,15 +1,14 @@
 import json
-import ./address_form {
-  address_form, advice_id, error_id, focus, key_press, leave_and_return, postcode, postcode_advice,
-  postcode_error, session_alert, town,
-}
 import ./cue { Start, Stay }
 import ./examples { Example }
 import ./outcome
-import ./phone_form { interrupted_alert }
 import ./plain_reader { plain_fates }
 import ./plain_script { Hearing, plain_failures, plain_hearings, plain_messages }
 import ./rules { Preset }
+import ./sample_form {
+  advice_id, error_id, focus, interrupted_alert, leave_and_return, required, scenario_of,
+  session_alert, street, street_advice, street_and_town, street_error, town, typed,
+}
 import ./sketch { Sketch }
 
 test "the error finishes at two speeds of three, so it fails" {
@@ -24,7 +23,9 @@ test "the error finishes at two speeds of three, so it fails" {
 }
 
 test "a phone number is cut off at a slow speed, and heard at a fast one" {
-  rehearsal = Rehearsal(interrupted_alert("Call 03001234567 today", 1500, [:slow, :fastest]))
+  rehearsal = Rehearsal(scenario_of(interrupted_alert("Call 03001234567 today", 1500), speeds: [
+    :slow, :fastest,
+  ]))
   expect rehearsal.runs.map(run => run.fates[0]) == [:cut(0, 1500, 1, 1), :heard(0, 1300)]
   expect rehearsal.verdict() == :failed(1, 1)
 }
@@ -35,18 +36,24 @@ test "a number is unfinished until its last digit has had its time" {
     (Start(4800), Fate.cut(0, 4800, 2, 1), Verdict.failed(1, 1)),
     (Start(5200), Fate.heard(0, 5200), Verdict.passed(1)),
   )
-  rehearsal = Rehearsal(interrupted_alert("Call 03001234567 today", focus_at, [:slow]))
+  rehearsal = Rehearsal(scenario_of(interrupted_alert("Call 03001234567 today", focus_at)))
   expect rehearsal.runs[0].fates[0] == fate and rehearsal.verdict() == verdict
 }
 
 test "a hint is part of a focus move's message" {
-  alone = Rehearsal(address_form([focus(postcode, 0)], hint: "Like N19 4AB"))
-  expect alone.messages.map(message => message.text()) == ["Postcode, edit text Like N19 4AB"]
+  alone =
+    Rehearsal(scenario_of([focus(street, 0)], fields: street_and_town(hint: "Like 12B Half-Acre")))
+  expect alone.messages.map(message => message.text()) == ["Street, edit text Like 12B Half-Acre"]
   expect alone.runs[0].fates == [:heard(0, 3600)]
 
-  left = Rehearsal(address_form([focus(postcode, 0), focus(town, 2000)], hint: "Like N19 4AB"))
+  left = Rehearsal(
+    scenario_of(
+      [focus(street, 0), focus(town, 2000)],
+      fields: street_and_town(hint: "Like 12B Half-Acre"),
+    )
+  )
   ending = outcome.outcome_of(left.messages, 0, left.runs[0].fates[0])
-  expect ending.headline == "Cut off at “N19”"
+  expect ending.headline == "Cut off at “12B”"
   expect ending.reason == "word 5 of 6, by the focus move at 2 s"
 }
 
@@ -56,10 +63,10 @@ fn warnings(rehearsal: Rehearsal) -> (Int?, Int?) {
 }
 
 test "an error that's cut off passes once it's tied, by a different reading at each speed" {
-  untied = Rehearsal(address_form(leave_and_return(:on_appearing), speeds: [:slow, :fast]))
+  untied = Rehearsal(scenario_of(leave_and_return(:on_appearing), speeds: [:slow, :fast]))
   expect untied.verdict() == :failed(1, 1) and untied.runs[0].fates[0] == :cut(1000, 2000, 2, 1)
 
-  tied = Rehearsal(address_form(leave_and_return(:also_with_field), speeds: [:slow, :fast]))
+  tied = Rehearsal(scenario_of(leave_and_return(:also_with_field), speeds: [:slow, :fast]))
   expect tied.verdict() == :passed(1) and tied.messages[2].words.size == 7
   expect tied.runs[0].fates == [:cut(1000, 2000, 2, 1), :heard(2000, 3200), :heard(5000, 7800)]
   expect tied.runs[1].fates[0] == :heard(1000, 1600)
@@ -68,16 +75,16 @@ test "an error that's cut off passes once it's tied, by a different reading at e
 
 test "a focus move finishes an update only once the last word has had all its time" {
   (key_at, verdict) = each((Start(7800), Verdict.passed(1)), (Start(7799), Verdict.failed(1, 1)))
-  cues = leave_and_return(:also_with_field) + [key_press(key_at)]
-  expect Rehearsal(address_form(cues)).verdict() == verdict
+  cues = leave_and_return(:also_with_field) + [typed(key_at, "N")]
+  expect Rehearsal(scenario_of(cues)).verdict() == verdict
 }
 
 test "an update passes though later words are cut off, and a focus move needs them all" {
-  rehearsal = Rehearsal(address_form([
-    postcode_error(:only_with_field),
-    postcode_advice(:only_with_field),
-    Cue { ..focus(postcode, 5000), is_required: true },
-    key_press(8200),
+  rehearsal = Rehearsal(scenario_of([
+    street_error(:only_with_field),
+    street_advice(:only_with_field),
+    required(focus(street, 5000)),
+    typed(8200, "N"),
   ]))
   expect rehearsal.runs[0].fates == [:cut(5000, 8200, 8, 1), :heard(8200, 8600)]
   expect rehearsal.messages[0].words.size == 10
@@ -90,8 +97,8 @@ test "a focus move reads an update that appears just then, and not one that leav
     (5000, none, true), (5100, none, false), (1000, 4000, false), (1000, 4100, true),
   ]
   for (at, stay, is_read) in cases {
-    error = postcode_error(:only_with_field, at: at, stay: stay)
-    rehearsal = Rehearsal(address_form([error, focus(postcode, 5000)]))
+    error = street_error(:only_with_field, at: at, stay: stay)
+    rehearsal = Rehearsal(scenario_of([error, focus(street, 5000)]))
     expect rehearsal.readings(error_id).size == Int(is_read)
     expect rehearsal.verdict() == if is_read { :passed(1) } else { :failed(1, 1) }
 
@@ -101,39 +108,39 @@ test "a focus move reads an update that appears just then, and not one that leav
 }
 
 fn behind_an_alert(error: Cue) -> Rehearsal {
-  cues = [error, session_alert(4000), focus(postcode, 5000)]
-  Rehearsal(address_form(cues, rules: Preset.patient.rules()))
+  cues = [error, session_alert(4000), focus(street, 5000)]
+  Rehearsal(scenario_of(cues, rules: Preset.patient.rules()))
 }
 
 test "an update is stale only if every reading that finishes it comes too late" {
-  only = behind_an_alert(postcode_error(:only_with_field, stay: 5000))
+  only = behind_an_alert(street_error(:only_with_field, stay: 5000))
   expect only.runs[0].fates[1] == :heard(6400, 9200)
   expect only.verdict() == :passed(1) and warnings(only) == (error_id, error_id)
 
-  also = behind_an_alert(postcode_error(:also_with_field, stay: 5000))
+  also = behind_an_alert(street_error(:also_with_field, stay: 5000))
   expect also.verdict() == :passed(1) and warnings(also) == (none, none)
 }
 
 test "an update that's still on the page is stale if the focus had moved on" {
   cues = [
-    postcode_error(:only_with_field),
+    street_error(:only_with_field),
     session_alert(4000),
-    focus(postcode, 5000),
+    focus(street, 5000),
     focus(town, 6400),
   ]
-  rehearsal = Rehearsal(address_form(cues, rules: Preset.patient.rules()))
+  rehearsal = Rehearsal(scenario_of(cues, rules: Preset.patient.rules()))
   expect rehearsal.verdict() == :passed(1) and warnings(rehearsal) == (error_id, error_id)
 }
 
 test "parts of readings never add up" {
   // Each of the three readings gets through three of the error's four words.
   cues = [
-    postcode_error(:also_with_field),
-    focus(postcode, 2200),
-    focus(postcode, 4600),
-    key_press(7000),
+    street_error(:also_with_field),
+    focus(street, 2200),
+    focus(street, 4600),
+    typed(7000, "N"),
   ]
-  rehearsal = Rehearsal(address_form(cues))
+  rehearsal = Rehearsal(scenario_of(cues))
   expect rehearsal.runs[0].fates[..3]
     == [:cut(1000, 2200, 3, 1), :cut(2200, 4600, 6, 2), :cut(4600, 7000, 6, 3)]
   expect rehearsal.verdict() == :failed(1, 1) and rehearsal.first_failure()?.reading == 2

@@ -1,12 +1,12 @@
-import ./address_form { address_form, focus, postcode, postcode_error, session_alert }
 import ./cue { Keys, Typing, Update }
 import ./examples { Example }
 import ./plain_script { plain_failures }
 import ./rules { Rules }
-import ./sketch { Sketch }
-import ./street_form {
-  bare_street_form, four, notice, required_nine, street, street_form, town, urgent,
+import ./sample_form {
+  focus, four, nine, notice, required, saved, scenario_of, session_alert, street, street_error,
+  town, urgent,
 }
+import ./sketch { Sketch }
 
 fn delay_for(scenario: Scenario) -> (Int, Int)? {
   find_delay(scenario).map(cue => (cue.id, Int(cue.at)))
@@ -38,36 +38,37 @@ test "a notice that only holds up a required message can be delayed" {
 }
 
 test "an alert can be delayed until a focus move has finished a tied error" {
-  cues = [postcode_error(:only_with_field), focus(postcode, 5000), session_alert(7000)]
-  expect delay_for(address_form(cues)) == (7000, 7800)
+  cues = [street_error(:only_with_field), focus(street, 5000), session_alert(7000)]
+  expect delay_for(scenario_of(cues)) == (7000, 7800)
 }
 
 test "an old count isn't delayed past the newer one that it would replace" {
-  var scenario = street_form([required_nine(1000), four(at: 1200)])
+  cues = [saved, required(nine(at: 1000)), four(at: 1200)]
+  var scenario = scenario_of(cues, rules: Rules { keeps_latest_notice: true })
   expect delay_for(scenario) == (1200, 2000)
   scenario.put_cue(Cue { ..four(at: 1200), at: 2000 })
   expect Rehearsal(scenario).runs[0].fates[1..] == [:heard(2000, 3200), :heard(3200, 4400)]
 }
 
-fn street_not_found(field: Int?) -> Cue { urgent(notice(200, "Street not found", field)) }
+fn street_not_found(field: Int?) -> Cue { urgent(notice(200, "Street not found", field: field)) }
 
 test "a notice can be delayed past an alert, unless they're under one field" {
-  expect delay_for(bare_street_form([required_nine(0), street_not_found(street)])) == (200, 1200)
+  expect delay_for(scenario_of([required(nine(at: 0)), street_not_found(street)])) == (200, 1200)
 
   places: List<(Int?, Int?)> = [(street, town), (street, none), (none, street), (none, none)]
   for (own, other) in places {
-    cues = [required_nine(0, field: own), street_not_found(other)]
-    expect delay_for(bare_street_form(cues)) == (0, 300)
+    cues = [required(nine(at: 0, field: own)), street_not_found(other)]
+    expect delay_for(scenario_of(cues)) == (0, 300)
   }
 }
 
 test "an update can be delayed to the instant of the next only if it was added first" {
-  (alert, count) = (street_not_found(street), required_nine(300))
+  (alert, count) = (street_not_found(street), required(nine(at: 300)))
   (move, rules) = (focus(town, 1500), Rules { alert: :waits })
 
   // Of two that come together, the notice is read first, and then ends before the focus moves.
-  expect delay_for(bare_street_form([alert, count, move], rules: rules)) == (200, 300)
-  expect delay_for(bare_street_form([count, alert, move], rules: rules)) == (300, 1500)
+  expect delay_for(scenario_of([alert, count, move], rules: rules)) == (200, 300)
+  expect delay_for(scenario_of([count, alert, move], rules: rules)) == (300, 1500)
 }
 
 // A required notice, and from 50 ms later this many silent keys, a tenth of a second apart.

@@ -1,13 +1,13 @@
-import ./address_form {
-  address_form, advice_id, error_id, focus, postcode, postcode_advice, postcode_error, town,
-}
 import ./cue { Keys, Update, Wording }
 import ./examples { Example }
 import ./message { Fate, Passage }
-import ./phone_form { area, number, phone_form }
 import ./plain_script { plain_messages }
 import ./reader
 import ./rules { Preset, Rules }
+import ./sample_form {
+  advice_id, error_id, focus, scenario_of, street, street_advice, street_and_town, street_error,
+  town, typed, with_id,
+}
 import ./sketch { Sketch }
 
 test "each cue says its words, and goes stale when the page moves on" {
@@ -40,12 +40,8 @@ expect echoes("ab", :silent) == ["", ""]
 
 // What a patient reader says after the first label, if the focus moves on between the 3 and the 8.
 fn speech_with_move_to(field: Int) -> List<(Text, Int, Fate)> {
-  cues = [
-    Cue { id: 1, at: 0, detail: :focus(area) },
-    Cue { id: 2, at: 2000, detail: :typing(Typing { keys: "5338012", pace: :steady }) },
-    Cue { id: 3, at: 2750, detail: :focus(field) },
-  ]
-  scenario = phone_form(cues, [:usual], rules: Preset.patient.rules())
+  cues = [focus(street, 0), typed(2000, "5338012", pace: :steady), focus(field, 2750)]
+  scenario = scenario_of(cues, rules: Preset.patient.rules(), speeds: [:usual])
   messages = messages_of(scenario)
   fates = reader.read_aloud(messages, scenario.rules, :usual)
   var speech = List<(Text, Int, Fate)>()
@@ -59,16 +55,16 @@ fn speech_with_move_to(field: Int) -> List<(Text, Int, Fate)> {
 }
 
 test "a word's echo ends where the typing goes on in another field" {
-  expect speech_with_move_to(number) == [
+  expect speech_with_move_to(town) == [
     ("533", 2500, :heard(2500, 3400)),
-    ("Number, edit text", 2750, :heard(3400, 4300)),
+    ("Town, edit text", 2750, :heard(3400, 4300)),
     ("8012", 3500, :heard(4300, 5500)),
   ]
 }
 
 test "a focus move to the same field doesn't end a word" {
-  expect speech_with_move_to(area)
-    == [("Area, edit text", 2750, :heard(2750, 3650)), ("5338012", 3500, :heard(3650, 5750))]
+  expect speech_with_move_to(street)
+    == [("Street, edit text", 2750, :heard(2750, 3650)), ("5338012", 3500, :heard(3650, 5750))]
 }
 
 // Half of these fall on a key, and the rest between two.
@@ -76,17 +72,15 @@ type HalfKeys = Int where 0 <= it <= 20
 type Moves = List<(HalfKeys, Bool)> where it.size <= 6
 
 test "the words echoed in a field are just what the form shows there" (moves: Moves) {
-  var cues: List<Cue> = [
-    Cue { id: 0, at: 0, detail: :typing(Typing { keys: "533 80é  12", pace: :quick }) },
-  ]
-  for (half_keys, is_area) in moves {
-    field = if is_area { area } else { number }
-    cues.push(Cue { id: cues.size, at: half_keys * 50, detail: :focus(field) })
+  var cues: List<Cue> = [typed(0, "533 80é  12")]
+  for (half_keys, is_street) in moves {
+    field = if is_street { street } else { town }
+    cues.push(with_id(cues.size, focus(field, half_keys * 50)))
   }
 
-  scenario = phone_form(cues, [:usual], rules: Rules { echo: :words })
+  scenario = scenario_of(cues, rules: Rules { echo: :words }, speeds: [:usual])
   keys = messages_of(scenario).filter(message => message.track == :typing)
-  for field in [area, number] {
+  for field in [street, town] {
     echoed = keys.filter(key => form.focus_at(form.focus_moves(scenario), key.at) == field)
     expect echoed.map(key => key.text()).join("")
       == form.typed_text(scenario, field, 1000).replace(" ", "")
@@ -95,15 +89,15 @@ test "the words echoed in a field are just what the form shows there" (moves: Mo
 
 test "a focus move says the label, the role, the hint and then the tied updates, oldest first" {
   cues = [
-    postcode_advice(:also_with_field),
-    postcode_error(:only_with_field),
-    focus(postcode, 5000),
+    street_advice(:also_with_field),
+    street_error(:only_with_field),
+    focus(street, 5000),
     focus(town, 9000),
   ]
-  messages = messages_of(address_form(cues, hint: "Like N19 4AB"))
+  messages = messages_of(scenario_of(cues, fields: street_and_town(hint: "Like 12B Half-Acre")))
   expect messages.map(message => message.text()) == [
     "Use capital letters",
-    "Postcode, edit text Like N19 4AB Enter your full postcode Use capital letters",
+    "Street, edit text Like 12B Half-Acre Enter your full address Use capital letters",
     "Town, edit text",
   ]
   expect messages[1].passages == [

@@ -1,6 +1,6 @@
 import json
 import test_tabs { open_tab, wait }
-import ../address_form { address_form, focus, key_press, postcode, postcode_error }
+import ../sample_form { focus, scenario_of, street, street_and_town, street_error, typed }
 
 type FakeVoice {}
 
@@ -28,14 +28,18 @@ test "the voice says just what's heard" with test_tabs, Voice = FakeVoice {} {
 
 test "the voice says a focus move's hint and tied update as one message, up to its cut"
     with test_tabs, Voice = FakeVoice {} {
-  cues = [postcode_error(:only_with_field, at: 0), focus(postcode, 100), key_press(4600)]
+  cues = [street_error(:only_with_field, at: 0), focus(street, 100), typed(4600, "N")]
   tab = open_tab("/")
   tab.set_frame_rate(10)
-  tab.store(:local, "scenario", json.encode(address_form(cues, hint: "Like N19 4AB")))
+  tab.store(
+    :local,
+    "scenario",
+    json.encode(scenario_of(cues, fields: street_and_town(hint: "Like 12B Half-Acre"))),
+  )
   tab.type("Playhead", "0")
   tab.click("Sound")
   tab.click("Play")
   wait(4s)
   expect Voice.say.calls.map(call => call.args.words)
-    == ["Postcode, edit text Like N19 4AB Enter your"]
+    == ["Street, edit text Like 12B Half-Acre Enter your"]
 }

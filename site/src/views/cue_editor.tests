@@ -1,8 +1,6 @@
 import json
 import test_tabs { becomes_true, css, open_tab }
-import ../address_form {
-  address_form, focus, leave_and_return, postcode, postcode_error, session_alert,
-}
+import ../sample_form { focus, leave_and_return, scenario_of, session_alert, street, street_error }
 
 with test_tabs
 
@@ -94,7 +92,7 @@ test "one letter too many doesn't erase the words that were typed before it" {
 test "a tie is marked on the timeline, saved, and one step to undo" {
   set_time_limit(120s)
   tab = open_tab("/")
-  tab.store(:local, "scenario", json.encode(address_form(leave_and_return(:on_appearing))))
+  tab.store(:local, "scenario", json.encode(scenario_of(leave_and_return(:on_appearing))))
   tab.click(css("#cue-1"))
   expect tab.is_visible("Failing: 1 of 1 required message") and tab.count(css(".tie")) == 0
   tab.type("Read", each("When it appears and with its field", "Only with its field"))
@@ -104,25 +102,25 @@ test "a tie is marked on the timeline, saved, and one step to undo" {
   tab.reload()
   expect tab.is_visible("Passing: 1 of 1 required message") and tab.count(css("#cue-1 .tie")) == 1
   expect tab.attribute(css("#cue-1"), "aria-label")
-    == "Enter your full postcode, at 1 s, required, tied to its field"
+    == "Enter your full address, at 1 s, required, tied to its field"
 }
 
 test "a tie follows an update to another field, and ends at the foot of the form" {
   tab = open_tab("/")
-  tab.store(:local, "scenario", json.encode(address_form(leave_and_return(:only_with_field))))
+  tab.store(:local, "scenario", json.encode(scenario_of(leave_and_return(:only_with_field))))
   tab.click(css("#cue-1"))
   tab.type("Shown under", "Town")
-  expect tab.texts(css(".report .message"))[1] == "Town, edit text Enter your full postcode"
+  expect tab.texts(css(".report .message"))[1] == "Town, edit text Enter your full address"
   tab.type("Shown under", "The form")
   expect not tab.has_text(css(".settings"), "When it appears") and tab.count(css(".tie")) == 0
-  tab.type("Shown under", "Postcode")
+  tab.type("Shown under", "Street")
   expect tab.value("Read") == "on_appearing"
 }
 
 test "removing a field unties its update, and one Undo brings back the field, tie and focus move" {
-  cues = [postcode_error(:only_with_field), focus(postcode, 5000), session_alert(7000)]
+  cues = [street_error(:only_with_field), focus(street, 5000), session_alert(7000)]
   tab = open_tab("/")
-  tab.store(:local, "scenario", json.encode(address_form(cues)))
+  tab.store(:local, "scenario", json.encode(scenario_of(cues)))
   expect tab.is_visible("Failing: 1 of 1 required message")
   tab.click("Try a delay")
   expect becomes_true(1s, () => tab.is_visible("Your session ends in five minutes, at 7.8 s"))
@@ -130,9 +128,9 @@ test "removing a field unties its update, and one Undo brings back the field, ti
   delayed = tab.stored(:local, "scenario")
 
   tab.click("Form")
-  tab.click("Remove Postcode")
+  tab.click("Remove Street")
   tab.type("Playhead", "1000")
-  expect tab.texts(css(".banners .update")) == ["Enter your full postcode"]
+  expect tab.texts(css(".banners .update")) == ["Enter your full address"]
   expect tab.texts(css(".saying")) == ["Enter"] and tab.count(css(".tie, .track-focus .clip")) == 0
   tab.click("Undo")
   expect tab.stored(:local, "scenario") == delayed

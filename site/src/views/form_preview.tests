@@ -1,12 +1,12 @@
 import json
 import random
 import test_tabs { BoundingBox, BrowserTab, css, open_tab, wait }
-import ../address_form { address_form, focus, postcode }
 import ../cue { Control, Cue, Field, Occasion, Start, Stay, Update, Wording }
 import ../examples { Example }
 import ../plain_reader { plain_fates }
 import ../plain_script { plain_messages }
 import ../rules { Rules }
+import ../sample_form { focus, scenario_of, street }
 import ../scenario { Scenario }
 
 with test_tabs
@@ -53,18 +53,17 @@ test "a focus move reads the tied updates in the order that the form shows them"
     ("Untied", 1000, false, :on_appearing),
     ("Routine", 1000, false, :also_with_field),
   ]
-  var cues: List<Cue> = [focus(postcode, 2000)]
+  var cues: List<Cue> = [focus(street, 2000)]
   for (text, at, is_urgent, occasion) in placed {
-    update = Update { text, is_urgent, field: postcode, occasion }
+    update = Update { text, is_urgent, field: street, occasion }
     cues.push(Cue { id: cues.size, at, detail: :update(update) })
   }
 
   tab = open_tab("/")
-  tab.store(:local, "scenario", json.encode(address_form(cues)))
+  tab.store(:local, "scenario", json.encode(scenario_of(cues)))
   tab.type("Playhead", "2000")
   expect tab.texts(css(".mock-field .update")) == ["Urgent", "Untied", "Routine", "Last"]
-  expect tab.texts(css(".spoken .word"))
-    == ["Postcode,", "edit", "text", "Urgent", "Routine", "Last"]
+  expect tab.texts(css(".spoken .word")) == ["Street,", "edit", "text", "Urgent", "Routine", "Last"]
 }
 
 // The focus moves at 0 s, and an error comes under the last of these text boxes at 2 s.

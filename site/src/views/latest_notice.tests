@@ -1,14 +1,16 @@
 // What the page shows when a field's latest notice is kept.
 import json
 import test_tabs { BrowserTab, becomes_true, css, open_tab }
-import ../address_form { focus }
-import ../cue { Cue, Wording }
+import ../cue { Wording }
 import ../rules { Rules }
+import ../sample_form {
+  focus, four, nine, one, required, saved, scenario_of, street, street_and_town,
+}
 import ../scenario { Scenario }
-import ../street_form { bare_street_form, four, nine, one, required_nine, street, street_form }
 
 with test_tabs
 
+const switch_on = Rules { keeps_latest_notice: true }
 const switch_label = "Keep only a field's latest notice"
 
 fn open_with(scenario: Scenario) -> BrowserTab {
@@ -51,7 +53,7 @@ test "the switch is saved, and a preset turns it off" {
 }
 
 test "replaced notices are lost in the lane, the report and the queue, and stay on the form" {
-  tab = open_with(street_form([nine(), four(), one()]))
+  tab = open_with(scenario_of([saved, nine(), four(), one()], rules: switch_on))
   expect tab.texts(css(".speed small")) == ["2 lost, 0 stale"]
   expect tab.texts(css(".loss")) == ["1 dropped", "1 dropped"]
   expect tab.texts(css(".at-slow small"))[1..] == [
@@ -72,7 +74,9 @@ test "replaced notices are lost in the lane, the report and the queue, and stay 
 }
 
 test "a required notice that's replaced fails, unless it's tied and a focus move reads it" {
-  tab = open_with(street_form([Cue { ..nine(), is_required: true }, four(), focus(street, 5000)]))
+  tab = open_with(
+    scenario_of([saved, required(nine()), four(), focus(street, 5000)], rules: switch_on)
+  )
   expect tab.texts(css(".verdict :is(strong, p)")) == [
     "Failing: 1 of 1 required message",
     "Nine streets match at 150 wpm. Dropped: replaced by the routine notice at 1 s.",
@@ -87,17 +91,17 @@ test "a required notice that's replaced fails, unless it's tied and a focus move
 }
 
 test "a delay can let a notice begin before it's replaced" {
-  tab = open_with(street_form([Cue { ..nine(), is_required: true }, four(at: 1900)]))
+  tab = open_with(scenario_of([saved, required(nine()), four(at: 1900)], rules: switch_on))
   tab.click("Try a delay")
   expect becomes_true(1s, () => tab.is_visible("Passing: 1 of 1 required message"))
   expect tab.has_text(css(".toast"), "“Four streets match” now comes 0.1 s later.")
 }
 
 test "a search gives up rather than put an old count last, and says so" {
-  scenario = bare_street_form(
-    [focus(street, 0), required_nine(1000), four(at: 1200)],
-    hint: Wording("word ".repeat(30)),
-    rules: Rules { keeps_latest_notice: true },
+  scenario = scenario_of(
+    [focus(street, 0), required(nine(at: 1000)), four(at: 1200)],
+    rules: switch_on,
+    fields: street_and_town(hint: Wording("word ".repeat(30))),
   )
   tab = open_with(scenario)
   tab.click("Try a delay")

@@ -1,14 +1,13 @@
 import json
 import test_tabs { becomes_true, css, open_tab }
-import ../address_form {
-  address_form, focus, key_press, leave_and_return, postcode, postcode_advice, postcode_error,
-}
-import ../cue { Cue, Stay, Typing, Update }
+import ../cue { Cue, Stay }
 import ../examples { Example }
-import ../phone_form { area, interrupted_alert, number, phone_form }
 import ../rules { Rules }
+import ../sample_form {
+  focus, interrupted_alert, leave_and_return, nine, notice, required, scenario_of, street,
+  street_advice, street_and_town, street_error, town, typed, with_id,
+}
 import ../scenario { Scenario }
-import ../street_form { bare_street_form, street }
 
 with test_tabs
 
@@ -86,7 +85,8 @@ test "a required message that finishes stale passes, with a warning" {
 
 test "a phone number that there's no time to hear out fails, until it's delayed" {
   tab = open_tab("/")
-  scenario = interrupted_alert("Call 03001234567 today", 1500, [:slow, :fastest])
+  scenario =
+    scenario_of(interrupted_alert("Call 03001234567 today", 1500), speeds: [:slow, :fastest])
   tab.store(:local, "scenario", json.encode(scenario))
   expect tab.is_visible("Failing: 1 of 1 required message")
   expect tab.has_text(css(".verdict"), "at 150 wpm. Cut off at “03001234567”: word 2 of 3,")
@@ -100,14 +100,13 @@ test "a phone number that there's no time to hear out fails, until it's delayed"
 // The slow reader is still on the first notice when the focus moves, so the second is safe in the
 // queue.
 test "a message that's heard at a slow speed and lost at a fast one fails, and is shown there" {
-  required = Update { text: "Enter your full postcode" }
   cues = [
-    Cue { id: 1, at: 0, detail: :update(Update { text: "Your answers are saved" }) },
-    Cue { id: 2, at: 100, detail: :update(required), is_required: true },
-    Cue { id: 3, at: 1000, detail: :focus(area) },
+    notice(0, "Your answers are saved"),
+    required(notice(100, "Enter your full postcode")),
+    focus(street, 1000),
   ]
   tab = open_tab("/")
-  tab.store(:local, "scenario", json.encode(phone_form(cues, [:slow, :fast])))
+  tab.store(:local, "scenario", json.encode(scenario_of(cues, speeds: [:slow, :fast])))
   tab.click("Only lost or stale")
   expect tab.texts(css(".at-slow .outcome")) == ["Cut off at “are”", "Heard late"]
   expect tab.texts(css(".at-fast .outcome")) == ["Heard", "Cut off at “full”"]
@@ -121,9 +120,9 @@ test "a message that's heard at a slow speed and lost at a fast one fails, and i
 }
 
 test "echoes are counted apart, and have no rows until typing is shown" {
-  typing = Cue { id: 1, at: 0, detail: :typing(Typing { keys: "Okafor", pace: :steady }) }
+  typing = typed(0, "Okafor", pace: :steady)
   tab = open_tab("/")
-  tab.store(:local, "scenario", json.encode(phone_form([typing], [:slow])))
+  tab.store(:local, "scenario", json.encode(scenario_of([typing])))
   expect tab.texts(css(".speed small")) == ["0 lost, 0 stale", "5 echoes lost"]
   expect tab.count(css(".report .message")) == 0
   expect tab.is_visible("Typing is hidden, and there’s nothing else to read aloud yet.")
@@ -138,28 +137,19 @@ test "echoes are counted apart, and have no rows until typing is shown" {
 
 // The label takes until 1.2 s, so both keys are still waiting when the focus moves on.
 test "stale echoes are counted apart too" {
-  cues = [
-    Cue { id: 1, at: 0, detail: :focus(area) },
-    Cue { id: 2, at: 100, detail: :typing(Typing { keys: "ab" }) },
-    Cue { id: 3, at: 1000, detail: :focus(number) },
-  ]
+  cues = [focus(street, 0), typed(100, "ab", pace: :steady), focus(town, 1000)]
   tab = open_tab("/")
-  tab.store(:local, "scenario", json.encode(phone_form(cues, [:slow], rules: Rules {
-    typing: :waits,
-  })))
+  tab.store(:local, "scenario", json.encode(scenario_of(cues, rules: Rules { typing: :waits })))
 
   expect tab.texts(css(".speed small")) == ["1 lost, 0 stale", "0 echoes lost, 2 stale"]
 }
 
 test "a tied update's one row, and its settings, give its own cut and the focus move that mends it" {
   tab = open_tab("/")
-  scenario = address_form(leave_and_return(:also_with_field), speeds: [:slow, :fast])
+  scenario = scenario_of(leave_and_return(:also_with_field), speeds: [:slow, :fast])
   tab.store(:local, "scenario", json.encode(scenario))
-  expect tab.texts(css(".report .message")) == [
-    "Enter your full postcode",
-    "Town, edit text",
-    "Postcode, edit text Enter your full postcode",
-  ]
+  expect tab.texts(css(".report .message"))
+    == ["Enter your full address", "Town, edit text", "Street, edit text Enter your full address"]
   tab.click("Only lost or stale")
   slow: List<Text> = [
     "Cut off at “full”", "word 3 of 4, by the focus move at 2 s",
@@ -174,12 +164,12 @@ test "a tied update's one row, and its settings, give its own cut and the focus 
   tab.click(css(".speed-fast button"))
   tab.click(css(".at-slow .is-heard"))
   expect tab.is_visible("In the ear, at 150 words a minute")
-  expect tab.texts(css(".clock")) == ["5.00 s"] and tab.texts(css(".saying")) == ["Postcode,"]
+  expect tab.texts(css(".clock")) == ["5.00 s"] and tab.texts(css(".saying")) == ["Street,"]
 }
 
 test "a lost update's row and settings say if no focus move reads it" {
   tab = open_tab("/")
-  tab.store(:local, "scenario", json.encode(address_form(leave_and_return(:on_appearing))))
+  tab.store(:local, "scenario", json.encode(scenario_of(leave_and_return(:on_appearing))))
   tab.click(css("#cue-1"))
   remark = "No focus move reads it, since it isn’t tied."
   expect tab.texts(css(".remark")) == [remark] and tab.has_text(css(".endings"), remark)
@@ -187,17 +177,17 @@ test "a lost update's row and settings say if no focus move reads it" {
 
 test "an update that sends no message still has a row, in its place" {
   cues = [
-    Cue { ..focus(postcode, 5000), is_required: true },
-    key_press(8200),
-    postcode_advice(:only_with_field, at: 8200),
-    postcode_error(:only_with_field),
+    required(focus(street, 5000)),
+    typed(8200, "N"),
+    street_advice(:only_with_field, at: 8200),
+    street_error(:only_with_field),
   ]
   tab = open_tab("/")
-  tab.store(:local, "scenario", json.encode(address_form(cues)))
+  tab.store(:local, "scenario", json.encode(scenario_of(cues)))
   tab.click("Show typing")
   expect tab.texts(css(".report .message")) == [
-    "Enter your full postcode",
-    "Postcode, edit text Enter your full postcode",
+    "Enter your full address",
+    "Street, edit text Enter your full address",
     "N",
     "Use capital letters",
   ]
@@ -211,9 +201,11 @@ test "an update that sends no message still has a row, in its place" {
 
 // The focus moves at 1 s, and the label and the hint take nine words' time.
 fn count_behind_a_hint(stay: Stay) -> Scenario {
-  update = Update { text: "Nine streets match", field: street, stay, occasion: :only_with_field }
-  count = Cue { id: 1, at: 0, detail: :update(update), is_required: true }
-  bare_street_form([count, focus(street, 1000)], hint: "For example, 14 Mill Road")
+  count = with_id(1, required(nine(at: 0, stay: stay, occasion: :only_with_field)))
+  scenario_of(
+    [count, focus(street, 1000)],
+    fields: street_and_town(hint: "For example, 14 Mill Road"),
+  )
 }
 
 const stale_warning = "But “Nine streets match” can be stale by then."

@@ -1,15 +1,13 @@
 import json
 import test_tabs { BrowserTab, css, open_tab }
-import ../address_form {
-  address_form, focus, key_press, leave_and_return, postcode, postcode_advice, postcode_error,
-  session_alert,
-}
 import ../cue { Cue, Field, Occasion, Update, Wording }
 import ../examples { Example }
-import ../phone_form { interrupted_alert }
 import ../rules { Preset }
+import ../sample_form {
+  focus, interrupted_alert, leave_and_return, notice, required, scenario_of, session_alert, street,
+  street_advice, street_and_town, street_error, typed, urgent,
+}
 import ../scenario { Scenario }
-import ../street_form { bare_street_form, notice, urgent }
 
 with test_tabs
 
@@ -58,7 +56,7 @@ test "the verdict warns exactly of languages without spaces, wherever they're sp
 
 test "the warning gives the time that the message really gets" {
   tab = open_tab("/")
-  scenario = interrupted_alert("请拨打12345，然后等待。", 5000, [:slow])
+  scenario = scenario_of(interrupted_alert("请拨打12345，然后等待。", 5000))
   tab.store(:local, "scenario", json.encode(scenario))
   expect tab.has_text(css(".caveat"), "“请拨打12345，然后等待。” is timed as just 7 words.")
 }
@@ -70,48 +68,47 @@ fn verdict_on(tab: BrowserTab, scenario: Scenario) -> List<Text> {
 
 const all_spoken = "Every required word is spoken at every chosen speed."
 
-const reliant =
-  "“Enter your full postcode” relies on a focus move, and a visitor may never return to its field."
+const relies = "relies on a focus move, and a visitor may never return to its field."
 
 test "a passing verdict says if it relies on a focus move, or on a reading that's stale" {
   tab = open_tab("/")
   passing = "Passing: 1 of 1 required message"
-  expect verdict_on(tab, address_form(leave_and_return(:also_with_field), speeds: [:slow, :fast]))
-    == [passing, "{all_spoken} {reliant}"]
+  expect verdict_on(tab, scenario_of(leave_and_return(:also_with_field), speeds: [:slow, :fast]))
+    == [passing, "{all_spoken} “Enter your full address” {relies}"]
 
   for (occasion, text) in [
     (
       Occasion.only_with_field,
-      "{all_spoken} {reliant} But “Enter your full postcode” can be stale by then.",
+      "{all_spoken} “Enter your full address” {relies} But “Enter your full address” can be stale by then.",
     ),
     (Occasion.also_with_field, Text(all_spoken)),
   ] {
-    cues = [postcode_error(occasion, stay: 5000), session_alert(4000), focus(postcode, 5000)]
-    expect verdict_on(tab, address_form(cues, rules: Preset.patient.rules())) == [passing, text]
+    cues = [street_error(occasion, stay: 5000), session_alert(4000), focus(street, 5000)]
+    expect verdict_on(tab, scenario_of(cues, rules: Preset.patient.rules())) == [passing, text]
   }
 }
 
 test "a failure is explained by its last reading, which Show me goes to" {
   tab = open_tab("/")
-  opening = "Enter your full postcode at 150 wpm, with the focus move at 5 s."
-  expect verdict_on(tab, address_form(leave_and_return(:also_with_field) + [key_press(7700)]))[1]
-    == "{opening} Cut off at “postcode”: word 7 of 7, by the typing at 7.7 s."
+  opening = "Enter your full address at 150 wpm, with the focus move at 5 s."
+  expect verdict_on(tab, scenario_of(leave_and_return(:also_with_field) + [typed(7700, "N")]))[1]
+    == "{opening} Cut off at “address”: word 7 of 7, by the typing at 7.7 s."
   tab.click("Show me")
-  expect tab.texts(css(".clock")) == ["7.65 s"] and tab.texts(css(".saying")) == ["postcode"]
+  expect tab.texts(css(".clock")) == ["7.65 s"] and tab.texts(css(".saying")) == ["address"]
 
-  cues = leave_and_return(:also_with_field) + [key_press(7800)]
-  expect verdict_on(tab, address_form(cues, hint: "Like N19 4AB"))[1]
-    == "{opening} Cut off at “4AB”: word 6 of 10, by the typing at 7.8 s."
+  cues = leave_and_return(:also_with_field) + [typed(7800, "N")]
+  expect verdict_on(tab, scenario_of(cues, fields: street_and_town(hint: "Like 12B Half-Acre")))[1]
+    == "{opening} Cut off at “Half-Acre”: word 6 of 10, by the typing at 7.8 s."
 }
 
 test "updates that share a focus move are judged apart" {
   cues = [
-    postcode_error(:only_with_field),
-    postcode_advice(:only_with_field),
-    Cue { ..focus(postcode, 5000), is_required: true },
-    key_press(8200),
+    street_error(:only_with_field),
+    street_advice(:only_with_field),
+    required(focus(street, 5000)),
+    typed(8200, "N"),
   ]
-  expect verdict_on(open_tab("/"), address_form(cues)) == [
+  expect verdict_on(open_tab("/"), scenario_of(cues)) == [
     "Failing: 2 of 3 required messages",
     "Use capital letters at 150 wpm, with the focus move at 5 s. Cut off at “capital”: word 9 of 10, by the typing at 8.2 s.",
   ]
@@ -119,10 +116,10 @@ test "updates that share a focus move are judged apart" {
 
 test "an update with no reading is never read, and Show me goes to where it appears" {
   tab = open_tab("/")
-  cues = [postcode_error(:only_with_field, at: 5100), focus(postcode, 5000)]
-  expect verdict_on(tab, address_form(cues)) == [
+  cues = [street_error(:only_with_field, at: 5100), focus(street, 5000)]
+  expect verdict_on(tab, scenario_of(cues)) == [
     "Failing: 1 of 1 required message",
-    "Enter your full postcode. Never read: no focus move reaches its field while it’s on the page.",
+    "Enter your full address. Never read: no focus move reaches its field while it’s on the page.",
   ]
   tab.click("Show me")
   expect tab.texts(css(".clock")) == ["5.10 s"]
@@ -133,7 +130,7 @@ test "the example with a tie passes only because of it" {
   tab.click("Start from")
   tab.click("An error that's read again with its field")
   expect tab.texts(css(".verdict :is(strong, p)"))
-    == ["Passing: 1 of 1 required message", "{all_spoken} {reliant}"]
+    == ["Passing: 1 of 1 required message", "{all_spoken} “Enter your full postcode” {relies}"]
   tab.click(css("#cue-4"))
   tab.type("Read", "When it appears")
   expect tab.has_text(
@@ -148,12 +145,9 @@ test "a cut quotes a word that ends in dots whole, wherever it's named" {
     (Wording("Saving."), "“Saving”"),
     (Wording("Saving,"), "“Saving”"),
   )
-  cues = [
-    Cue { ..notice(0, text, none), is_required: true },
-    urgent(notice(200, "Time is up", none)),
-  ]
+  cues = [required(notice(0, text)), urgent(notice(200, "Time is up"))]
   tab = open_tab("/")
-  expect verdict_on(tab, bare_street_form(cues))[1]
+  expect verdict_on(tab, scenario_of(cues))[1]
     == "{text} at 150 wpm. Cut off at {quoted}: word 1 of 1, by the urgent alert at 0.2 s."
   expect tab.texts(css(".report .is-cut")) == ["Cut off at {quoted}"]
   expect tab.texts(css(".loss")) == ["cut at {quoted}"]

@@ -1,8 +1,8 @@
-import json
 import test_tabs { css, open_tab, wait }
 import ./cue { Cue, Detail, Field, Typing, Update, Wording }
 import ./examples { Example }
 import ./rules { Speed }
+import ./tabs { open_scenario }
 
 with test_tabs
 
@@ -38,8 +38,7 @@ test "the largest scenario is drawn, and takes no more cues" {
     _ = scenario.add_cue(index * 2000, :typing(Typing { keys: "a".repeat(60) }))
   }
 
-  tab = open_tab("/")
-  tab.store(:local, "scenario", json.encode(scenario))
+  tab = open_scenario(scenario)
   tab.click("Add urgent alert")
   expect tab.has_text(css(".toast"), "The timeline is full. It holds 60 events.")
   expect tab.count(css(".speed-slowest .utterance")) == 3600
@@ -60,8 +59,7 @@ test "the longest focus moves are drawn and judged" {
   })
 
   // Each focus move cuts off the one before it, and the last reads all thirty updates.
-  tab = open_tab("/")
-  tab.store(:local, "scenario", json.encode(scenario))
+  tab = open_scenario(scenario)
   expect tab.is_visible("Failing: 29 of 60 required messages")
   expect tab.has_text(css(".verdict"), "word 5 of 6402, by the focus move at 62 s.")
 }
@@ -75,8 +73,7 @@ test "the most replacements are drawn and judged" {
   scenario.cues = List.filled_by(60, id => Cue { id, at: id * 100, detail, is_required: true })
 
   // The first is still being spoken when the last comes, so only those two are heard.
-  tab = open_tab("/")
-  tab.store(:local, "scenario", json.encode(scenario))
+  tab = open_scenario(scenario)
   expect tab.is_visible("Failing: 58 of 60 required messages")
   expect tab.texts(css(".speed small")) == List.filled(6, Text("58 lost, 0 stale"))
 }

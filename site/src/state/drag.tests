@@ -2,6 +2,7 @@ import json
 import test_tabs { BrowserTab, css, open_blank_tab, open_tab }
 import ../examples { Example }
 import ../scenario { Scenario }
+import ../tabs { store_scenario }
 
 with test_tabs
 
@@ -134,7 +135,7 @@ fn meddle(tab: BrowserTab, grip: Grip, handle: Str, meddling: Meddling) {
     :other_tab => {
       var scenario = saved_scenario(tab)
       scenario.put_cue(scenario.cues[3].shifted(grip, 2000))
-      tab.store(:local, "scenario", json.encode(scenario))
+      store_scenario(tab, scenario)
     }
   }
 }
@@ -146,7 +147,7 @@ test "whatever was typed, a box shows a number that's changed some other way, an
   for typed in ["3", "3,50", "500", ""] {
     for meddling in Meddling.all {
       // This gives Undo a change to take back, even if what's typed is refused.
-      tab.store(:local, "scenario", json.encode(Example.timeout.scenario()))
+      store_scenario(tab, Example.timeout.scenario())
       tab.click(css("#cue-4"))
       swipe(tab, handle, 0.5)
       tab.type(box, typed)

@@ -1,6 +1,6 @@
-import json
 import test_tabs { css, open_tab, wait }
 import ../sample_form { interrupted_alert, scenario_of }
+import ../tabs { open_scenario }
 
 with test_tabs
 
@@ -34,9 +34,8 @@ test "scrubbing shows the form beside the speech" {
 }
 
 test "scrubbing stays on a number for as long as its digits take" {
-  tab = open_tab("/")
   scenario = scenario_of(interrupted_alert("Call 03001234567 today", 5200))
-  tab.store(:local, "scenario", json.encode(scenario))
+  tab = open_scenario(scenario)
   for (time, word) in [
     (350, "Call"), (400, "03001234567"), (4700, "03001234567"), (4800, "today"),
   ] {

@@ -1,6 +1,6 @@
-import json
 import test_tabs { css, open_tab, wait }
 import ../examples { Example }
+import ../tabs { store_scenario }
 
 // The first example's search goes on for as long as the test likes, and any other ends at once.
 type SlowSearcher { is_done: Bool = false }
@@ -47,7 +47,7 @@ test "a search that's stopped or outdated ends at once, and changes nothing" {
     :stop => tab.click("Stop searching")
     :edit_here => tab.press_in(css("#cue-8"), "right")
     :undo => tab.click("Undo")
-    :edit_elsewhere => tab.store(:local, "scenario", json.encode(Example.search.scenario()))
+    :edit_elsewhere => store_scenario(tab, Example.search.scenario())
   }
 
   expect tab.attribute("Try a delay", "aria-busy") == "false"

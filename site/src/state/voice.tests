@@ -1,6 +1,6 @@
-import json
 import test_tabs { open_tab, wait }
 import ../sample_form { focus, scenario_of, street, street_and_town, street_error, typed }
+import ../tabs { open_scenario }
 
 type FakeVoice {}
 
@@ -29,13 +29,8 @@ test "the voice says just what's heard" with test_tabs, Voice = FakeVoice {} {
 test "the voice says a focus move's hint and tied update as one message, up to its cut"
     with test_tabs, Voice = FakeVoice {} {
   cues = [street_error(:only_with_field, at: 0), focus(street, 100), typed(4600, "N")]
-  tab = open_tab("/")
+  tab = open_scenario(scenario_of(cues, fields: street_and_town(hint: "Like 12B Half-Acre")))
   tab.set_frame_rate(10)
-  tab.store(
-    :local,
-    "scenario",
-    json.encode(scenario_of(cues, fields: street_and_town(hint: "Like 12B Half-Acre"))),
-  )
   tab.type("Playhead", "0")
   tab.click("Sound")
   tab.click("Play")

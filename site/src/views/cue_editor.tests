@@ -1,6 +1,6 @@
-import json
 import test_tabs { becomes_true, css, open_tab }
 import ../sample_form { focus, leave_and_return, scenario_of, session_alert, street, street_error }
+import ../tabs { open_scenario }
 
 with test_tabs
 
@@ -91,8 +91,7 @@ test "one letter too many doesn't erase the words that were typed before it" {
 
 test "a tie is marked on the timeline, saved, and one step to undo" {
   set_time_limit(120s)
-  tab = open_tab("/")
-  tab.store(:local, "scenario", json.encode(scenario_of(leave_and_return(:on_appearing))))
+  tab = open_scenario(scenario_of(leave_and_return(:on_appearing)))
   tab.click(css("#cue-1"))
   expect tab.is_visible("Failing: 1 of 1 required message") and tab.count(css(".tie")) == 0
   tab.type("Read", each("When it appears and with its field", "Only with its field"))
@@ -106,8 +105,7 @@ test "a tie is marked on the timeline, saved, and one step to undo" {
 }
 
 test "a tie follows an update to another field, and ends at the foot of the form" {
-  tab = open_tab("/")
-  tab.store(:local, "scenario", json.encode(scenario_of(leave_and_return(:only_with_field))))
+  tab = open_scenario(scenario_of(leave_and_return(:only_with_field)))
   tab.click(css("#cue-1"))
   tab.type("Shown under", "Town")
   expect tab.texts(css(".report .message"))[1] == "Town, edit text Enter your full address"
@@ -119,8 +117,7 @@ test "a tie follows an update to another field, and ends at the foot of the form
 
 test "removing a field unties its update, and one Undo brings back the field, tie and focus move" {
   cues = [street_error(:only_with_field), focus(street, 5000), session_alert(7000)]
-  tab = open_tab("/")
-  tab.store(:local, "scenario", json.encode(scenario_of(cues)))
+  tab = open_scenario(scenario_of(cues))
   expect tab.is_visible("Failing: 1 of 1 required message")
   tab.click("Try a delay")
   expect becomes_true(1s, () => tab.is_visible("Your session ends in five minutes, at 7.8 s"))

@@ -1,4 +1,3 @@
-import json
 import random
 import test_tabs { BoundingBox, BrowserTab, css, open_tab, wait }
 import ../cue { Control, Cue, Field, Occasion, Start, Stay, Update, Wording }
@@ -8,6 +7,7 @@ import ../plain_script { plain_messages }
 import ../rules { Rules }
 import ../sample_form { focus, scenario_of, street }
 import ../scenario { Scenario }
+import ../tabs { open_scenario, store_scenario }
 
 with test_tabs
 
@@ -32,8 +32,7 @@ test "in a silence, the focus and the newest notice are in sight, however full t
     _ = scenario.add_cue(Start(100 + index * 100), :update(Update { text: "Saved" }))
   }
 
-  tab = open_tab("/")
-  tab.store(:local, "scenario", json.encode(scenario))
+  tab = open_scenario(scenario)
   for width in [1440, 390] {
     tab.resize(width, 1000)
     tab.type("Playhead", "0")
@@ -59,8 +58,7 @@ test "a focus move reads the tied updates in the order that the form shows them"
     cues.push(Cue { id: cues.size, at, detail: :update(update) })
   }
 
-  tab = open_tab("/")
-  tab.store(:local, "scenario", json.encode(scenario_of(cues)))
+  tab = open_scenario(scenario_of(cues))
   tab.type("Playhead", "2000")
   expect tab.texts(css(".mock-field .update")) == ["Urgent", "Untied", "Routine", "Last"]
   expect tab.texts(css(".spoken .word")) == ["Street,", "edit", "text", "Urgent", "Routine", "Last"]
@@ -78,13 +76,11 @@ fn error_under_last(labels: List<Wording>, focused: Int) -> Scenario {
   }
 }
 
-fn open_at(width: Int, height: Int, scenario: Scenario) -> BrowserTab {
-  tab = open_tab("/")
+// Starts the page afresh in a window of this size, so that the playhead is at 0 s.
+fn reload_at(tab: BrowserTab, width: Int, height: Int) {
   tab.resize(width, height)
-  tab.store(:local, "scenario", json.encode(scenario))
   tab.reload()
   tab.focus("Playhead")
-  tab
 }
 
 fn is_in_view(tab: BrowserTab, selector: Str) -> Bool {
@@ -92,7 +88,8 @@ fn is_in_view(tab: BrowserTab, selector: Str) -> Bool {
 }
 
 test "an error under the focused field is in view while it's spoken, and afterwards" {
-  tab = open_at(1440, 900, error_under_last(["Name", "Street", "Town", "Postcode"], 4))
+  tab = open_scenario(error_under_last(["Name", "Street", "Town", "Postcode"], 4))
+  reload_at(tab, 1440, 900)
   for time in ["2500", "5000"] {
     tab.type("Playhead", time)
     expect is_in_view(tab, ".update") and is_in_view(tab, ".has-focus")
@@ -107,7 +104,8 @@ test "the form goes to an error that's far from the focus and comes back, and th
   set_time_limit(120s)
   (width, height) = each((1440, 900), (390, 800))
   is_playing = each(false, true)
-  tab = open_at(width, height, eight_boxes())
+  tab = open_scenario(eight_boxes())
+  reload_at(tab, width, height)
   tab.set_frame_rate(10)
   if is_playing { tab.click("Play") }
   masthead = tab.bounding_box(css(".masthead"))
@@ -119,7 +117,8 @@ test "the form goes to an error that's far from the focus and comes back, and th
 }
 
 test "the form can be scrolled by hand, and stays there until the playhead moves" {
-  tab = open_at(1440, 900, eight_boxes())
+  tab = open_scenario(eight_boxes())
+  reload_at(tab, 1440, 900)
   tab.type("Playhead", "2500")
   expect is_in_view(tab, ".update")
   tab.scroll_by(css(".sheet"), 0.0, -1000.0)
@@ -198,10 +197,11 @@ fn expect_the_right_view(tab: BrowserTab, spoken: Update?) {
 test "wherever the playhead goes in a crowded form, the spoken update shows, or else the focus" {
   set_time_limit(120s)
   (width, height, first_seed) = each((1440, 900, 0), (390, 800, 4))
-  tab = open_at(width, height, crowded_form(first_seed))
+  tab = open_scenario(crowded_form(first_seed))
+  reload_at(tab, width, height)
   for seed in first_seed..first_seed + 4 {
     scenario = crowded_form(seed)
-    tab.store(:local, "scenario", json.encode(scenario))
+    store_scenario(tab, scenario)
 
     // The playhead jumps both ways.
     for jump in 1..=16 {

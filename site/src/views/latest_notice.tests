@@ -1,23 +1,17 @@
 // What the page shows when a field's latest notice is kept.
 import json
-import test_tabs { BrowserTab, becomes_true, css, open_tab }
+import test_tabs { becomes_true, css, open_tab }
 import ../cue { Wording }
 import ../rules { Rules }
 import ../sample_form {
   focus, four, nine, one, required, saved, scenario_of, street, street_and_town,
 }
-import ../scenario { Scenario }
+import ../tabs { open_scenario }
 
 with test_tabs
 
 const switch_on = Rules { keeps_latest_notice: true }
 const switch_label = "Keep only a field's latest notice"
-
-fn open_with(scenario: Scenario) -> BrowserTab {
-  tab = open_tab("/")
-  tab.store(:local, "scenario", json.encode(scenario))
-  tab
-}
 
 test "the search box loses a count and still fails, and one Undo turns the switch off" {
   tab = open_tab("/")
@@ -53,7 +47,7 @@ test "the switch is saved, and a preset turns it off" {
 }
 
 test "replaced notices are lost in the lane, the report and the queue, and stay on the form" {
-  tab = open_with(scenario_of([saved, nine(), four(), one()], rules: switch_on))
+  tab = open_scenario(scenario_of([saved, nine(), four(), one()], rules: switch_on))
   expect tab.texts(css(".speed small")) == ["2 lost, 0 stale"]
   expect tab.texts(css(".loss")) == ["1 dropped", "1 dropped"]
   expect tab.texts(css(".at-slow small"))[1..] == [
@@ -74,7 +68,7 @@ test "replaced notices are lost in the lane, the report and the queue, and stay 
 }
 
 test "a required notice that's replaced fails, unless it's tied and a focus move reads it" {
-  tab = open_with(
+  tab = open_scenario(
     scenario_of([saved, required(nine()), four(), focus(street, 5000)], rules: switch_on)
   )
   expect tab.texts(css(".verdict :is(strong, p)")) == [
@@ -91,7 +85,7 @@ test "a required notice that's replaced fails, unless it's tied and a focus move
 }
 
 test "a delay can let a notice begin before it's replaced" {
-  tab = open_with(scenario_of([saved, required(nine()), four(at: 1900)], rules: switch_on))
+  tab = open_scenario(scenario_of([saved, required(nine()), four(at: 1900)], rules: switch_on))
   tab.click("Try a delay")
   expect becomes_true(1s, () => tab.is_visible("Passing: 1 of 1 required message"))
   expect tab.has_text(css(".toast"), "“Four streets match” now comes 0.1 s later.")
@@ -103,7 +97,7 @@ test "a search gives up rather than put an old count last, and says so" {
     rules: switch_on,
     fields: street_and_town(hint: Wording("word ".repeat(30))),
   )
-  tab = open_with(scenario)
+  tab = open_scenario(scenario)
   tab.click("Try a delay")
   expect becomes_true(1s, () => tab.count(css(".toast")) == 1)
   expect tab.has_text(

@@ -1,4 +1,3 @@
-import json
 import test_tabs { becomes_true, css, open_tab }
 import ../cue { Cue, Stay }
 import ../examples { Example }
@@ -8,6 +7,7 @@ import ../sample_form {
   street_advice, street_and_town, street_error, town, typed, with_id,
 }
 import ../scenario { Scenario }
+import ../tabs { open_scenario }
 
 with test_tabs
 
@@ -60,8 +60,7 @@ test "a search that finds no delay says what it tried, and changes nothing" {
     Cue { id: 1, at: 60_000, detail: :focus(1), is_required: true },
     Cue { id: 2, at: 61_000, detail: :focus(2) },
   ]
-  tab = open_tab("/")
-  tab.store(:local, "scenario", json.encode(scenario))
+  tab = open_scenario(scenario)
   expect tab.is_visible("Failing: 1 of 1 required message")
   expect tab.has_text(css(".verdict"), "at 150 wpm. Cut off at “edit”: word 3 of 4")
   tab.click("Try a delay")
@@ -84,10 +83,9 @@ test "a required message that finishes stale passes, with a warning" {
 }
 
 test "a phone number that there's no time to hear out fails, until it's delayed" {
-  tab = open_tab("/")
   scenario =
     scenario_of(interrupted_alert("Call 03001234567 today", 1500), speeds: [:slow, :fastest])
-  tab.store(:local, "scenario", json.encode(scenario))
+  tab = open_scenario(scenario)
   expect tab.is_visible("Failing: 1 of 1 required message")
   expect tab.has_text(css(".verdict"), "at 150 wpm. Cut off at “03001234567”: word 2 of 3,")
   expect tab.texts(css(".loss")) == ["cut at “03001234567”"]
@@ -105,8 +103,7 @@ test "a message that's heard at a slow speed and lost at a fast one fails, and i
     required(notice(100, "Enter your full postcode")),
     focus(street, 1000),
   ]
-  tab = open_tab("/")
-  tab.store(:local, "scenario", json.encode(scenario_of(cues, speeds: [:slow, :fast])))
+  tab = open_scenario(scenario_of(cues, speeds: [:slow, :fast]))
   tab.click("Only lost or stale")
   expect tab.texts(css(".at-slow .outcome")) == ["Cut off at “are”", "Heard late"]
   expect tab.texts(css(".at-fast .outcome")) == ["Heard", "Cut off at “full”"]
@@ -121,8 +118,7 @@ test "a message that's heard at a slow speed and lost at a fast one fails, and i
 
 test "echoes are counted apart, and have no rows until typing is shown" {
   typing = typed(0, "Okafor", pace: :steady)
-  tab = open_tab("/")
-  tab.store(:local, "scenario", json.encode(scenario_of([typing])))
+  tab = open_scenario(scenario_of([typing]))
   expect tab.texts(css(".speed small")) == ["0 lost, 0 stale", "5 echoes lost"]
   expect tab.count(css(".report .message")) == 0
   expect tab.is_visible("Typing is hidden, and there’s nothing else to read aloud yet.")
@@ -138,16 +134,14 @@ test "echoes are counted apart, and have no rows until typing is shown" {
 // The label takes until 1.2 s, so both keys are still waiting when the focus moves on.
 test "stale echoes are counted apart too" {
   cues = [focus(street, 0), typed(100, "ab", pace: :steady), focus(town, 1000)]
-  tab = open_tab("/")
-  tab.store(:local, "scenario", json.encode(scenario_of(cues, rules: Rules { typing: :waits })))
+  tab = open_scenario(scenario_of(cues, rules: Rules { typing: :waits }))
 
   expect tab.texts(css(".speed small")) == ["1 lost, 0 stale", "0 echoes lost, 2 stale"]
 }
 
 test "a tied update's one row, and its settings, give its own cut and the focus move that mends it" {
-  tab = open_tab("/")
   scenario = scenario_of(leave_and_return(:also_with_field), speeds: [:slow, :fast])
-  tab.store(:local, "scenario", json.encode(scenario))
+  tab = open_scenario(scenario)
   expect tab.texts(css(".report .message"))
     == ["Enter your full address", "Town, edit text", "Street, edit text Enter your full address"]
   tab.click("Only lost or stale")
@@ -168,8 +162,7 @@ test "a tied update's one row, and its settings, give its own cut and the focus 
 }
 
 test "a lost update's row and settings say if no focus move reads it" {
-  tab = open_tab("/")
-  tab.store(:local, "scenario", json.encode(scenario_of(leave_and_return(:on_appearing))))
+  tab = open_scenario(scenario_of(leave_and_return(:on_appearing)))
   tab.click(css("#cue-1"))
   remark = "No focus move reads it, since it isn’t tied."
   expect tab.texts(css(".remark")) == [remark] and tab.has_text(css(".endings"), remark)
@@ -182,8 +175,7 @@ test "an update that sends no message still has a row, in its place" {
     street_advice(:only_with_field, at: 8200),
     street_error(:only_with_field),
   ]
-  tab = open_tab("/")
-  tab.store(:local, "scenario", json.encode(scenario_of(cues)))
+  tab = open_scenario(scenario_of(cues))
   tab.click("Show typing")
   expect tab.texts(css(".report .message")) == [
     "Enter your full address",
@@ -212,8 +204,7 @@ const stale_warning = "But “Nine streets match” can be stale by then."
 
 test "a tied update is stale if it has left the page when its own first word begins" {
   (stay, is_stale) = each((Stay(1100), true), (Stay(4600), true), (Stay(4700), false))
-  tab = open_tab("/")
-  tab.store(:local, "scenario", json.encode(count_behind_a_hint(stay)))
+  tab = open_scenario(count_behind_a_hint(stay))
   told: List<Text> = if is_stale {
     ["With the focus move at 1 s:", "Heard stale", "in full, at once; it had already left the page"]
   } else {
@@ -235,8 +226,7 @@ test "a tied update can be stale at one speed only, and isn't skipped for that" 
   var scenario = count_behind_a_hint(3000)
   scenario.choose_speed(:fast, true)
   scenario.rules.skips_stale = true
-  tab = open_tab("/")
-  tab.store(:local, "scenario", json.encode(scenario))
+  tab = open_scenario(scenario)
   expect tab.texts(css(".at-slow .outcome")) == ["Heard stale", "Heard"]
   expect tab.texts(css(".at-fast .outcome")) == ["Heard", "Heard"]
   expect tab.is_visible("Passing: 1 of 1 required message") and tab.is_visible(stale_warning)

@@ -1,4 +1,3 @@
-import json
 import test_tabs { BrowserTab, css, open_tab }
 import ../cue { Cue, Field, Occasion, Update, Wording }
 import ../examples { Example }
@@ -7,7 +6,7 @@ import ../sample_form {
   focus, interrupted_alert, leave_and_return, notice, required, scenario_of, session_alert, street,
   street_advice, street_and_town, street_error, typed, urgent,
 }
-import ../scenario { Scenario }
+import ../tabs { open_scenario, store_scenario }
 
 with test_tabs
 
@@ -49,32 +48,27 @@ test "the verdict warns exactly of languages without spaces, wherever they're sp
       scenario.put_cue(Cue { id: 4, at: 4500, detail: :update(Update { text }) })
     }
 
-    tab.store(:local, "scenario", json.encode(scenario))
+    store_scenario(tab, scenario)
     expect tab.has_text(css(".verdict"), "Don’t rely on this verdict") == is_unspaced
   }
 }
 
 test "the warning gives the time that the message really gets" {
-  tab = open_tab("/")
   scenario = scenario_of(interrupted_alert("请拨打12345，然后等待。", 5000))
-  tab.store(:local, "scenario", json.encode(scenario))
+  tab = open_scenario(scenario)
   expect tab.has_text(css(".caveat"), "“请拨打12345，然后等待。” is timed as just 7 words.")
 }
 
-fn verdict_on(tab: BrowserTab, scenario: Scenario) -> List<Text> {
-  tab.store(:local, "scenario", json.encode(scenario))
-  tab.texts(css(".verdict :is(strong, p)"))
-}
+fn verdict_in(tab: BrowserTab) -> List<Text> { tab.texts(css(".verdict :is(strong, p)")) }
 
 const all_spoken = "Every required word is spoken at every chosen speed."
 
 const relies = "relies on a focus move, and a visitor may never return to its field."
 
 test "a passing verdict says if it relies on a focus move, or on a reading that's stale" {
-  tab = open_tab("/")
+  tab = open_scenario(scenario_of(leave_and_return(:also_with_field), speeds: [:slow, :fast]))
   passing = "Passing: 1 of 1 required message"
-  expect verdict_on(tab, scenario_of(leave_and_return(:also_with_field), speeds: [:slow, :fast]))
-    == [passing, "{all_spoken} “Enter your full address” {relies}"]
+  expect verdict_in(tab) == [passing, "{all_spoken} “Enter your full address” {relies}"]
 
   for (occasion, text) in [
     (
@@ -84,20 +78,22 @@ test "a passing verdict says if it relies on a focus move, or on a reading that'
     (Occasion.also_with_field, Text(all_spoken)),
   ] {
     cues = [street_error(occasion, stay: 5000), session_alert(4000), focus(street, 5000)]
-    expect verdict_on(tab, scenario_of(cues, rules: Preset.patient.rules())) == [passing, text]
+    store_scenario(tab, scenario_of(cues, rules: Preset.patient.rules()))
+    expect verdict_in(tab) == [passing, text]
   }
 }
 
 test "a failure is explained by its last reading, which Show me goes to" {
-  tab = open_tab("/")
+  tab = open_scenario(scenario_of(leave_and_return(:also_with_field) + [typed(7700, "N")]))
   opening = "Enter your full address at 150 wpm, with the focus move at 5 s."
-  expect verdict_on(tab, scenario_of(leave_and_return(:also_with_field) + [typed(7700, "N")]))[1]
+  expect verdict_in(tab)[1]
     == "{opening} Cut off at “address”: word 7 of 7, by the typing at 7.7 s."
   tab.click("Show me")
   expect tab.texts(css(".clock")) == ["7.65 s"] and tab.texts(css(".saying")) == ["address"]
 
   cues = leave_and_return(:also_with_field) + [typed(7800, "N")]
-  expect verdict_on(tab, scenario_of(cues, fields: street_and_town(hint: "Like 12B Half-Acre")))[1]
+  store_scenario(tab, scenario_of(cues, fields: street_and_town(hint: "Like 12B Half-Acre")))
+  expect verdict_in(tab)[1]
     == "{opening} Cut off at “Half-Acre”: word 6 of 10, by the typing at 7.8 s."
 }
 
@@ -108,16 +104,16 @@ test "updates that share a focus move are judged apart" {
     required(focus(street, 5000)),
     typed(8200, "N"),
   ]
-  expect verdict_on(open_tab("/"), scenario_of(cues)) == [
+  expect verdict_in(open_scenario(scenario_of(cues))) == [
     "Failing: 2 of 3 required messages",
     "Use capital letters at 150 wpm, with the focus move at 5 s. Cut off at “capital”: word 9 of 10, by the typing at 8.2 s.",
   ]
 }
 
 test "an update with no reading is never read, and Show me goes to where it appears" {
-  tab = open_tab("/")
   cues = [street_error(:only_with_field, at: 5100), focus(street, 5000)]
-  expect verdict_on(tab, scenario_of(cues)) == [
+  tab = open_scenario(scenario_of(cues))
+  expect verdict_in(tab) == [
     "Failing: 1 of 1 required message",
     "Enter your full address. Never read: no focus move reaches its field while it’s on the page.",
   ]
@@ -129,7 +125,7 @@ test "the example with a tie passes only because of it" {
   tab = open_tab("/")
   tab.click("Start from")
   tab.click("An error that's read again with its field")
-  expect tab.texts(css(".verdict :is(strong, p)"))
+  expect verdict_in(tab)
     == ["Passing: 1 of 1 required message", "{all_spoken} “Enter your full postcode” {relies}"]
   tab.click(css("#cue-4"))
   tab.type("Read", "When it appears")
@@ -146,8 +142,8 @@ test "a cut quotes a word that ends in dots whole, wherever it's named" {
     (Wording("Saving,"), "“Saving”"),
   )
   cues = [required(notice(0, text)), urgent(notice(200, "Time is up"))]
-  tab = open_tab("/")
-  expect verdict_on(tab, scenario_of(cues))[1]
+  tab = open_scenario(scenario_of(cues))
+  expect verdict_in(tab)[1]
     == "{text} at 150 wpm. Cut off at {quoted}: word 1 of 1, by the urgent alert at 0.2 s."
   expect tab.texts(css(".report .is-cut")) == ["Cut off at {quoted}"]
   expect tab.texts(css(".loss")) == ["cut at {quoted}"]

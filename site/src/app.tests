@@ -1,7 +1,7 @@
 import test_tabs { css, open_tab, wait }
-import ./cue { Cue, Detail, Field, Typing, Update, Wording }
-import ./examples { Example }
-import ./rules { Speed }
+import ./cue { Field, Keys, Start, Wording }
+import ./rules { Rules, Speed }
+import ./sample_form { focus, notice, required, scenario_of, street, typed }
 import ./tabs { open_scenario }
 
 with test_tabs
@@ -31,14 +31,8 @@ test "the browser's own voice can be turned on" {
 
 test "the largest scenario is drawn, and takes no more cues" {
   set_time_limit(120s)
-  var scenario = Example.blank.scenario()
-  scenario.rules.typing = :waits
-  for speed in Speed.all { scenario.choose_speed(speed, true) }
-  for index in 0..60 {
-    _ = scenario.add_cue(index * 2000, :typing(Typing { keys: "a".repeat(60) }))
-  }
-
-  tab = open_scenario(scenario)
+  cues = List.filled_by(60, i => typed(Start(i * 2000), Keys("a".repeat(60)), pace: :steady))
+  tab = open_scenario(scenario_of(cues, rules: Rules { typing: :waits }, speeds: Speed.all))
   tab.click("Add urgent alert")
   expect tab.has_text(css(".toast"), "The timeline is full. It holds 60 events.")
   expect tab.count(css(".speed-slowest .utterance")) == 3600
@@ -47,16 +41,11 @@ test "the largest scenario is drawn, and takes no more cues" {
 test "the longest focus moves are drawn and judged" {
   set_time_limit(120s)
   longest = Wording("a ".repeat(200))
-  var scenario = Example.blank.scenario()
-  scenario.put_field(Field { id: 1, label: longest, hint: longest })
-  for speed in Speed.all { scenario.choose_speed(speed, true) }
-  update = Update { text: longest, field: 1, occasion: :only_with_field }
-  scenario.cues = List.filled_by(60, id => Cue {
-    id,
-    at: id * 2000,
-    detail: if id < 30 { :update(update) } else { :focus(1) },
-    is_required: true,
-  })
+  updates =
+    List.filled_by(30, i => notice(Start(i * 2000), longest, field: 1, occasion: :only_with_field))
+  moves = List.filled_by(30, i => focus(1, Start(60_000 + i * 2000)))
+  fields: List<Field> = [Field { id: 1, label: longest, hint: longest }]
+  scenario = scenario_of((updates + moves).map(required), speeds: Speed.all, fields: fields)
 
   // Each focus move cuts off the one before it, and the last reads all thirty updates.
   tab = open_scenario(scenario)
@@ -66,11 +55,9 @@ test "the longest focus moves are drawn and judged" {
 
 test "the most replacements are drawn and judged" {
   set_time_limit(120s)
-  var scenario = Example.blank.scenario()
-  scenario.rules.keeps_latest_notice = true
-  for speed in Speed.all { scenario.choose_speed(speed, true) }
-  detail = Detail.update(Update { text: Wording("a ".repeat(200)), field: 1 })
-  scenario.cues = List.filled_by(60, id => Cue { id, at: id * 100, detail, is_required: true })
+  longest = Wording("a ".repeat(200))
+  cues = List.filled_by(60, i => required(notice(Start(i * 100), longest, field: street)))
+  scenario = scenario_of(cues, rules: Rules { keeps_latest_notice: true }, speeds: Speed.all)
 
   // The first is still being spoken when the last comes, so only those two are heard.
   tab = open_scenario(scenario)

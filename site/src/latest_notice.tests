@@ -4,7 +4,7 @@ import ./message { Fate }
 import ./rehearsal { Rehearsal }
 import ./rules { Preset, Rules }
 import ./sample_form {
-  focus, four, nine, notice, one, saved, scenario_of, street, town, typed, urgent, with_id,
+  answers_saved, focus, four, nine, notice, one, scenario_of, street, town, typed, urgent, with_id,
 }
 import ./scenario { Scenario }
 import ./snapshot
@@ -14,7 +14,7 @@ fn keeping_latest(rules: Rules) -> Rules { Rules { ..rules, keeps_latest_notice:
 const typical = keeping_latest(Preset.typical.rules())
 const patient = keeping_latest(Preset.patient.rules())
 
-// What becomes of the messages after `saved`, which is always heard until 2 s.
+// What becomes of the messages after `answers_saved`, which is always heard until 2 s.
 fn fates_in(scenario: Scenario) -> List<Fate> {
   fates = Rehearsal(scenario).runs[0].fates
   expect fates[0] == :heard(0, 2000)
@@ -45,7 +45,7 @@ test "in the search box, the second count is replaced at the two slower speeds" 
 }
 
 test "each waiting notice is replaced by the next, unless the switch is off" {
-  var scenario = scenario_of([saved, nine(), four(), one()], rules: typical)
+  var scenario = scenario_of([answers_saved, nine(), four(), one()], rules: typical)
   expect fates_in(scenario)
     == [:dropped(1000, :replaced(2)), :dropped(1500, :replaced(3)), :heard(2000, 3200)]
   scenario.rules.keeps_latest_notice = false
@@ -53,51 +53,57 @@ test "each waiting notice is replaced by the next, unless the switch is off" {
 }
 
 test "a notice that has begun, even at that very instant, isn't replaced" {
-  expect fates_in(scenario_of([saved, nine(), four(at: 1900)], rules: typical))
+  expect fates_in(scenario_of([answers_saved, nine(), four(at: 1900)], rules: typical))
     == [:dropped(1900, :replaced(2)), :heard(2000, 3200)]
-  expect fates_in(scenario_of([saved, nine(), four(at: 2000)], rules: typical)) == both_heard
+  expect fates_in(scenario_of([answers_saved, nine(), four(at: 2000)], rules: typical))
+    == both_heard
 }
 
 test "of two notices that come together and have to wait, the one that was added last is kept" {
-  expect fates_in(scenario_of([saved, four(), with_id(1, nine(at: 1000))], rules: typical))
+  expect fates_in(scenario_of([answers_saved, four(), with_id(1, nine(at: 1000))], rules: typical))
     == first_replaced
 }
 
 test "notices under different fields, or at the foot of the form, are all heard" {
-  expect fates_in(scenario_of([saved, nine(), four(field: town)], rules: typical)) == both_heard
-  expect fates_in(scenario_of([saved, nine(field: none), four(field: none)], rules: typical))
+  expect fates_in(scenario_of([answers_saved, nine(), four(field: town)], rules: typical))
     == both_heard
+  expect fates_in(
+    scenario_of([answers_saved, nine(field: none), four(field: none)], rules: typical)
+  ) == both_heard
 }
 
 test "an urgent alert neither replaces nor is replaced" {
-  expect fates_in(scenario_of([saved, nine(), urgent(four())], rules: patient))
+  expect fates_in(scenario_of([answers_saved, nine(), urgent(four())], rules: patient))
     == both_heard.reversed()
-  expect fates_in(scenario_of([saved, urgent(nine()), four()], rules: patient)) == both_heard
-  expect fates_in(scenario_of([saved, urgent(nine()), urgent(four())], rules: patient))
+  expect fates_in(scenario_of([answers_saved, urgent(nine()), four()], rules: patient))
+    == both_heard
+  expect fates_in(scenario_of([answers_saved, urgent(nine()), urgent(four())], rules: patient))
     == both_heard
 }
 
 test "an update that's read only with its field neither replaces nor is replaced" {
-  expect fates_in(scenario_of([saved, nine(), four(occasion: :only_with_field)], rules: typical))
-    == [:heard(2000, 3200)]
-  expect fates_in(scenario_of([saved, nine(occasion: :only_with_field), four()], rules: typical))
-    == [:heard(2000, 3200)]
+  expect fates_in(
+    scenario_of([answers_saved, nine(), four(occasion: :only_with_field)], rules: typical)
+  ) == [:heard(2000, 3200)]
+  expect fates_in(
+    scenario_of([answers_saved, nine(occasion: :only_with_field), four()], rules: typical)
+  ) == [:heard(2000, 3200)]
 }
 
 test "a full queue takes a replacement, and turns away any other notice" {
   rules = Rules { ..typical, queue_limit: 1 }
-  expect fates_in(scenario_of([saved, nine(), four()], rules: rules)) == first_replaced
-  expect fates_in(scenario_of([saved, nine(), four(field: town)], rules: rules))
+  expect fates_in(scenario_of([answers_saved, nine(), four()], rules: rules)) == first_replaced
+  expect fates_in(scenario_of([answers_saved, nine(), four(field: town)], rules: rules))
     == [:heard(2000, 3200), :dropped(1000, :queue_full)]
 }
 
 test "a focus move still reads a tied notice that was replaced" {
-  cues = [saved, nine(occasion: :also_with_field), four(), focus(street, 5000)]
+  cues = [answers_saved, nine(occasion: :also_with_field), four(), focus(street, 5000)]
   expect speech_in(scenario_of(cues, rules: typical))
     == [("Four streets match", 3200), ("Street, edit text Nine streets match", 7400)]
 }
 
-// What's said after `saved`, in order, with the time that each ends.
+// What's said after `answers_saved`, in order, with the time that each ends.
 fn speech_in(scenario: Scenario) -> List<(Text, Int)> {
   rehearsal = Rehearsal(scenario)
   var speech = List<(Text, Int)>()
@@ -119,21 +125,29 @@ fn queue_in(scenario: Scenario, time: Int) -> List<Text> {
 }
 
 test "the newer notice takes the older one's place, ahead of an echo that came between them" {
-  scenario = scenario_of([saved, nine(), four(), typed(600, "Mill")], rules: patient)
+  scenario = scenario_of([answers_saved, nine(), four(), typed(600, "Mill")], rules: patient)
   expect speech_in(scenario) == [("Four streets match", 3200), ("Mill", 3600)]
   expect queue_in(scenario, 950) == ["Nine streets match", "Mill"]
   expect queue_in(scenario, 1000) == ["Four streets match", "Mill"]
 }
 
 test "a place is handed on by each replacement, and stays behind what was ahead of it" {
-  cues = [saved, typed(100, "Old"), nine(), typed(600, "Mill"), four(), typed(1100, "Road"), one()]
+  cues = [
+    answers_saved,
+    typed(100, "Old"),
+    nine(),
+    typed(600, "Mill"),
+    four(),
+    typed(1100, "Road"),
+    one(),
+  ]
   expect speech_in(scenario_of(cues, rules: patient))
     == [("Old", 2400), ("One street matches", 3600), ("Mill", 4000), ("Road", 4400)]
 }
 
 test "a replacement never passes another notice, and goes right behind the last of them" {
   other = notice(1000, "Two towns match", field: each(some(town), none))
-  cues = [saved, nine(), typed(600, "Mill"), other, typed(1100, "Road"), one()]
+  cues = [answers_saved, nine(), typed(600, "Mill"), other, typed(1100, "Road"), one()]
   scenario = scenario_of(cues, rules: patient)
   expect speech_in(scenario)
     == [("Mill", 2400), ("Two towns match", 3600), ("One street matches", 4800), ("Road", 5200)]
@@ -141,7 +155,7 @@ test "a replacement never passes another notice, and goes right behind the last 
 }
 
 test "a notice that was turned away doesn't hold a replacement back" {
-  cues = [saved, nine(), typed(600, "Mill"), four(field: town), one()]
+  cues = [answers_saved, nine(), typed(600, "Mill"), four(field: town), one()]
   scenario = scenario_of(cues, rules: Rules { ..patient, queue_limit: 1 })
   expect speech_in(scenario) == [("One street matches", 3200), ("Mill", 3600)]
   expect queue_in(scenario, 1500) == ["One street matches", "Mill"]

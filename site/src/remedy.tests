@@ -1,10 +1,10 @@
-import ./cue { Keys, Typing, Update }
+import ./cue { Keys }
 import ./examples { Example }
 import ./plain_script { plain_failures }
 import ./rules { Rules }
 import ./sample_form {
-  focus, four, nine, notice, required, saved, scenario_of, session_alert, street, street_error,
-  town, urgent,
+  answers_saved, focus, four, nine, notice, required, scenario_of, session_alert, street,
+  street_error, town, typed, urgent, with_id,
 }
 import ./sketch { Sketch }
 
@@ -26,15 +26,13 @@ test "one required message isn't saved at the cost of another" {
 }
 
 test "a notice that only holds up a required message can be delayed" {
-  var scenario = Example.blank.scenario()
-  scenario.rules.focus = :waits
-  scenario.rules.skips_stale = true
-  scenario.cues = [
-    Cue { id: 1, at: 0, detail: :update(Update { text: "We have saved all of your answers" }) },
-    Cue { id: 2, at: 50, detail: :focus(1), is_required: true },
-    Cue { id: 3, at: 2000, detail: :focus(2) },
+  cues = [
+    notice(0, "We have saved all of your answers"),
+    required(focus(street, 50)),
+    focus(town, 2000),
   ]
-  expect delay_for(scenario) == (1, 100)
+  rules = Rules { focus: :waits, skips_stale: true }
+  expect delay_for(scenario_of(cues, rules: rules, speeds: [:slow, :usual, :fast])) == (0, 100)
 }
 
 test "an alert can be delayed until a focus move has finished a tied error" {
@@ -43,7 +41,7 @@ test "an alert can be delayed until a focus move has finished a tied error" {
 }
 
 test "an old count isn't delayed past the newer one that it would replace" {
-  cues = [saved, required(nine(at: 1000)), four(at: 1200)]
+  cues = [answers_saved, required(nine(at: 1000)), four(at: 1200)]
   var scenario = scenario_of(cues, rules: Rules { keeps_latest_notice: true })
   expect delay_for(scenario) == (1200, 2000)
   scenario.put_cue(Cue { ..four(at: 1200), at: 2000 })
@@ -73,17 +71,12 @@ test "an update can be delayed to the instant of the next only if it was added f
 
 // A required notice, and from 50 ms later this many silent keys, a tenth of a second apart.
 fn typed_over(start: Start, keys: Int) -> Scenario {
-  var scenario = Example.blank.scenario()
-  scenario.rules.echo = :silent
-  scenario.cues = [
-    Cue { id: 1, at: start, detail: :update(Update { text: "Wrong" }), is_required: true },
-  ]
+  var cues: List<Cue> = [with_id(1, required(notice(start, "Wrong")))]
   for done in 0..keys by 50 {
-    typing = Typing { keys: Keys("a".repeat(min(50, keys - done))), pace: :quick }
-    _ = scenario.add_cue(Start(start + 50 + done * 100), :typing(typing))
+    cues.push(typed(Start(start + 50 + done * 100), Keys("a".repeat(min(50, keys - done)))))
   }
 
-  scenario
+  scenario_of(cues, rules: Rules { echo: :silent }, speeds: [:slow, :usual, :fast])
 }
 
 // The longest delay is ten seconds.

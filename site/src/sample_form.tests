@@ -50,7 +50,7 @@ pub fn required(cue: Cue) -> Cue { Cue { ..cue, is_required: true } }
 pub fn with_id(id: Int, cue: Cue) -> Cue { Cue { ..cue, id } }
 
 // This keeps the reader busy until 2 s.
-pub const saved = notice(0, "Your answers have been saved")
+pub const answers_saved = notice(0, "Your answers have been saved")
 
 // Three counts of streets, which take 1.2 s each.
 pub fn nine(

@@ -1,21 +1,13 @@
 import ./cue { Update }
+import ./sample_form { focus, notice, required, scenario_of, street, town, typed, with_id }
 
 fn sample() -> Scenario {
-  Scenario {
-    title: "Form",
-    fields: [Field { id: 1, label: "Name" }, Field { id: 2, label: "Town" }],
-    cues: [
-      Cue { id: 1, at: 0, detail: :focus(1) },
-      Cue { id: 2, at: 500, detail: :focus(2) },
-      Cue {
-        id: 3,
-        at: 900,
-        detail: :update(Update { text: "Too long", field: 2, occasion: :only_with_field }),
-      },
-    ],
-    rules: Rules {},
-    speeds: [:usual],
-  }
+  cues = [
+    with_id(1, focus(street, 0)),
+    with_id(2, focus(town, 500)),
+    with_id(3, notice(900, "Too long", field: town, occasion: :only_with_field)),
+  ]
+  scenario_of(cues, speeds: [:usual])
 }
 
 test "removing a field removes its focus moves, and keeps its updates, untied" {
@@ -62,16 +54,15 @@ test "the form takes eight fields, and no more" {
 }
 
 fn opens_with(cues: List<Cue>) -> Bool {
-  saved = json.encode(Scenario { ..sample(), cues: [] })
+  saved = json.encode(scenario_of([]))
   json.try_decode<Scenario>(saved.replace(`"cues":[]`, "\"cues\":{json.encode(cues)}")) is not none
 }
 
 test "a file can't require typing" {
-  typing = Cue { id: 1, at: 0, detail: :typing(Typing { keys: "a" }) }
-  expect opens_with([typing]) and not opens_with([Cue { ..typing, is_required: true }])
+  expect opens_with([typed(0, "a")]) and not opens_with([required(typed(0, "a"))])
 }
 
 test "a file can't have more than 60 events" {
-  cues = List.filled_by(61, id => Cue { id, at: 120_000, detail: :focus(1) })
+  cues = List.filled_by(61, id => with_id(id, focus(street, 120_000)))
   expect opens_with(cues[..60]) and not opens_with(cues)
 }

@@ -1,12 +1,12 @@
-import ./cue { Keys, Update, Wording }
+import ./cue { Keys, Wording }
 import ./examples { Example }
 import ./message { Fate, Passage }
 import ./plain_script { plain_messages }
 import ./reader
 import ./rules { Preset, Rules }
 import ./sample_form {
-  advice_id, error_id, focus, scenario_of, street, street_advice, street_and_town, street_error,
-  town, typed, with_id,
+  advice_id, error_id, focus, notice, required, scenario_of, street, street_advice, street_and_town,
+  street_error, town, typed, urgent, with_id,
 }
 import ./sketch { Sketch }
 
@@ -27,9 +27,7 @@ test "each cue says its words, and goes stale when the page moves on" {
 }
 
 fn echoes(keys: Keys, echo: Echo) -> List<Text> {
-  var scenario = Example.blank.scenario()
-  scenario.rules.echo = echo
-  _ = scenario.add_cue(0, :typing(Typing { keys }))
+  scenario = scenario_of([typed(0, keys, pace: :steady)], rules: Rules { echo })
   messages_of(scenario).map(message => message.text())
 }
 
@@ -107,21 +105,20 @@ test "a focus move says the label, the role, the hint and then the tied updates,
 }
 
 test "cues at one instant go by track, and then in the order that they were added" {
-  var scenario = Example.blank.scenario()
-  _ = scenario.add_cue(0, :update(Update { text: "alert", is_urgent: true }))
-  _ = scenario.add_cue(0, :update(Update { text: "one" }))
-  _ = scenario.add_cue(0, :update(Update { text: "another" }))
-  _ = scenario.add_cue(0, :focus(2))
-  expect messages_of(scenario).map(message => message.text())
-    == ["Continue, button", "one", "another", "alert"]
+  cues = [
+    with_id(1, urgent(notice(0, "alert"))),
+    with_id(2, notice(0, "one")),
+    with_id(3, notice(0, "another")),
+    with_id(4, focus(town, 0)),
+  ]
+  expect messages_of(scenario_of(cues)).map(message => message.text())
+    == ["Town, edit text", "one", "another", "alert"]
 }
 
 // Pasted text often has these, and a message that's counted short can pass when it shouldn't.
 test "a no-break space parts two words, as any other space does" {
-  var scenario = Example.blank.scenario()
-  scenario.put_field(Field { id: 1, label: "Full\u{a0}name\u{a0}" })
-  _ = scenario.add_cue(0, :focus(1))
-  _ = scenario.add_cue(0, :update(Update { text: "Pay\u{a0}by\u{202f}1\u{3000}May \u{a0} now" }))
+  cues = [focus(1, 0), with_id(1, notice(0, "Pay\u{a0}by\u{202f}1\u{3000}May \u{a0} now"))]
+  scenario = scenario_of(cues, fields: [Field { id: 1, label: "Full\u{a0}name\u{a0}" }])
   expect messages_of(scenario).map(message => message.words)
     == [["Full", "name,", "edit", "text"], ["Pay", "by", "1", "May", "now"]]
 }
@@ -129,12 +126,10 @@ test "a no-break space parts two words, as any other space does" {
 expect echoes("a\u{a0}\u{a0}b", :words) == ["", "a", "", "b"]
 
 test "the longest required update at the latest time keeps all of its words" {
-  var scenario = Example.blank.scenario()
-  update = Update { text: Wording("abc ".repeat(99) + "last"), stay: 120_000 }
-  id = scenario.add_cue(120_000, :update(update)) else panic("the timeline is empty")
-  scenario.put_cue(Cue { id, at: 120_000, detail: :update(update), is_required: true })
+  cue = required(notice(120_000, Wording("abc ".repeat(99) + "last"), stay: 120_000))
   words = List.filled(99, Text("abc")) + ["last"]
-  expect messages_of(scenario) == [Message(:notice, 120_000, words, stale_at: 240_000, cue: id)]
+  expect messages_of(scenario_of([cue]))
+    == [Message(:notice, 120_000, words, stale_at: 240_000, cue: cue.id)]
 }
 
 // The proof leaves this to a check in `spoken_words`, which mustn't ever go off.

@@ -4,6 +4,7 @@ import ./cue {
 }
 import ./plain_reader { Sample, tick }
 import ./rules { Rules, Speed }
+import ./sample_form { scenario_of }
 import ./scenario { Scenario }
 
 type FieldId = Int where 1 <= it <= 3
@@ -45,17 +46,13 @@ pub fn Sketch.scenario(self) -> Scenario {
     })
   }
 
-  Scenario {
-    title: "Form",
-    fields: [
-      Field { id: 3, label: " Full name ", hint: " As on\u{a0}page 2" },
-      Field { id: 1, label: "Continue", control: :button },
-      Field { id: 2, label: "Get help 24/7", control: :link },
-    ],
-    cues,
-    rules: @rules,
-    speeds: Speed.all.filter(speed => speed == @speeds.0 or speed == @speeds.1),
-  }
+  fields: List<Field> = [
+    Field { id: 3, label: " Full name ", hint: " As on\u{a0}page 2" },
+    Field { id: 1, label: "Continue", control: :button },
+    Field { id: 2, label: "Get help 24/7", control: :link },
+  ]
+  speeds = Speed.all.filter(speed => speed == @speeds.0 or speed == @speeds.1)
+  scenario_of(cues, rules: @rules, speeds: speeds, fields: fields)
 }
 
 // The scenario as drawn, and then one in which ties matter more often. That has all its updates

@@ -1,11 +1,9 @@
 import random
 import test_tabs { BoundingBox, BrowserTab, css, open_tab, wait }
 import ../cue { Control, Cue, Field, Occasion, Start, Stay, Update, Wording }
-import ../examples { Example }
 import ../plain_reader { plain_fates }
 import ../plain_script { plain_messages }
-import ../rules { Rules }
-import ../sample_form { focus, scenario_of, street }
+import ../sample_form { focus, notice, scenario_of, street }
 import ../scenario { Scenario }
 import ../tabs { open_scenario, store_scenario }
 
@@ -24,15 +22,11 @@ fn is_inside(inner: BoundingBox, outer: BoundingBox) -> Bool {
 
 test "in a silence, the focus and the newest notice are in sight, however full the form is" {
   set_time_limit(120s)
-  var scenario = Example.blank.scenario()
-  for _ in 0..6 { scenario.add_field() }
-  _ = scenario.add_cue(0, :focus(each(1, 3, 8)))
+  var cues: List<Cue> = [focus(each(1, 3, 8), 0)]
   (notices, all_spoken) = each((2, 6000), (59, 26_000))
-  for index in 0..notices {
-    _ = scenario.add_cue(Start(100 + index * 100), :update(Update { text: "Saved" }))
-  }
-
-  tab = open_scenario(scenario)
+  for index in 0..notices { cues.push(notice(Start(100 + index * 100), "Saved")) }
+  fields = List.filled_by(8, i => Field { id: i + 1, label: Wording("Box {i}") })
+  tab = open_scenario(scenario_of(cues, fields: fields))
   for width in [1440, 390] {
     tab.resize(width, 1000)
     tab.type("Playhead", "0")
@@ -66,14 +60,10 @@ test "a focus move reads the tied updates in the order that the form shows them"
 
 // The focus moves at 0 s, and an error comes under the last of these text boxes at 2 s.
 fn error_under_last(labels: List<Wording>, focused: Int) -> Scenario {
-  error = Update { text: "Enter a real postcode", field: labels.size }
-  Scenario {
-    title: "Address",
+  scenario_of(
+    [focus(focused, 0), notice(2000, "Enter a real postcode", field: labels.size)],
     fields: List.filled_by(labels.size, i => Field { id: i + 1, label: labels[i] }),
-    cues: [focus(focused, 0), Cue { id: 1, at: 2000, detail: :update(error) }],
-    rules: Rules {},
-    speeds: [:slow],
-  }
+  )
 }
 
 // Starts the page afresh in a window of this size, so that the playhead is at 0 s.
@@ -150,7 +140,7 @@ fn crowded_form(seed: Int) -> Scenario {
     cues.push(Cue { id, at, detail: if id < 4 { :focus(field) } else { :update(update) } })
   }
 
-  Scenario { title: "Crowded", fields, cues, rules: Rules {}, speeds: [:fastest] }
+  scenario_of(cues, speeds: [:fastest], fields: fields)
 }
 
 // The update whose own message the plain reader is speaking, if that's on the page.

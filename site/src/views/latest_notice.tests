@@ -4,7 +4,7 @@ import test_tabs { becomes_true, css, open_tab }
 import ../cue { Wording }
 import ../rules { Rules }
 import ../sample_form {
-  focus, four, nine, one, required, saved, scenario_of, street, street_and_town,
+  answers_saved, focus, four, nine, one, required, scenario_of, street, street_and_town,
 }
 import ../tabs { open_scenario }
 
@@ -47,7 +47,7 @@ test "the switch is saved, and a preset turns it off" {
 }
 
 test "replaced notices are lost in the lane, the report and the queue, and stay on the form" {
-  tab = open_scenario(scenario_of([saved, nine(), four(), one()], rules: switch_on))
+  tab = open_scenario(scenario_of([answers_saved, nine(), four(), one()], rules: switch_on))
   expect tab.texts(css(".speed small")) == ["2 lost, 0 stale"]
   expect tab.texts(css(".loss")) == ["1 dropped", "1 dropped"]
   expect tab.texts(css(".at-slow small"))[1..] == [
@@ -69,7 +69,7 @@ test "replaced notices are lost in the lane, the report and the queue, and stay 
 
 test "a required notice that's replaced fails, unless it's tied and a focus move reads it" {
   tab = open_scenario(
-    scenario_of([saved, required(nine()), four(), focus(street, 5000)], rules: switch_on)
+    scenario_of([answers_saved, required(nine()), four(), focus(street, 5000)], rules: switch_on)
   )
   expect tab.texts(css(".verdict :is(strong, p)")) == [
     "Failing: 1 of 1 required message",
@@ -85,7 +85,9 @@ test "a required notice that's replaced fails, unless it's tied and a focus move
 }
 
 test "a delay can let a notice begin before it's replaced" {
-  tab = open_scenario(scenario_of([saved, required(nine()), four(at: 1900)], rules: switch_on))
+  tab = open_scenario(
+    scenario_of([answers_saved, required(nine()), four(at: 1900)], rules: switch_on)
+  )
   tab.click("Try a delay")
   expect becomes_true(1s, () => tab.is_visible("Passing: 1 of 1 required message"))
   expect tab.has_text(css(".toast"), "“Four streets match” now comes 0.1 s later.")

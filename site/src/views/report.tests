@@ -1,6 +1,5 @@
 import test_tabs { becomes_true, css, open_tab }
-import ../cue { Cue, Stay }
-import ../examples { Example }
+import ../cue { Stay }
 import ../rules { Rules }
 import ../sample_form {
   focus, interrupted_alert, leave_and_return, nine, notice, required, scenario_of, street,
@@ -55,14 +54,9 @@ test "a delay that's found is applied and explained, and can be undone" {
 }
 
 test "a search that finds no delay says what it tried, and changes nothing" {
-  var scenario = Example.blank.scenario()
-  scenario.cues = [
-    Cue { id: 1, at: 60_000, detail: :focus(1), is_required: true },
-    Cue { id: 2, at: 61_000, detail: :focus(2) },
-  ]
-  tab = open_scenario(scenario)
+  tab = open_scenario(scenario_of([required(focus(street, 60_000)), focus(town, 61_000)]))
   expect tab.is_visible("Failing: 1 of 1 required message")
-  expect tab.has_text(css(".verdict"), "at 150 wpm. Cut off at “edit”: word 3 of 4")
+  expect tab.has_text(css(".verdict"), "at 150 wpm. Cut off at “text”: word 3 of 3")
   tab.click("Try a delay")
   expect becomes_true(
     1s,

@@ -1,3 +1,6 @@
+import ./examples { Example }
+import ./rehearsal { Rehearsal }
+
 fn described(fate: Fate) -> Text {
   messages = [
     Message(:notice, 1000, ["Draft", "not", "saved"], stale_at: 2000),
@@ -31,3 +34,9 @@ expect described(:dropped(2000, :out_of_date))
 expect described(:dropped(1000, :queue_full)) == "Dropped: turned away, since the queue was full"
 
 expect tally([Message(:typing, 0, [])], [:dropped(0, :out_of_date)]) == Tally {}
+
+test "each run's lost and stale messages are counted" {
+  rehearsal = Rehearsal(Example.timeout.scenario())
+  tallies = rehearsal.runs.map(run => tally(rehearsal.messages, run.fates))
+  expect tallies.map(it => (it.messages.lost, it.messages.stale)) == [(2, 1), (1, 0), (0, 0)]
+}

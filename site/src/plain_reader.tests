@@ -149,65 +149,3 @@ pub fn plain_run(messages: [Message], rules: Rules, speed: Speed) -> PlainRun {
 
   PlainRun { fates: List.filled_by(messages.size, index => reader.fates[index]), glimpses }
 }
-
-type Few = Int where 0 <= it <= 5
-
-// Gaps of whole words make a message arrive just as another ends, at any speed.
-pub type Gap = instant | ticks(Few) | words(Few)
-
-fn Gap.length(self, speed: Speed) -> Int {
-  match self {
-    :instant => 0
-    :ticks(count) => count * tick
-    :words(count) => count * ticks_a_word(speed) * tick
-  }
-}
-
-// Words to generate, which take from one to four words' time.
-pub table Sample | text: Str {
-  letters        | "word"
-  shortened      | "don’t"
-  dash           | "-"
-  joined         | "follow-up"
-  postcode       | "N19"
-  price          | "£12.50,"
-}
-
-type Samples = List<Sample> where it.size <= 5
-type FieldId = Int where 1 <= it <= 2
-
-// A message to generate, which comes some time after the one before it.
-pub data Arrival { track: Track, after: Gap, words: Samples, on_page_for: Gap?, field: FieldId? }
-
-pub fn messages_from(arrivals: [Arrival], speed: Speed) -> List<Message> {
-  var messages = List<Message>(), at = 0
-  for arrival in arrivals {
-    at += arrival.after.length(speed)
-    words = arrival.words.map(word => Text(word.text))
-    stale_at = arrival.on_page_for.map(stay => at + stay.length(speed))
-    field = arrival.field.map(id => Int(id))
-    messages.push(Message(arrival.track, at, words, stale_at: stale_at, field: field))
-  }
-
-  messages
-}
-
-// Most of these are notices under a field, and they come faster than they can be said.
-pub data Rush { track: Track?, after: Few, word: Sample, on_page_for: Gap?, field: FieldId }
-
-pub fn rushed(rushes: [Rush]) -> List<Arrival> {
-  rushes.map(rush => Arrival {
-    track: rush.track else :notice,
-    after: :ticks(rush.after),
-    words: [rush.word, rush.word],
-    on_page_for: rush.on_page_for,
-    field: rush.field,
-  })
-}
-
-// The rules as drawn but with the switch on, and then the same with nothing allowed to jump the
-// queue.
-pub fn replacing(rules: Rules) -> List<Rules> {
-  on = Rules { ..rules, keeps_latest_notice: true }
-  [on, Rules { ..on, focus: :waits, typing: :waits, alert: :waits }]
-}

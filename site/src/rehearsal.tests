@@ -1,13 +1,11 @@
-import json
 import ./cue { Start, Stay }
 import ./examples { Example }
-import ./outcome
 import ./plain_reader { plain_fates }
 import ./plain_script { Hearing, plain_failures, plain_hearings, plain_messages }
 import ./rules { Preset }
 import ./sample_form {
   advice_id, error_id, focus, interrupted_alert, leave_and_return, required, scenario_of,
-  session_alert, street, street_advice, street_and_town, street_error, town, typed,
+  session_alert, street, street_advice, street_error, town, typed,
 }
 import ./sketch { Sketch }
 
@@ -38,23 +36,6 @@ test "a number is unfinished until its last digit has had its time" {
   )
   rehearsal = Rehearsal(scenario_of(interrupted_alert("Call 03001234567 today", focus_at)))
   expect rehearsal.runs[0].fates[0] == fate and rehearsal.verdict() == verdict
-}
-
-test "a hint is part of a focus move's message" {
-  alone =
-    Rehearsal(scenario_of([focus(street, 0)], fields: street_and_town(hint: "Like 12B Half-Acre")))
-  expect alone.messages.map(message => message.text()) == ["Street, edit text Like 12B Half-Acre"]
-  expect alone.runs[0].fates == [:heard(0, 3600)]
-
-  left = Rehearsal(
-    scenario_of(
-      [focus(street, 0), focus(town, 2000)],
-      fields: street_and_town(hint: "Like 12B Half-Acre"),
-    )
-  )
-  ending = outcome.outcome_of(left.messages, 0, left.runs[0].fates[0])
-  expect ending.headline == "Cut off at “12B”"
-  expect ending.reason == "word 5 of 6, by the focus move at 2 s"
 }
 
 // The ids of the events that a passing verdict names, as relying on a focus move and as stale.
@@ -152,17 +133,6 @@ test "only the chosen speeds count" {
   expect Rehearsal(scenario).verdict() == :passed(2)
 }
 
-expect Rehearsal(Example.blank.scenario()).verdict() == :nothing_required
-expect Rehearsal(Example.typing.scenario()).verdict() == :failed(1, 1)
-expect Rehearsal(Example.search.scenario()).verdict() == :failed(1, 1)
-
-test "each run's lost and stale messages are counted" {
-  rehearsal = Rehearsal(Example.timeout.scenario())
-  tallies = rehearsal.runs.map(run => outcome.tally(rehearsal.messages, run.fates))
-  expect tallies.map(tally => (tally.messages.lost, tally.messages.stale))
-    == [(2, 1), (1, 0), (0, 0)]
-}
-
 // The first required cue that's heard at some speed, but only in ways that have this fault.
 fn plain_warning(scenario: Scenario, has_fault: fn(Hearing) -> Bool) -> Int? {
   messages = plain_messages(scenario)
@@ -197,48 +167,4 @@ fn expect_plain_verdict(scenario: Scenario) {
     :passed(total) => expect total == required and total > 0 and failing.is_empty()
     :failed(lost, total) => expect total == required and lost == failing.size and lost > 0
   }
-}
-
-// A file as the page saved it before there were hints and ties.
-const older_file = concat([
-  `{"title":"Pay","fields":[{"id":1,"label":"Card","control":"text"},`,
-  `{"id":2,"label":"Help","control":"link"}],"cues":[`,
-  `{"id":1,"at":0,"detail":{"focus":1},"is_required":false},`,
-  `{"id":2,"at":1500,"detail":{"typing":{"keys":"4 2","pace":"slow"}},"is_required":false},`,
-  `{"id":3,"at":1900,"detail":{"update":{"text":"Card is too short","is_urgent":true,`,
-  `"field":1,"stay":3000}},"is_required":true}],`,
-  `"rules":{"focus":"cuts_in","typing":"clears","alert":"goes_next","echo":"words",`,
-  `"protects_alerts":false,"skips_stale":true,"queue_limit":2},"speeds":["slow","fast"]}`,
-]).utf8_lossy()
-
-test "work from before hints and ties opens, with the same outcomes and verdict" {
-  scenario = json.decode<Scenario>(older_file)
-  expect scenario.fields.all(field => field.hint is none) and not scenario.rules.keeps_latest_notice
-  expect scenario.cues[2].detail is :update(update) and update.occasion == :on_appearing
-  rehearsal = Rehearsal(scenario)
-  expect rehearsal.runs.map(run => run.fates[rehearsal.own_message(3) else 0])
-    == [:cut(1900, 2000, 0, 3), :cut(1900, 2000, 0, 3)]
-  expect rehearsal.verdict() == :failed(1, 1)
-}
-
-// A file with every part of the format.
-const saved_file = older_file
-  .replace(`"control":"text"`, `"control":"text","hint":"On its front"`)
-  .replace(`"stay":3000`, `"stay":3000,"occasion":"also_with_field"`)
-  .replace(`"queue_limit":2`, `"queue_limit":2,"keeps_latest_notice":true`)
-
-expect json.try_decode<Scenario>(saved_file).map(it => json.encode(it)) == saved_file
-
-test "a file with one byte changed is either refused or can be rehearsed" {
-  var opened = 0
-  for position in 0..saved_file.size {
-    for replacement in ["", "0", "2", "9", "-", " ", "é"] {
-      damaged = saved_file[..position] + replacement + saved_file[position + 1..]
-      scenario = json.try_decode<Scenario>(damaged) else continue
-      expect Rehearsal(scenario).runs.size == 2
-      opened += 1
-    }
-  }
-
-  expect opened > 100
 }

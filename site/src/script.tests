@@ -1,8 +1,10 @@
 import ./cue { Keys, Wording }
 import ./examples { Example }
 import ./message { Fate, Passage }
+import ./outcome
 import ./plain_script { plain_messages }
 import ./reader
+import ./rehearsal { Rehearsal }
 import ./rules { Preset, Rules }
 import ./sample_form {
   advice_id, error_id, focus, notice, required, scenario_of, street, street_advice, street_and_town,
@@ -83,6 +85,23 @@ test "the words echoed in a field are just what the form shows there" (moves: Mo
     expect echoed.map(key => key.text()).join("")
       == form.typed_text(scenario, field, 1000).replace(" ", "")
   }
+}
+
+test "a hint is part of a focus move's message" {
+  alone =
+    Rehearsal(scenario_of([focus(street, 0)], fields: street_and_town(hint: "Like 12B Half-Acre")))
+  expect alone.messages.map(message => message.text()) == ["Street, edit text Like 12B Half-Acre"]
+  expect alone.runs[0].fates == [:heard(0, 3600)]
+
+  left = Rehearsal(
+    scenario_of(
+      [focus(street, 0), focus(town, 2000)],
+      fields: street_and_town(hint: "Like 12B Half-Acre"),
+    )
+  )
+  ending = outcome.outcome_of(left.messages, 0, left.runs[0].fates[0])
+  expect ending.headline == "Cut off at “12B”"
+  expect ending.reason == "word 5 of 6, by the focus move at 2 s"
 }
 
 test "a focus move says the label, the role, the hint and then the tied updates, oldest first" {

@@ -1,11 +1,80 @@
-// Scenarios to generate. Their events are close together, in no order, and often at one instant.
+// What the tests generate: first messages for the reader alone, and then whole scenarios.
 import ./cue {
   Cue, Detail, Field, Keys, Occasion, Pace, Start, Stay, Typing, Update, Wording, latest_start,
 }
-import ./plain_reader { Sample, tick }
+import ./message { Message, Track }
+import ./plain_reader { tick, ticks_a_word }
 import ./rules { Rules, Speed }
 import ./sample_form { scenario_of }
 import ./scenario { Scenario }
+
+type Few = Int where 0 <= it <= 5
+
+// Gaps of whole words make a message arrive just as another ends, at any speed.
+pub type Gap = instant | ticks(Few) | words(Few)
+
+fn Gap.length(self, speed: Speed) -> Int {
+  match self {
+    :instant => 0
+    :ticks(count) => count * tick
+    :words(count) => count * ticks_a_word(speed) * tick
+  }
+}
+
+// Words to generate, which take from one to four words' time.
+pub table Sample | text: Str {
+  letters        | "word"
+  shortened      | "don’t"
+  dash           | "-"
+  joined         | "follow-up"
+  postcode       | "N19"
+  price          | "£12.50,"
+}
+
+type Samples = List<Sample> where it.size <= 5
+type EitherField = Int where 1 <= it <= 2
+
+// A message to generate, which comes some time after the one before it.
+pub data Arrival {
+  track: Track,
+  after: Gap,
+  words: Samples,
+  on_page_for: Gap?,
+  field: EitherField?,
+}
+
+pub fn messages_from(arrivals: [Arrival], speed: Speed) -> List<Message> {
+  var messages = List<Message>(), at = 0
+  for arrival in arrivals {
+    at += arrival.after.length(speed)
+    words = arrival.words.map(word => Text(word.text))
+    stale_at = arrival.on_page_for.map(stay => at + stay.length(speed))
+    field = arrival.field.map(id => Int(id))
+    messages.push(Message(arrival.track, at, words, stale_at: stale_at, field: field))
+  }
+
+  messages
+}
+
+// Most of these are notices under a field, and they come faster than they can be said.
+pub data Rush { track: Track?, after: Few, word: Sample, on_page_for: Gap?, field: EitherField }
+
+pub fn rushed(rushes: [Rush]) -> List<Arrival> {
+  rushes.map(rush => Arrival {
+    track: rush.track else :notice,
+    after: :ticks(rush.after),
+    words: [rush.word, rush.word],
+    on_page_for: rush.on_page_for,
+    field: rush.field,
+  })
+}
+
+// The rules as drawn but with the switch on, and then the same with nothing allowed to jump the
+// queue.
+pub fn replacing(rules: Rules) -> List<Rules> {
+  on = Rules { ..rules, keeps_latest_notice: true }
+  [on, Rules { ..on, focus: :waits, typing: :waits, alert: :waits }]
+}
 
 type FieldId = Int where 1 <= it <= 3
 type Ticks = Int where 0 <= it <= 40
@@ -32,6 +101,7 @@ type Act =
 data Placing { at: Ticks, act: Act, is_required: Bool }
 type Placings = List<Placing> where it.size <= 10
 
+// A scenario to generate. Its events are close together, in no order, and often at one instant.
 pub data Sketch { stretch: Stretch, placings: Placings, rules: Rules, speeds: (Speed, Speed) }
 
 pub fn Sketch.scenario(self) -> Scenario {

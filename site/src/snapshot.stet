@@ -1,8 +1,6 @@
 // What the reader is doing at one instant of a run.
 import ./message { Fate, Message }
-import ./promises {
-  comes_before, is_ahead_of, is_in_time_order, is_replacement, last_notice_place, place_of,
-}
+import ./promises { comes_before, is_ahead_of, is_in_time_order, last_notice_place, place_of }
 import ./reader
 import ./rules { Rules, Speed }
 import ./timing { beats_due }
@@ -212,12 +210,4 @@ pub fn key_moment(message: Message, fate: Fate) -> Int {
     :cut(from, to, _, _) => max(from, to - 50)
     :dropped(at, _) => max(message.at, at - 50)
   }
-}
-
-test "a message that may jump the queue is listed first" {
-  messages = [Message(:notice, 0, ["a"]), Message(:notice, 10, ["b"]), Message(:alert, 20, ["c"])]
-  fates = [Fate.heard(0, 100), Fate.heard(200, 300), Fate.heard(100, 200)]
-  rules = Rules { alert: :goes_next }
-  expect snapshot_at(messages, fates, rules, 20) == Snapshot { speaking: 0, queue: [2, 1] }
-  expect snapshot_at(messages, fates, rules, 200) == Snapshot { speaking: 1, past: [2, 0] }
 }

@@ -1,4 +1,13 @@
-import ./plain_reader { Arrival, Rush, Speech, messages_from, plain_run, replacing, rushed, tick }
+import ./plain_reader { Speech, plain_run, tick }
+import ./sketch { Arrival, Rush, messages_from, replacing, rushed }
+
+test "a message that may jump the queue is listed first" {
+  messages = [Message(:notice, 0, ["a"]), Message(:notice, 10, ["b"]), Message(:alert, 20, ["c"])]
+  fates = [Fate.heard(0, 100), Fate.heard(200, 300), Fate.heard(100, 200)]
+  rules = Rules { alert: :goes_next }
+  expect snapshot_at(messages, fates, rules, 20) == Snapshot { speaking: 0, queue: [2, 1] }
+  expect snapshot_at(messages, fates, rules, 200) == Snapshot { speaking: 1, past: [2, 0] }
+}
 
 fn expect_words(message: Message, fate: Fate, speech: Speech, speed: Speed, time: Int) {
   (done, total) = (speech.words_done, message.words.size)

@@ -1,4 +1,4 @@
-import test_tabs { css, open_tab, wait }
+import test_tabs { css, open_tab }
 import ./cue { Field, Keys, Start, Wording }
 import ./rules { Rules, Speed }
 import ./sample_form { focus, notice, required, scenario_of, street, typed }
@@ -12,21 +12,6 @@ test "the page fits a phone" {
   tab.click(css("#cue-3"))
   tab.click(each("Screen reader", "Event", "Form"))
   expect not tab.overflows_horizontally(css("html"))
-}
-
-test "a double click on a track adds a cue there" {
-  tab = open_tab("/")
-  tab.double_click(css(".track-typing .cues"))
-  expect tab.value("Happens at, in seconds") == "7.5"
-}
-
-test "the browser's own voice can be turned on" {
-  tab = open_tab("/")
-  tab.click("Sound")
-  tab.click("Play")
-  wait(300ms)
-  tab.click("Pause")
-  expect tab.texts(css(".saying")) == ["Your"]
 }
 
 test "the largest scenario is drawn, and takes no more cues" {

@@ -1,4 +1,4 @@
-import test_tabs { open_tab, wait }
+import test_tabs { css, open_tab, wait }
 import ../sample_form { focus, scenario_of, street, street_and_town, street_error, typed }
 import ../tabs { open_scenario }
 
@@ -37,4 +37,13 @@ test "the voice says a focus move's hint and tied update as one message, up to i
   wait(4s)
   expect Voice.say.calls.map(call => call.args.words)
     == ["Street, edit text Like 12B Half-Acre Enter your"]
+}
+
+test "the browser's own voice can be turned on" with test_tabs {
+  tab = open_tab("/")
+  tab.click("Sound")
+  tab.click("Play")
+  wait(300ms)
+  tab.click("Pause")
+  expect tab.texts(css(".saying")) == ["Your"]
 }

@@ -110,3 +110,18 @@ test "clicks are steps of their own, even while an arrow key seems to be down" {
   tab.click("Undo")
   expect tab.value("The queue holds") == "1" and not tab.is_checked("600 Skimming")
 }
+
+test "Undo can't erase what another tab has done" {
+  (first, second) = (open_tab("/"), open_tab("/"))
+  first.click("Patient")
+  second.click("600 Skimming")
+  expect first.is_checked("600 Skimming") and first.is_disabled("Undo")
+  expect second.attribute("Patient", "aria-pressed") == "true"
+}
+
+test "the page still works when nothing can be saved" {
+  tab = open_tab("/")
+  tab.set_storage_full(true)
+  tab.click("Patient")
+  expect tab.is_visible("Passing: 2 of 2 required messages")
+}

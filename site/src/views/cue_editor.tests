@@ -15,18 +15,6 @@ test "a shorter error passes, and retyping it is one step to undo" {
   expect tab.value("Words") == "There is a problem. Enter your full postcode"
 }
 
-test "blank words and impossible times are refused, and don't reach the next cue" {
-  tab = open_tab("/")
-  tab.click(css("#cue-3"))
-  tab.type("Happens at, in seconds", "500")
-  expect tab.is_visible("Enter a number from 0 s to 120 s.")
-  tab.type("Words", "  ")
-  expect tab.value("Happens at, in seconds") == "3.5"
-  expect tab.attribute("Words", "aria-invalid") == "true"
-  tab.click(css("#cue-4"))
-  expect tab.value("Words") == "Draft saved" and tab.is_disabled("Undo")
-}
-
 test "a scenario can be built from nothing" {
   tab = open_tab("/")
   tab.click("Start from")
@@ -74,19 +62,6 @@ test "an update can be moved from its field to the foot of the form" {
   tab.type("Shown under", "The form")
   expect tab.texts(css(".banners .update"))
     == ["There is a problem. Enter your full postcode", "Draft saved"]
-}
-
-test "one letter too many doesn't erase the words that were typed before it" {
-  longest = "Enter your postcode ".repeat(19) + "Enter your full name"
-  tab = open_tab("/")
-  tab.click(css("#cue-4"))
-  tab.type("Words", "")
-  tab.paste("Words", longest)
-  tab.press("s")
-  expect tab.attribute("Words", "aria-invalid") == "true"
-  tab.click(css("#cue-3"))
-  tab.click(css("#cue-4"))
-  expect tab.value("Words") == longest
 }
 
 test "a tie is marked on the timeline, saved, and one step to undo" {

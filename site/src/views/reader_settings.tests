@@ -1,4 +1,7 @@
 import test_tabs { css, open_tab }
+import ../rules { Rules }
+import ../sample_form { answers_saved, four, nine, one, scenario_of }
+import ../tabs { open_scenario }
 
 with test_tabs
 
@@ -43,31 +46,59 @@ test "the runs follow the chosen speeds, and the last can't be turned off" {
   expect tab.texts(css(".at-slowest .is-cut"))[0] == "Cut off at “your”"
 }
 
-test "each example opens at its problem" {
+const switch_label = "Keep only a field's latest notice"
+
+test "the search box loses a count and still fails, and one Undo turns the switch off" {
   tab = open_tab("/")
-  tab.click("Start from")
-  tab.click("Typing straight past an error")
-  expect tab.is_visible("Will be cut off at “have”")
   tab.click("Start from")
   tab.click("A search box that won't stop talking")
-  expect tab.texts(css(".queue .text")) == ["You vote at Mill Road Library"]
-  tab.click("Start from")
-  tab.click("An empty timeline")
-  expect tab.is_visible("No message is required yet")
-  expect tab.is_visible("There’s nothing to read aloud yet.")
+  before = tab.texts(css(".report .ending"))
+  expect not tab.is_checked(switch_label)
+  tab.click(switch_label)
+
+  // The report's third row is "31 streets match", and its fifth is the answer.
+  for speed in ["slow", "usual"] {
+    expect tab.texts(css(".at-{speed} .outcome"))[2] == "Dropped"
+    expect tab.texts(css(".at-{speed} small"))[2] == "replaced by the routine notice at 4.4 s"
+  }
+
+  expect tab.count(css(".at-fast .is-dropped")) == 0
+  expect tab.texts(css(".at-usual small"))[4] == "in full, after waiting 0.9 s"
+  expect tab.texts(css(".verdict :is(strong, p)")) == [
+    "Failing: 1 of 1 required message",
+    "You vote at Mill Road Library at 150 wpm. Cut off at “Mill”: word 4 of 6, by the focus move at 9.5 s.",
+  ]
+  tab.click("Undo")
+  expect not tab.is_checked(switch_label) and tab.texts(css(".report .ending")) == before
 }
 
-test "Undo can't erase what another tab has done" {
-  (first, second) = (open_tab("/"), open_tab("/"))
-  first.click("Patient")
-  second.click("600 Skimming")
-  expect first.is_checked("600 Skimming") and first.is_disabled("Undo")
-  expect second.attribute("Patient", "aria-pressed") == "true"
-}
-
-test "the page still works when nothing can be saved" {
+test "the switch is saved, and a preset turns it off" {
   tab = open_tab("/")
-  tab.set_storage_full(true)
-  tab.click("Patient")
-  expect tab.is_visible("Passing: 2 of 2 required messages")
+  tab.click(switch_label)
+  tab.reload()
+  expect tab.is_checked(switch_label) and tab.attribute("Typical", "aria-pressed") == "false"
+  tab.click("Typical")
+  expect not tab.is_checked(switch_label)
+}
+
+test "replaced notices are lost in the lane, the report and the queue, and stay on the form" {
+  cues = [answers_saved, nine(), four(), one()]
+  tab = open_scenario(scenario_of(cues, rules: Rules { keeps_latest_notice: true }))
+  expect tab.texts(css(".speed small")) == ["2 lost, 0 stale"]
+  expect tab.texts(css(".loss")) == ["1 dropped", "1 dropped"]
+  expect tab.texts(css(".at-slow small"))[1..] == [
+    "replaced by the routine notice at 1 s",
+    "replaced by the routine notice at 1.5 s",
+    "in full, after waiting 0.5 s",
+  ]
+
+  tab.type("Playhead", "1200")
+  expect tab.texts(css(".clock")) == ["1.20 s"]
+  expect tab.texts(css(".queue .text")) == ["Four streets match"]
+  expect tab.texts(css(".queue .outcome")) == ["Will be dropped"]
+  expect tab.texts(css(".past .text")) == ["Nine streets match"]
+  expect tab.texts(css(".mock-field .update")) == ["Nine streets match", "Four streets match"]
+
+  tab.click(switch_label)
+  expect tab.texts(css(".speed small")) == ["0 lost, 0 stale"]
 }

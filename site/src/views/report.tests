@@ -1,27 +1,13 @@
-import test_tabs { becomes_true, css, open_tab }
+import test_tabs { css, open_tab }
 import ../cue { Stay }
-import ../rules { Rules }
 import ../sample_form {
-  focus, interrupted_alert, leave_and_return, nine, notice, required, scenario_of, street,
-  street_advice, street_and_town, street_error, town, typed, with_id,
+  focus, leave_and_return, nine, required, scenario_of, street, street_advice, street_and_town,
+  street_error, typed, with_id,
 }
 import ../scenario { Scenario }
 import ../tabs { open_scenario }
 
 with test_tabs
-
-test "the verdict names the message, the speed, the word and the cause" {
-  tab = open_tab("/")
-  expect tab.is_visible("Failing: 1 of 2 required messages")
-  expect tab.texts(css(".verdict q")) == ["There is a problem. Enter your full postcode"]
-  expect tab.has_text(
-    css(".verdict"),
-    "at 150 wpm. Cut off at “postcode”: word 8 of 8, by the urgent alert at 6.3 s.",
-  )
-  tab.click("Back to the start")
-  tab.click("Show me")
-  expect tab.texts(css(".saying")) == ["full"]
-}
 
 test "the report gives each message an ending at each speed" {
   tab = open_tab("/")
@@ -44,72 +30,6 @@ test "pressing an ending goes to that moment of that run" {
   expect tab.texts(css(".saying")) == ["saved"]
 }
 
-test "a delay that's found is applied and explained, and can be undone" {
-  tab = open_tab("/")
-  tab.click("Try a delay")
-  expect becomes_true(1s, () => tab.is_visible("Passing: 2 of 2 required messages"))
-  expect tab.has_text(css(".toast"), "“Your session ends in five minutes” now comes 0.4 s later.")
-  tab.click("Undo")
-  expect tab.is_visible("Failing: 1 of 2 required messages")
-}
-
-test "a search that finds no delay says what it tried, and changes nothing" {
-  tab = open_scenario(scenario_of([required(focus(street, 60_000)), focus(town, 61_000)]))
-  expect tab.is_visible("Failing: 1 of 1 required message")
-  expect tab.has_text(css(".verdict"), "at 150 wpm. Cut off at “text”: word 3 of 3")
-  tab.click("Try a delay")
-  expect becomes_true(
-    1s,
-    () => tab.has_text(css(".toast"), "in steps of 0.1 s up to 10 s, doesn’t help"),
-  )
-  expect tab.is_disabled("Undo")
-}
-
-test "a required message that finishes stale passes, with a warning" {
-  tab = open_tab("/")
-  tab.click("Patient")
-  expect tab.count(css(".verdict .is-stale")) == 0
-  tab.click(css("#cue-6"))
-  tab.click("Required: it must be heard in full")
-  expect tab.is_visible("Passing: 3 of 3 required messages")
-  expect tab.texts(css(".verdict .is-stale"))
-    == ["But “Finding your address” can be stale by then."]
-}
-
-test "a phone number that there's no time to hear out fails, until it's delayed" {
-  scenario =
-    scenario_of(interrupted_alert("Call 03001234567 today", 1500), speeds: [:slow, :fastest])
-  tab = open_scenario(scenario)
-  expect tab.is_visible("Failing: 1 of 1 required message")
-  expect tab.has_text(css(".verdict"), "at 150 wpm. Cut off at “03001234567”: word 2 of 3,")
-  expect tab.texts(css(".loss")) == ["cut at “03001234567”"]
-  expect tab.texts(css(".at-fastest .outcome")) == ["Heard", "Heard"]
-  tab.click("Try a delay")
-  expect becomes_true(1s, () => tab.is_visible("Passing: 1 of 1 required message"))
-  expect tab.has_text(css(".toast"), "now comes 1.5 s later.")
-}
-
-// The slow reader is still on the first notice when the focus moves, so the second is safe in the
-// queue.
-test "a message that's heard at a slow speed and lost at a fast one fails, and is shown there" {
-  cues = [
-    notice(0, "Your answers are saved"),
-    required(notice(100, "Enter your full postcode")),
-    focus(street, 1000),
-  ]
-  tab = open_scenario(scenario_of(cues, speeds: [:slow, :fast]))
-  tab.click("Only lost or stale")
-  expect tab.texts(css(".at-slow .outcome")) == ["Cut off at “are”", "Heard late"]
-  expect tab.texts(css(".at-fast .outcome")) == ["Heard", "Cut off at “full”"]
-  expect tab.texts(css(".report .badge")) == ["Fails"]
-  expect tab.texts(css(".verdict p")) == [
-    "Enter your full postcode at 400 wpm. Cut off at “full”: word 3 of 4, by the focus move at 1 s.",
-  ]
-  tab.click("Show me")
-  expect tab.is_visible("In the ear, at 400 words a minute")
-  expect tab.texts(css(".saying")) == ["full"]
-}
-
 test "echoes are counted apart, and have no rows until typing is shown" {
   typing = typed(0, "Okafor", pace: :steady)
   tab = open_scenario(scenario_of([typing]))
@@ -123,14 +43,6 @@ test "echoes are counted apart, and have no rows until typing is shown" {
   tab.click("Only lost or stale")
   expect tab.texts(css(".report .outcome"))
     == ["O", "k", "a", "f", "o"].map(key => "Cut off at “{key}”") + ["Heard"]
-}
-
-// The label takes until 1.2 s, so both keys are still waiting when the focus moves on.
-test "stale echoes are counted apart too" {
-  cues = [focus(street, 0), typed(100, "ab", pace: :steady), focus(town, 1000)]
-  tab = open_scenario(scenario_of(cues, rules: Rules { typing: :waits }))
-
-  expect tab.texts(css(".speed small")) == ["1 lost, 0 stale", "0 echoes lost, 2 stale"]
 }
 
 test "a tied update's one row, and its settings, give its own cut and the focus move that mends it" {

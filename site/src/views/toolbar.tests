@@ -34,6 +34,20 @@ test "a speed that a file lists twice is still one speed" {
   expect tab.is_disabled("150 Careful")
 }
 
+test "each example opens at its problem" {
+  tab = open_tab("/")
+  tab.click("Start from")
+  tab.click("Typing straight past an error")
+  expect tab.is_visible("Will be cut off at “have”")
+  tab.click("Start from")
+  tab.click("A search box that won't stop talking")
+  expect tab.texts(css(".queue .text")) == ["You vote at Mill Road Library"]
+  tab.click("Start from")
+  tab.click("An empty timeline")
+  expect tab.is_visible("No message is required yet")
+  expect tab.is_visible("There’s nothing to read aloud yet.")
+}
+
 test "picking an example in a second tab doesn't erase the work in the first" {
   first = open_tab("/")
   first.click("Form")

@@ -1,14 +1,29 @@
-import test_tabs { BrowserTab, css, open_tab }
+import test_tabs { BrowserTab, becomes_true, css, open_tab }
 import ../cue { Cue, Field, Occasion, Update, Wording }
 import ../examples { Example }
-import ../rules { Preset }
+import ../rules { Preset, Rules }
 import ../sample_form {
-  focus, interrupted_alert, leave_and_return, notice, required, scenario_of, session_alert, street,
-  street_advice, street_and_town, street_error, typed, urgent,
+  answers_saved, focus, four, interrupted_alert, leave_and_return, nine, notice, required,
+  scenario_of, session_alert, street, street_advice, street_and_town, street_error, typed, urgent,
 }
 import ../tabs { open_scenario, store_scenario }
 
 with test_tabs
+
+fn verdict_in(tab: BrowserTab) -> List<Text> { tab.texts(css(".verdict :is(strong, p)")) }
+
+test "the verdict names the message, the speed, the word and the cause" {
+  tab = open_tab("/")
+  expect tab.is_visible("Failing: 1 of 2 required messages")
+  expect tab.texts(css(".verdict q")) == ["There is a problem. Enter your full postcode"]
+  expect tab.has_text(
+    css(".verdict"),
+    "at 150 wpm. Cut off at “postcode”: word 8 of 8, by the urgent alert at 6.3 s.",
+  )
+  tab.click("Back to the start")
+  tab.click("Show me")
+  expect tab.texts(css(".saying")) == ["full"]
+}
 
 test "a long message in Chinese doesn't pass without a warning" {
   tab = open_tab("/")
@@ -58,8 +73,6 @@ test "the warning gives the time that the message really gets" {
   tab = open_scenario(scenario)
   expect tab.has_text(css(".caveat"), "“请拨打12345，然后等待。” is timed as just 7 words.")
 }
-
-fn verdict_in(tab: BrowserTab) -> List<Text> { tab.texts(css(".verdict :is(strong, p)")) }
 
 const all_spoken = "Every required word is spoken at every chosen speed."
 
@@ -153,4 +166,65 @@ test "a cut quotes a word that ends in dots whole, wherever it's named" {
   expect tab.texts(css(".now .is-cut")) == ["Will be cut off at {quoted}"]
   tab.type("Playhead", "300")
   expect tab.texts(css(".past .is-cut")) == ["Cut off at {quoted}"]
+}
+
+test "a required message that finishes stale passes, with a warning" {
+  tab = open_tab("/")
+  tab.click("Patient")
+  expect tab.count(css(".verdict .is-stale")) == 0
+  tab.click(css("#cue-6"))
+  tab.click("Required: it must be heard in full")
+  expect tab.is_visible("Passing: 3 of 3 required messages")
+  expect tab.texts(css(".verdict .is-stale"))
+    == ["But “Finding your address” can be stale by then."]
+}
+
+test "a phone number that there's no time to hear out fails, until it's delayed" {
+  scenario =
+    scenario_of(interrupted_alert("Call 03001234567 today", 1500), speeds: [:slow, :fastest])
+  tab = open_scenario(scenario)
+  expect tab.is_visible("Failing: 1 of 1 required message")
+  expect tab.has_text(css(".verdict"), "at 150 wpm. Cut off at “03001234567”: word 2 of 3,")
+  expect tab.texts(css(".loss")) == ["cut at “03001234567”"]
+  expect tab.texts(css(".at-fastest .outcome")) == ["Heard", "Heard"]
+  tab.click("Try a delay")
+  expect becomes_true(1s, () => tab.is_visible("Passing: 1 of 1 required message"))
+  expect tab.has_text(css(".toast"), "now comes 1.5 s later.")
+}
+
+// The slow reader is still on the first notice when the focus moves, so the second is safe in the
+// queue.
+test "a message that's heard at a slow speed and lost at a fast one fails, and is shown there" {
+  cues = [
+    notice(0, "Your answers are saved"),
+    required(notice(100, "Enter your full postcode")),
+    focus(street, 1000),
+  ]
+  tab = open_scenario(scenario_of(cues, speeds: [:slow, :fast]))
+  tab.click("Only lost or stale")
+  expect tab.texts(css(".at-slow .outcome")) == ["Cut off at “are”", "Heard late"]
+  expect tab.texts(css(".at-fast .outcome")) == ["Heard", "Cut off at “full”"]
+  expect tab.texts(css(".report .badge")) == ["Fails"]
+  expect tab.texts(css(".verdict p")) == [
+    "Enter your full postcode at 400 wpm. Cut off at “full”: word 3 of 4, by the focus move at 1 s.",
+  ]
+  tab.click("Show me")
+  expect tab.is_visible("In the ear, at 400 words a minute")
+  expect tab.texts(css(".saying")) == ["full"]
+}
+
+test "a required notice that's replaced fails, unless it's tied and a focus move reads it" {
+  cues = [answers_saved, required(nine()), four(), focus(street, 5000)]
+  tab = open_scenario(scenario_of(cues, rules: Rules { keeps_latest_notice: true }))
+  expect verdict_in(tab) == [
+    "Failing: 1 of 1 required message",
+    "Nine streets match at 150 wpm. Dropped: replaced by the routine notice at 1 s.",
+  ]
+  tab.click("Show me")
+  expect tab.texts(css(".clock")) == ["0.95 s"]
+
+  tab.click(css("#cue-500"))
+  tab.type("Read", "When it appears and with its field")
+  expect tab.is_visible("Passing: 1 of 1 required message")
+  expect tab.has_text(css(".verdict"), "“Nine streets match” relies on a focus move")
 }

@@ -49,6 +49,29 @@ test "dragging an update's end changes how long it stays" {
   expect tab.value("Happens at, in seconds") == "6.6"
 }
 
+test "an update's end can't be dragged past its shortest stay, and the keys undo and redo that" {
+  tab = open_tab("/")
+  pull(tab, "#cue-4 .grip", -3.0)
+  tab.pointer_up()
+  expect tab.value("Happens at, in seconds") == "4.5"
+  expect tab.value("On the page for, in seconds") == "0.1"
+  tab.press("ctrl+z")
+  expect tab.value("On the page for, in seconds") == "2"
+  tab.press("ctrl+shift+z")
+  expect tab.value("On the page for, in seconds") == "0.1"
+}
+
+test "a hand that shakes during a click picks a cue, and doesn't move it" {
+  tab = open_tab("/")
+  tab.resize(1440, 1000)
+  tab.point_at(css("#cue-4"), 20.0, 8.0)
+  tab.pointer_down()
+  tab.point_at(css("#cue-4"), 23.0, 8.0)
+  tab.pointer_up()
+  expect tab.attribute(css("#cue-4"), "aria-pressed") == "true"
+  expect tab.value("Happens at, in seconds") == "4.5" and tab.is_disabled("Undo")
+}
+
 test "Undo during a drag can take away the held cue's field" {
   tab = open_tab("/")
   tab.click("Start from")

@@ -19,6 +19,18 @@ test "blank words and impossible times are refused, and don't reach the next cue
   expect tab.value("Words") == "Draft saved" and tab.is_disabled("Undo")
 }
 
+test "no keys are refused, and one space is accepted" {
+  tab = open_tab("/")
+  tab.click("N19, at 1.5 s")
+  tab.type("Keys", "")
+  expect tab.attribute("Keys", "aria-invalid") == "true" and tab.is_visible("N19, at 1.5 s")
+  tab.press("space")
+  expect tab.attribute("Keys", "aria-invalid") == "false"
+  tab.click("Show typing")
+  expect tab.texts(css(".report .message.track-typing")) == ["space"]
+  expect tab.texts(css("tr:has(.track-typing) .sent")) == ["1.5 s"]
+}
+
 test "one letter too many doesn't erase the words that were typed before it" {
   longest = "Enter your postcode ".repeat(19) + "Enter your full name"
   tab = open_tab("/")

@@ -25,6 +25,19 @@ test "removing a field takes its focus move, even if that's selected" {
   expect tab.has_text(css(".sidebar"), "Pick an event on the timeline")
 }
 
+test "a double click removes just one field, which one Undo brings back with its focus move" {
+  tab = open_tab("/")
+  tab.click("Form")
+  tab.click("Add a field")
+  tab.double_click("Remove Postcode")
+  labels = css(".sheet :is(strong, .mock-button)")
+  expect tab.texts(labels) == ["Continue", "Field 3"]
+  expect tab.texts(css(".track-focus .clip")) == ["Continue"]
+  tab.click("Undo")
+  expect tab.texts(labels) == ["Postcode", "Continue", "Field 3"]
+  expect tab.texts(css(".track-focus .clip")) == ["Postcode", "Continue"]
+}
+
 test "a hint is shown under its label, read, saved and undone, and a blank one is none" {
   set_time_limit(120s)
   tab = open_tab("/")

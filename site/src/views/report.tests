@@ -1,8 +1,9 @@
 import test_tabs { css, open_tab }
 import ../cue { Stay }
+import ../rules { Preset }
 import ../sample_form {
-  focus, leave_and_return, nine, required, scenario_of, street, street_advice, street_and_town,
-  street_error, typed, with_id,
+  answers_saved, focus, leave_and_return, nine, required, scenario_of, street, street_advice,
+  street_and_town, street_error, town, typed, with_id,
 }
 import ../scenario { Scenario }
 import ../tabs { open_scenario }
@@ -136,4 +137,17 @@ test "a tied update can be stale at one speed only, and isn't skipped for that" 
   expect tab.texts(css(".at-slow .outcome")) == ["Heard stale", "Heard"]
   expect tab.texts(css(".at-fast .outcome")) == ["Heard", "Heard"]
   expect tab.is_visible("Passing: 1 of 1 required message") and tab.is_visible(stale_warning)
+}
+
+test "a reading that's stale in both ways gives one reason" {
+  count = with_id(1, required(nine(at: 0, stay: 1100, occasion: :only_with_field)))
+  cues = [answers_saved, count, focus(street, 1000), focus(town, 1500)]
+  tab = open_scenario(scenario_of(cues, rules: Preset.patient.rules()))
+  expect tab.texts(css(".report .message"))[1] == "Nine streets match"
+  expect tab.texts(css("tbody tr:nth-child(2) .at-slow > *")) == [
+    "With the focus move at 1 s:",
+    "Heard stale",
+    "in full, after waiting 1 s; the focus had already moved on",
+  ]
+  expect tab.texts(css(".speed small")) == ["0 lost, 1 stale"]
 }

@@ -43,3 +43,15 @@ test "zooming stretches the lanes, and the playhead stays in view" {
   frame = tab.bounding_box(css(".scroller"))
   expect frame.x < tab.bounding_box(css(".playhead")).x < frame.x + frame.width
 }
+
+test "the lanes zoom from their own width to 16 times that, in four presses" {
+  tab = open_tab("/")
+  width = tab.bounding_box(css(".lanes")).width
+  expect tab.is_disabled("Zoom out")
+  for _ in 0..4 {
+    expect tab.is_enabled("Zoom in")
+    tab.click("Zoom in")
+  }
+
+  expect tab.is_disabled("Zoom in") and tab.bounding_box(css(".lanes")).width == 16.0 * width
+}

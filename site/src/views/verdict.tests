@@ -228,3 +228,13 @@ test "a required notice that's replaced fails, unless it's tied and a focus move
   expect tab.is_visible("Passing: 1 of 1 required message")
   expect tab.has_text(css(".verdict"), "“Nine streets match” relies on a focus move")
 }
+
+test "a message that begins stale and is cut off fails for both reasons, and is counted both ways" {
+  cues = [answers_saved, required(nine(stay: 1000)), urgent(notice(2500, "Time is up"))]
+  tab = open_scenario(scenario_of(cues))
+  expect verdict_in(tab) == [
+    "Failing: 1 of 1 required message",
+    "Nine streets match at 150 wpm. Cut off at “streets”: word 2 of 3, by the urgent alert at 2.5 s; it had already left the page.",
+  ]
+  expect tab.texts(css(".speed small")) == ["1 lost, 1 stale"]
+}

@@ -2,7 +2,7 @@
 import ./cue { Cue }
 import ./outcome { Outcome, Status }
 import ./rehearsal { Rehearsal, Run }
-import ./rehearsal_promises { begins_too_late, is_finished_by, is_heard_fresh, is_reading_of }
+import ./rehearsal_promises { is_finished_by, is_heard_fresh, is_read_stale, is_reading_of }
 import ./snapshot
 
 // `moment` is the best time to look at it. `focus_move` names the one that read a tied update.
@@ -15,7 +15,7 @@ pub fn account_of(rehearsal: Rehearsal, cue: Cue, run: Run) -> Account {
   // Nobody is told that all was well with words that came once they were gone from the page.
   claim if rehearsal.runs.has(run) {
     every ending in result.endings {
-      if ending.outcome.status is :heard | :delayed {
+      if ending.outcome.status is :heard | :late {
         any i in 0..rehearsal.messages.size { is_heard_fresh(rehearsal, cue, run, i) }
       }
     }
@@ -54,9 +54,8 @@ pub fn ending_of(rehearsal: Rehearsal, cue: Cue, run: Run, reading: Size?) -> En
       and reading is some(i)
       and is_reading_of(rehearsal.messages[i], cue.id) {
     match result.outcome.status {
-      :heard | :delayed => is_heard_fresh(rehearsal, cue, run, i)
-      :stale =>
-        is_finished_by(rehearsal, cue.id, run, i) and begins_too_late(rehearsal, cue, run, i)
+      :heard | :late => is_heard_fresh(rehearsal, cue, run, i)
+      :stale => is_finished_by(rehearsal, cue.id, run, i) and is_read_stale(rehearsal, cue, run, i)
       :cut | :dropped | :unread => not is_finished_by(rehearsal, cue.id, run, i)
     }
   }
@@ -79,7 +78,7 @@ pub fn ending_of(rehearsal: Rehearsal, cue: Cue, run: Run, reading: Size?) -> En
   // The cue was heard, whatever became of the words after it.
   fate = run.fates[index]
   var heard = outcome.outcome_of(rehearsal.messages, index, :heard(fate.start(), fate.end()))
-  if heard.status != :stale and rehearsal.began_too_late(cue, run, index) {
+  if heard.status != :stale and rehearsal.is_stale_reading(cue, run, index) {
     heard = Outcome {
       status: :stale,
       headline: Status.stale.label,

@@ -99,7 +99,7 @@ test "an update is told as heard, fresh or stale, as the plain reader heard it" 
         named = heard.first_where(it => it.is_own) else heard.first()
         ending =
           account_of(rehearsal, cue, run).endings.first_where(it => not it.outcome.status.is_lost)
-        expect ending.map(it => it.outcome.status == :stale) == named.map(it => it.is_late)
+        expect ending.map(it => it.outcome.status == :stale) == named.map(it => it.is_stale)
       }
     }
   }

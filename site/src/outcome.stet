@@ -1,9 +1,10 @@
 // Puts a message's fate into words.
 import ./message { Cause, Fate, Message }
 
+// A message is late if it waited, and stale if the page had moved on by the time that it was read.
 pub table Status | label: Str    | is_lost: Bool {
   heard          | "Heard"       | false
-  delayed        | "Heard late"  | false
+  late           | "Heard late"  | false
   stale          | "Heard stale" | false
   cut            | "Cut off"     | true
   dropped        | "Dropped"     | true
@@ -13,7 +14,7 @@ pub table Status | label: Str    | is_lost: Bool {
 pub fn status_of(message: Message, fate: Fate) -> Status {
   match fate {
     :heard(from, _) if message.is_stale(from) => :stale
-    :heard(from, _) => if from > message.at { :delayed } else { :heard }
+    :heard(from, _) => if from > message.at { :late } else { :heard }
     :cut(_, _, _, _) => :cut
     :dropped(_, _) => :dropped
   }

@@ -124,7 +124,7 @@ pub fn plain_messages(scenario: Scenario) -> List<Message> {
 }
 
 // A time that the plain reader got to the end of a cue's words.
-pub data Hearing { cue: Int, is_own: Bool, is_late: Bool }
+pub data Hearing { cue: Int, is_own: Bool, is_stale: Bool }
 
 // It takes the cues' words off the end of each message, and so doesn't rely on its passages.
 pub fn plain_hearings(scenario: Scenario, messages: [Message], speed: Speed) -> List<Hearing> {
@@ -140,7 +140,7 @@ pub fn plain_hearings(scenario: Scenario, messages: [Message], speed: Speed) -> 
     is_stale = (message.stale_at else (from + 1)) <= from
     var end: Int = message.words.size
     if said == end {
-      hearings.push(Hearing { cue: message.cue, is_own: true, is_late: is_stale })
+      hearings.push(Hearing { cue: message.cue, is_own: true, is_stale: is_stale })
     }
 
     for (id, words) in reverse tied_words(scenario, cue_of(scenario, message.cue)) {
@@ -150,7 +150,7 @@ pub fn plain_hearings(scenario: Scenario, messages: [Message], speed: Speed) -> 
       is_gone =
         cue.detail is :update(update) and update.stay is some(stay) and begins - cue.at >= stay
       if said >= end {
-        hearings.push(Hearing { cue: id, is_own: false, is_late: is_stale or is_gone })
+        hearings.push(Hearing { cue: id, is_own: false, is_stale: is_stale or is_gone })
       }
 
       end -= words.size

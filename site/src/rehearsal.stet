@@ -7,9 +7,9 @@ import ./outcome
 import ./promises { is_in_time_order, is_settled_notice }
 import ./reader
 import ./rehearsal_promises {
-  begins_too_late, had_time_for, is_failing, is_finished_by, is_finished_in,
-  is_finished_only_by_others, is_finished_only_late, is_reading_of, is_stale_requirement,
-  is_timed_truly, relies_on_focus,
+  had_time_for, is_failing, is_finished_by, is_finished_in, is_only_stale_in, is_read_stale,
+  is_reading_of, is_requirement_relying_on_focus, is_stale_requirement, is_timed_truly,
+  relies_on_focus_in,
 }
 import ./rules { Rules, Speed }
 import ./scenario { Scenario }
@@ -157,9 +157,9 @@ fn Rehearsal.finishers(self, cue: Int, run: Run) -> List<Size> {
 
 // Whether a reading that finishes a cue began stale, or got to the cue's first word once that had
 // left the page.
-pub fn Rehearsal.began_too_late(self, cue: Cue, run: Run, index: Size) -> Bool {
+pub fn Rehearsal.is_stale_reading(self, cue: Cue, run: Run, index: Size) -> Bool {
   claim if @runs.has(run) and is_finished_by(self, cue.id, run, index) {
-    result == begins_too_late(self, cue, run, index)
+    result == is_read_stale(self, cue, run, index)
   }
 
   (message, fate) = (@messages[index], run.fates[index])
@@ -167,29 +167,29 @@ pub fn Rehearsal.began_too_late(self, cue: Cue, run: Run, index: Size) -> Bool {
   outcome.began_stale(message, fate) or form.has_left(cue, first_word_at)
 }
 
-// A required message can pass and yet come too late to be of use.
+// A required message can pass and yet be stale whenever it's heard at some speed.
 pub fn Rehearsal.first_stale_requirement(self) -> Cue? {
   claim result == @cues.first_where(cue => is_stale_requirement(self, cue))
 
-  @cues.first_where(cue => cue.is_required and @runs.any(run => @is_only_late(cue, run)))
+  @cues.first_where(cue => cue.is_required and @runs.any(run => @is_only_stale(cue, run)))
 }
 
-fn Rehearsal.is_only_late(self, cue: Cue, run: Run) -> Bool {
-  claim if @runs.has(run) { result == is_finished_only_late(self, cue, run) }
+fn Rehearsal.is_only_stale(self, cue: Cue, run: Run) -> Bool {
+  claim if @runs.has(run) { result == is_only_stale_in(self, cue, run) }
 
   finishers = @finishers(cue.id, run)
-  not finishers.is_empty() and finishers.all(index => @began_too_late(cue, run, index))
+  not finishers.is_empty() and finishers.all(index => @is_stale_reading(cue, run, index))
 }
 
 // A visitor may never come back to a field, and would then miss this update at some speed.
-pub fn Rehearsal.first_reliant_on_focus(self) -> Cue? {
-  claim result == @cues.first_where(cue => relies_on_focus(self, cue))
+pub fn Rehearsal.first_requirement_relying_on_focus(self) -> Cue? {
+  claim result == @cues.first_where(cue => is_requirement_relying_on_focus(self, cue))
 
-  @cues.first_where(cue => cue.is_required and @runs.any(run => @is_only_with_focus(cue.id, run)))
+  @cues.first_where(cue => cue.is_required and @runs.any(run => @relies_on_focus(cue.id, run)))
 }
 
-fn Rehearsal.is_only_with_focus(self, cue: Int, run: Run) -> Bool {
-  claim if @runs.has(run) { result == is_finished_only_by_others(self, cue, run) }
+fn Rehearsal.relies_on_focus(self, cue: Int, run: Run) -> Bool {
+  claim if @runs.has(run) { result == relies_on_focus_in(self, cue, run) }
 
   finishers = @finishers(cue, run)
   not finishers.is_empty() and finishers.all(index => @messages[index].cue != cue)

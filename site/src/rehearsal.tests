@@ -40,7 +40,7 @@ test "a number is unfinished until its last digit has had its time" {
 
 // The ids of the events that a passing verdict names, as relying on a focus move and as stale.
 fn warnings(rehearsal: Rehearsal) -> (Int?, Int?) {
-  (rehearsal.first_reliant_on_focus()?.id, rehearsal.first_stale_requirement()?.id)
+  (rehearsal.first_requirement_relying_on_focus()?.id, rehearsal.first_stale_requirement()?.id)
 }
 
 test "an error that's cut off passes once it's tied, by a different reading at each speed" {
@@ -93,7 +93,7 @@ fn behind_an_alert(error: Cue) -> Rehearsal {
   Rehearsal(scenario_of(cues, rules: Preset.patient.rules()))
 }
 
-test "an update is stale only if every reading that finishes it comes too late" {
+test "an update is stale only if every reading that finishes it is stale" {
   only = behind_an_alert(street_error(:only_with_field, stay: 5000))
   expect only.runs[0].fates[1] == :heard(6400, 9200)
   expect only.verdict() == :passed(1) and warnings(only) == (error_id, error_id)
@@ -161,7 +161,7 @@ fn expect_plain_verdict(scenario: Scenario) {
   (failing, required) = (plain_failures(scenario), scenario.cues.count(cue => cue.is_required))
   expect rehearsal.failures().map(cue => cue.id).sorted() == failing.sorted()
   expect warnings(rehearsal)
-    == (plain_warning(scenario, it => not it.is_own), plain_warning(scenario, it => it.is_late))
+    == (plain_warning(scenario, it => not it.is_own), plain_warning(scenario, it => it.is_stale))
   match rehearsal.verdict() {
     :nothing_required => expect required == 0
     :passed(total) => expect total == required and total > 0 and failing.is_empty()

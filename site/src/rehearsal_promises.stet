@@ -54,7 +54,7 @@ spec fn words_before(message: Message, cue: Int) -> [Text] {
 }
 
 // Whether the message begins stale, or the cue has left the page when its own first word begins.
-pub spec fn begins_too_late(rehearsal: Rehearsal, cue: Cue, run: Run, index: Int) -> Bool {
+pub spec fn is_read_stale(rehearsal: Rehearsal, cue: Cue, run: Run, index: Int) -> Bool {
   opaque
   (some(message), some(fate)) =
     (rehearsal.messages.get(index), run.fates.get(index)) else return false
@@ -66,29 +66,28 @@ pub spec fn begins_too_late(rehearsal: Rehearsal, cue: Cue, run: Run, index: Int
 }
 
 pub spec fn is_heard_fresh(rehearsal: Rehearsal, cue: Cue, run: Run, index: Int) -> Bool {
-  is_finished_by(rehearsal, cue.id, run, index) and not begins_too_late(rehearsal, cue, run, index)
+  is_finished_by(rehearsal, cue.id, run, index) and not is_read_stale(rehearsal, cue, run, index)
 }
 
-pub spec fn is_finished_only_late(rehearsal: Rehearsal, cue: Cue, run: Run) -> Bool {
+pub spec fn is_only_stale_in(rehearsal: Rehearsal, cue: Cue, run: Run) -> Bool {
   opaque
   is_finished_in(rehearsal, cue.id, run) and every i in 0..rehearsal.messages.size {
-    if is_finished_by(rehearsal, cue.id, run, i) { begins_too_late(rehearsal, cue, run, i) }
+    if is_finished_by(rehearsal, cue.id, run, i) { is_read_stale(rehearsal, cue, run, i) }
   }
 }
 
 pub spec fn is_stale_requirement(rehearsal: Rehearsal, cue: Cue) -> Bool {
-  cue.is_required and any run in rehearsal.runs { is_finished_only_late(rehearsal, cue, run) }
+  cue.is_required and any run in rehearsal.runs { is_only_stale_in(rehearsal, cue, run) }
 }
 
 // Only a focus move's message can finish a cue that isn't its own.
-pub spec fn is_finished_only_by_others(rehearsal: Rehearsal, cue: Int, run: Run) -> Bool {
+pub spec fn relies_on_focus_in(rehearsal: Rehearsal, cue: Int, run: Run) -> Bool {
   opaque
   is_finished_in(rehearsal, cue, run) and every i, message in rehearsal.messages {
     if is_finished_by(rehearsal, cue, run, i) { message.cue != cue }
   }
 }
 
-pub spec fn relies_on_focus(rehearsal: Rehearsal, cue: Cue) -> Bool {
-  cue.is_required
-    and any run in rehearsal.runs { is_finished_only_by_others(rehearsal, cue.id, run) }
+pub spec fn is_requirement_relying_on_focus(rehearsal: Rehearsal, cue: Cue) -> Bool {
+  cue.is_required and any run in rehearsal.runs { relies_on_focus_in(rehearsal, cue.id, run) }
 }

@@ -30,8 +30,7 @@ fn cue_of(row: Row) -> Cue {
 
 fn has_problem(row: Row) -> Bool {
   work.results.runs.any(
-    run => account_for(row, run).endings
-      .any(ending => ending.outcome.status is not :heard | :delayed)
+    run => account_for(row, run).endings.any(ending => ending.outcome.status is not :heard | :late)
   )
 }
 

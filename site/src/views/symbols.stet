@@ -16,7 +16,7 @@ pub view StatusLabel(status: outcome.Status, text: Str) {
   <span class="outcome is-{status.name}">
     match status {
       :heard => <Icon name={icons.check}/>
-      :delayed => <Icon name={icons.clock}/>
+      :late => <Icon name={icons.clock}/>
       :stale => <Icon name={icons.hourglass}/>
       :cut => <Icon name={icons.scissors}/>
       :dropped => <Icon name={icons.ban}/>

@@ -16,7 +16,7 @@ section.verdict {
 .summary > :global(svg) { grid-row: span 2; width: 1.6rem; height: 1.6rem; color: var(--tone) }
 strong { color: var(--tone) }
 p { margin: 0; font-size: 0.85rem; overflow-wrap: anywhere }
-.reliant { display: block; font-weight: 600 }
+.relies-on-focus { display: block; font-weight: 600 }
 .caveat { grid-column: 1 / -1; margin-top: 0.4rem }
 button { border: 1px solid color-mix(in srgb, var(--tone) 35%, var(--panel)); background: var(--panel) }
 button:hover { border-color: var(--tone) }

@@ -33,15 +33,15 @@ pub view Verdict() {
           </strong>
           <p>
             "Every required word is spoken at every chosen speed. "
-            if work.results.first_reliant_on_focus() is some(tied) {
-              <span class="reliant">
+            if work.results.first_requirement_relying_on_focus() is some(tied) {
+              <span class="relies-on-focus">
                 "“{work.results.text_of(tied)}” relies on a focus move, and a visitor may never return to its field. "
               </span>
             }
-            if work.results.first_stale_requirement() is some(late) {
+            if work.results.first_stale_requirement() is some(stale) {
               <StatusLabel
                 status={:stale}
-                text="But “{work.results.text_of(late)}” can be stale by then."
+                text="But “{work.results.text_of(stale)}” can be stale by then."
               />
             }
           </p>

@@ -1,6 +1,6 @@
-// Puts into words what became of a cue in one run, which can take more than one message to tell.
+// Picks the readings that tell what became of a cue in one run. outcome.stet judges and words each.
 import ./cue { Cue }
-import ./outcome { Outcome, Status }
+import ./outcome { Outcome }
 import ./rehearsal { Rehearsal, Run }
 import ./rehearsal_promises { is_finished_by, is_heard_fresh, is_read_stale, is_reading_of }
 import ./snapshot
@@ -31,19 +31,17 @@ pub fn account_of(rehearsal: Rehearsal, cue: Cue, run: Run) -> Account {
   if rehearsal.focus_reading(cue.id, run) is some(index) {
     account.endings.push(ending_of(rehearsal, cue, run, index))
   } else {
-    account.remark = if update.occasion.is_tied {
-      "No focus move reaches its field while it’s on the page."
-    } else {
-      "No focus move reads it, since it isn’t tied."
-    }
+    account.remark = as_sentence(outcome.why_no_focus_move(update.occasion.is_tied))
   }
 
   account
 }
 
+fn as_sentence(reason: Str) -> Text { "{reason[..1].upper_ascii()}{reason[1..]}." }
+
 pub fn message_ending(rehearsal: Rehearsal, run: Run, index: Size) -> Ending {
   Ending {
-    outcome: outcome.outcome_of(rehearsal.messages, index, run.fates[index]),
+    outcome: outcome.outcome_of_message(rehearsal.messages, index, run.fates[index]),
     moment: snapshot.key_moment(rehearsal.messages[index], run.fates[index]),
   }
 }
@@ -60,31 +58,12 @@ pub fn ending_of(rehearsal: Rehearsal, cue: Cue, run: Run, reading: Size?) -> En
     }
   }
 
-  index = reading else return Ending {
-    outcome: Outcome {
-      status: :unread,
-      headline: Status.unread.label,
-      reason: "no focus move reaches its field while it’s on the page",
-    },
-    moment: cue.at,
+  index = reading else return Ending { outcome: outcome.never_read(), moment: cue.at }
+  (message, fate) = (rehearsal.messages[index], run.fates[index])
+  is_finished = rehearsal.finishes(cue.id, run, index)
+  Ending {
+    outcome: outcome.outcome_of_reading(rehearsal.messages, index, fate, cue, run.speed),
+    moment: if is_finished { fate.start() } else { snapshot.key_moment(message, fate) },
+    focus_move: if message.cue == cue.id { none } else { outcome.mention(message) },
   }
-
-  message = rehearsal.messages[index]
-  focus_move: Text? = if message.cue == cue.id { none } else { outcome.mention(message) }
-  if not rehearsal.finishes(cue.id, run, index) {
-    return Ending { ..message_ending(rehearsal, run, index), focus_move }
-  }
-
-  // The cue was heard, whatever became of the words after it.
-  fate = run.fates[index]
-  var heard = outcome.outcome_of(rehearsal.messages, index, :heard(fate.start(), fate.end()))
-  if heard.status != :stale and rehearsal.is_stale_reading(cue, run, index) {
-    heard = Outcome {
-      status: :stale,
-      headline: Status.stale.label,
-      reason: "{heard.reason}; it had already left the page",
-    }
-  }
-
-  Ending { outcome: heard, moment: fate.start(), focus_move }
 }

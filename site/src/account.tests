@@ -97,8 +97,8 @@ test "an update is told as heard, fresh or stale, as the plain reader heard it" 
       for cue in scenario.cues.filter(it => it.detail is :update(_)) {
         heard = hearings.filter(it => it.cue == cue.id)
         named = heard.first_where(it => it.is_own) else heard.first()
-        ending =
-          account_of(rehearsal, cue, run).endings.first_where(it => not it.outcome.status.is_lost)
+        ending = account_of(rehearsal, cue, run).endings
+          .first_where(it => it.outcome.status is :heard | :late | :stale)
         expect ending.map(it => it.outcome.status == :stale) == named.map(it => it.is_stale)
       }
     }

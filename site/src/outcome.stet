@@ -1,23 +1,24 @@
-// Puts a message's fate into words.
+// Decides the outcome of a message, or of one cue's words within it, and puts that into words.
+import ./cue { Cue }
+import ./form
 import ./message { Cause, Fate, Message }
+import ./rules { Speed }
 
 // A message is late if it waited, and stale if the page had moved on by the time that it was read.
-pub table Status | label: Str    | is_lost: Bool {
-  heard          | "Heard"       | false
-  late           | "Heard late"  | false
-  stale          | "Heard stale" | false
-  cut            | "Cut off"     | true
-  dropped        | "Dropped"     | true
-  unread         | "Never read"  | true
+pub table Status | label: Str {
+  heard          | "Heard"
+  late           | "Heard late"
+  stale          | "Heard stale"
+  cut            | "Cut off"
+  dropped        | "Dropped"
+  unread         | "Never read"
 }
 
-pub fn status_of(message: Message, fate: Fate) -> Status {
-  match fate {
-    :heard(from, _) if message.is_stale(from) => :stale
-    :heard(from, _) => if from > message.at { :late } else { :heard }
-    :cut(_, _, _, _) => :cut
-    :dropped(_, _) => :dropped
-  }
+pub data Outcome { status: Status, headline: Text, reason: Text }
+
+pub table Staleness | reason: Str {
+  focus_moved_on    | "the focus had already moved on"
+  left_the_page     | "it had already left the page"
 }
 
 // Whether the page had already moved on when the reader began it, even if it was then cut off.
@@ -25,26 +26,80 @@ pub fn began_stale(message: Message, fate: Fate) -> Bool {
   fate.was_spoken() and message.is_stale(fate.start())
 }
 
-pub data Outcome { status: Status, headline: Text, reason: Text }
-
-pub fn outcome_of(messages: [Message], index: Size, fate: Fate) -> Outcome {
-  message = messages[index]
-  status = status_of(message, fate)
-  wait = fate.start() - message.at
-  (headline, reason) = match fate {
-    :heard(_, _) => (
-      Text(status.label),
-      if wait == 0 { "in full, at once" } else { "in full, after waiting {seconds(wait)}" },
-    )
-    :cut(_, _, word, by) => (
-      "Cut off at “{message.bare_word(word)}”",
-      "word {word + 1} of {message.words.size}, by {mention(messages[by])}",
-    )
-    :dropped(_, cause) => (Text(status.label), explain(messages, cause))
+fn staleness_of_message(message: Message, fate: Fate) -> Staleness? {
+  if not began_stale(message, fate) { return none }
+  match message.track {
+    :focus | :typing => :focus_moved_on
+    :notice | :alert => :left_the_page
   }
+}
 
-  staleness = if began_stale(message, fate) { "; {why_stale(message)}" } else { "" }
-  Outcome { status, headline, reason: reason + staleness }
+// A reading that finishes a cue is stale if its message began stale, or else if the cue had left
+// the page when its own first word began.
+pub fn staleness_of_reading(message: Message, fate: Fate, cue: Cue, speed: Speed) -> Staleness? {
+  if staleness_of_message(message, fate) is some(staleness) { return staleness }
+  first_word_at = fate.start() + message.beats_before(cue.id) * speed.word_time()
+  if form.has_left(cue, first_word_at) { :left_the_page } else { none }
+}
+
+// Whether the message got to the end of the words of the cue with this id.
+pub fn finishes(message: Message, fate: Fate, cue: Int) -> Bool {
+  match fate {
+    :heard(_, _) => message.reads(cue)
+    :cut(_, _, word, _) => message.passages.any(it => it.cue == cue and it.end <= word)
+    :dropped(_, _) => false
+  }
+}
+
+// A cue that the message finishes was heard, whatever became of the words after it. Any other
+// shares the message's outcome.
+pub fn outcome_of_reading(
+  messages: [Message],
+  index: Size,
+  fate: Fate,
+  cue: Cue,
+  speed: Speed,
+) -> Outcome {
+  message = messages[index]
+  if not finishes(message, fate, cue.id) { return outcome_of_message(messages, index, fate) }
+  heard_in_full(fate.start() - message.at, staleness_of_reading(message, fate, cue, speed))
+}
+
+pub fn outcome_of_message(messages: [Message], index: Size, fate: Fate) -> Outcome {
+  message = messages[index]
+  staleness = staleness_of_message(message, fate)
+  match fate {
+    :heard(from, _) => heard_in_full(from - message.at, staleness)
+    :cut(_, _, word, by) => Outcome {
+      status: :cut,
+      headline: "Cut off at “{message.bare_word(word)}”",
+      reason: "word {word + 1} of {message.words.size}, by {mention(messages[by])}"
+        + clause_about(staleness),
+    }
+    :dropped(_, cause) => labeled(:dropped, explain(messages, cause))
+  }
+}
+
+fn heard_in_full(wait: Int, staleness: Staleness?) -> Outcome {
+  status: Status = if staleness is not none { :stale } else if wait > 0 { :late } else { :heard }
+  when = if wait == 0 { "at once" } else { "after waiting {seconds(wait)}" }
+  labeled(status, "in full, {when}{clause_about(staleness)}")
+}
+
+// Only an update that's read only with its field, and so is tied, can have no reading.
+pub fn never_read() -> Outcome { labeled(:unread, why_no_focus_move(true)) }
+
+pub table why_no_focus_move(is_tied: Bool) -> Str {
+  true  => "no focus move reaches its field while it’s on the page"
+  false => "no focus move reads it, since it isn’t tied"
+}
+
+fn labeled(status: Status, take reason: Text) -> Outcome {
+  Outcome { status, headline: status.label, reason }
+}
+
+fn clause_about(staleness: Staleness?) -> Text {
+  if staleness is some(it) { "; {it.reason}" } else { "" }
 }
 
 fn explain(messages: [Message], cause: Cause) -> Text {
@@ -57,13 +112,6 @@ fn explain(messages: [Message], cause: Cause) -> Text {
 }
 
 pub fn mention(message: Message) -> Text { "the {message.track.noun} at {seconds(message.at)}" }
-
-fn why_stale(message: Message) -> Str {
-  match message.track {
-    :focus | :typing => "the focus had already moved on"
-    :notice | :alert => "it had already left the page"
-  }
-}
 
 // A time that isn't negative, with as many decimal places as it needs, as in "2.45 s".
 pub fn seconds(time: Int) -> Text {
@@ -85,7 +133,7 @@ pub fn tally(messages: [Message], fates: [Fate]) -> Tally {
   for index, message in messages {
     if message.words.is_empty() { continue }
     edit count = if message.track == :typing { total.echoes } else { total.messages }
-    if status_of(message, fates[index]).is_lost { count.lost += 1 }
+    if fates[index] is not :heard(_, _) { count.lost += 1 }
     if began_stale(message, fates[index]) { count.stale += 1 }
   }
 

@@ -7,7 +7,7 @@ fn described(fate: Fate) -> Text {
     Message(:focus, 2150, ["Name"]),
     Message(:notice, 4400, ["Draft", "saved"]),
   ]
-  outcome = outcome_of(messages, 0, fate)
+  outcome = outcome_of_message(messages, 0, fate)
   "{outcome.headline}: {outcome.reason}"
 }
 

@@ -1,7 +1,6 @@
 // A scenario's runs at each of its speeds, and the verdict on its required messages.
 import unicode
 import ./cue { Cue }
-import ./form
 import ./message { Fate, Message }
 import ./outcome
 import ./promises { is_in_time_order, is_settled_notice }
@@ -94,11 +93,7 @@ pub fn Rehearsal.readings(self, cue: Int) -> List<Size> {
 pub fn Rehearsal.finishes(self, cue: Int, run: Run, index: Size) -> Bool {
   claim if @runs.has(run) { result == is_finished_by(self, cue, run, index) }
 
-  match run.fates[index] {
-    :heard(_, _) => @messages[index].reads(cue)
-    :cut(_, _, word, _) => @messages[index].passages.any(it => it.cue == cue and it.end <= word)
-    :dropped(_, _) => false
-  }
+  outcome.finishes(@messages[index], run.fates[index], cue)
 }
 
 // Whether some reading finishes the cue at every speed.
@@ -155,16 +150,12 @@ fn Rehearsal.finishers(self, cue: Int, run: Run) -> List<Size> {
   @readings(cue).filter(index => @finishes(cue, run, index))
 }
 
-// Whether a reading that finishes a cue began stale, or got to the cue's first word once that had
-// left the page.
-pub fn Rehearsal.is_stale_reading(self, cue: Cue, run: Run, index: Size) -> Bool {
+fn Rehearsal.is_stale_reading(self, cue: Cue, run: Run, index: Size) -> Bool {
   claim if @runs.has(run) and is_finished_by(self, cue.id, run, index) {
     result == is_read_stale(self, cue, run, index)
   }
 
-  (message, fate) = (@messages[index], run.fates[index])
-  first_word_at = fate.start() + message.beats_before(cue.id) * run.speed.word_time()
-  outcome.began_stale(message, fate) or form.has_left(cue, first_word_at)
+  outcome.staleness_of_reading(@messages[index], run.fates[index], cue, run.speed) is not none
 }
 
 // A required message can pass and yet be stale whenever it's heard at some speed.

@@ -99,7 +99,7 @@ test "a hint is part of a focus move's message" {
       fields: street_and_town(hint: "Like 12B Half-Acre"),
     )
   )
-  ending = outcome.outcome_of(left.messages, 0, left.runs[0].fates[0])
+  ending = outcome.outcome_of_message(left.messages, 0, left.runs[0].fates[0])
   expect ending.headline == "Cut off at “12B”"
   expect ending.reason == "word 5 of 6, by the focus move at 2 s"
 }

@@ -74,7 +74,8 @@ view Past() {
     if playback.now.past.is_empty() { <p class="muted">"Nothing yet."</p> }
     <ol>
       for index in playback.now.past[..min(playback.now.past.size, most_past_shown)] {
-        ending = outcome.outcome_of(work.results.messages, index, playback.followed.fates[index])
+        ending =
+          outcome.outcome_of_message(work.results.messages, index, playback.followed.fates[index])
         <Entry index={index}><StatusLabel status={ending.status} text={ending.headline}/></Entry>
       }
     </ol>

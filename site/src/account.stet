@@ -1,7 +1,8 @@
 // Picks the readings that tell what became of a cue in one run. outcome.stet judges and words each.
 import ./cue { Cue }
 import ./outcome { Outcome }
-import ./rehearsal { Rehearsal, Run }
+import ./reader { Run }
+import ./rehearsal { Rehearsal }
 import ./rehearsal_promises { is_finished_by, is_heard_fresh, is_read_stale, is_reading_of }
 import ./snapshot
 

@@ -152,7 +152,8 @@ pub spec fn place_of(messages: [Message], fates: [Fate], index: Int) -> Int {
   if is_replacement(fates, index) { last_notice_place(messages, fates, index) } else { index }
 }
 
-// The place of the last notice to be admitted before this position.
+// The place of the last notice to be admitted before this position. A replacement only shares an
+// earlier notice's place, so this looks past it.
 pub spec fn last_notice_place(messages: [Message], fates: [Fate], index: Int) -> Int {
   claim result == 0 or (result < index and is_admitted_notice(messages, fates, result))
 
@@ -162,6 +163,11 @@ pub spec fn last_notice_place(messages: [Message], fates: [Fate], index: Int) ->
   } else {
     last_notice_place(messages, fates, index - 1)
   }
+}
+
+pub spec fn are_true_places(messages: [Message], fates: [Fate], places: [Size]) -> Bool {
+  places.size == messages.size
+    and every i, place in places { place == place_of(messages, fates, i) }
 }
 
 // The queue's order: those that may jump it come first, and otherwise it goes by place. Within a

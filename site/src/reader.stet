@@ -1,114 +1,122 @@
 // The simplified screen reader: one voice, and a queue of the messages that wait for it.
 import ./message { Fate, Message }
 import ./promises {
-  comes_before, gives_way, is_accounted_for, is_admitted_notice, is_ahead_of, is_in_time_order,
-  is_last_admitted, is_protected, is_replacement, is_set_to, is_settled_notice, is_spoken_at,
-  is_stale_by, last_notice_place, may_interrupt, may_jump, may_replace, notices_ahead, place_of,
-  reaches_limit, stand_together, was_waiting_for,
+  are_true_places, comes_before, gives_way, is_accounted_for, is_admitted_notice, is_ahead_of,
+  is_in_time_order, is_last_admitted, is_protected, is_replacement, is_set_to, is_settled_notice,
+  is_spoken_at, is_stale_by, last_notice_place, may_interrupt, may_jump, may_replace, notices_ahead,
+  place_of, reaches_limit, stand_together, was_waiting_for,
 }
 import ./rules { Rules, Speed }
 import ./timing
 
 part proofs/reader
 
-// Plays the messages through the reader, and returns the fate of each.
-pub fn read_aloud(messages: [Message], rules: Rules, speed: Speed) -> List<Fate> {
+// Each message has a fate, and the place in the queue that it was given when it arrived.
+pub data Run { key speed: Speed, fates: List<Fate>, places: List<Size> }
+
+// Plays the messages through the reader.
+pub fn read_aloud(messages: [Message], rules: Rules, speed: Speed) -> Run {
   proved require is_in_time_order(messages)
   claim terminates
 
+  claim result.speed == speed and are_true_places(messages, result.fates, result.places)
+
   // Every message is heard in full, cut off at one of its own words, or dropped for a true cause.
-  claim result.size == messages.size
-  claim every i in 0..result.size { is_accounted_for(messages, rules, speed, i, result[i]) }
+  claim result.fates.size == messages.size
+  claim every i in 0..result.fates.size {
+    is_accounted_for(messages, rules, speed, i, result.fates[i])
+  }
 
   // A notice is turned away exactly if as many as the limit were already waiting, and it replaces
   // none.
-  claim every j in 0..result.size {
+  claim every j in 0..result.fates.size {
     if is_settled_notice(messages, j) {
-      (result[j] is :dropped(_, :queue_full))
-        == (reaches_limit(rules, notices_ahead(messages, result, j))
-          and not is_replacement(result, j))
+      (result.fates[j] is :dropped(_, :queue_full))
+        == (reaches_limit(rules, notices_ahead(messages, result.fates, j))
+          and not is_replacement(result.fates, j))
     }
   }
 
   // With the switch on, a notice replaces any earlier one that it finds waiting under its field.
-  claim every j in 0..result.size {
+  claim every j in 0..result.fates.size {
     every i in 0..j {
-      if may_replace(messages, rules, i, j) and was_waiting_for(messages, result[i], j) {
-        result[i] is :dropped(_, :replaced(by)) and by == j
+      if may_replace(messages, rules, i, j) and was_waiting_for(messages, result.fates[i], j) {
+        result.fates[i] is :dropped(_, :replaced(by)) and by == j
       }
     }
   }
 
   // So two never wait together: the earlier has left the queue by the time that the later comes.
-  claim every j in 0..result.size {
+  claim every j in 0..result.fates.size {
     every i in 0..j {
-      if may_replace(messages, rules, i, j) { result[i].start() <= messages[j].at }
+      if may_replace(messages, rules, i, j) { result.fates[i].start() <= messages[j].at }
     }
   }
 
   // A notice is never given up for one that's then turned away.
-  claim every fate in result {
-    if fate is :dropped(_, :replaced(by)) { is_admitted_notice(messages, result, by) }
+  claim every fate in result.fates {
+    if fate is :dropped(_, :replaced(by)) { is_admitted_notice(messages, result.fates, by) }
   }
 
   // Routine notices never cut off or clear another message, and they keep their order.
-  claim every fate in result {
+  claim every fate in result.fates {
     if fate is :cut(_, _, _, by) | :dropped(_, :cleared(by)) { messages[by].track != :notice }
   }
 
-  claim every j in 0..result.size {
+  claim every j in 0..result.fates.size {
     every i in 0..j {
       if messages[i].track == :notice and messages[j].track == :notice {
-        comes_before(result[i], result[j])
+        comes_before(result.fates[i], result.fates[j])
       }
     }
   }
 
   // Nothing counts as heard while something else was being said over it.
-  claim every j in 0..result.size {
+  claim every j in 0..result.fates.size {
     every i in 0..j {
-      comes_before(result[i], result[j]) or comes_before(result[j], result[i])
+      comes_before(result.fates[i], result.fates[j])
+        or comes_before(result.fates[j], result.fates[i])
     }
   }
 
   // Nothing is heard by ignoring an interruption or a clearing of the queue, unless it's protected.
-  claim every i in 0..result.size {
-    every j in 0..result.size { gives_way(messages, rules, i, result[i], j) }
+  claim every i in 0..result.fates.size {
+    every j in 0..result.fates.size { gives_way(messages, rules, i, result.fates[i], j) }
   }
 
   // If stale messages are skipped, one is only ever begun by cutting in as it arrives.
-  claim every i in 0..result.size {
+  claim every i in 0..result.fates.size {
     if rules.skips_stale
-        and result[i].was_spoken()
-        and is_stale_by(messages[i], result[i].start()) {
-      may_interrupt(rules, messages[i]) and result[i].start() == messages[i].at
+        and result.fates[i].was_spoken()
+        and is_stale_by(messages[i], result.fates[i].start()) {
+      may_interrupt(rules, messages[i]) and result.fates[i].start() == messages[i].at
     }
   }
 
   // Of two that were waiting together, the one behind isn't spoken until the one ahead is over.
-  claim every j in 0..result.size {
-    every i in 0..result.size {
-      if is_ahead_of(messages, result, rules, i, j)
-          and result[j].was_spoken()
-          and max(messages[i].at, messages[j].at) < result[j].start() {
-        result[i].end() <= result[j].start()
+  claim every j in 0..result.fates.size {
+    every i in 0..result.fates.size {
+      if is_ahead_of(messages, result.fates, rules, i, j)
+          and result.fates[j].was_spoken()
+          and max(messages[i].at, messages[j].at) < result.fates[j].start() {
+        result.fates[i].end() <= result.fates[j].start()
       }
     }
   }
 
   // No message waits in silence, so none gets past an interruption by being begun late.
-  claim every i in 0..result.size {
+  claim every i in 0..result.fates.size {
     every time: Size {
-      if messages[i].at <= time < result[i].start() {
-        any j in 0..result.size { is_spoken_at(result[j], time) }
+      if messages[i].at <= time < result.fates[i].start() {
+        any j in 0..result.fates.size { is_spoken_at(result.fates[j], time) }
       }
     }
   }
 
   // Nobody misses a protected alert that's still on the page.
-  claim every i in 0..result.size {
+  claim every i in 0..result.fates.size {
     if rules.protects_alerts and messages[i].track == :alert {
-      result[i] is :heard(_, _) or is_stale_by(messages[i], result[i].start())
+      result.fates[i] is :heard(_, _) or is_stale_by(messages[i], result.fates[i].start())
     }
   }
 
@@ -136,7 +144,7 @@ pub fn read_aloud(messages: [Message], rules: Rules, speed: Speed) -> List<Fate>
   proof limit_is_still_kept(before, reader)
   fates = reader.fates.map(fate => fate else panic("the queue has been emptied"))
   proof places_are_true(reader, fates, fates.size)
-  fates
+  Run { speed, fates, places: reader.places }
 }
 
 // A replacement stands in the queue just where the last notice admitted before it does. That's the
@@ -144,7 +152,8 @@ pub fn read_aloud(messages: [Message], rules: Rules, speed: Speed) -> List<Fate>
 pub proof fn a_replacement_takes_the_place(messages: [Message], rules: Rules, speed: Speed) {
   require is_in_time_order(messages)
 
-  claim if read_aloud(messages, rules, speed) returns fates {
+  claim if read_aloud(messages, rules, speed) returns run {
+    fates = run.fates
     every older, fate in fates {
       if fate is :dropped(_, :replaced(newer)) {
         every last in older..newer {
@@ -156,7 +165,8 @@ pub proof fn a_replacement_takes_the_place(messages: [Message], rules: Rules, sp
     }
   }
 
-  if read_aloud(messages, rules, speed) returns fates {
+  if read_aloud(messages, rules, speed) returns run {
+    fates = run.fates
     prove every newer in 0..fates.size {
       every last in 0..newer {
         if is_replacement(fates, newer) and is_last_admitted(messages, fates, last, newer) {
@@ -176,22 +186,20 @@ type Reader {
   // There's one for each message that has arrived, and those that are none make up the queue. A
   // message counts as heard as soon as it starts, and that's corrected if it's cut off.
   fates: List<Fate?> = [],
-  // Each of those has a place in the queue, which is its own position unless it replaced a notice.
-  // Those that share a place go in the order that they arrived.
+  // The queue goes by place, and those that share a place go in the order that they arrived.
   places: List<Size> = [],
-  // The place of the last notice that joined the back of the queue. A replacement takes this. It's
-  // the older one's own place unless a notice waits behind that, which mustn't be passed.
-  last_notice_place: Size = 0,
+  // The place of the last notice that was admitted to the queue.
+  place_to_share: Size = 0,
   // The message that started last, and when the voice will be done with it.
   latest: Size? = none,
   free_at: Int = 0,
 }
   claim is_in_time_order(@messages) and @fates.size <= @messages.size
-  claim @places.size == @fates.size and @last_notice_place <= max(@fates.size - 1, 0)
+  claim @places.size == @fates.size and @place_to_share <= max(@fates.size - 1, 0)
   claim every i, place in @places { place == i or (place < i and @messages[i].track == :notice) }
   claim every j in 0..@fates.size {
     if @fates[j] is none and @messages[j].track == :notice {
-      @places[j] <= @last_notice_place and every i in 0..j {
+      @places[j] <= @place_to_share and every i in 0..j {
         if @fates[i] is none and @messages[i].track == :notice { @places[i] <= @places[j] }
       }
     }
@@ -346,24 +354,21 @@ fn Reader.receive(edit self) {
 
   index = @fates.size
   (track, now) = (@messages[index].track, @messages[index].at)
-  if @outdated_by(index) is some(older) {
+  outdated = @outdated_by(index)
+  is_turned_away = track == :notice and outdated is none and @is_queue_full()
+
+  // A message's place is its own position, but a replacement shares that of the last notice to be
+  // admitted. That's the older one's place, unless a notice that mustn't be passed is behind it.
+  place = if outdated is none { index } else { @place_to_share }
+  if track == :notice and not is_turned_away { @place_to_share = place }
+  @places.push(place)
+  @fates.push(if is_turned_away { :dropped(now, :queue_full) } else { none })
+
+  if outdated is some(older) {
     // Since the older one is waiting, the voice is busy, and the newer one has to wait too.
     prove @free_at > now
     @fates[older] = :dropped(now, :replaced(index))
-    @fates.push(none)
-    @places.push(@last_notice_place)
-    return
   }
-
-  if track == :notice and @is_queue_full() {
-    @fates.push(:dropped(now, :queue_full))
-    @places.push(index)
-    return
-  }
-
-  if track == :notice { @last_notice_place = index }
-  @fates.push(none)
-  @places.push(index)
 
   // Only a message with no words can interrupt and free the voice within one instant.
   prove @messages[index].words.is_empty() or @messages[index].beats > 0

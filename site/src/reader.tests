@@ -15,7 +15,7 @@ fn say(track: Track, at: Int, text: Str, stale_at: Int? = none) -> Message {
 
 // At this speed each word takes 100 ms.
 fn fates_of(messages: [Message], rules: Rules = Rules {}) -> List<Fate> {
-  read_aloud(messages, rules, :fastest)
+  read_aloud(messages, rules, :fastest).fates
 }
 
 expect fates_of([]) == []
@@ -205,7 +205,7 @@ fn speech_in(scenario: Scenario) -> List<(Text, Int)> {
 
 fn queue_in(scenario: Scenario, time: Int) -> List<Text> {
   rehearsal = Rehearsal(scenario)
-  now = snapshot.snapshot_at(rehearsal.messages, rehearsal.runs[0].fates, scenario.rules, time)
+  now = snapshot.snapshot_at(rehearsal.messages, rehearsal.runs[0], scenario.rules, time)
   now.queue.map(index => rehearsal.messages[index].text())
 }
 
@@ -249,7 +249,7 @@ test "a notice that was turned away doesn't hold a replacement back" {
 test "the reader agrees with a plain one at every speed" (arrivals: List<Arrival>, rules: Rules) {
   for speed in Speed.all {
     messages = messages_from(arrivals, speed)
-    expect read_aloud(messages, rules, speed) == plain_fates(messages, rules, speed)
+    expect read_aloud(messages, rules, speed).fates == plain_fates(messages, rules, speed)
   }
 }
 
@@ -260,6 +260,6 @@ test "the reader agrees with a plain one when notices pile up" (
 ) {
   messages = messages_from(rushed(rushes), speed)
   for rules in replacing(drawn) {
-    expect read_aloud(messages, rules, speed) == plain_fates(messages, rules, speed)
+    expect read_aloud(messages, rules, speed).fates == plain_fates(messages, rules, speed)
   }
 }

@@ -4,7 +4,7 @@ import ./cue { Cue }
 import ./message { Fate, Message }
 import ./outcome
 import ./promises { is_in_time_order, is_settled_notice }
-import ./reader
+import ./reader { Run }
 import ./rehearsal_promises {
   had_time_for, is_failing, is_finished_by, is_finished_in, is_only_stale_in, is_read_stale,
   is_reading_of, is_requirement_relying_on_focus, is_stale_requirement, is_timed_truly,
@@ -16,9 +16,6 @@ import ./script
 import ./script_promises { announces, comes_from, finds, is_passage_of, is_script_of }
 
 part proofs/rehearsal
-
-// `fates` has one for each of the rehearsal's messages.
-pub data Run { key speed: Speed, fates: List<Fate> }
 
 pub type Rehearsal {
   // These are in the order of their messages, which is by time and then by track.
@@ -53,7 +50,7 @@ pub fn Rehearsal.new(scenario: Scenario) -> Rehearsal {
   // The messages are the scenario's, and every run plays all of them by the scenario's rules.
   claim result.messages == script.messages_of(scenario) and is_script_of(scenario, result.messages)
   claim every run in result.runs {
-    run.fates == reader.read_aloud(result.messages, scenario.rules, run.speed)
+    run == reader.read_aloud(result.messages, scenario.rules, run.speed)
   }
 
   // So the reader's claim about a full queue leaves out none of a scenario's notices.
@@ -62,20 +59,24 @@ pub fn Rehearsal.new(scenario: Scenario) -> Rehearsal {
   }
 
   messages = script.messages_of(scenario)
-  runs = Speed.all
-    .filter(speed => scenario.speeds.has(speed))
-    .map(speed => run_at(messages, scenario.rules, speed))
+  speeds = Speed.all.filter(speed => scenario.speeds.has(speed))
+  runs = speeds.map(speed => run_at(messages, scenario.rules, speed))
+
+  // Without this, the claim that no speed is run twice takes a long search.
+  prove every speed: Speed {
+    runs.count(run => run.speed == speed) == speeds.count_of(speed)
+  }
 
   Rehearsal { cues: scenario.cues.sorted_by(cue => (cue.at, Int(cue.track()))), messages, runs }
 }
 
 fn run_at(messages: [Message], rules: Rules, speed: Speed) -> Run {
   proved require is_in_time_order(messages)
-  claim result.speed == speed and result.fates == reader.read_aloud(messages, rules, speed)
+  claim result.speed == speed and result == reader.read_aloud(messages, rules, speed)
   claim result.fates.size == messages.size
   claim every i in 0..messages.size { is_timed_truly(messages[i], result.fates[i], speed) }
 
-  Run { speed, fates: reader.read_aloud(messages, rules, speed) }
+  reader.read_aloud(messages, rules, speed)
 }
 
 // The positions of the messages that say a cue's words, in the order that they're sent.

@@ -153,10 +153,8 @@ test "a scenario's runs and verdict agree with the plain script and reader" (ske
 
 fn expect_plain_verdict(scenario: Scenario) {
   (rehearsal, messages) = (Rehearsal(scenario), plain_messages(scenario))
-  expect rehearsal.runs == scenario.speeds.map(speed => Run {
-    speed,
-    fates: plain_fates(messages, scenario.rules, speed),
-  })
+  expect rehearsal.runs.map(run => (run.speed, run.fates))
+    == scenario.speeds.map(speed => (speed, plain_fates(messages, scenario.rules, speed)))
 
   (failing, required) = (plain_failures(scenario), scenario.cues.count(cue => cue.is_required))
   expect rehearsal.failures().map(cue => cue.id).sorted() == failing.sorted()

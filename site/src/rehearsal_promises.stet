@@ -3,7 +3,8 @@
 import ./cue { Cue }
 import ./message { Fate, Message }
 import ./promises { is_stale_by }
-import ./rehearsal { Rehearsal, Run }
+import ./reader { Run }
+import ./rehearsal { Rehearsal }
 import ./rules { Speed }
 import ./timing { beats_due }
 

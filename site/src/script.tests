@@ -43,7 +43,7 @@ fn speech_with_move_to(field: Int) -> List<(Text, Int, Fate)> {
   cues = [focus(street, 0), typed(2000, "5338012", pace: :steady), focus(field, 2750)]
   scenario = scenario_of(cues, rules: Preset.patient.rules(), speeds: [:usual])
   messages = messages_of(scenario)
-  fates = reader.read_aloud(messages, scenario.rules, :usual)
+  fates = reader.read_aloud(messages, scenario.rules, :usual).fates
   var speech = List<(Text, Int, Fate)>()
   for index, message in messages {
     if index > 0 and not message.words.is_empty() {

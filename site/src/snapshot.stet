@@ -1,7 +1,7 @@
 // What the reader is doing at one instant of a run.
 import ./message { Fate, Message }
-import ./promises { comes_before, is_ahead_of, is_in_time_order, last_notice_place, place_of }
-import ./reader
+import ./promises { are_true_places, comes_before, is_ahead_of, is_in_time_order }
+import ./reader { Run }
 import ./rules { Rules, Speed }
 import ./timing { beats_due }
 
@@ -9,32 +9,34 @@ import ./timing { beats_due }
 // the past begins with the most recent.
 pub data Snapshot { speaking: Size? = none, queue: List<Size> = [], past: List<Size> = [] }
 
-pub fn snapshot_at(messages: [Message], fates: [Fate], rules: Rules, time: Int) -> Snapshot {
+pub fn snapshot_at(messages: [Message], run: Run, rules: Rules, time: Int) -> Snapshot {
   // It shows the message that's being spoken, and silence only if there's none.
-  claim if result.speaking is some(i) { stage_of(messages, fates, i, time) == :spoken }
+  claim if result.speaking is some(i) { stage_of(messages, run.fates, i, time) == :spoken }
   claim if result.speaking is none {
-    every i in 0..messages.size { stage_of(messages, fates, i, time) != :spoken }
+    every i in 0..messages.size { stage_of(messages, run.fates, i, time) != :spoken }
   }
 
   // It lists just those that are waiting, once each, in the order that the reader takes them.
   claim every i: Size {
-    result.queue.has(i) == (stage_of(messages, fates, i, time) == :waiting)
+    result.queue.has(i) == (stage_of(messages, run.fates, i, time) == :waiting)
   }
 
-  claim every later in 0..result.queue.size {
-    every earlier in 0..later {
-      is_ahead_of(messages, fates, rules, result.queue[earlier], result.queue[later])
+  claim if are_true_places(messages, run.fates, run.places) {
+    every later in 0..result.queue.size {
+      every earlier in 0..later {
+        is_ahead_of(messages, run.fates, rules, result.queue[earlier], result.queue[later])
+      }
     }
   }
 
   // It lists just those that are over, once each, with the latest first.
   claim every i: Size {
-    result.past.count_of(i) == Int(stage_of(messages, fates, i, time) == :over)
+    result.past.count_of(i) == Int(stage_of(messages, run.fates, i, time) == :over)
   }
 
   claim every later in 0..result.past.size {
     every earlier in 0..later {
-      fates[result.past[earlier]].end() >= fates[result.past[later]].end()
+      run.fates[result.past[earlier]].end() >= run.fates[result.past[later]].end()
     }
   }
 
@@ -46,45 +48,19 @@ pub fn snapshot_at(messages: [Message], fates: [Fate], rules: Rules, time: Int) 
     }
 
     if message.at > time or message.words.is_empty() { continue }
-    if time < fates[index].start() {
+    if time < run.fates[index].start() {
       now.queue.push(index)
-    } else if time < fates[index].end() {
+    } else if time < run.fates[index].end() {
       now.speaking = index
     } else {
       now.past.push(index)
     }
   }
 
-  places = places_in_queue(messages, fates)
-  now.queue.sort_by(index => (rules.manner(messages[index].track) == :waits, places[index]))
-  now.past.sort_by(index => fates[index].end())
+  now.queue.sort_by(index => (rules.manner(messages[index].track) == :waits, run.places[index]))
+  now.past.sort_by(index => run.fates[index].end())
   now.past.reverse()
   now
-}
-
-// The place that the reader gave each message. A replacement shares that of the last notice to join
-// the back of the queue.
-fn places_in_queue(messages: [Message], fates: [Fate]) -> List<Size> {
-  claim result.size == messages.size
-  claim every i, place in result { place == place_of(messages, fates, i) }
-
-  replacements =
-    fates.filter_map(fate => if fate is :dropped(_, :replaced(by)) { by } else { none })
-  var places = List<Size>(), last_joined: Size = 0
-  for index, message in messages {
-    invariant places.size == index and last_joined == last_notice_place(messages, fates, index)
-
-    if replacements.has(index) {
-      places.push(last_joined)
-    } else {
-      places.push(index)
-      if message.track == :notice and fates[index] is not :dropped(_, :queue_full) {
-        last_joined = index
-      }
-    }
-  }
-
-  places
 }
 
 spec type Stage = unseen | waiting | spoken | over
@@ -140,22 +116,25 @@ fn word_reached(message: Message, fate: Fate, word_time: Int, time: Int) -> Size
 pub proof fn scrubbing_matches_the_run(messages: [Message], rules: Rules, speed: Speed, time: Int) {
   require is_in_time_order(messages)
 
-  claim if reader.read_aloud(messages, rules, speed) returns fates {
-    if snapshot_at(messages, fates, rules, time) returns now {
+  claim if reader.read_aloud(messages, rules, speed) returns run {
+    fates = run.fates
+    if snapshot_at(messages, run, rules, time) returns now {
       // No other message is being spoken, and the queue is spoken from the top down.
       (every i in 0..messages.size {
         if stage_of(messages, fates, i, time) == :spoken { now.speaking == i }
       })
         and every later in 0..now.queue.size {
           every earlier in 0..later {
-            comes_before(fates[now.queue[earlier]], fates[now.queue[later]])
+            is_ahead_of(messages, fates, rules, now.queue[earlier], now.queue[later])
+              and comes_before(fates[now.queue[earlier]], fates[now.queue[later]])
           }
         }
     }
   }
 
   // One of the message's own words is being said, and no word that's lost is ever shown as said.
-  claim if reader.read_aloud(messages, rules, speed) returns fates {
+  claim if reader.read_aloud(messages, rules, speed) returns run {
+    fates = run.fates
     every i in 0..messages.size {
       if stage_of(messages, fates, i, time) == :spoken {
         shows_words_truly(messages[i], fates[i], speed.word_time(), time)
@@ -181,7 +160,8 @@ spec fn shows_words_truly(message: Message, fate: Fate, word_time: Int, time: In
 pub proof fn a_cut_names_the_word_on_show(messages: [Message], rules: Rules, speed: Speed) {
   require is_in_time_order(messages)
 
-  claim if reader.read_aloud(messages, rules, speed) returns fates {
+  claim if reader.read_aloud(messages, rules, speed) returns run {
+    fates = run.fates
     every i, message in messages {
       if fates[i] is :cut(from, to, word, _) and from < to {
         if word_states(message, fates[i], speed.word_time(), to - 1) returns states {

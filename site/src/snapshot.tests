@@ -4,9 +4,10 @@ import ./sketch { Arrival, Rush, messages_from, replacing, rushed }
 test "a message that may jump the queue is listed first" {
   messages = [Message(:notice, 0, ["a"]), Message(:notice, 10, ["b"]), Message(:alert, 20, ["c"])]
   fates = [Fate.heard(0, 100), Fate.heard(200, 300), Fate.heard(100, 200)]
+  run = Run { speed: :fastest, fates, places: [0, 1, 2] }
   rules = Rules { alert: :goes_next }
-  expect snapshot_at(messages, fates, rules, 20) == Snapshot { speaking: 0, queue: [2, 1] }
-  expect snapshot_at(messages, fates, rules, 200) == Snapshot { speaking: 1, past: [2, 0] }
+  expect snapshot_at(messages, run, rules, 20) == Snapshot { speaking: 0, queue: [2, 1] }
+  expect snapshot_at(messages, run, rules, 200) == Snapshot { speaking: 1, past: [2, 0] }
 }
 
 fn expect_words(message: Message, fate: Fate, speech: Speech, speed: Speed, time: Int) {
@@ -42,17 +43,17 @@ test "scrubbing shows a plain reader's queue when notices pile up" (
 }
 
 fn expect_plain_glimpses(messages: [Message], rules: Rules, speed: Speed) {
-  fates = reader.read_aloud(messages, rules, speed)
+  run = reader.read_aloud(messages, rules, speed)
   for glimpse in plain_run(messages, rules, speed).glimpses {
     // Nothing changes between one tick and the next.
     for time in [glimpse.time, glimpse.time + tick - 1] {
-      now = snapshot_at(messages, fates, rules, time)
+      now = snapshot_at(messages, run, rules, time)
       expect now.speaking == glimpse.speech?.index
       expect now.queue == glimpse.queue.filter(index => not messages[index].words.is_empty())
       expect now.past.map(index => Int(index)).sorted()
         == glimpse.finished.filter(index => not messages[index].words.is_empty()).sorted()
       if glimpse.speech is some(speech) {
-        expect_words(messages[speech.index], fates[speech.index], speech, speed, time)
+        expect_words(messages[speech.index], run.fates[speech.index], speech, speed, time)
       }
     }
   }
@@ -60,11 +61,11 @@ fn expect_plain_glimpses(messages: [Message], rules: Rules, speed: Speed) {
 
 test "a message is on show at its key moment" (arrivals: Arrivals, rules: Rules, speed: Speed) {
   messages = messages_from(arrivals, speed)
-  fates = reader.read_aloud(messages, rules, speed)
+  run = reader.read_aloud(messages, rules, speed)
   for index, message in messages {
     if message.words.is_empty() { continue }
-    fate = fates[index]
-    now = snapshot_at(messages, fates, rules, key_moment(message, fate))
+    fate = run.fates[index]
+    now = snapshot_at(messages, run, rules, key_moment(message, fate))
     if fate.end() > fate.start() {
       expect now.speaking == index
     } else if not fate.was_spoken() and fate.start() > message.at {

@@ -123,7 +123,7 @@ spec fn Reader.is_cleared_from(self, before: Reader, by: Size) -> Bool {
     and @rules == before.rules
     and @speed == before.speed
     and @places == before.places
-    and @last_notice_place == before.last_notice_place
+    and @place_to_share == before.place_to_share
     and @latest == before.latest
     and @free_at == before.free_at
     and @fates.size == before.fates.size
@@ -178,21 +178,22 @@ spec fn Reader.was_turned_away(self, index: Int) -> Bool {
   @fates.get(index) is some(some(:dropped(_, :queue_full)))
 }
 
-// Whether the message at this position is a notice that joined the back of the queue.
-spec fn Reader.has_joined(self, index: Int) -> Bool {
-  0 <= index < @fates.size
-    and @messages[index].track == :notice
-    and @places[index] == index
-    and not @was_turned_away(index)
+// This is `is_admitted_notice`, for a run that isn't over.
+spec fn Reader.is_admitted(self, index: Int) -> Bool {
+  0 <= index < @fates.size and @messages[index].track == :notice and not @was_turned_away(index)
 }
 
-// Whether the notice at `place` was the last to join the back of the queue before position `end`.
-spec fn Reader.joined_last(self, place: Int, end: Int) -> Bool {
-  place < end and @has_joined(place) and every k in place + 1..end { not @has_joined(k) }
+// Whether the notice at `place` is the last before position `end` to be admitted to a place of its
+// own. Any that were admitted after it are replacements, which share that place.
+spec fn Reader.is_last_place(self, place: Int, end: Int) -> Bool {
+  place < end
+    and @is_admitted(place)
+    and @places[place] == place
+    and every k in place + 1..end { not @is_admitted(k) or @places[k] != k }
 }
 
-// Just the replacements have a place that isn't their own, and it's that of the last notice to
-// join.
+// Just the replacements have a place that isn't their own, and it's the last that a notice was
+// given.
 spec fn Reader.has_true_places(self) -> Bool {
   opaque
   (every i in 0..@fates.size {
@@ -202,13 +203,11 @@ spec fn Reader.has_true_places(self) -> Bool {
   })
     and (every j in 0..@fates.size {
       if @places[j] != j {
-        @joined_last(@places[j], j) and any i in 0..j { @replacer_of(i) == j }
+        @is_last_place(@places[j], j) and any i in 0..j { @replacer_of(i) == j }
       }
     })
     and every i in 0..@fates.size {
-      if @messages[i].track == :notice and not @was_turned_away(i) {
-        @joined_last(@last_notice_place, @fates.size)
-      }
+      if @is_admitted(i) { @is_last_place(@place_to_share, @fates.size) }
     }
 }
 
@@ -216,7 +215,7 @@ spec fn Reader.has_true_places(self) -> Bool {
 spec fn Reader.has_the_places_of(self, before: Reader) -> Bool {
   @messages == before.messages
     and @places == before.places
-    and @last_notice_place == before.last_notice_place
+    and @place_to_share == before.place_to_share
     and every i in 0..@fates.size {
       @replacer_of(i) == before.replacer_of(i) and @was_turned_away(i) == before.was_turned_away(i)
     }
@@ -238,7 +237,7 @@ proof fn places_are_true(reader: Reader, fates: [Fate], count: Int) {
   }
 
   claim every place in 0..count {
-    if reader.joined_last(place, count) {
+    if reader.is_last_place(place, count) {
       last_notice_place(reader.messages, fates, count) == place
     }
   }

@@ -1,6 +1,6 @@
 // The playhead, and which of the runs the preview follows.
 import ../account { Ending }
-import ../rehearsal { Run }
+import ../reader { Run }
 import ../rules { Speed }
 import ../snapshot
 import ./work
@@ -15,8 +15,7 @@ pub live time = min(@wanted_time, work.span)
 pub live followed: Run =
   work.results.runs.first_where(run => run.speed == @wanted_speed) else work.results.runs[0]
 
-pub live now =
-  snapshot.snapshot_at(work.results.messages, @followed.fates, work.scenario.rules, @time)
+pub live now = snapshot.snapshot_at(work.results.messages, @followed, work.scenario.rules, @time)
 
 pub fn seek(to: Int) {
   @is_playing = false

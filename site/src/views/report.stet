@@ -5,7 +5,7 @@ import ../account { Account, Ending }
 import ../cue { Cue }
 import ../message { Track }
 import ../outcome { seconds }
-import ../rehearsal { Run }
+import ../reader { Run }
 import ../rules { Speed }
 import ../state/playback
 import ../state/work

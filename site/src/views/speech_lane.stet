@@ -3,7 +3,7 @@ import icons { Icon }
 import ../layout { percent }
 import ../message { Fate, Message }
 import ../outcome
-import ../rehearsal { Run }
+import ../reader { Run }
 import ../state/playback
 import ../state/work
 

@@ -3,6 +3,7 @@ import ./cue { Cue }
 import ./form
 import ./message { Cause, Fate, Message }
 import ./rules { Speed }
+import ./time_text { seconds }
 
 // A message is late if it waited, and stale if the page had moved on by the time that it was read.
 pub table Status | label: Str {
@@ -112,15 +113,6 @@ fn explain(messages: [Message], cause: Cause) -> Text {
 }
 
 pub fn mention(message: Message) -> Text { "the {message.track.noun} at {seconds(message.at)}" }
-
-// A time that isn't negative, with as many decimal places as it needs, as in "2.45 s".
-pub fn seconds(time: Int) -> Text {
-  var fraction = (time % 1000).zero_pad(3)
-  while fraction.ends_with("0") { fraction.truncate(fraction.size - 1) }
-  if fraction.is_empty() { "{time / 1000} s" } else { "{time / 1000}.{fraction} s" }
-}
-
-expect [0, 50, 2450, 6300, 10_000].map(seconds) == ["0 s", "0.05 s", "2.45 s", "6.3 s", "10 s"]
 
 pub data Count { lost: Int = 0, stale: Int = 0 }
 

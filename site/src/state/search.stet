@@ -3,9 +3,9 @@ import worker
 import widgets/toasts
 import ../cue { Cue }
 import ../layout
-import ../outcome { seconds }
 import ../remedy
 import ../scenario { Scenario }
+import ../time_text { seconds }
 import ./work
 
 // This is a port so that a test can make the search take time.

@@ -61,10 +61,12 @@ view TypingFields(cue: Cue, typing: Typing) {
   <EntryField
     id="cue-subject"
     label="Keys"
+    current={typing.keys}
     text={typing.keys}
-    hint="This needs a key at least, and a few words at most. Any more isn’t kept."
-    kept_as={typed => Keys.of(typed)}
-    on.enter={put_detail(cue, :typing(Typing { ..typing, keys: Keys(value) }), burst: "keys")}
+    parse={typed => Keys.of(typed)}
+    complaint="This needs a key at least, and a few words at most. Any more isn’t kept."
+    fallback={:keep_last}
+    on.enter={put_detail(cue, :typing(Typing { ..typing, keys: value }), burst: "keys")}
   />
   <p class="hint">"Each key goes to whichever text box has the focus."</p>
   <label>
@@ -82,7 +84,7 @@ view UpdateFields(cue: Cue, update: Update) {
   <WordingField
     id="cue-subject"
     label="Words"
-    text={update.text}
+    wording={update.text}
     on.enter={put_detail(cue, :update(Update { ..update, text: value }), burst: "words")}
   />
   <div class="pair">

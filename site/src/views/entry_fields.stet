@@ -1,44 +1,51 @@
-// Fields that change the scenario as they're typed in. Text that isn't acceptable stays in the
-// field, with a hint, and the value goes back to what it was before the typing began. Otherwise
-// a refused "500" would leave behind the "50" that was typed on the way. Words that grow too long
-// are different: the last that fitted are kept, since they may have taken a while to write.
+// Boxes that change the scenario as they're typed in. Text that's refused stays in the box, with a
+// complaint under it.
 import ../cue { Wording, latest_start }
-import ../outcome { seconds }
 import ../state/work
+import ../time_text { read_seconds, seconds, write_seconds }
 
-// What's in a field, the value before the typing began, and the value that the typing has left.
-data Draft { typed: Text, original: Text, kept: Text }
+// What becomes of the value when text is refused. Blank text that's refused always goes back.
+pub type Fallback =
+  // It goes back to what it was before the typing began. Otherwise a refused "500" would leave
+  // behind the "50" that was typed on the way.
+  | go_back
+  // The last that fitted is kept, since long words may have taken a while to write.
+  | keep_last
 
-// `kept_as` gives what `text` will be once this is entered, or none if it isn't acceptable.
-pub view EntryField(
+// What's in a box, the value before the typing began, and the value that the typing has left.
+data Draft<T> { typed: Text, is_refused: Bool, original: T, kept: T }
+
+// `text` is how the `current` value is written. `parse` gives none for text that's refused.
+pub view EntryField<T: Copy + Equal + Owned>(
   label: Str,
+  current: T,
   text: Str,
-  hint: Str,
-  kept_as: fn(Str) -> Text?,
-  on.enter: Text,
-  is_number: Bool = false,
+  parse: fn(Str) -> T?,
+  complaint: Str,
+  fallback: Fallback,
+  on.enter: T,
   ...input,
 ) {
-  var draft: Draft? = none
-  live is_refused = @draft is some(draft) and kept_as(draft.typed) is none
+  var draft: Draft<T>? = none
+  live is_refused = @draft is some(draft) and draft.is_refused
 
-  // A drag by touch, or another tab, can change the value while the field keeps the focus.
+  // A drag by touch, or another tab, can change the value while the box keeps the focus.
   task drop_outdated_draft {
-    restart on text
+    restart on current
 
-    if @draft?.kept != text { @draft = none }
+    if @draft is some(draft) and draft.kept != current { @draft = none }
   }
 
   fn enter(typed: Text) {
-    original = @draft?.original else Text(text)
-    if kept_as(typed) is some(kept) {
-      @draft = Draft { typed, original, kept }
-      on.enter(typed)
-    } else if is_number or typed.is_blank() {
-      @draft = Draft { typed, original, kept: original }
+    original = if @draft is some(draft) { draft.original } else { current }
+    if parse(typed) is some(kept) {
+      @draft = Draft { typed, is_refused: false, original, kept }
+      on.enter(kept)
+    } else if fallback == :go_back or typed.is_blank() {
+      @draft = Draft { typed, is_refused: true, original, kept: original }
       on.enter(original)
     } else {
-      @draft = Draft { typed, original, kept: text }
+      @draft = Draft { typed, is_refused: true, original, kept: current }
     }
   }
 
@@ -57,18 +64,20 @@ pub view EntryField(
         }
       />
     </label>
-    if @is_refused { <small class="danger" role="alert">{hint}</small> }
+    if @is_refused { <small class="danger" role="alert">{complaint}</small> }
   </div>
 }
 
-pub view WordingField(label: Str, text: Str, on.enter: Wording, id: HtmlName? = none) {
+pub view WordingField(label: Str, wording: Wording, on.enter: Wording, id: HtmlName? = none) {
   <EntryField
     id={id}
     label={label}
-    text={text}
-    hint="This needs a word at least, and a few sentences at most. Any more isn’t kept."
-    kept_as={typed => Wording.of(typed)}
-    on.enter={if Wording.of(value) is some(wording) { on.enter(wording) }}
+    current={wording}
+    text={wording}
+    parse={typed => Wording.of(typed)}
+    complaint="This needs a word at least, and a few sentences at most. Any more isn’t kept."
+    fallback={:keep_last}
+    on.enter={on.enter(value)}
   />
 }
 
@@ -76,21 +85,11 @@ pub view SecondsField(label: Str, time: Int, least: Int, on.enter: Int) {
   <EntryField
     label={label}
     inputmode="decimal"
-    is_number={true}
+    current={time}
     text={write_seconds(time)}
-    hint="Enter a number from {seconds(least)} to {seconds(latest_start)}."
-    kept_as={typed => read_seconds(typed, least).map(write_seconds)}
-    on.enter={if read_seconds(value, least) is some(entered) { on.enter(entered) }}
+    parse={typed => read_seconds(typed, least, latest_start)}
+    complaint="Enter a number from {seconds(least)} to {seconds(latest_start)}."
+    fallback={:go_back}
+    on.enter={on.enter(value)}
   />
 }
-
-fn write_seconds(time: Int) -> Text { seconds(time).replace(" s", "") }
-
-fn read_seconds(text: Str, least: Int) -> Int? {
-  number = try text.trim().replace(",", ".").to_float()
-  time = try (number * 1000.0).round().to_int()
-  if least <= time <= latest_start { time } else { none }
-}
-
-expect read_seconds(" 6,35", 0) == 6350
-expect read_seconds(each("", "soon", "-1", "0.05", "120.1", "1e999"), 100) is none

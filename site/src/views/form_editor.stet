@@ -8,7 +8,7 @@ import ./entry_fields { EntryField, WordingField }
 pub view FormEditor() {
   <WordingField
     label="Title"
-    text={work.scenario.title}
+    wording={work.scenario.title}
     on.enter={work.change(it => it.title = value, burst: "title")}
   />
   for index, field in work.scenario.fields { <FieldEditor field={field} number={index + 1}/> }
@@ -23,11 +23,16 @@ pub view FormEditor() {
   </p>
 }
 
+// Blank text is accepted, and means that the field has no hint.
+fn read_hint(typed: Str) -> Wording?? {
+  if typed.is_blank() { some(none) } else { some(try Wording.of(typed)) }
+}
+
 view FieldEditor(field: Field, number: Int) {
   <div class="field-editor">
     <WordingField
       label="Label {number}"
-      text={field.label}
+      wording={field.label}
       on.enter={work.change(
         it => it.put_field(Field { ..field, label: value }),
         burst: "label {field.id}",
@@ -54,12 +59,14 @@ view FieldEditor(field: Field, number: Int) {
     </button>
     <EntryField
       label="Hint {number}"
+      current={field.hint}
       text={field.hint else ""}
       placeholder="None"
-      hint="This takes a few sentences at most. Any more isn’t kept."
-      kept_as={typed => if typed.is_blank() { "" } else { Wording.of(typed) }}
+      parse={typed => read_hint(typed)}
+      complaint="This takes a few sentences at most. Any more isn’t kept."
+      fallback={:keep_last}
       on.enter={work.change(
-        it => it.put_field(Field { ..field, hint: Wording.of(value) }),
+        it => it.put_field(Field { ..field, hint: value }),
         burst: "hint {field.id}",
       )}
     />

@@ -4,11 +4,11 @@ import extra/data_table
 import ../account { Account, Ending }
 import ../cue { Cue }
 import ../message { Track }
-import ../outcome { seconds }
 import ../reader { Run }
 import ../rules { Speed }
 import ../state/playback
 import ../state/work
+import ../time_text { seconds }
 import ./symbols { StatusLabel, TrackIcon }
 
 // A focus move, an update or a key's echo. `echo` is that message's position in the rehearsal.

@@ -1,8 +1,9 @@
 // The words being spoken at the playhead, those still waiting, and those that are over.
-import ../outcome { seconds }
+import ../outcome
 import ../snapshot
 import ../state/playback
 import ../state/work
+import ../time_text { seconds }
 import ./scrolling
 import ./symbols { StatusLabel, TrackIcon }
 

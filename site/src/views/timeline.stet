@@ -3,9 +3,9 @@ import icons { Icon }
 import page
 import ../layout { percent }
 import ../message { Track }
-import ../outcome { seconds }
 import ../state/playback
 import ../state/work
+import ../time_text { seconds }
 import ./scrolling
 import ./speech_lane { SpeechLane }
 import ./track_lane { TrackLane }

@@ -2,11 +2,11 @@
 import icons { Icon }
 import ../layout { Clip, percent }
 import ../message { Track }
-import ../outcome { seconds }
 import ../state/drag
 import ../state/playback
 import ../state/selection
 import ../state/work
+import ../time_text { seconds }
 import ./symbols { TrackIcon }
 
 // `visible` is how much time fits across the screen.

@@ -3,6 +3,7 @@ import widgets/toasts
 import ../cue { Cue, Start, latest_start }
 import ../message { Track }
 import ../scenario { max_cues }
+import ../undo_steps { Burst }
 import ./work
 
 pub table Pane | label: Str {
@@ -37,7 +38,7 @@ pub fn remove() {
   work.change(it => it.remove_cue(id))
 }
 
-pub fn nudge(by: Int) {
+pub fn nudge(by: Int, burst: Burst) {
   cue = @selected else return
-  work.change(it => it.put_cue(cue.shifted(:whole, by)))
+  work.change(it => it.put_cue(cue.shifted(:whole, by)), burst: burst)
 }

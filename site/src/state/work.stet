@@ -1,21 +1,17 @@
 // The scenario that's being edited, and what follows from it.
 import storage
-import extra/undo { History }
 import ../cue { Cue }
 import ../examples { Example }
 import ../layout
 import ../rehearsal { Rehearsal }
 import ../scenario { Scenario }
+import ../undo_steps { Burst, UndoSteps }
 
-var history = History<Scenario>.new(max_steps: 200)
+var steps = UndoSteps()
 
-// A spell of typing in one field, or one press of an arrow key, with how things stood before it.
-data Burst { name: Text, scenario: Scenario, history: History<Scenario> }
-
-var open_burst: Burst? = none
-
-// While an arrow key is down, this names the burst that changes join if they name none themselves.
-var held_key: Text? = none
+// The burst of the arrow key that's down. A list changes by itself on an arrow key, and its handler
+// can't tell that from a click.
+var held_arrow: Burst? = none
 
 const storage_key = "scenario"
 
@@ -35,8 +31,8 @@ pub live results = if @trial is none { @settled_results } else { Rehearsal(@scen
 
 // The scale holds still during a drag.
 pub live span = layout.span_of(@settled, @settled_results)
-pub live can_undo = @history.can_undo()
-pub live can_redo = @history.can_redo()
+pub live can_undo = @steps.can_undo()
+pub live can_redo = @steps.can_redo()
 
 fn with_trial(take base: Scenario, moved: Cue?) -> Scenario {
   if moved is some(cue) { base.put_cue(cue) }
@@ -47,46 +43,37 @@ pub fn saved_text() -> Text? { Storage.get(:local, storage_key) }
 
 pub fn try_out(moved: Cue?) { @trial = moved }
 
-// Changes in a row that name the same burst are undone together.
-pub fn change(make_change: fn(edit Scenario), burst: Str? = none) {
+// A change that names no burst belongs to that of the arrow key that's down, if one is.
+pub fn change(make_change: fn(edit Scenario), burst: Burst? = none) {
   var changed = copy @saved.value
   make_change(edit changed)
   if changed == @saved.value { return }
-  joins = burst.map(name => Text(name)) else @held_key
-  if @open_burst is some(open) and joins == open.name {
-    // Typing that ends up where it began leaves nothing to undo.
-    if changed == open.scenario { (@history, @open_burst) = (open.history, none) }
-  } else {
-    @open_burst = joins.map(name => Burst { name, scenario: @saved.value, history: @history })
-    @history.record(@saved.value)
-  }
-
+  @steps.record(@saved.value, changed, burst else @held_arrow)
   @saved.set(changed)
 }
 
-pub fn end_burst() { @open_burst = none }
+pub fn end_burst() { @steps.end_burst() }
 
-// An arrow key's press and all its repeats are one burst, whichever control they change.
 pub fn hold_key(key: KeyEvent) {
-  @held_key = if key.key.starts_with("Arrow") { key.key } else { none }
-  if not key.repeat and @open_burst?.name == @held_key { end_burst() }
+  if not key.key.starts_with("Arrow") { return release_key() }
+  burst = Burst.arrow(key.key)
+
+  // A second press of the same key is a new step.
+  if not key.repeat and @steps.is_in(burst) { end_burst() }
+  @held_arrow = burst
 }
 
-pub fn release_key() { @held_key = none }
+pub fn release_key() { @held_arrow = none }
 
 pub fn undo_change() {
-  end_burst()
   var restored = copy @saved.value
-  if @history.undo(edit restored) { @saved.set(restored) }
+  if @steps.undo(edit restored) { @saved.set(restored) }
 }
 
 pub fn redo_change() {
   var restored = copy @saved.value
-  if @history.redo(edit restored) { @saved.set(restored) }
+  if @steps.redo(edit restored) { @saved.set(restored) }
 }
 
 // After another tab's edit, Undo here would erase that tab's work.
-fn forget_history() {
-  end_burst()
-  @history.clear()
-}
+fn forget_history() { @steps = UndoSteps() }

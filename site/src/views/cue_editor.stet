@@ -4,14 +4,15 @@ import ../account
 import ../cue { Cue, Detail, Keys, Occasion, Pace, Start, Stay, Typing, Update, shortest_stay }
 import ../state/selection
 import ../state/work
+import ../undo_steps { Burst }
 import ./entry_fields { EntryField, SecondsField, WordingField }
 import ./symbols { StatusLabel, TrackIcon }
 
 const usual_stay = 3000
 
-fn put(changed: Cue, burst: Str? = none) { work.change(it => it.put_cue(changed), burst: burst) }
+fn put(changed: Cue, burst: Burst? = none) { work.change(it => it.put_cue(changed), burst: burst) }
 
-fn put_detail(cue: Cue, detail: Detail, burst: Str? = none) {
+fn put_detail(cue: Cue, detail: Detail, burst: Burst? = none) {
   put(Cue { ..cue, detail }, burst: burst)
 }
 
@@ -32,7 +33,7 @@ pub view CueEditor(cue: Cue) {
     label="Happens at, in seconds"
     time={cue.at}
     least={0}
-    on.enter={put(Cue { ..cue, at: Start(value) }, burst: "time")}
+    on.enter={put(Cue { ..cue, at: Start(value) }, burst: :in_box("time"))}
   />
   if cue.detail is :update(update) { <StayFields cue={cue} update={update}/> }
   if cue.track() != :typing {
@@ -66,7 +67,7 @@ view TypingFields(cue: Cue, typing: Typing) {
     parse={typed => Keys.of(typed)}
     complaint="This needs a key at least, and a few words at most. Any more isn’t kept."
     fallback={:keep_last}
-    on.enter={put_detail(cue, :typing(Typing { ..typing, keys: value }), burst: "keys")}
+    on.enter={put_detail(cue, :typing(Typing { ..typing, keys: value }), burst: :in_box("keys"))}
   />
   <p class="hint">"Each key goes to whichever text box has the focus."</p>
   <label>
@@ -85,7 +86,7 @@ view UpdateFields(cue: Cue, update: Update) {
     id="cue-subject"
     label="Words"
     wording={update.text}
-    on.enter={put_detail(cue, :update(Update { ..update, text: value }), burst: "words")}
+    on.enter={put_detail(cue, :update(Update { ..update, text: value }), burst: :in_box("words"))}
   />
   <div class="pair">
     <label>
@@ -120,7 +121,7 @@ view UpdateFields(cue: Cue, update: Update) {
 }
 
 view StayFields(cue: Cue, update: Update) {
-  fn set_stay(stay: Stay?, burst: Str? = none) {
+  fn set_stay(stay: Stay?, burst: Burst? = none) {
     put_detail(cue, :update(Update { ..update, stay }), burst: burst)
   }
 
@@ -137,7 +138,7 @@ view StayFields(cue: Cue, update: Update) {
       label="On the page for, in seconds"
       time={stay}
       least={shortest_stay}
-      on.enter={set_stay(Stay(value), burst: "stay")}
+      on.enter={set_stay(Stay(value), burst: :in_box("stay"))}
     />
   }
 }

@@ -9,7 +9,7 @@ pub view FormEditor() {
   <WordingField
     label="Title"
     wording={work.scenario.title}
-    on.enter={work.change(it => it.title = value, burst: "title")}
+    on.enter={work.change(it => it.title = value, burst: :in_box("title"))}
   />
   for index, field in work.scenario.fields { <FieldEditor field={field} number={index + 1}/> }
   <button
@@ -35,7 +35,7 @@ view FieldEditor(field: Field, number: Int) {
       wording={field.label}
       on.enter={work.change(
         it => it.put_field(Field { ..field, label: value }),
-        burst: "label {field.id}",
+        burst: :in_box("label {field.id}"),
       )}
     />
     <label>
@@ -67,7 +67,7 @@ view FieldEditor(field: Field, number: Int) {
       fallback={:keep_last}
       on.enter={work.change(
         it => it.put_field(Field { ..field, hint: value }),
-        burst: "hint {field.id}",
+        burst: :in_box("hint {field.id}"),
       )}
     />
   </div>

@@ -56,14 +56,14 @@ view CueClip(clip: Clip) {
 
     key.prevent_default()
 
-    // The page would hear the key only after the change, which is too late to begin its burst.
+    // Picking the cue ends the last burst, so each press is a step. If the page heard the press
+    // too, it would do that again after the first nudge, and part that from the repeats.
     key.stop_propagation()
-    work.hold_key(key)
     if not key.repeat or selection.selected?.id != clip.cue.id { selection.select(clip.cue.id) }
     step = if key.shift { 1000 } else { 100 }
     match key.key {
-      "ArrowLeft" => selection.nudge(-step)
-      "ArrowRight" => selection.nudge(step)
+      "ArrowLeft" => selection.nudge(-step, :arrow(key.key))
+      "ArrowRight" => selection.nudge(step, :arrow(key.key))
       else => selection.remove()
     }
   }

@@ -56,7 +56,7 @@ pub Occasion is Json
 pub data Update is Json {
   text: Wording,
   is_urgent: Bool = false,
-  // The id of the field that it's shown beside, or none for the foot of the form.
+  // The id of the field that it's shown under, or none for the foot of the form.
   field: Int? = none,
   // How long it's on the page, or none if it's never taken away.
   stay: Stay? = none,

@@ -60,7 +60,7 @@ pub fn end_of(scenario: Scenario, cue: Cue) -> Int? {
   }
 }
 
-// The updates that show beside a field, or at the foot of the form if `field` is none, from the top
+// The updates that show under a field, or at the foot of the form if `field` is none, from the top
 // down.
 pub fn updates_at(scenario: Scenario, field: Int?, time: Int) -> List<Cue> {
   claim is_permutation(result, scenario.cues.filter(cue => is_on_page(cue, field, time)))

@@ -9,15 +9,15 @@ test "keys go to the field that has the focus as each is pressed" {
   expect typed_text(scenario, 2, 6050) == "8012Ok"
 }
 
-fn banners(time: Int) -> List<Text> {
+fn at_foot(time: Int) -> List<Text> {
   updates_at(Example.timeout.scenario(), none, time)
     .map(cue => layout.label_of(Example.timeout.scenario(), cue))
 }
 
-expect banners(4499) == []
-expect banners(4500) == ["Draft saved"]
-expect banners(6499) == ["Draft saved", "Your session ends in five minutes"]
-expect banners(6500) == ["Your session ends in five minutes"]
+expect at_foot(4499) == []
+expect at_foot(4500) == ["Draft saved"]
+expect at_foot(6499) == ["Draft saved", "Your session ends in five minutes"]
+expect at_foot(6500) == ["Your session ends in five minutes"]
 
 test "focusing the same field again isn't leaving it" {
   var scenario = Example.timeout.scenario()

@@ -22,7 +22,7 @@ test "scrubbing shows the form beside the speech" {
   expect tab.count(css(".update")) == 0
 
   tab.type("Playhead", "8700")
-  expect tab.texts(css(".banners .update"))
+  expect tab.texts(css(".foot .update"))
     == ["Your session ends in five minutes", "No address found"]
   expect tab.texts(css(".saying")) == ["Finding"] and tab.is_visible("Already stale")
   expect tab.texts(css(".queue .text")) == ["No address found"]

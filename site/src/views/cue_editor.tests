@@ -53,14 +53,14 @@ test "a notice that stays longer on the page isn't stale" {
   expect tab.texts(css(".endings .outcome"))[0] == "Heard late"
   tab.click("It leaves the page, and is then stale")
   tab.type("Playhead", "15000")
-  expect tab.texts(css(".banners .update")) == ["Finding your address"]
+  expect tab.texts(css(".foot .update")) == ["Finding your address"]
 }
 
 test "an update can be moved from its field to the foot of the form" {
   tab = open_tab("/")
   tab.click(css("#cue-3"))
   tab.type("Shown under", "The form")
-  expect tab.texts(css(".banners .update"))
+  expect tab.texts(css(".foot .update"))
     == ["There is a problem. Enter your full postcode", "Draft saved"]
 }
 
@@ -102,7 +102,7 @@ test "removing a field unties its update, and one Undo brings back the field, ti
   tab.click("Form")
   tab.click("Remove Street")
   tab.type("Playhead", "1000")
-  expect tab.texts(css(".banners .update")) == ["Enter your full address"]
+  expect tab.texts(css(".foot .update")) == ["Enter your full address"]
   expect tab.texts(css(".saying")) == ["Enter"] and tab.count(css(".tie, .track-focus .clip")) == 0
   tab.click("Undo")
   expect tab.stored(:local, "scenario") == delayed

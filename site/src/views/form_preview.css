@@ -26,8 +26,8 @@ h3 { margin: 0; padding: 0.45rem 0.9rem; border-bottom: 4px solid #3d7ac4; backg
 .mock-text.has-focus::after { content: ""; margin-left: 1px; border-left: 2px solid }
 
 /* A reversed column starts scrolled to its end, where the newest is. */
-.banners:not([hidden]) { display: flex; flex-direction: column-reverse; max-height: 40%; overflow: auto; border-top: 1px solid var(--border) }
-.banners > div { display: grid; gap: 0.25rem; padding: 0.4rem 0.9rem }
+.foot:not([hidden]) { display: flex; flex-direction: column-reverse; max-height: 40%; overflow: auto; border-top: 1px solid var(--border) }
+.foot > div { display: grid; gap: 0.25rem; padding: 0.4rem 0.9rem }
 
 .update {
   display: flex;

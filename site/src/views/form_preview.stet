@@ -14,34 +14,30 @@ live spoken: Cue? = if playback.now.speaking is some(index) {
   none
 }
 
-// Shows a whole field from its top, unless that would push the part that matters out of view.
 fn show_field() {
   part = if page.exists("#sheet .is-spoken") { ".is-spoken" } else { ".has-focus" }
-  field = ".mock-field:has({part})"
-  (some(sheet), some(outer), some(inner)) =
-    (page.rect("#sheet"), page.rect(field), page.rect("#sheet {part}")) else return
-  fits = inner.y + inner.height - outer.y < sheet.height - 1.0
-  scrolling.keep_in_view("sheet", if fits { field } else { part })
+  scrolling.keep_part_in_view("sheet", ".mock-field:has({part})", part)
 }
 
-fn show_banner() {
-  banner = if page.exists("#banners .is-spoken") { ".is-spoken" } else { ".update:last-child" }
-  scrolling.keep_in_view("banners", banner, is_reversed: true)
+// The foot's styles make it scroll from its bottom, where the newest update is.
+fn show_foot() {
+  update = if page.exists("#foot .is-spoken") { ".is-spoken" } else { ".update:last-child" }
+  scrolling.keep_in_view("foot", update, origin: :bottom)
 }
 
 pub view FormPreview() {
   live focused = form.focus_at(form.focus_moves(work.scenario), playback.time)
-  live banner_count = form.updates_at(work.scenario, none, playback.time).size
+  live at_foot = form.updates_at(work.scenario, none, playback.time).size
   live under_focus = @focused.map(id => form.updates_at(work.scenario, id, playback.time).size)
 
   // While the playhead is still, an edit or another speed can change what there is to show, and
-  // banners take room from the fields. Otherwise the form stays where it's scrolled by hand.
+  // the foot takes room from the fields. Otherwise the form stays where it's scrolled by hand.
   task follow_playhead {
-    restart on playback.time, @spoken, @focused, @under_focus, @banner_count
+    restart on playback.time, @spoken, @focused, @under_focus, @at_foot
 
     await next_draw()
     show_field()
-    show_banner()
+    show_foot()
   }
 
   <section class="panel preview" aria-label="On the screen">
@@ -54,12 +50,12 @@ pub view FormPreview() {
         }
       </div>
       <div
-        class="banners"
-        id="banners"
+        class="foot"
+        id="foot"
         tabindex="0"
         role="group"
         aria-label="The foot of the form"
-        hidden={@banner_count == 0}
+        hidden={@at_foot == 0}
       >
         <div><Updates field={none}/></div>
       </div>

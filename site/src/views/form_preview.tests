@@ -13,7 +13,7 @@ test "notices at the foot of the form don't cover the field that has the focus" 
   tab = open_tab("/")
   tab.resize(1440, 1000)
   for _ in 0..8 { tab.click("Add routine notice") }
-  expect not tab.bounding_box(css(".banners")).overlaps(tab.bounding_box(css(".has-focus")))
+  expect not tab.bounding_box(css(".foot")).overlaps(tab.bounding_box(css(".has-focus")))
 }
 
 fn is_inside(inner: BoundingBox, outer: BoundingBox) -> Bool {
@@ -31,10 +31,10 @@ test "in a silence, the focus and the newest notice are in sight, however full t
     tab.resize(width, 1000)
     tab.type("Playhead", "0")
     tab.type("Playhead", "{all_spoken}")
-    (focus, banners) = (tab.bounding_box(css(".has-focus")), tab.bounding_box(css(".banners")))
-    expect is_inside(focus, tab.bounding_box(css(".sheet"))) and not focus.overlaps(banners)
-    expect is_inside(tab.bounding_box(css(".banners .update:last-child")), banners)
-    expect is_inside(banners, tab.bounding_box(css(".preview")))
+    (focus, foot) = (tab.bounding_box(css(".has-focus")), tab.bounding_box(css(".foot")))
+    expect is_inside(focus, tab.bounding_box(css(".sheet"))) and not focus.overlaps(foot)
+    expect is_inside(tab.bounding_box(css(".foot .update:last-child")), foot)
+    expect is_inside(foot, tab.bounding_box(css(".preview")))
   }
 }
 
@@ -166,12 +166,12 @@ fn shows_all_that_fits(inner: BoundingBox, outer: BoundingBox) -> Bool {
 fn expect_the_right_view(tab: BrowserTab, spoken: Update?) {
   sheet = tab.bounding_box(css(".sheet"))
   if spoken is some(update) {
-    box = if update.field is none { tab.bounding_box(css(".banners")) } else { sheet }
+    box = if update.field is none { tab.bounding_box(css(".foot")) } else { sheet }
     expect shows_all_that_fits(tab.bounding_box(css(".update", text: update.text)), box)
     if update.field is not none { return }
-  } else if tab.count(css(".banners .update")) > 0 {
-    newest = tab.bounding_box(css(".banners .update:last-child"))
-    expect shows_all_that_fits(newest, tab.bounding_box(css(".banners")))
+  } else if tab.count(css(".foot .update")) > 0 {
+    newest = tab.bounding_box(css(".foot .update:last-child"))
+    expect shows_all_that_fits(newest, tab.bounding_box(css(".foot")))
   }
 
   if tab.count(css(".has-focus")) == 0 { return }

@@ -24,7 +24,7 @@ pub view Timeline() {
 
     await next_draw()
     heads = page.rect(".lane-head") else return
-    scrolling.keep_in_view("scroller", ".playhead", left_margin: heads.width)
+    scrolling.keep_in_view_sideways("scroller", ".playhead", heads.width)
   }
 
   <section class="timeline panel" aria-label="Timeline">

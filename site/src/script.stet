@@ -141,12 +141,8 @@ pub proof fn reads_what_it_finds(scenario: Scenario, move: Cue, message: Message
   }
 
   :focus(id) = move.detail else return
-  field = scenario.fields.first_where(
-    it => it.id == id and describes(scenario, it, move.at, message)
-  ) else return
   if form.updates_at(scenario, id, move.at) returns shown {
     tied = shown.filter(cue => is_tied(cue))
-    prove says_in_turn(message, words_about(field), tied)
     prove message.passages.size == tied.size
       and every i, passage in message.passages { is_passage_of(tied[i], message, passage) }
 

@@ -31,8 +31,6 @@ proof fn ids_tell_the_truth(scenario: Scenario, cue: Cue, message: Message) {
     if other.id == cue.id { identical(other, cue) }
   }
 
-  prove cue.detail is not :typing(_)
-
   if scenario.cues.first_where(it => comes_from(scenario, it, message)) is some(source) {
     if source.detail is :focus(_) { script.reads_what_it_finds(scenario, source, message) }
   }

@@ -12,8 +12,8 @@ proof fn tied_once(scenario: Scenario, shown: [Cue], field: Int, time: Int, cue:
   claim shown.filter(other => is_tied(other)).count(other => other.id == cue.id)
     == Int(is_tied(cue) and is_on_page(cue, field, time))
 
-  ids_differ(scenario)
   prove every other in scenario.cues { (other.id == cue.id) == identical(other, cue) }
+
   tied = shown.filter(other => is_tied(other))
   prove tied.count(other => other.id == cue.id) == tied.count_of(cue)
   prove scenario.cues.count_of(cue) == 1

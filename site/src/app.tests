@@ -1,10 +1,24 @@
-import test_tabs { css, open_tab }
+import test_tabs { becomes_true, css, open_tab }
 import ./cue { Field, Keys, Start, Wording }
 import ./rules { Rules, Speed }
 import ./sample_form { focus, notice, required, scenario_of, street, typed }
 import ./tabs { open_scenario }
 
 with test_tabs
+
+test "README.md's example runs as it's shown" {
+  tab = open_tab("/")
+  expect tab.texts(css(".verdict :is(strong, p)")) == [
+    "Failing: 1 of 2 required messages",
+    "There is a problem. Enter your full postcode at 150 wpm. Cut off at “postcode”: word 8 of 8, by the urgent alert at 6.3 s.",
+  ]
+  tab.click("Show me")
+  expect tab.texts(css(".clock")) == ["6.25 s"]
+  expect tab.texts(css(".saying")) == ["full"] and tab.texts(css(".never_said")) == ["postcode"]
+  tab.click("Try a delay")
+  expect becomes_true(1s, () => tab.is_visible("Passing: 2 of 2 required messages"))
+  expect tab.has_text(css(".toast"), "“Your session ends in five minutes” now comes 0.4 s later.")
+}
 
 test "the page fits a phone" {
   tab = open_tab("/")

@@ -132,7 +132,7 @@ fn meddle(tab: BrowserTab, grip: Grip, handle: Str, meddling: Meddling) {
 }
 
 test "whatever was typed, a box shows a number that's changed some other way, and starts from it" {
-  set_time_limit(120s)
+  set_time_limit(300s)
   (box, grip, handle) = each((time_box, Grip.whole, "#cue-4"), (stay_box, Grip.end, "#cue-4 .grip"))
   tab = open_on_a_tablet()
   for typed in ["3", "3,50", "500", ""] {

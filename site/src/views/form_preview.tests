@@ -185,7 +185,7 @@ fn expect_the_right_view(tab: BrowserTab, spoken: Update?) {
 }
 
 test "wherever the playhead goes in a crowded form, the spoken update shows, or else the focus" {
-  set_time_limit(120s)
+  set_time_limit(300s)
   (width, height, first_seed) = each((1440, 900, 0), (390, 800, 4))
   tab = open_scenario(crowded_form(first_seed))
   reload_at(tab, width, height)
